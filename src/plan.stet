@@ -1,0 +1,62 @@
+// What a planner enters for a run. It never changes afterward.
+import json { Json }
+
+pub const max_escorts = 20
+pub const max_points = 1_000
+pub const max_leg_minutes = 24 * 60
+
+pub type Name = Text where 1 <= it.char_count() <= 120
+pub type EscortCount = Int where 0 <= it <= max_escorts
+pub type Minutes = Int where 0 <= it <= max_leg_minutes
+
+pub type Kind = bay | junction | low_bridge | passing_place
+
+// A place on the route. It's known by its position there, counted from 0.
+pub data Point {
+  name: Name,
+  kind: Kind,
+  minutes: Minutes,          // the truck's estimated time from the point before
+  escorts: EscortCount = 0,  // how many it takes to hold a junction
+  passing: Bool = false,     // whether a bay is also a passing place
+}
+
+pub data Plan is Json { name: Name, escorts: EscortCount, route: List<Point> }
+
+// Why a plan can't be used. A case's number is the point at fault.
+pub type Flaw =
+  | route_size
+  | end_is_not_bay(Int)
+  | wrong_minutes(Int)
+  | wrong_escorts(Int)
+  | only_bays_are_marked(Int)
+  | leg_too_long(Int)
+
+// A leg runs from one bay to the next.
+pub fn Plan.next_bay(self, after: Size) -> Size {
+  for at in after + 1..@route.size {
+    if @route[at].kind is :bay { return at }
+  }
+
+  panic("a route ends at a bay")
+}
+
+pub fn Plan.leg_minutes(self, bay: Size) -> Int {
+  @route[bay + 1..@next_bay(bay) + 1].sum(point => point.minutes)
+}
+
+// Fails with the first Flaw that it finds.
+pub fn Plan.validate(self) {
+  if not 2 <= @route.size <= max_points { fail Flaw.route_size }
+
+  last = @route.size - 1
+  for at, point in @route {
+    if (at == 0 or at == last) and point.kind is not :bay { fail Flaw.end_is_not_bay(at) }
+    if (at == 0) != (point.minutes == 0) { fail Flaw.wrong_minutes(at) }
+    if (point.kind is :junction) != (point.escorts > 0) { fail Flaw.wrong_escorts(at) }
+    if point.passing and point.kind is not :bay { fail Flaw.only_bays_are_marked(at) }
+  }
+
+  for at in 0..last {
+    if @route[at].kind is :bay and @leg_minutes(at) > max_leg_minutes { fail Flaw.leg_too_long(at) }
+  }
+}
