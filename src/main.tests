@@ -1,13 +1,12 @@
 // These tests run the real server on a simulated network, disk and clock.
 import json
-import server/scenarios { TestClient, anonymous, as_user, kill, start, stored_rows }
-import ./samples { junction, plan_through }
+import server/access_test { Customer }
+import server/request_search
+import server/scenarios { kill, start }
+import ./samples { junction, low_bridge, passing_place, plan_through }
+import ./scenes { assign, set_up_run, sign_up }
 
 fn with_server(scenario: fn()) { scenarios.run(main, scenario) }
-
-fn sign_up(name: Str) -> TestClient {
-  as_user(name).with_login(anonymous().post("/join", "name={name}&password={name}+password", :form))
-}
 
 test "a plan is saved once for each idempotency key, and survives a crash" with scenarios {
   with_server(() => {
@@ -18,7 +17,7 @@ test "a plan is saved once for each idempotency key, and survives a crash" with 
 
     kill()
     start([])
-    expect stored_rows("plans").size == 1
+    expect ann.get("/runs").int_at("runs.size") == 1
   })
 }
 
@@ -28,4 +27,58 @@ test "a plan with a flaw is refused, and the planner is told where it is" with s
     expect reply.status() == 400 and reply.text_at("error") == "bad_plan"
     expect reply.contains("point 1: a junction needs escorts")
   })
+}
+
+test "a driver sees the run until they're replaced" with scenarios {
+  with_server(() => {
+    team = set_up_run("ann", plan_through(1, [junction(1)]))
+    relief = sign_up("relief")
+    expect team.truck.get("/runs").text_at("runs.0.vehicle") == "truck"
+    expect team.truck.get("/runs").text_at("runs.0.planner") == "ann"
+    expect team.truck.get("{team.path}/plan").text_at("route.1.kind") == "junction"
+    expect relief.get(team.path).status() == 404
+
+    expect assign(team.planner, team.path, "truck", "relief").status() == 204
+    expect relief.get(team.path).text_at("vehicles.0.driver") == "relief"
+    expect team.truck.get(team.path).status() == 404
+    expect team.truck.get("/runs").int_at("runs.size") == 0
+  })
+}
+
+test "only the planner names drivers, and each drives one vehicle" with scenarios {
+  with_server(() => {
+    team = set_up_run("ann", plan_through(1, []))
+    expect assign(team.truck, team.path, "escort-1", "ann").status() == 403
+    expect team.truck.delete("{team.path}/drivers/escort-1").status() == 403
+    expect assign(team.planner, team.path, "escort-2", "ann").status() == 404
+    expect assign(team.planner, team.path, "escort-1", "nobody").status() == 400
+    expect assign(team.planner, team.path, "escort-1", "ann-truck").status() == 409
+
+    expect assign(team.planner, team.path, "escort-1", "ann").status() == 204
+    expect team.planner.get("/runs").int_at("runs.size") == 1
+  })
+}
+
+// One customer is a planner and the drivers of their run. The next two tests find each route by
+// themselves. If they can't make a request work, send that route one here.
+fn set_up_customer(name: Str) -> Customer {
+  team = set_up_run(name, plan_through(2, [junction(1), passing_place(), low_bridge()]))
+  dismissal = team.planner.new_request("DELETE", "{team.path}/drivers/escort-2", "")
+  Customer {
+    people: [team.planner, team.truck, team.escorts[0]],
+    leavers: [(team.escorts[1], dismissal)],
+  }
+}
+
+test "each route keeps customers apart" with scenarios {
+  set_time_limit(5m)
+
+  // A driver may work for several planners, so any planner may name any account.
+  access_test.run(with_server, set_up_customer, [
+    :shared_input("PUT /runs/:id/drivers/:vehicle", "name"),
+  ])
+}
+
+test "no sequence of requests breaks a rule" (seed: request_search.Seed) with scenarios {
+  request_search.run(with_server, seed, set_up_customer)
 }

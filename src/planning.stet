@@ -4,12 +4,16 @@ import json { Json }
 import server/http { Created, Reply, Request, Response, SignedIn }
 import server/private_rows { Private }
 import server/verbs { Verbs }
+import ./access
+import ./crew { Crew, Driver, Vehicle }
 import ./plan { Flaw, Plan, max_points }
 import ./state { database }
 
 pub fn add_routes(edit router: http.Router<Text>) {
   // allow(mass-assignment): a Plan is exactly what the planner enters
   router.with(http.Options { max_body: 1 << 20 }, group => group.write("POST /runs", create))
+  router.write("PUT /runs/:id/drivers/:vehicle", assign_driver)
+  router.write("DELETE /runs/:id/drivers/:vehicle", remove_driver)
 }
 
 data NewRun is Json { id: Text }
@@ -18,6 +22,8 @@ fn create(caller: SignedIn<Text>, request: Request, plan: Plan) -> Response {
   plan.validate() catch flaw { fail bad_plan(flaw) }
   database.write(request, caller, (state, tx) => {
     id = tx.new_id()
+    planner = tx.members.get(tx.user_id) else panic("a signed-in caller is a member")
+    state.crews.insert(id, Crew { planner: tx.user_id, planner_name: planner.name })
     state.plans.insert(id, Private(id, plan))
     Created(NewRun { id }).respond()
   })
@@ -34,4 +40,43 @@ fn bad_plan(flaw: Flaw) -> error.Error {
   }
 
   error.bad_request(reason, code: "bad_plan")
+}
+
+data NewDriver is Json { name: Text }
+
+fn assign_driver(
+  caller: SignedIn<Text>,
+  request: Request,
+  id: Str,
+  vehicle: Str,
+  new: NewDriver,
+) -> Response {
+  database.write(request, caller, (state, tx) => {
+    planner = access.planner_for(state, tx, id)
+    driven = vehicle_called(planner.plan(state), vehicle)
+    member = tx.members.by_name(new.name)
+      else fail error.bad_request("nobody has that name", code: "unknown_driver")
+
+    var changed = copy planner.crew
+    if not changed.assign(Driver { member: member.id, name: member.name, vehicle: driven }) {
+      fail error.conflict("they drive another of this run's vehicles", code: "already_driving")
+    }
+
+    state.crews.put(id, changed)
+    http.empty(204)
+  })
+}
+
+fn remove_driver(caller: SignedIn<Text>, request: Request, id: Str, vehicle: Str) -> Response {
+  database.write(request, caller, (state, tx) => {
+    planner = access.planner_for(state, tx, id)
+    var changed = copy planner.crew
+    changed.vacate(vehicle_called(planner.plan(state), vehicle))
+    state.crews.put(id, changed)
+    http.empty(204)
+  })
+}
+
+fn vehicle_called(plan: Plan, label: Str) -> Vehicle {
+  error.found(crew.vehicles(plan.escorts).first_where(vehicle => vehicle.label() == label))
 }

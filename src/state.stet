@@ -2,10 +2,27 @@
 import server/private_rows { Private }
 import server/saved_state { Tx }
 import server/store
+import ./crew { Crew }
 import ./plan { Plan }
 
+const max_runs_per_planner = 1_000
+
+pub data CrewIndexes { member: store.Index<Text>, planner: store.Index<Text> }
+
+pub CrewIndexes is store.Indexes<Text, Crew> {
+  fn add_keys(edit self, _run: Text, crew: Crew) {
+    @planner.add(crew.planner)
+    @member.add(crew.planner)
+    for driver in crew.drivers { @member.add(driver.member) }
+  }
+}
+
 // Each table's key is a run's id, which is also the owner of that run's Private rows.
-pub type State { pub plans: store.Table<Text, Private<Plan>> = store.Table() }
+pub type State {
+  pub crews: store.Table<Text, Crew, store.InMemory, CrewIndexes> = store.Table(),
+  pub plans: store.Table<Text, Private<Plan>> = store.Table(),
+}
+
 pub State is store.Tables
 
 pub const database = saved_state.Database<State>.new()
@@ -15,9 +32,19 @@ pub State is saved_state.Stored {
 
   fn rules(before: State, after: State, edit tx: Tx) {
     // A new table won't compile until it's listed here.
-    State { plans } = after
+    State { crews, plans } = after
+
+    only_planner = crews.all_old_rows(before.crews, crew => crew.planner == tx.user_id)
+      and crews.all_new_values(before.crews, crew => crew.planner, id => id == tx.user_id)
+    tx.guard_rule("only a run's planner changes its crew", only_planner)
 
     is_fixed = plans.all_changes(before.plans, (_, was, now) => was is none or now is none)
     tx.guard_rule("a plan is never edited", is_fixed)
+
+    tx.guard_rule(
+      "a planner has a limited number of runs",
+      crews.count_by(it => it.planner, tx.user_id) <= max_runs_per_planner,
+      message: "You have too many runs.",
+    )
   }
 }

@@ -11,7 +11,26 @@ fn is_allowed(user_id: Str, make_edit: fn(edit State)) -> Bool {
   tx.broken_rule is none
 }
 
-fn add_run(edit state: State, id: Str) { state.plans.insert(id, Private(id, plan_through(1, []))) }
+fn add_run(edit state: State, id: Str) {
+  state.crews.insert(id, Crew { planner: "ann", planner_name: "Ann" })
+  state.plans.insert(id, Private(id, plan_through(1, [])))
+}
+
+test "only a run's planner changes its crew" {
+  expect is_allowed("ann", state => state.crews.remove("run"))
+  expect not is_allowed("bo", state => state.crews.remove("run"))
+  expect not is_allowed("bo", state => state.crews.put("run", Crew {
+    planner: "bo",
+    planner_name: "Bo",
+  }))
+
+  expect not is_allowed("bo", state => add_run(edit state, "other"))
+}
+
+test "a planner has at most 1,000 runs" {
+  expect is_allowed("ann", state => for i in 1..1_000 { add_run(edit state, "{i}") })
+  expect not is_allowed("ann", state => for i in 1..1_001 { add_run(edit state, "{i}") })
+}
 
 test "a plan is never edited" {
   expect is_allowed("ann", state => add_run(edit state, "other"))

@@ -1,0 +1,44 @@
+// Who may do what. Handlers look inside a run's rows only through a Viewer, and don't test the
+// caller themselves.
+import error
+import server/http
+import server/private_rows { Private, Reader }
+import server/saved_state { Tx }
+import ./crew { Crew, Vehicle }
+import ./plan { Plan }
+import ./state { State }
+
+// One of a run's crew, who may see all of that run.
+pub check Viewer { reader: Reader, member: Text, pub readonly crew: Crew }
+
+pub fn viewer_for(state: State, caller: http.SignedIn<Text>, run: Str) -> Viewer {
+  admit(state, caller.id, run)
+}
+
+pub fn writer_for(state: State, tx: Tx, run: Str) -> Viewer { admit(state, tx.user_id, run) }
+
+pub fn planner_for(state: State, tx: Tx, run: Str) -> Viewer {
+  viewer = writer_for(state, tx, run)
+  if viewer.member != viewer.crew.planner {
+    fail error.forbidden("only the planner may", code: "not_planner")
+  }
+
+  viewer
+}
+
+// Someone else's run gets 404, as if it didn't exist.
+fn admit(state: State, member: Str, run: Str) -> Viewer {
+  crew = error.found(state.crews.get(run))
+  if not crew.includes(member) { fail error.not_found() }
+  Viewer { reader: private_rows.read_as(run), member, crew }
+}
+
+pub fn Viewer.run(self) -> Str { @reader.owner }
+pub fn Viewer.vehicle(self) -> Vehicle? { @crew.vehicle_of(@member) }
+
+pub fn Viewer.plan(self, state: State) -> Plan { @open(state.plans.get(@run())) }
+
+fn Viewer.open<T: Copy>(self, row: Private<T>?) -> T {
+  stored = row else panic("a run's rows are added and removed together")
+  stored.read(@reader) else panic("a run owns the rows under its id")
+}
