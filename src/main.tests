@@ -23,9 +23,13 @@ test "a plan is saved once for each idempotency key, and survives a crash" with 
 
 test "a plan with a flaw is refused, and the planner is told where it is" with scenarios {
   with_server(() => {
-    reply = sign_up("ann").post("/runs", json.encode(plan_through(1, [junction(0)])))
+    ann = sign_up("ann")
+    reply = ann.post("/runs", json.encode(plan_through(1, [junction(0)])))
     expect reply.status() == 400 and reply.text_at("error") == "bad_plan"
     expect reply.contains("point 1: a junction needs escorts")
+
+    uncovered = ann.post("/runs", json.encode(plan_through(1, [junction(1), junction(1)])))
+    expect uncovered.text_at("error") == "too_few_escorts" and uncovered.contains("at point 2")
   })
 }
 

@@ -20,6 +20,8 @@ pub data Point {
   passing: Bool = false,     // whether a bay is also a passing place
 }
 
+pub fn Point.is_passing_place(self) -> Bool { @kind is :passing_place or @passing }
+
 pub data Plan is Json { name: Name, escorts: EscortCount, route: List<Point> }
 
 // Why a plan can't be used. A case's number is the point at fault.

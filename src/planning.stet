@@ -7,6 +7,7 @@ import server/verbs { Verbs }
 import ./access
 import ./crew { Crew, Driver, Vehicle }
 import ./plan { Flaw, Plan, max_points }
+import ./rota
 import ./state { database }
 
 pub fn add_routes(edit router: http.Router<Text>) {
@@ -20,6 +21,13 @@ data NewRun is Json { id: Text }
 
 fn create(caller: SignedIn<Text>, request: Request, plan: Plan) -> Response {
   plan.validate() catch flaw { fail bad_plan(flaw) }
+  _ = rota.share_posts(plan) catch e {
+    fail error.bad_request(
+      "too few escorts can be in front of the truck at point {e.point}",
+      code: "too_few_escorts",
+    )
+  }
+
   database.write(request, caller, (state, tx) => {
     id = tx.new_id()
     planner = tx.members.get(tx.user_id) else panic("a signed-in caller is a member")

@@ -21,3 +21,19 @@ pub fn plan_through(escorts: EscortCount, between: [Point]) -> Plan {
   route.push(bay())
   Plan { name: "Transformer", escorts, route }
 }
+
+pub type Few = Int where 1 <= it <= 3
+pub type Feature = bay | passing_bay | passing_place | low_bridge | junction(Few)
+
+// A plan that's easy to generate. It's valid, but may have too few escorts.
+pub data Sketch { escorts: Few, features: List<Feature> } where features.size <= 30
+
+pub fn Sketch.plan(self) -> Plan {
+  plan_through(@escorts, @features.map(feature => match feature {
+    :bay => bay()
+    :passing_bay => passing_bay()
+    :passing_place => passing_place()
+    :low_bridge => low_bridge()
+    :junction(escorts) => junction(escorts)
+  }))
+}
