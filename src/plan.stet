@@ -1,5 +1,6 @@
 // What a planner enters for a run. It never changes afterward.
 import json { Json }
+import ./hours { Hours }
 
 pub const max_escorts = 20
 pub const max_points = 1_000
@@ -22,7 +23,7 @@ pub data Point {
 
 pub fn Point.is_passing_place(self) -> Bool { @kind is :passing_place or @passing }
 
-pub data Plan is Json { name: Name, escorts: EscortCount, route: List<Point> }
+pub data Plan is Json { name: Name, escorts: EscortCount, route: List<Point>, forbidden: Hours }
 
 // Why a plan can't be used. A case's number is the point at fault.
 pub type Flaw =
@@ -32,6 +33,8 @@ pub type Flaw =
   | wrong_escorts(Int)
   | only_bays_are_marked(Int)
   | leg_too_long(Int)
+  | unknown_time_zone
+  | leg_never_fits(Int)
 
 // A leg runs from one bay to the next.
 pub fn Plan.next_bay(self, after: Size) -> Size {
@@ -47,8 +50,9 @@ pub fn Plan.leg_minutes(self, bay: Size) -> Int {
 }
 
 // Fails with the first Flaw that it finds.
-pub fn Plan.validate(self) {
+pub fn Plan.validate(self, now: Moment) {
   if not 2 <= @route.size <= max_points { fail Flaw.route_size }
+  if not @forbidden.has_known_zone() { fail Flaw.unknown_time_zone }
 
   last = @route.size - 1
   for at, point in @route {
@@ -58,7 +62,13 @@ pub fn Plan.validate(self) {
     if point.passing and point.kind is not :bay { fail Flaw.only_bays_are_marked(at) }
   }
 
+  // Closures end, but the truck would wait forever for a leg that the weekly hours leave no room
+  // for.
+  weekly = @forbidden.weekly_periods(now)
   for at in 0..last {
-    if @route[at].kind is :bay and @leg_minutes(at) > max_leg_minutes { fail Flaw.leg_too_long(at) }
+    if @route[at].kind is not :bay { continue }
+    minutes = @leg_minutes(at)
+    if minutes > max_leg_minutes { fail Flaw.leg_too_long(at) }
+    if hours.next_opening(weekly, now, 1m * minutes) is none { fail Flaw.leg_never_fits(at) }
   }
 }

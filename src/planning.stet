@@ -20,7 +20,7 @@ pub fn add_routes(edit router: http.Router<Text>) {
 data NewRun is Json { id: Text }
 
 fn create(caller: SignedIn<Text>, request: Request, plan: Plan) -> Response {
-  plan.validate() catch flaw { fail bad_plan(flaw) }
+  plan.validate(Clock.now()) catch flaw { fail bad_plan(flaw) }
   _ = rota.share_posts(plan) catch e {
     fail error.bad_request(
       "too few escorts can be in front of the truck at point {e.point}",
@@ -45,6 +45,8 @@ fn bad_plan(flaw: Flaw) -> error.Error {
     :wrong_escorts(at) => "point {at}: a junction needs escorts, and no other point takes them"
     :only_bays_are_marked(at) => "point {at}: only a bay can be marked as passing"
     :leg_too_long(at) => "the leg from point {at} takes more than a day"
+    :unknown_time_zone => "the time zone has to be an IANA name, such as Europe/London"
+    :leg_never_fits(at) => "the leg from point {at} never fits between the weekly forbidden hours"
   }
 
   error.bad_request(reason, code: "bad_plan")

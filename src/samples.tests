@@ -1,4 +1,6 @@
 // Short ways to write a plan in a test. Each point is ten minutes from the one before.
+import time { TimeOfDay }
+import ./hours { Curfew, Curfews, Hours, Weekday }
 import ./plan { EscortCount, Plan, Point }
 
 pub fn bay() -> Point { Point { name: "Bay", kind: :bay, minutes: 10 } }
@@ -19,7 +21,7 @@ pub fn plan_through(escorts: EscortCount, between: [Point]) -> Plan {
   var route: List<Point> = [Point { ..bay(), minutes: 0 }]
   route.extend(between)
   route.push(bay())
-  Plan { name: "Transformer", escorts, route }
+  Plan { name: "Transformer", escorts, route, forbidden: london([]) }
 }
 
 pub type Few = Int where 1 <= it <= 3
@@ -37,3 +39,16 @@ pub fn Sketch.plan(self) -> Plan {
     :junction(escorts) => junction(escorts)
   }))
 }
+
+pub fn moment(text: Str) -> Moment { time.parse(text) else panic("not a time") }
+
+// The day on which a scene begins. London is on UTC then.
+pub fn monday() -> Moment { moment("2027-03-01T09:00:00Z") }
+
+pub fn london(weekly: Curfews) -> Hours { Hours { time_zone: "Europe/London", weekly } }
+
+pub fn curfew(days: [Weekday], from: Str, until: Str) -> Curfew {
+  Curfew { days, from: time_of_day(from), until: time_of_day(until) }
+}
+
+fn time_of_day(text: Str) -> TimeOfDay { TimeOfDay.parse(text) else panic("not a time of day") }

@@ -5,6 +5,7 @@ import json { Json }
 import settings
 import unix
 import web
+import /src/hours { Hours }
 import /src/plan { Plan, Point }
 
 data Login is Json { name: Text, password: Text }
@@ -30,7 +31,12 @@ fn main() {
     Point { name: "A", kind: :bay, minutes: 0 },
     Point { name: "B", kind: :bay, minutes: 5 },
   ]
-  _ = api.post_json<NewRun>("/runs", json.encode(Plan { name: "Short", escorts: 0, route }))
+  _ = api.post_json<NewRun>("/runs", json.encode(Plan {
+    name: "Short",
+    escorts: 0,
+    route,
+    forbidden: Hours { time_zone: "UTC" },
+  }))
 
   // On Windows, :term is a kill.
   stopped = exec.stop(server, :term, 10s)

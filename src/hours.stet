@@ -1,0 +1,86 @@
+// When travel is forbidden, and when a trip fits in between.
+import json { Json }
+import time { Date, TimeOfDay }
+import tzdata
+import zone { LocalTime, Zone }
+
+// How far ahead we look for a time to leave.
+pub const search_days = 14
+
+// The longest trip that can be checked against weekly hours.
+pub const max_trip_days = 2
+
+pub type Trip = Duration where 0s < it <= 24h * max_trip_days
+
+// It includes `from`, but not `until`.
+pub data Period { from: Moment, until: Moment } where from < until, "has to end after it begins"
+
+pub type Weekday = mon | tue | wed | thu | fri | sat | sun
+pub type Weekdays = List<Weekday> where 1 <= it.size <= 7
+
+// Local times that are forbidden every week. It begins on each of `days`, and ends on the next day
+// unless `until` is later than `from`.
+pub data Curfew { days: Weekdays, from: TimeOfDay, until: TimeOfDay }
+
+pub type Curfews = List<Curfew> where it.size <= 50
+pub type Closures = List<Period> where it.size <= 200
+
+pub data Hours is Json { time_zone: Text, weekly: Curfews = [], closures: Closures = [] }
+
+pub fn Hours.has_known_zone(self) -> Bool { tzdata.load(@time_zone) is not none }
+
+// Every forbidden period that can touch a trip which begins within `search_days` of now.
+pub fn Hours.periods(self, now: Moment) -> List<Period> { @closures + @weekly_periods(now) }
+
+pub fn Hours.weekly_periods(self, now: Moment) -> List<Period> {
+  local = tzdata.load(@time_zone) else panic("a plan's time zone was checked")
+  today = local.to_local(now).date
+
+  // A day to spare at each end allows for a change of the clocks.
+  var periods = List<Period>()
+  for offset in -2..=search_days + max_trip_days + 1 {
+    date = days_after(today, offset)
+    weekday = Weekday.all[date.weekday() - 1]
+    for curfew in @weekly {
+      if curfew.days.has(weekday) { periods.push(curfew.beginning_on(date, local)) }
+    }
+  }
+
+  periods
+}
+
+// If the clocks skip or repeat one of its times, this takes the reading that forbids more.
+fn Curfew.beginning_on(self, date: Date, local: Zone) -> Period {
+  last_date = if @until > @from { date } else { days_after(date, 1) }
+  (from, _) = readings(local, LocalTime { date, time: @from })
+  (_, until) = readings(local, LocalTime { date: last_date, time: @until })
+  Period { from, until }
+}
+
+// The earliest and the latest moment that a local time could mean.
+fn readings(local: Zone, wall: LocalTime) -> (Moment, Moment) {
+  match local.to_moment(wall) {
+    :unique(moment) => (moment, moment)
+    :ambiguous(earlier, later) | :skipped(earlier, later) => (earlier, later)
+  }
+}
+
+fn days_after(date: Date, days: Int) -> Date {
+  date.plus_days(days) else panic("the clock is far from the years 0 and 9999")
+}
+
+// When the first period that isn't over begins. That's in the past if it's under way.
+pub fn next_forbidden(periods: [Period], now: Moment) -> Moment? {
+  periods.filter(period => period.until > now).map(period => period.from).min()
+}
+
+// The first time, from now on, at which a trip avoids all the periods. Returns none if there's no
+// such time within `search_days`.
+pub fn next_opening(periods: [Period], now: Moment, trip: Trip) -> Moment? {
+  var start = now
+  for period in periods.sorted_by(period => period.from) {
+    if period.from < start + trip and start < period.until { start = period.until }
+  }
+
+  if start - now <= 24h * search_days { start } else { none }
+}
