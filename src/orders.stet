@@ -1,0 +1,91 @@
+// What each driver is told to do. An order is never stored: it's worked out whenever it's asked
+// for, so it can't outlast the facts that allowed it.
+import ./hours { Trip }
+import ./plan { Plan }
+import ./progress { Progress }
+
+// How long a driver has to pull out of a bay, unless forbidden hours are nearer than that.
+pub const release_lasts = 10m
+
+pub type Hold = forbidden_hours | escorts_not_posted | bridge_not_checked | escorts_overtaking
+
+// Each is about the truck's point.
+pub type TruckOrder =
+  | drive_to  // and go no further
+  | hold(Hold)
+  | ask_release
+  | leave(Moment)  // the bay, by this time at the latest
+  | proceed        // through a junction, under a bridge or on from a passing place
+  | stand_down
+
+pub fn for_truck(plan: Plan, progress: Progress, now: Moment) -> TruckOrder {
+  if progress.stage is :driving { return :drive_to }
+  if progress.has_arrived(plan) { return :stand_down }
+  if hold(plan, progress, now) is some(reason) { return :hold(reason) }
+  if plan.route[progress.point].kind is not :bay { return :proceed }
+
+  :released(released_at) = progress.stage else return :ask_release
+  lapses = released_at + release_lasts
+  if now > lapses { return :ask_release }
+  :leave(min(lapses, last_start(plan, progress, now) else lapses))
+}
+
+// Why a truck that's standing at its point can't go on.
+pub fn hold(plan: Plan, progress: Progress, now: Moment) -> Hold? {
+  at = progress.point
+  point = plan.route[at]
+  if point.is_passing_place() and progress.escorts.any(escort => escort.has_to_overtake()) {
+    return :escorts_overtaking
+  }
+
+  match point.kind {
+    :junction if progress.escorts.count(escort => escort.is_posted_at(at)) < point.escorts =>
+      :escorts_not_posted
+    :low_bridge if not progress.checked_bridges.has(at) => :bridge_not_checked
+    :bay if last_start(plan, progress, now) is some(last) and last < now => :forbidden_hours
+    :junction | :low_bridge | :bay | :passing_place => none
+  }
+}
+
+// The estimated time from the truck's bay to the next.
+pub fn trip(plan: Plan, progress: Progress) -> Trip { 1m * plan.leg_minutes(progress.point) }
+
+// The last moment at which the truck can leave its bay, and reach the next before travel is
+// forbidden. Returns none if no forbidden hours are in sight.
+fn last_start(plan: Plan, progress: Progress, now: Moment) -> Moment? {
+  forbidden_from = try hours.next_forbidden(plan.forbidden.periods(now), now)
+  forbidden_from - trip(plan, progress)
+}
+
+pub type EscortOrder =
+  | drive_to(Size)
+  | hold_junction(Size)
+  | check_bridge(Size)
+  | reopen_junction(Size)
+  | follow  // stay behind the truck
+  | overtake(Size)
+  | lead  // it has no more posts, and stays in front of the truck
+  | stand_down
+
+pub fn EscortOrder.point(self) -> Size? {
+  match self {
+    :drive_to(at) | :hold_junction(at) | :check_bridge(at) | :reopen_junction(at) | :overtake(at) =>
+      at
+    :follow | :lead | :stand_down => none
+  }
+}
+
+pub fn for_escort(plan: Plan, progress: Progress, number: Size) -> EscortOrder {
+  escort = progress.escorts[number]
+  if escort.stage is :reopening(junction) { return :reopen_junction(junction) }
+  if progress.has_arrived(plan) { return :stand_down }
+
+  if escort.stage is :behind {
+    has_room = progress.stage is not :driving and plan.route[progress.point].is_passing_place()
+    return if has_room and escort.has_to_overtake() { :overtake(progress.point) } else { :follow }
+  }
+
+  post = escort.posts.first() else return :lead
+  if escort.stage is :in_front { return :drive_to(post) }
+  if plan.route[post].kind is :junction { :hold_junction(post) } else { :check_bridge(post) }
+}

@@ -1,0 +1,121 @@
+// Where a run's vehicles are, and how their drivers' reports move them on.
+import server/store
+import ./crew { Vehicle }
+import ./orders
+import ./plan { Plan }
+import ./rota
+
+pub type TruckStage =
+  | driving           // toward its point
+  | standing          // at its point, or just short of it if that's a hazard
+  | released(Moment)  // standing in a bay that it was released from at that time
+  | admitted          // told to enter a junction, so it may be in it
+
+pub type EscortStage =
+  | in_front  // of the truck, on the way to its next post
+  | at_post
+  | reopening(Size)  // still at this junction, which the truck has crossed
+  | behind
+
+// `posts` are those still to do, in the order of the route.
+pub data Escort { posts: List<Size>, stage: EscortStage = :in_front }
+
+pub fn Escort.is_posted_at(self, point: Size) -> Bool {
+  @stage is :at_post and @posts.first() == point
+}
+
+pub fn Escort.has_to_overtake(self) -> Bool {
+  @stage is :reopening(_) | :behind and not @posts.is_empty()
+}
+
+pub type Progress {
+  pub readonly point: Size = 0,  // the truck's
+  pub readonly stage: TruckStage = :standing,
+  pub readonly escorts: List<Escort>,
+  pub readonly checked_bridges: List<Size> = [],
+}
+
+pub Progress is store.Row
+
+// The truck starts in the first bay, with the escorts in front of it.
+pub fn Progress.new(plan: Plan) -> Progress {
+  Progress { escorts: rota.share_posts(plan).map(posts => Escort { posts }) }
+}
+
+pub fn Progress.has_arrived(self, plan: Plan) -> Bool {
+  @point == plan.route.size - 1 and @stage is not :driving
+}
+
+pub type Status = reached | cleared
+pub data Report { point: Size, status: Status }
+
+pub type Command = report(Vehicle, Report) | ask_release
+
+pub type Refusal = out_of_turn | not_released | truck_is_held | not_in_bay
+
+// After a Refusal, the Progress is as it was.
+pub fn Progress.apply(edit self, plan: Plan, command: Command, now: Moment) {
+  match command {
+    :report(:truck, report) => @move_truck(plan, report, now)
+    :report(:escort(escort), report) => @move_escort(plan, escort, report)
+    :ask_release => @ask_release(plan, now)
+  }
+
+  is_at_junction = plan.route[@point].kind is :junction
+  if is_at_junction and orders.for_truck(plan, self, now) is :proceed { @stage = :admitted }
+}
+
+fn Progress.ask_release(edit self, plan: Plan, now: Moment) {
+  if @stage is :driving or plan.route[@point].kind is not :bay or @has_arrived(plan) {
+    fail Refusal.not_in_bay
+  }
+
+  @stage = if orders.hold(plan, self, now) is none { :released(now) } else { :standing }
+}
+
+fn Progress.move_truck(edit self, plan: Plan, report: Report, now: Moment) {
+  if report.point != @point { fail Refusal.out_of_turn }
+
+  match (report.status, orders.for_truck(plan, self, now)) {
+    (:reached, :drive_to) => @stage = :standing
+    (:cleared, :leave(_) | :proceed) => @clear_point()
+    // An escort may have left its post when the truck was already in the junction.
+    (:cleared, :hold(_)) if @stage is :admitted => @clear_point()
+    (:cleared, :hold(_)) => fail Refusal.truck_is_held
+    (:cleared, :ask_release) => fail Refusal.not_released
+    else => fail Refusal.out_of_turn
+  }
+}
+
+fn Progress.clear_point(edit self) {
+  point = @point
+  for edit escort in @escorts {
+    if escort.posts.first() == point {
+      _ = escort.posts.remove(0)
+      escort.stage = :reopening(point)
+    }
+  }
+
+  @point += 1
+  @stage = :driving
+}
+
+fn Progress.move_escort(edit self, plan: Plan, number: Size, report: Report) {
+  order = orders.for_escort(plan, self, number)
+  if order.point() != report.point { fail Refusal.out_of_turn }
+
+  edit escort = @escorts[number]
+  match (report.status, order) {
+    (:reached, :drive_to(_)) => escort.stage = :at_post
+    // It has left too soon. To refuse the report would leave its confirmation standing.
+    (:cleared, :hold_junction(_)) => escort.stage = :in_front
+    (:cleared, :reopen_junction(_)) => escort.stage = :behind
+    (:cleared, :overtake(_)) => escort.stage = :in_front
+    (:cleared, :check_bridge(bridge)) => {
+      @checked_bridges.push(bridge)
+      _ = escort.posts.remove(0)
+      escort.stage = :in_front
+    }
+    else => fail Refusal.out_of_turn
+  }
+}

@@ -1,0 +1,126 @@
+import ./orders { EscortOrder, TruckOrder }
+import ./plan { Point }
+import ./samples {
+  bay, curfew, junction, london, low_bridge, monday, passing_bay, passing_place, plan_through,
+}
+
+// A run with a clock of its own, which starts on Monday at 09:00.
+type Drive { plan: Plan, progress: Progress, now: Moment }
+
+fn Drive.new(plan: Plan) -> Drive { Drive { plan, progress: Progress(plan), now: monday() } }
+
+fn Drive.send(edit self, command: Command) { _ = @progress.apply(@plan, command, @now) }
+fn Drive.truck_order(self) -> TruckOrder { orders.for_truck(@plan, @progress, @now) }
+
+fn Drive.escort_order(self, escort: Size) -> EscortOrder {
+  orders.for_escort(@plan, @progress, escort)
+}
+
+// These make a report, and return that driver's next order.
+fn Drive.truck(edit self, status: Status, point: Size) -> TruckOrder {
+  @send(:report(:truck, Report { point, status }))
+  @truck_order()
+}
+
+fn Drive.escort(edit self, escort: Size, status: Status, point: Size) -> EscortOrder {
+  @send(:report(:escort(escort), Report { point, status }))
+  @escort_order(escort)
+}
+
+fn Drive.ask(edit self) -> TruckOrder {
+  @send(:ask_release)
+  @truck_order()
+}
+
+// The truck has left the first bay, and is driving to point 1.
+fn under_way(escorts: Int, between: [Point]) -> Drive {
+  var drive = Drive(plan_through(escorts, between))
+  expect drive.ask() is :leave(_)
+  expect drive.truck(:cleared, 0) == :drive_to
+  drive
+}
+
+test "the truck waits at a junction for all of its escorts, and they wait for it" {
+  var drive = under_way(2, [junction(2)])
+  expect drive.truck(:reached, 1) == :hold(:escorts_not_posted)
+  expect drive.escort(0, :reached, 1) == :hold_junction(1)
+  expect drive.escort(0, :reached, 1) fails :out_of_turn
+  expect drive.truck(:cleared, 1) fails :truck_is_held
+
+  expect drive.escort(1, :reached, 1) == :hold_junction(1)
+  expect drive.truck_order() == :proceed and drive.escort_order(0) == :hold_junction(1)
+  expect drive.truck(:cleared, 1) == :drive_to and drive.escort_order(0) == :reopen_junction(1)
+  expect drive.escort(0, :cleared, 1) == :follow
+  expect drive.truck(:reached, 2) == :stand_down and drive.escort_order(0) == :stand_down
+  expect drive.escort(1, :cleared, 1) == :stand_down
+}
+
+test "an escort that leaves its junction early takes back its confirmation" {
+  var drive = under_way(1, [junction(1)])
+  _ = drive.escort(0, :reached, 1)
+  expect drive.escort(0, :cleared, 1) == :drive_to(1)
+  expect drive.truck(:reached, 1) == :hold(:escorts_not_posted)
+  expect drive.truck(:cleared, 1) fails :truck_is_held
+
+  // This time the truck has been told to enter, so it may be too late to stop it.
+  _ = drive.escort(0, :reached, 1)
+  _ = drive.escort(0, :cleared, 1)
+  expect drive.truck_order() == :hold(:escorts_not_posted)
+  expect drive.truck(:cleared, 1) == :drive_to and drive.escort_order(0) == :reopen_junction(1)
+}
+
+test "an escort overtakes once the truck stands at a passing place, which a plain bay isn't" {
+  var drive = under_way(1, [junction(1), bay(), each(passing_place(), passing_bay()), junction(1)])
+  _ = drive.escort(0, :reached, 1)
+  _ = drive.truck(:reached, 1)
+  _ = drive.truck(:cleared, 1)
+  expect drive.escort(0, :cleared, 1) == :follow
+  expect drive.truck(:reached, 2) == :ask_release and drive.escort_order(0) == :follow
+  expect drive.escort(0, :reached, 4) fails :out_of_turn
+
+  _ = drive.ask()
+  expect drive.truck(:cleared, 2) == :drive_to and drive.escort_order(0) == :follow
+  expect drive.truck(:reached, 3) == :hold(:escorts_overtaking)
+  expect drive.escort_order(0) == :overtake(3)
+  expect drive.escort(0, :cleared, 3) == :drive_to(4)
+  expect drive.truck_order() is :proceed | :ask_release
+}
+
+test "the truck waits short of a low bridge until it's checked" {
+  var drive = under_way(1, [low_bridge()])
+  expect drive.escort(0, :reached, 1) == :check_bridge(1)
+  expect drive.truck(:reached, 1) == :hold(:bridge_not_checked)
+  expect drive.escort(0, :cleared, 1) == :lead and drive.truck_order() == :proceed
+}
+
+test "the truck can't skip a point, or leave a bay without a release" {
+  var drive = Drive(plan_through(0, [passing_place()]))
+  expect drive.truck(:cleared, 0) fails :not_released
+  expect drive.truck(:reached, 1) fails :out_of_turn
+
+  drive = under_way(0, [passing_place()])
+  expect drive.truck(:cleared, 1) fails :out_of_turn
+  expect drive.truck(:reached, 2) fails :out_of_turn
+  expect drive.ask() fails :not_in_bay
+}
+
+test "a release lapses after ten minutes" {
+  var drive = Drive(plan_through(0, []))
+  expect drive.ask() == :leave(monday() + 10m)
+  drive.now += 10m + 1s
+  expect drive.truck_order() == :ask_release
+  expect drive.truck(:cleared, 0) fails :not_released
+}
+
+test "a release lapses as soon as the leg no longer fits" {
+  forbidden = london([curfew([:mon], "09:25", "10:00")])
+  var drive = Drive(Plan { ..plan_through(0, [passing_place()]), forbidden })
+  expect drive.ask() == :leave(monday() + 5m)
+  drive.now += 5m + 1s
+  expect drive.truck(:cleared, 0) fails :truck_is_held
+  expect drive.ask() == :hold(:forbidden_hours)
+
+  drive.now = monday() + 1h
+  expect drive.truck_order() == :ask_release
+  expect drive.ask() == :leave(monday() + 70m)
+}
