@@ -6,6 +6,7 @@ import server/private_rows { Private, Reader }
 import server/saved_state { Tx }
 import ./crew { Crew, Vehicle }
 import ./plan { Plan }
+import ./progress { Progress }
 import ./state { State }
 
 // One of a run's crew, who may see all of that run.
@@ -36,6 +37,17 @@ fn admit(state: State, member: Str, run: Str) -> Viewer {
 pub fn Viewer.run(self) -> Str { @reader.owner }
 pub fn Viewer.vehicle(self) -> Vehicle? { @crew.vehicle_of(@member) }
 
+pub fn Viewer.own_vehicle(self) -> Vehicle {
+  @vehicle() else fail error.forbidden("you aren't one of this run's drivers", code: "not_driver")
+}
+
+pub fn Viewer.require_truck(self) {
+  if @vehicle() is not some(:truck) {
+    fail error.forbidden("only the truck's driver may", code: "not_truck_driver")
+  }
+}
+
+pub fn Viewer.progress(self, state: State) -> Progress { @open(state.progress.get(@run())) }
 pub fn Viewer.plan(self, state: State) -> Plan { @open(state.plans.get(@run())) }
 
 fn Viewer.open<T: Copy>(self, row: Private<T>?) -> T {

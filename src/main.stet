@@ -11,6 +11,7 @@ import server/private_rows
 import server/saved_state
 import ./access
 import ./accounts
+import ./driving
 import ./planning
 import ./runs
 import ./state { database }
@@ -22,6 +23,7 @@ fn add_routes(edit router: http.Router<Text>) {
   accounts.add_routes(edit router)
   planning.add_routes(edit router)
   runs.add_routes(edit router)
+  driving.add_routes(edit router)
   router.health("/healthz", () => true)
 }
 

@@ -4,9 +4,7 @@ import server/access_test { Customer }
 import server/request_search
 import server/scenarios { kill, start }
 import ./samples { junction, low_bridge, passing_place, plan_through }
-import ./scenes { assign, set_up_run, sign_up }
-
-fn with_server(scenario: fn()) { scenarios.run(main, scenario) }
+import ./scenes { assign, set_up_run, sign_up, with_server }
 
 test "a plan is saved once for each idempotency key, and survives a crash" with scenarios {
   with_server(() => {
@@ -67,6 +65,7 @@ test "only the planner names drivers, and each drives one vehicle" with scenario
 // themselves. If they can't make a request work, send that route one here.
 fn set_up_customer(name: Str) -> Customer {
   team = set_up_run(name, plan_through(2, [junction(1), passing_place(), low_bridge()]))
+  _ = team.reached(team.escorts[0], 1)
   dismissal = team.planner.new_request("DELETE", "{team.path}/drivers/escort-2", "")
   Customer {
     people: [team.planner, team.truck, team.escorts[0]],

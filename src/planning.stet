@@ -7,7 +7,7 @@ import server/verbs { Verbs }
 import ./access
 import ./crew { Crew, Driver, Vehicle }
 import ./plan { Flaw, Plan, max_points }
-import ./rota
+import ./progress { Progress }
 import ./state { database }
 
 pub fn add_routes(edit router: http.Router<Text>) {
@@ -21,7 +21,7 @@ data NewRun is Json { id: Text }
 
 fn create(caller: SignedIn<Text>, request: Request, plan: Plan) -> Response {
   plan.validate(Clock.now()) catch flaw { fail bad_plan(flaw) }
-  _ = rota.share_posts(plan) catch e {
+  start = Progress(plan) catch e {
     fail error.bad_request(
       "too few escorts can be in front of the truck at point {e.point}",
       code: "too_few_escorts",
@@ -33,6 +33,7 @@ fn create(caller: SignedIn<Text>, request: Request, plan: Plan) -> Response {
     planner = tx.members.get(tx.user_id) else panic("a signed-in caller is a member")
     state.crews.insert(id, Crew { planner: tx.user_id, planner_name: planner.name })
     state.plans.insert(id, Private(id, plan))
+    state.progress.insert(id, Private(id, start))
     Created(NewRun { id }).respond()
   })
 }

@@ -1,11 +1,15 @@
-// What a run's crew can look up.
+// What a run's crew can look up, and the one way in which a run is moved on.
+import error
 import json { Json }
 import server/http { Request, SignedIn }
+import server/private_rows { Private }
 import server/verbs { Verbs }
-import ./access
+import ./access { Viewer }
 import ./crew
+import ./order_view { OrderView }
 import ./plan { Plan }
-import ./state { database }
+import ./progress { Command, Refusal }
+import ./state { State, database }
 
 pub fn add_routes(edit router: http.Router<Text>) {
   router.read("GET /runs", list)
@@ -34,16 +38,19 @@ fn list(caller: SignedIn<Text>, request: Request, paging: Paging) -> RunPage {
   })
 }
 
-data VehicleView is Json { vehicle: Text, driver: Text? }
+data VehicleView is Json { vehicle: Text, driver: Text?, order: OrderView, posts: List<Size>? }
 data RunView is Json { name: Text, vehicles: List<VehicleView> }
 
 fn show(caller: SignedIn<Text>, request: Request, id: Str) -> RunView {
+  now = Clock.now()
   database.read(request, state => {
     viewer = access.viewer_for(state, caller, id)
-    plan = viewer.plan(state)
+    (plan, progress) = (viewer.plan(state), viewer.progress(state))
     vehicles = crew.vehicles(plan.escorts).map(vehicle => VehicleView {
       vehicle: vehicle.label(),
       driver: viewer.crew.driver_of(vehicle)?.name,
+      order: order_view.of(plan, progress, vehicle, now),
+      posts: if vehicle is :escort(number) { progress.escorts[number].posts } else { none },
     })
 
     RunView { name: plan.name, vehicles }
@@ -52,4 +59,21 @@ fn show(caller: SignedIn<Text>, request: Request, id: Str) -> RunView {
 
 fn show_plan(caller: SignedIn<Text>, request: Request, id: Str) -> Plan {
   database.read(request, state => access.viewer_for(state, caller, id).plan(state))
+}
+
+pub fn apply(edit state: State, viewer: Viewer, command: Command, now: Moment) {
+  var progress = viewer.progress(state)
+  progress.apply(viewer.plan(state), command, now) catch refusal { fail refused(refusal) }
+  state.progress.put(viewer.run(), Private(viewer.run(), progress))
+}
+
+fn refused(refusal: Refusal) -> error.Error {
+  reason: error.Sentence = match refusal {
+    :out_of_turn => "that report doesn't follow from your order"
+    :not_released => "the truck hasn't been released, or its release has lapsed"
+    :truck_is_held => "the truck is being held"
+    :not_in_bay => "the truck isn't waiting in a bay"
+  }
+
+  error.conflict(reason, code: "{refusal}")
 }

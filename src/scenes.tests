@@ -1,7 +1,10 @@
 // Helpers for the tests that run the real server on a simulated network, disk and clock.
 import json
 import server/scenarios { Reply, TestClient, anonymous, as_user }
+import ./main
 import ./plan { Plan }
+
+pub fn with_server(scene: fn()) { scenarios.run(main.main, scene) }
 
 pub fn sign_up(name: Str) -> TestClient {
   as_user(name).with_login(anonymous().post("/join", "name={name}&password={name}+password", :form))
@@ -28,4 +31,35 @@ fn hire(planner: TestClient, path: Str, name: Str, vehicle: Str) -> TestClient {
   driver = sign_up("{name}-{vehicle}")
   expect assign(planner, path, vehicle, "{name}-{vehicle}").status() == 204
   driver
+}
+
+// An order in short, such as "hold 1 escorts_not_posted", or a refusal, such as "409 out_of_turn".
+pub fn order_in(reply: Reply) -> Text {
+  if reply.status() != 200 { return "{reply.status()} {reply.text_at("error")}" }
+
+  var words = reply.text_at("order")
+  if reply.body.contains(`"point":`) { words += " {reply.int_at("point")}" }
+  if reply.body.contains(`"reason":`) { words += " {reply.text_at("reason")}" }
+  words
+}
+
+pub fn Team.order(self, driver: TestClient) -> Text { order_in(driver.get("{@path}/order")) }
+
+pub fn Team.report(self, driver: TestClient, status: Str, point: Int) -> Reply {
+  driver.post("{@path}/reports", json.object().put("point", point).put("status", status).finish())
+}
+
+pub fn Team.reached(self, driver: TestClient, point: Int) -> Text {
+  order_in(@report(driver, "reached", point))
+}
+
+pub fn Team.cleared(self, driver: TestClient, point: Int) -> Text {
+  order_in(@report(driver, "cleared", point))
+}
+
+pub fn Team.ask_release(self) -> Reply { @truck.post("{@path}/release", "") }
+
+pub fn Team.pull_out(self, bay: Int) {
+  expect order_in(@ask_release()) == "leave {bay}"
+  expect @cleared(@truck, bay) == "drive_to {bay + 1}"
 }

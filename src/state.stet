@@ -4,6 +4,7 @@ import server/saved_state { Tx }
 import server/store
 import ./crew { Crew }
 import ./plan { Plan }
+import ./progress { Progress }
 
 const max_runs_per_planner = 1_000
 
@@ -21,6 +22,7 @@ pub CrewIndexes is store.Indexes<Text, Crew> {
 pub type State {
   pub crews: store.Table<Text, Crew, store.InMemory, CrewIndexes> = store.Table(),
   pub plans: store.Table<Text, Private<Plan>> = store.Table(),
+  pub progress: store.Table<Text, Private<Progress>> = store.Table(),
 }
 
 pub State is store.Tables
@@ -32,7 +34,7 @@ pub State is saved_state.Stored {
 
   fn rules(before: State, after: State, edit tx: Tx) {
     // A new table won't compile until it's listed here.
-    State { crews, plans } = after
+    State { crews, plans, progress } = after
 
     only_planner = crews.all_old_rows(before.crews, crew => crew.planner == tx.user_id)
       and crews.all_new_values(before.crews, crew => crew.planner, id => id == tx.user_id)
@@ -40,6 +42,12 @@ pub State is saved_state.Stored {
 
     is_fixed = plans.all_changes(before.plans, (_, was, now) => was is none or now is none)
     tx.guard_rule("a plan is never edited", is_fixed)
+
+    only_crew = progress.all_changes(before.progress, (run, _, _) => {
+      (before.crews.get(run) else crews.get(run)) is some(crew) and crew.includes(tx.user_id)
+    })
+
+    tx.guard_rule("only a run's crew moves it on", only_crew)
 
     tx.guard_rule(
       "a planner has a limited number of runs",

@@ -36,3 +36,9 @@ test "a plan is never edited" {
   expect is_allowed("ann", state => add_run(edit state, "other"))
   expect not is_allowed("ann", state => state.plans.put("run", Private("run", plan_through(2, []))))
 }
+
+test "only a run's crew moves it on" {
+  start = Private("run", Progress(plan_through(1, [])))
+  expect is_allowed("ann", state => state.progress.put("run", start))
+  expect not is_allowed("bo", state => state.progress.put("run", start))
+}

@@ -1,0 +1,87 @@
+// An order as its driver gets it: in fields for an app, and in words to read out.
+import json { Json }
+import ./crew { Vehicle }
+import ./hours
+import ./orders { Hold }
+import ./plan { Plan }
+import ./progress { Progress }
+
+pub data OrderView is Json {
+  order: Text,
+  point: Int? = none,
+  place: Text? = none,
+  text: Text,
+  reason: Hold? = none,
+  next_opening: Moment? = none,  // when the leg will next avoid forbidden hours
+  leave_by: Moment? = none,
+}
+
+pub fn of(plan: Plan, progress: Progress, vehicle: Vehicle, now: Moment) -> OrderView {
+  match vehicle {
+    :truck => of_truck(plan, progress, now)
+    :escort(number) => of_escort(plan, progress, number)
+  }
+}
+
+fn of_truck(plan: Plan, progress: Progress, now: Moment) -> OrderView {
+  at = progress.point
+  match orders.for_truck(plan, progress, now) {
+    :drive_to =>
+      about(plan, at, "drive_to", "Drive up to it, go no further, and report reaching it.")
+    :hold(reason) => {
+      next_opening = if reason is :forbidden_hours {
+        hours.next_opening(plan.forbidden.periods(now), now, orders.trip(plan, progress))
+      } else {
+        none
+      }
+
+      OrderView { ..about(plan, at, "hold", hold_text(reason)), reason, next_opening }
+    }
+    :ask_release =>
+      about(plan, at, "ask_release", "Stay in the bay, and ask for release when you're ready.")
+    :leave(leave_by) => OrderView {
+      ..about(
+        plan,
+        at,
+        "leave",
+        "You're released. Report clearing the bay, and pull out on the answer.",
+      ),
+      leave_by,
+    }
+    :proceed => about(plan, at, "proceed", "Go ahead, and report when you're clear of it.")
+    :stand_down => stand_down()
+  }
+}
+
+table hold_text(reason: Hold) -> Str {
+  :forbidden_hours    => "Stay in the bay. The next leg would run into forbidden hours."
+  :escorts_not_posted => "Do not enter. The escorts aren't all at their posts."
+  :bridge_not_checked => "Stop short of the bridge. It hasn't been checked."
+  :escorts_overtaking => "Stand still until the escorts have overtaken."
+}
+
+fn of_escort(plan: Plan, progress: Progress, number: Size) -> OrderView {
+  match orders.for_escort(plan, progress, number) {
+    :drive_to(at) => about(plan, at, "drive_to", "Drive to this post, and report reaching it.")
+    :hold_junction(at) => about(plan, at, "hold_junction", "Hold the junction for the truck.")
+    :check_bridge(at) =>
+      about(plan, at, "check_bridge", "Check the bridge, and report clearing it.")
+    :reopen_junction(at) =>
+      about(plan, at, "reopen_junction", "The truck is through. Report clearing your post.")
+    :overtake(at) =>
+      about(plan, at, "overtake", "Overtake the truck, and report when you're clear of it.")
+    :follow => OrderView { order: "follow", text: "Follow the truck. Do not overtake." }
+    :lead => OrderView {
+      order: "lead",
+      text: "You have no more posts. Stay in front of the truck.",
+    }
+    :stand_down => stand_down()
+  }
+}
+
+fn about(plan: Plan, point: Size, order: Str, words: Str) -> OrderView {
+  place = plan.route[point].name
+  OrderView { order, point, place, text: "{place}: {words}" }
+}
+
+fn stand_down() -> OrderView { OrderView { order: "stand_down", text: "The run is over." } }
