@@ -5,6 +5,7 @@ import server/http { Request, SignedIn }
 import server/verbs { Verbs }
 import ./access { Viewer }
 import ./order_view { OrderView }
+import ./plan { Centimeters }
 import ./progress { Command, Report, Status }
 import ./runs
 import ./state { database }
@@ -23,10 +24,10 @@ fn current_order(caller: SignedIn<Text>, request: Request, id: Str) -> OrderView
   })
 }
 
-data NewReport is Json { point: Size, status: Status }
+data NewReport is Json { point: Size, status: Status, headroom_cm: Centimeters? }
 
 fn report(caller: SignedIn<Text>, request: Request, id: Str, new: NewReport) -> OrderView {
-  sent = Report { point: new.point, status: new.status }
+  sent = Report { point: new.point, status: new.status, headroom_cm: new.headroom_cm }
   send(caller, request, id, viewer => :report(viewer.own_vehicle(), sent))
 }
 

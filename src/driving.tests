@@ -1,7 +1,7 @@
 import tasks
 import server/scenarios { kill, move_clock, start }
 import ./plan { Plan }
-import ./samples { curfew, junction, london, passing_place, plan_through }
+import ./samples { curfew, junction, london, low_bridge, passing_place, plan_through }
 import ./scenes { Team, order_in, set_up_run, with_server }
 
 with scenarios
@@ -43,6 +43,19 @@ test "a truck that's held for forbidden hours is told when it can go" {
 
     move_clock(1h)
     expect team.ask_release().is_time_near("leave_by", 10m)
+  })
+}
+
+test "an escort clears a bridge by reporting enough headroom" {
+  with_server(() => {
+    team = set_up_run("ann", plan_through(1, [low_bridge()]))
+    escort = team.escorts[0]
+    expect team.reached(escort, 1) == "check_bridge 1"
+    expect team.cleared(escort, 1) == "400 wrong_headroom"
+    expect team.measured(escort, 1, 470) == "check_bridge 1"
+    expect order_in(team.ask_release()) == "hold 0 bridge_too_low"
+    expect team.measured(escort, 1, 510) == "lead"
+    team.pull_out(0)
   })
 }
 

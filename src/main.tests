@@ -66,6 +66,8 @@ test "only the planner names drivers, and each drives one vehicle" with scenario
 fn set_up_customer(name: Str) -> Customer {
   team = set_up_run(name, plan_through(2, [junction(1), passing_place(), low_bridge()]))
   _ = team.reached(team.escorts[0], 1)
+  _ = team.reached(team.escorts[1], 3)
+  _ = team.measured(team.escorts[1], 3, 500)
   dismissal = team.planner.new_request("DELETE", "{team.path}/drivers/escort-2", "")
   Customer {
     people: [team.planner, team.truck, team.escorts[0]],

@@ -57,6 +57,7 @@ table hold_text(reason: Hold) -> Str {
   :forbidden_hours    => "Stay in the bay. The next leg would run into forbidden hours."
   :escorts_not_posted => "Do not enter. The escorts aren't all at their posts."
   :bridge_not_checked => "Stop short of the bridge. It hasn't been checked."
+  :bridge_too_low     => "Stay where you are. A bridge ahead is too low for the load."
   :escorts_overtaking => "Stand still until the escorts have overtaken."
 }
 
@@ -64,8 +65,12 @@ fn of_escort(plan: Plan, progress: Progress, number: Size) -> OrderView {
   match orders.for_escort(plan, progress, number) {
     :drive_to(at) => about(plan, at, "drive_to", "Drive to this post, and report reaching it.")
     :hold_junction(at) => about(plan, at, "hold_junction", "Hold the junction for the truck.")
-    :check_bridge(at) =>
-      about(plan, at, "check_bridge", "Check the bridge, and report clearing it.")
+    :check_bridge(at) => about(
+      plan,
+      at,
+      "check_bridge",
+      "Measure the headroom, and report it as you clear the bridge.",
+    )
     :reopen_junction(at) =>
       about(plan, at, "reopen_junction", "The truck is through. Report clearing your post.")
     :overtake(at) =>

@@ -7,7 +7,12 @@ import ./progress { Progress }
 // How long a driver has to pull out of a bay, unless forbidden hours are nearer than that.
 pub const release_lasts = 10m
 
-pub type Hold = forbidden_hours | escorts_not_posted | bridge_not_checked | escorts_overtaking
+pub type Hold =
+  | forbidden_hours
+  | escorts_not_posted
+  | bridge_not_checked
+  | bridge_too_low
+  | escorts_overtaking
 
 // Each is about the truck's point.
 pub type TruckOrder =
@@ -37,6 +42,13 @@ pub fn hold(plan: Plan, progress: Progress, now: Moment) -> Hold? {
   if point.is_passing_place() and progress.escorts.any(escort => escort.has_to_overtake()) {
     return :escorts_overtaking
   }
+
+  // A bay is a better place to wait than the road, so a bridge holds the truck from further back.
+  is_blocked = progress.escorts.any(escort => {
+    escort.stage is :too_low and (point.kind is :bay or escort.posts.first() == at)
+  })
+
+  if is_blocked { return :bridge_too_low }
 
   match point.kind {
     :junction if progress.escorts.count(escort => escort.is_posted_at(at)) < point.escorts =>

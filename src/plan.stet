@@ -9,6 +9,7 @@ pub const max_leg_minutes = 24 * 60
 pub type Name = Text where 1 <= it.char_count() <= 120
 pub type EscortCount = Int where 0 <= it <= max_escorts
 pub type Minutes = Int where 0 <= it <= max_leg_minutes
+pub type Centimeters = Int where 1 <= it <= 10_000
 
 pub type Kind = bay | junction | low_bridge | passing_place
 
@@ -23,7 +24,13 @@ pub data Point {
 
 pub fn Point.is_passing_place(self) -> Bool { @kind is :passing_place or @passing }
 
-pub data Plan is Json { name: Name, escorts: EscortCount, route: List<Point>, forbidden: Hours }
+pub data Plan is Json {
+  name: Name,
+  escorts: EscortCount,
+  load_height_cm: Centimeters,
+  route: List<Point>,
+  forbidden: Hours,
+}
 
 // Why a plan can't be used. A case's number is the point at fault.
 pub type Flaw =

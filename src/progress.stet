@@ -2,7 +2,7 @@
 import server/store
 import ./crew { Vehicle }
 import ./orders
-import ./plan { Plan }
+import ./plan { Centimeters, Plan }
 import ./rota
 
 pub type TruckStage =
@@ -14,6 +14,7 @@ pub type TruckStage =
 pub type EscortStage =
   | in_front  // of the truck, on the way to its next post
   | at_post
+  | too_low          // at a bridge that it measured, which the load won't fit under
   | reopening(Size)  // still at this junction, which the truck has crossed
   | behind
 
@@ -47,11 +48,13 @@ pub fn Progress.has_arrived(self, plan: Plan) -> Bool {
 }
 
 pub type Status = reached | cleared
-pub data Report { point: Size, status: Status }
+
+// An escort gives the headroom that it measured when it clears a bridge.
+pub data Report { point: Size, status: Status, headroom_cm: Centimeters? = none }
 
 pub type Command = report(Vehicle, Report) | ask_release
 
-pub type Refusal = out_of_turn | not_released | truck_is_held | not_in_bay
+pub type Refusal = out_of_turn | not_released | truck_is_held | not_in_bay | wrong_headroom
 
 // After a Refusal, the Progress is as it was.
 pub fn Progress.apply(edit self, plan: Plan, command: Command, now: Moment) {
@@ -75,6 +78,7 @@ fn Progress.ask_release(edit self, plan: Plan, now: Moment) {
 
 fn Progress.move_truck(edit self, plan: Plan, report: Report, now: Moment) {
   if report.point != @point { fail Refusal.out_of_turn }
+  if report.headroom_cm is not none { fail Refusal.wrong_headroom }
 
   match (report.status, orders.for_truck(plan, self, now)) {
     (:reached, :drive_to) => @stage = :standing
@@ -104,6 +108,9 @@ fn Progress.move_escort(edit self, plan: Plan, number: Size, report: Report) {
   order = orders.for_escort(plan, self, number)
   if order.point() != report.point { fail Refusal.out_of_turn }
 
+  ends_check = report.status is :cleared and order is :check_bridge(_)
+  if ends_check != (report.headroom_cm is not none) { fail Refusal.wrong_headroom }
+
   edit escort = @escorts[number]
   match (report.status, order) {
     (:reached, :drive_to(_)) => escort.stage = :at_post
@@ -111,11 +118,13 @@ fn Progress.move_escort(edit self, plan: Plan, number: Size, report: Report) {
     (:cleared, :hold_junction(_)) => escort.stage = :in_front
     (:cleared, :reopen_junction(_)) => escort.stage = :behind
     (:cleared, :overtake(_)) => escort.stage = :in_front
-    (:cleared, :check_bridge(bridge)) => {
+    (:cleared, :check_bridge(bridge))
+        if report.headroom_cm is some(cm) and cm > plan.load_height_cm => {
       @checked_bridges.push(bridge)
       _ = escort.posts.remove(0)
       escort.stage = :in_front
     }
+    (:cleared, :check_bridge(_)) => escort.stage = :too_low
     else => fail Refusal.out_of_turn
   }
 }

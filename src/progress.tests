@@ -27,6 +27,11 @@ fn Drive.escort(edit self, escort: Size, status: Status, point: Size) -> EscortO
   @escort_order(escort)
 }
 
+fn Drive.measure(edit self, escort: Size, point: Size, headroom_cm: Centimeters) -> EscortOrder {
+  @send(:report(:escort(escort), Report { point, status: :cleared, headroom_cm }))
+  @escort_order(escort)
+}
+
 fn Drive.ask(edit self) -> TruckOrder {
   @send(:ask_release)
   @truck_order()
@@ -90,7 +95,28 @@ test "the truck waits short of a low bridge until it's checked" {
   var drive = under_way(1, [low_bridge()])
   expect drive.escort(0, :reached, 1) == :check_bridge(1)
   expect drive.truck(:reached, 1) == :hold(:bridge_not_checked)
-  expect drive.escort(0, :cleared, 1) == :lead and drive.truck_order() == :proceed
+  expect drive.escort(0, :cleared, 1) fails :wrong_headroom
+  expect drive.measure(0, 1, 480) == :check_bridge(1)
+  expect drive.truck(:cleared, 1) fails :truck_is_held
+  expect drive.truck_order() == :hold(:bridge_too_low)
+  expect drive.measure(0, 1, 481) == :lead and drive.truck_order() == :proceed
+}
+
+test "a bridge that's too low keeps the truck in its bay, even after a release" {
+  var drive = Drive(plan_through(1, [bay(), low_bridge()]))
+  _ = drive.ask()
+  _ = drive.escort(0, :reached, 2)
+  _ = drive.measure(0, 2, 450)
+  expect drive.truck_order() == :hold(:bridge_too_low)
+}
+
+test "a bridge that's too low doesn't stop the truck at an earlier junction" {
+  var drive = under_way(2, [junction(1), low_bridge()])
+  _ = drive.escort(0, :reached, 1)
+  expect drive.measure(0, 1, 450) fails :wrong_headroom
+  _ = drive.escort(1, :reached, 2)
+  _ = drive.measure(1, 2, 450)
+  expect drive.truck(:reached, 1) == :proceed
 }
 
 test "the truck can't skip a point, or leave a bay without a release" {

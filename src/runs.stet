@@ -73,7 +73,9 @@ fn refused(refusal: Refusal) -> error.Error {
     :not_released => "the truck hasn't been released, or its release has lapsed"
     :truck_is_held => "the truck is being held"
     :not_in_bay => "the truck isn't waiting in a bay"
+    :wrong_headroom =>
+      "give headroom_cm when you clear a bridge that you're checking, and only then"
   }
 
-  error.conflict(reason, code: "{refusal}")
+  error.new(if refusal is :wrong_headroom { 400 } else { 409 }, reason, code: "{refusal}")
 }

@@ -21,7 +21,7 @@ pub fn plan_through(escorts: EscortCount, between: [Point]) -> Plan {
   var route: List<Point> = [Point { ..bay(), minutes: 0 }]
   route.extend(between)
   route.push(bay())
-  Plan { name: "Transformer", escorts, route, forbidden: london([]) }
+  Plan { name: "Transformer", escorts, load_height_cm: 480, route, forbidden: london([]) }
 }
 
 pub type Few = Int where 1 <= it <= 3

@@ -63,3 +63,8 @@ pub fn Team.pull_out(self, bay: Int) {
   expect order_in(@ask_release()) == "leave {bay}"
   expect @cleared(@truck, bay) == "drive_to {bay + 1}"
 }
+
+pub fn Team.measured(self, escort: TestClient, point: Int, headroom_cm: Int) -> Text {
+  body = json.object().put("point", point).put("status", "cleared").put("headroom_cm", headroom_cm)
+  order_in(escort.post("{@path}/reports", body.finish()))
+}

@@ -34,6 +34,7 @@ fn main() {
   _ = api.post_json<NewRun>("/runs", json.encode(Plan {
     name: "Short",
     escorts: 0,
+    load_height_cm: 480,
     route,
     forbidden: Hours { time_zone: "UTC" },
   }))
