@@ -5,6 +5,7 @@ import server/http
 import server/private_rows { Private, Reader }
 import server/saved_state { Tx }
 import ./crew { Crew, Vehicle }
+import ./log { Entry, Timing }
 import ./plan { Plan }
 import ./progress { Progress }
 import ./state { State }
@@ -35,6 +36,11 @@ fn admit(state: State, member: Str, run: Str) -> Viewer {
 }
 
 pub fn Viewer.run(self) -> Str { @reader.owner }
+
+pub fn Viewer.name(self) -> Text {
+  @crew.drivers.first_where(driver => driver.member == @member)?.name else @crew.planner_name
+}
+
 pub fn Viewer.vehicle(self) -> Vehicle? { @crew.vehicle_of(@member) }
 
 pub fn Viewer.own_vehicle(self) -> Vehicle {
@@ -48,6 +54,8 @@ pub fn Viewer.require_truck(self) {
 }
 
 pub fn Viewer.progress(self, state: State) -> Progress { @open(state.progress.get(@run())) }
+pub fn Viewer.timing(self, state: State) -> Timing { @open(state.timings.get(@run())) }
+pub fn Viewer.entry(self, stored: Private<Entry>) -> Entry { @open(stored) }
 pub fn Viewer.plan(self, state: State) -> Plan { @open(state.plans.get(@run())) }
 
 fn Viewer.open<T: Copy>(self, row: Private<T>?) -> T {

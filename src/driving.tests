@@ -94,3 +94,18 @@ test "drivers who report at the same time are all counted, and each only once" {
     expect team.order(team.truck) == "proceed 1"
   })
 }
+
+// This runs many times, with a crash, a power loss, a full disk or a failed sync at each write.
+test "whatever fails, a report that was answered is kept, and a retry isn't taken for another" {
+  with_server(() => {
+    team = set_up_run("ann", plan_through(2, [junction(2)]))
+    drivers = team.escorts.map(escort => escort.with_header("idempotency-key", "k"))
+    replies = simulate(() => tasks.map_index(2, i => team.report(drivers[i], "reached", 1)))
+    for i, reply in replies {
+      if reply.end is :status(200) { expect team.order(team.escorts[i]) == "hold_junction 1" }
+    }
+
+    for driver in drivers { expect team.reached(driver, 1) == "hold_junction 1" }
+    expect team.events() == "reached 1, reached 1"
+  })
+}

@@ -64,14 +64,14 @@ test "only the planner names drivers, and each drives one vehicle" with scenario
 // One customer is a planner and the drivers of their run. The next two tests find each route by
 // themselves. If they can't make a request work, send that route one here.
 fn set_up_customer(name: Str) -> Customer {
-  team = set_up_run(name, plan_through(2, [junction(1), passing_place(), low_bridge()]))
+  team = set_up_run(name, plan_through(3, [junction(1), passing_place(), low_bridge()]))
   _ = team.reached(team.escorts[0], 1)
   _ = team.reached(team.escorts[1], 3)
   _ = team.measured(team.escorts[1], 3, 500)
-  dismissal = team.planner.new_request("DELETE", "{team.path}/drivers/escort-2", "")
+  dismissal = team.planner.new_request("DELETE", "{team.path}/drivers/escort-3", "")
   Customer {
-    people: [team.planner, team.truck, team.escorts[0]],
-    leavers: [(team.escorts[1], dismissal)],
+    people: [team.planner, team.truck, team.escorts[0], team.escorts[1]],
+    leavers: [(team.escorts[2], dismissal)],
   }
 }
 

@@ -6,6 +6,7 @@ import server/private_rows { Private }
 import server/verbs { Verbs }
 import ./access
 import ./crew { Crew, Driver, Vehicle }
+import ./log { Timing }
 import ./plan { Flaw, Plan, max_points }
 import ./progress { Progress }
 import ./state { database }
@@ -34,6 +35,7 @@ fn create(caller: SignedIn<Text>, request: Request, plan: Plan) -> Response {
     state.crews.insert(id, Crew { planner: tx.user_id, planner_name: planner.name })
     state.plans.insert(id, Private(id, plan))
     state.progress.insert(id, Private(id, start))
+    state.timings.insert(id, Private(id, Timing {}))
     Created(NewRun { id }).respond()
   })
 }

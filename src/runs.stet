@@ -1,11 +1,13 @@
 // What a run's crew can look up, and the one way in which a run is moved on.
 import error
+import format
 import json { Json }
 import server/http { Request, SignedIn }
 import server/private_rows { Private }
 import server/verbs { Verbs }
 import ./access { Viewer }
 import ./crew
+import ./log { Entry, Event, Leg }
 import ./order_view { OrderView }
 import ./plan { Plan }
 import ./progress { Command, Refusal }
@@ -15,6 +17,7 @@ pub fn add_routes(edit router: http.Router<Text>) {
   router.read("GET /runs", list)
   router.read("GET /runs/:id", show)
   router.read("GET /runs/:id/plan", show_plan)
+  router.read("GET /runs/:id/log", show_log)
 }
 
 type PageSize = Int where 1 <= it <= 200
@@ -39,7 +42,7 @@ fn list(caller: SignedIn<Text>, request: Request, paging: Paging) -> RunPage {
 }
 
 data VehicleView is Json { vehicle: Text, driver: Text?, order: OrderView, posts: List<Size>? }
-data RunView is Json { name: Text, vehicles: List<VehicleView> }
+data RunView is Json { name: Text, leg: Leg?, vehicles: List<VehicleView> }
 
 fn show(caller: SignedIn<Text>, request: Request, id: Str) -> RunView {
   now = Clock.now()
@@ -53,7 +56,7 @@ fn show(caller: SignedIn<Text>, request: Request, id: Str) -> RunView {
       posts: if vehicle is :escort(number) { progress.escorts[number].posts } else { none },
     })
 
-    RunView { name: plan.name, vehicles }
+    RunView { name: plan.name, leg: viewer.timing(state).leg, vehicles }
   })
 }
 
@@ -61,10 +64,36 @@ fn show_plan(caller: SignedIn<Text>, request: Request, id: Str) -> Plan {
   database.read(request, state => access.viewer_for(state, caller, id).plan(state))
 }
 
+data LogQuery is http.Query { event: List<log.Kind> = [], from: Text = "", limit: PageSize = 50 }
+data EntryView is Json { number: Int, at: Moment, by: Text, event: format.Flat<Event> }
+data LogPage is Json { entries: List<EntryView>, next: Text? }
+
+fn show_log(caller: SignedIn<Text>, request: Request, id: Str, query: LogQuery) -> LogPage {
+  database.read(request, state => {
+    viewer = access.viewer_for(state, caller, id)
+    page = state.entries.all().under(id).page(query.from, query.limit, ((_, number), stored) => {
+      Entry { at, by, event } = viewer.entry(stored)
+      if not query.event.is_empty() and not query.event.has(event.event) { return none }
+      some(EntryView { number, at, by, event: format.Flat(event) })
+    })
+
+    LogPage { entries: page.items, next: page.next }
+  })
+}
+
+// Saves what a command does together with its entries in the log.
 pub fn apply(edit state: State, viewer: Viewer, command: Command, now: Moment) {
-  var progress = viewer.progress(state)
-  progress.apply(viewer.plan(state), command, now) catch refusal { fail refused(refusal) }
-  state.progress.put(viewer.run(), Private(viewer.run(), progress))
+  (run, plan, before) = (viewer.run(), viewer.plan(state), viewer.progress(state))
+  var after = copy before, timing = viewer.timing(state)
+  after.apply(plan, command, now) catch refusal { fail refused(refusal) }
+
+  for event in timing.record(plan, before, command, after, now) {
+    entry = Entry { at: now, by: viewer.name(), event }
+    state.entries.insert((run, state.entries.count_under(run)), Private(run, entry))
+  }
+
+  state.progress.put(run, Private(run, after))
+  state.timings.put(run, Private(run, timing))
 }
 
 fn refused(refusal: Refusal) -> error.Error {

@@ -68,3 +68,13 @@ pub fn Team.measured(self, escort: TestClient, point: Int, headroom_cm: Int) -> 
   body = json.object().put("point", point).put("status", "cleared").put("headroom_cm", headroom_cm)
   order_in(escort.post("{@path}/reports", body.finish()))
 }
+
+// The log in short, as in "released 0, cleared 0".
+pub fn Team.events(self) -> Text {
+  log = @planner.get("{@path}/log?limit=200")
+  words = List.filled_by(log.int_at("entries.size"), i => {
+    "{log.text_at("entries.{i}.event")} {log.int_at("entries.{i}.point")}"
+  })
+
+  words.join(", ")
+}

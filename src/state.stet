@@ -3,6 +3,7 @@ import server/private_rows { Private }
 import server/saved_state { Tx }
 import server/store
 import ./crew { Crew }
+import ./log { Entry, Timing }
 import ./plan { Plan }
 import ./progress { Progress }
 
@@ -18,11 +19,14 @@ pub CrewIndexes is store.Indexes<Text, Crew> {
   }
 }
 
-// Each table's key is a run's id, which is also the owner of that run's Private rows.
+// Each table's key is a run's id, or begins with one. That's also the owner of that run's Private
+// rows.
 pub type State {
   pub crews: store.Table<Text, Crew, store.InMemory, CrewIndexes> = store.Table(),
   pub plans: store.Table<Text, Private<Plan>> = store.Table(),
   pub progress: store.Table<Text, Private<Progress>> = store.Table(),
+  pub timings: store.Table<Text, Private<Timing>> = store.Table(),
+  pub entries: store.Table<(Text, Int), Private<Entry>> = store.Table(),  // numbered from 0
 }
 
 pub State is store.Tables
@@ -34,7 +38,7 @@ pub State is saved_state.Stored {
 
   fn rules(before: State, after: State, edit tx: Tx) {
     // A new table won't compile until it's listed here.
-    State { crews, plans, progress } = after
+    State { crews, plans, progress, timings: _, entries } = after
 
     only_planner = crews.all_old_rows(before.crews, crew => crew.planner == tx.user_id)
       and crews.all_new_values(before.crews, crew => crew.planner, id => id == tx.user_id)
@@ -48,6 +52,9 @@ pub State is saved_state.Stored {
     })
 
     tx.guard_rule("only a run's crew moves it on", only_crew)
+
+    only_grows = entries.all_changes(before.entries, (_, was, _) => was is none)
+    tx.guard_rule("a run's log only grows", only_grows)
 
     tx.guard_rule(
       "a planner has a limited number of runs",

@@ -11,8 +11,13 @@ fn is_allowed(user_id: Str, make_edit: fn(edit State)) -> Bool {
   tx.broken_rule is none
 }
 
+fn entry(run: Str, event: log.Kind) -> Private<Entry> {
+  Private(run, Entry { at: Moment.epoch(), by: "Ann", event: log.Event { event, point: 0 } })
+}
+
 fn add_run(edit state: State, id: Str) {
   state.crews.insert(id, Crew { planner: "ann", planner_name: "Ann" })
+  state.entries.insert((id, 0), entry(id, :held))
   state.plans.insert(id, Private(id, plan_through(1, [])))
 }
 
@@ -41,4 +46,10 @@ test "only a run's crew moves it on" {
   start = Private("run", Progress(plan_through(1, [])))
   expect is_allowed("ann", state => state.progress.put("run", start))
   expect not is_allowed("bo", state => state.progress.put("run", start))
+}
+
+test "a run's log only grows" {
+  expect is_allowed("ann", state => state.entries.put(("run", 1), entry("run", :late)))
+  expect not is_allowed("ann", state => state.entries.put(("run", 0), entry("run", :late)))
+  expect not is_allowed("ann", state => state.entries.remove(("run", 0)))
 }

@@ -1,0 +1,143 @@
+// What a run's log says about each change: the report itself, and any hold or delay that it shows.
+import json { Json }
+import ./hours
+import ./orders { Hold }
+import ./plan { Plan }
+import ./progress { Command, Progress }
+
+pub type Kind =
+  | reached
+  | cleared
+  | left_post  // an escort left its junction before the truck had crossed
+  | measured
+  | released
+  | held
+  | hold_ended
+  | late     // the truck reached a bay after it was due
+  | overran  // it reached a bay after forbidden hours had begun
+
+pub data Event is Json {
+  event: Kind,
+  point: Int,
+  vehicle: Text? = none,
+  reason: Hold? = none,
+  seconds: Int? = none,
+  headroom_cm: Int? = none,
+}
+
+// `by` is the name of whoever's request led to it.
+pub data Entry { at: Moment, by: Text, event: Event }
+
+// The leg that the truck is on, as it looked when it left the bay.
+pub data Leg is Json { to: Int, due: Moment, forbidden_from: Moment? }
+
+pub data OpenHold { point: Int, reason: Hold, since: Moment }
+
+// What has begun and not yet ended. No order depends on it.
+pub data Timing { leg: Leg? = none, hold: OpenHold? = none }
+
+// Returns the events to log for a command that took the run from `before` to `after`.
+pub fn Timing.record(
+  edit self,
+  plan: Plan,
+  before: Progress,
+  command: Command,
+  after: Progress,
+  now: Moment,
+) -> List<Event> {
+  var events = List<Event>()
+  if own_event(plan, before, command, after) is some(event) { events.push(event) }
+  events.append(@time_leg(plan, before, after, now))
+  events.append(@time_hold(plan, command, after, now))
+  events
+}
+
+fn own_event(plan: Plan, before: Progress, command: Command, after: Progress) -> Event? {
+  match command {
+    :ask_release => if after.stage is :released(_) {
+      Event { event: :released, point: after.point }
+    } else {
+      none
+    }
+    :report(vehicle, report) => {
+      was_holding =
+        vehicle is :escort(number) and orders.for_escort(plan, before, number) is :hold_junction(_)
+      event: Kind = match report.status {
+        :reached => :reached
+        :cleared if was_holding => :left_post
+        :cleared if report.headroom_cm is not none => :measured
+        :cleared => :cleared
+      }
+
+      Event {
+        event,
+        point: report.point,
+        vehicle: vehicle.label(),
+        headroom_cm: report.headroom_cm,
+      }
+    }
+  }
+}
+
+fn Timing.time_leg(
+  edit self,
+  plan: Plan,
+  before: Progress,
+  after: Progress,
+  now: Moment,
+) -> List<Event> {
+  if after.point > before.point and plan.route[before.point].kind is :bay {
+    @leg = Leg {
+      to: plan.next_bay(before.point),
+      due: now + orders.trip(plan, before),
+      forbidden_from: hours.next_forbidden(plan.forbidden.periods(now), now),
+    }
+  }
+
+  leg = @leg else return []
+  if after.point != leg.to or after.stage is :driving { return [] }
+
+  var events = List<Event>()
+  if now > leg.due {
+    events.push(Event { event: :late, point: leg.to, seconds: (now - leg.due).seconds() })
+  }
+
+  if leg.forbidden_from is some(from) and now > from {
+    events.push(Event { event: :overran, point: leg.to, seconds: (now - from).seconds() })
+  }
+
+  @leg = none
+  events
+}
+
+fn Timing.time_hold(
+  edit self,
+  plan: Plan,
+  command: Command,
+  after: Progress,
+  now: Moment,
+) -> List<Event> {
+  // A truck that's resting in a bay isn't being held up until it asks to leave.
+  wants_to_go =
+    plan.route[after.point].kind is not :bay or command is :ask_release or @hold is not none
+  reason: Hold? = if wants_to_go and orders.for_truck(plan, after, now) is :hold(why) {
+    why
+  } else {
+    none
+  }
+
+  if reason == @hold?.reason { return [] }
+
+  var events = List<Event>()
+  if @hold.take() is some(ended) {
+    seconds = (now - ended.since).seconds()
+    events.push(Event { event: :hold_ended, point: ended.point, reason: ended.reason, seconds })
+  }
+
+  if reason is some(begun) {
+    @hold = OpenHold { point: after.point, reason: begun, since: now }
+    events.push(Event { event: :held, point: after.point, reason })
+  }
+
+  events
+}

@@ -1,0 +1,63 @@
+import server/scenarios { move_clock }
+import ./samples { curfew, junction, london, plan_through }
+import ./scenes { Team, set_up_run, with_server }
+
+with scenarios
+
+test "the log has each report, and how long the truck was held at a junction" {
+  with_server(() => {
+    team = set_up_run("ann", plan_through(1, [junction(1)]))
+    team.pull_out(0)
+    _ = team.reached(team.escorts[0], 1)
+    _ = team.cleared(team.escorts[0], 1)
+    _ = team.reached(team.truck, 1)
+    move_clock(4m)
+    _ = team.reached(team.escorts[0], 1)
+    _ = team.cleared(team.truck, 1)
+    _ = team.reached(team.truck, 2)
+
+    expect team.events()
+      == "released 0, cleared 0, reached 1, left_post 1, reached 1, held 1, "
+        + "reached 1, hold_ended 1, cleared 1, reached 2"
+
+    ended = team.planner.get("{team.path}/log?event=hold_ended")
+    expect ended.int_at("entries.size") == 1 and ended.int_at("entries.0.seconds") == 240
+    expect ended.text_at("entries.0.reason") == "escorts_not_posted"
+    expect ended.text_at("entries.0.by") == "ann-escort-1"
+  })
+}
+
+test "a hold in a bay is logged once, from the first request to leave" {
+  with_server(() => {
+    forbidden = london([curfew([:mon], "08:00", "11:00")])
+    team = set_up_run("ann", Plan { ..plan_through(1, [junction(1)]), forbidden })
+    _ = team.reached(team.escorts[0], 1)
+    for _ in 0..2 {
+      move_clock(30m)
+      _ = team.ask_release()
+    }
+
+    move_clock(1h)
+    _ = team.ask_release()
+    expect team.events() == "reached 1, held 0, released 0, hold_ended 0"
+    expect team.truck.get("{team.path}/log").int_at("entries.3.seconds") == 90 * 60
+  })
+}
+
+test "a late truck is guided on to its bay, and the log says how late it was" {
+  with_server(() => {
+    forbidden = london([curfew([:mon], "09:30", "11:00")])
+    team = set_up_run("ann", Plan { ..plan_through(0, []), forbidden })
+    team.pull_out(0)
+    expect team.planner.get(team.path).is_time_near("leg.due", 10m)
+
+    move_clock(45m)
+    expect team.reached(team.truck, 1) == "stand_down"
+    expect team.events() == "released 0, cleared 0, reached 1, late 1, overran 1"
+
+    page = team.planner.get("{team.path}/log?limit=4")
+    rest = team.planner.get("{team.path}/log?from={page.text_at("next")}")
+    expect page.int_at("entries.3.seconds") == 35 * 60
+    expect rest.int_at("entries.0.seconds") / 60 == 15
+  })
+}
