@@ -1,12 +1,12 @@
-// The drivers' routes. Each answers with the caller's order.
+// The drivers' routes.
 import error
 import json { Json }
-import server/http { Request, SignedIn }
+import server/http { Request, Response, SignedIn }
 import server/verbs { Verbs }
 import ./access { Viewer }
 import ./order_view { OrderView }
-import ./plan { Centimeters }
-import ./progress { Command, Report, Status }
+import ./plan { Centimeters, Minutes }
+import ./progress { Command, Delay, Note, Report, Status }
 import ./runs
 import ./state { database }
 
@@ -14,6 +14,7 @@ pub fn add_routes(edit router: http.Router<Text>) {
   router.read("GET /runs/:id/order", current_order)
   router.write("POST /runs/:id/reports", report)
   router.write("POST /runs/:id/release", ask_release)
+  router.write("POST /runs/:id/delays", report_delay)
 }
 
 fn current_order(caller: SignedIn<Text>, request: Request, id: Str) -> OrderView {
@@ -35,6 +36,17 @@ fn ask_release(caller: SignedIn<Text>, request: Request, id: Str) -> OrderView {
   send(caller, request, id, viewer => {
     viewer.require_truck()
     :ask_release
+  })
+}
+
+data NewDelay is Json { point: Size, minutes: Minutes, note: Note }
+
+// The planner may report one too.
+fn report_delay(caller: SignedIn<Text>, request: Request, id: Str, new: NewDelay) -> Response {
+  command: Command = :delay(Delay { point: new.point, minutes: new.minutes }, new.note)
+  database.write(request, caller, (state, tx) => {
+    runs.apply(edit state, access.writer_for(state, tx, id), command, tx.now)
+    http.empty(204)
   })
 }
 

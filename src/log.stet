@@ -13,6 +13,7 @@ pub type Kind =
   | released
   | held
   | hold_ended
+  | delay    // as someone reported it
   | late     // the truck reached a bay after it was due
   | overran  // it reached a bay after forbidden hours had begun
 
@@ -23,6 +24,7 @@ pub data Event is Json {
   reason: Hold? = none,
   seconds: Int? = none,
   headroom_cm: Int? = none,
+  note: Text? = none,
 }
 
 // `by` is the name of whoever's request led to it.
@@ -58,6 +60,12 @@ fn own_event(plan: Plan, before: Progress, command: Command, after: Progress) ->
       Event { event: :released, point: after.point }
     } else {
       none
+    }
+    :delay(delay, note) => Event {
+      event: :delay,
+      point: delay.point,
+      seconds: delay.minutes * 60,
+      note,
     }
     :report(vehicle, report) => {
       was_holding =

@@ -61,3 +61,15 @@ test "a late truck is guided on to its bay, and the log says how late it was" {
     expect rest.int_at("entries.0.seconds") / 60 == 15
   })
 }
+
+test "a reported delay is logged, and can hold the truck" {
+  with_server(() => {
+    forbidden = london([curfew([:mon], "09:30", "11:00")])
+    team = set_up_run("ann", Plan { ..plan_through(1, []), forbidden })
+    delay = `{"point":1,"minutes":25,"note":"roadworks"}`
+    expect team.escorts[0].post("{team.path}/delays", delay).status() == 204
+    _ = team.ask_release()
+    expect team.events() == "delay 1, held 0"
+    expect team.planner.get("{team.path}/log").text_at("entries.0.note") == "roadworks"
+  })
+}

@@ -59,8 +59,13 @@ pub fn hold(plan: Plan, progress: Progress, now: Moment) -> Hold? {
   }
 }
 
-// The estimated time from the truck's bay to the next.
-pub fn trip(plan: Plan, progress: Progress) -> Trip { 1m * plan.leg_minutes(progress.point) }
+// The estimated time from the truck's bay to the next, with the delays that are known on the way.
+pub fn trip(plan: Plan, progress: Progress) -> Trip {
+  (bay, next_bay) = (progress.point, plan.next_bay(progress.point))
+  delayed =
+    progress.delays.sum(delay => if bay < delay.point <= next_bay { delay.minutes } else { 0 })
+  1m * (plan.leg_minutes(bay) + delayed)
+}
 
 // The last moment at which the truck can leave its bay, and reach the next before travel is
 // forbidden. Returns none if no forbidden hours are in sight.

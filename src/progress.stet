@@ -2,7 +2,7 @@
 import server/store
 import ./crew { Vehicle }
 import ./orders
-import ./plan { Centimeters, Plan }
+import ./plan { Centimeters, Minutes, Plan, max_leg_minutes }
 import ./rota
 
 pub type TruckStage =
@@ -29,11 +29,17 @@ pub fn Escort.has_to_overtake(self) -> Bool {
   @stage is :reopening(_) | :behind and not @posts.is_empty()
 }
 
+pub type Note = Text where 1 <= it.char_count() <= 300
+
+// The road that leads to this point takes that much longer than was planned.
+pub data Delay { point: Size, minutes: Minutes }
+
 pub type Progress {
   pub readonly point: Size = 0,  // the truck's
   pub readonly stage: TruckStage = :standing,
   pub readonly escorts: List<Escort>,
   pub readonly checked_bridges: List<Size> = [],
+  pub readonly delays: List<Delay> = [],  // the latest for each point
 }
 
 pub Progress is store.Row
@@ -52,9 +58,16 @@ pub type Status = reached | cleared
 // An escort gives the headroom that it measured when it clears a bridge.
 pub data Report { point: Size, status: Status, headroom_cm: Centimeters? = none }
 
-pub type Command = report(Vehicle, Report) | ask_release
+pub type Command = report(Vehicle, Report) | ask_release | delay(Delay, Note)
 
-pub type Refusal = out_of_turn | not_released | truck_is_held | not_in_bay | wrong_headroom
+pub type Refusal =
+  | out_of_turn
+  | not_released
+  | truck_is_held
+  | not_in_bay
+  | wrong_headroom
+  | no_such_point
+  | too_much_delay
 
 // After a Refusal, the Progress is as it was.
 pub fn Progress.apply(edit self, plan: Plan, command: Command, now: Moment) {
@@ -62,6 +75,7 @@ pub fn Progress.apply(edit self, plan: Plan, command: Command, now: Moment) {
     :report(:truck, report) => @move_truck(plan, report, now)
     :report(:escort(escort), report) => @move_escort(plan, escort, report)
     :ask_release => @ask_release(plan, now)
+    :delay(delay, _) => @expect_delay(plan, delay)
   }
 
   is_at_junction = plan.route[@point].kind is :junction
@@ -74,6 +88,17 @@ fn Progress.ask_release(edit self, plan: Plan, now: Moment) {
   }
 
   @stage = if orders.hold(plan, self, now) is none { :released(now) } else { :standing }
+}
+
+// Only a delay beyond the truck's point can bear on a release, so the others aren't kept.
+fn Progress.expect_delay(edit self, plan: Plan, delay: Delay) {
+  if not 0 < delay.point < plan.route.size { fail Refusal.no_such_point }
+  if delay.point <= @point { return }
+
+  var delays = @delays.filter(other => other.point > @point and other.point != delay.point)
+  delays.push(delay)
+  if delays.sum(each => each.minutes) > max_leg_minutes { fail Refusal.too_much_delay }
+  @delays = delays
 }
 
 fn Progress.move_truck(edit self, plan: Plan, report: Report, now: Moment) {

@@ -32,6 +32,11 @@ fn Drive.measure(edit self, escort: Size, point: Size, headroom_cm: Centimeters)
   @escort_order(escort)
 }
 
+fn Drive.delay(edit self, point: Size, minutes: Minutes) -> TruckOrder {
+  @send(:delay(Delay { point, minutes }, "roadworks"))
+  @truck_order()
+}
+
 fn Drive.ask(edit self) -> TruckOrder {
   @send(:ask_release)
   @truck_order()
@@ -149,4 +154,27 @@ test "a release lapses as soon as the leg no longer fits" {
   drive.now = monday() + 1h
   expect drive.truck_order() == :ask_release
   expect drive.ask() == :leave(monday() + 70m)
+}
+
+test "a delay counts toward the leg that it's on, until a later report replaces it" {
+  forbidden = london([curfew([:mon], "09:30", "10:00")])
+  var drive = Drive(Plan { ..plan_through(0, [passing_place(), bay()]), forbidden })
+  expect drive.ask() == :leave(monday() + 10m)
+  expect drive.delay(3, 60) == :leave(monday() + 10m)
+  expect drive.delay(1, 6) == :leave(monday() + 4m)
+  expect drive.delay(2, 5) == :hold(:forbidden_hours)
+  expect drive.delay(1, 0) == :leave(monday() + 5m)
+
+  _ = drive.truck(:cleared, 0)
+  _ = drive.truck(:reached, 1)
+  _ = drive.truck(:cleared, 1)
+  expect drive.truck(:reached, 2) == :hold(:forbidden_hours)
+}
+
+test "delays are on the route, and those ahead add up to at most a day" {
+  var drive = under_way(0, [bay(), bay()])
+  expect drive.delay(each(0, 4), 5) fails :no_such_point
+  _ = drive.delay(1, 1_440)
+  _ = drive.delay(2, 1_440)
+  expect drive.delay(3, 1) fails :too_much_delay
 }

@@ -102,9 +102,15 @@ fn refused(refusal: Refusal) -> error.Error {
     :not_released => "the truck hasn't been released, or its release has lapsed"
     :truck_is_held => "the truck is being held"
     :not_in_bay => "the truck isn't waiting in a bay"
+    :no_such_point => "a delay is on the way to one of the route's points, after the first"
+    :too_much_delay => "the delays ahead of the truck would add up to more than a day"
     :wrong_headroom =>
       "give headroom_cm when you clear a bridge that you're checking, and only then"
   }
 
-  error.new(if refusal is :wrong_headroom { 400 } else { 409 }, reason, code: "{refusal}")
+  error.new(
+    if refusal is :wrong_headroom | :no_such_point { 400 } else { 409 },
+    reason,
+    code: "{refusal}",
+  )
 }
