@@ -16,6 +16,9 @@ pub type Kind =
   | delay    // as someone reported it
   | late     // the truck reached a bay after it was due
   | overran  // it reached a bay after forbidden hours had begun
+  | planner_hold
+  | planner_hold_lifted
+  | canceled
 
 pub data Event is Json {
   event: Kind,
@@ -67,6 +70,13 @@ fn own_event(plan: Plan, before: Progress, command: Command, after: Progress) ->
       seconds: delay.minutes * 60,
       note,
     }
+    :hold(note) => Event { event: :planner_hold, point: after.point, note }
+    :lift_hold if before.is_held_by_planner => Event {
+      event: :planner_hold_lifted,
+      point: after.point,
+    }
+    :lift_hold => none
+    :cancel(note) => Event { event: :canceled, point: after.point, note }
     :report(vehicle, report) => {
       was_holding =
         vehicle is :escort(number) and orders.for_escort(plan, before, number) is :hold_junction(_)
@@ -102,6 +112,7 @@ fn Timing.time_leg(
     }
   }
 
+  if after.is_canceled { @leg = none }
   leg = @leg else return []
   if after.point != leg.to or after.stage is :driving { return [] }
 

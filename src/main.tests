@@ -68,6 +68,7 @@ fn set_up_customer(name: Str) -> Customer {
   _ = team.reached(team.escorts[0], 1)
   _ = team.reached(team.escorts[1], 3)
   _ = team.measured(team.escorts[1], 3, 500)
+  _ = team.planner.put("{team.path}/hold", json.object().put("note", "{name}'s reason").finish())
   dismissal = team.planner.new_request("DELETE", "{team.path}/drivers/escort-3", "")
   Customer {
     people: [team.planner, team.truck, team.escorts[0], team.escorts[1]],

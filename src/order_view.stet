@@ -49,12 +49,13 @@ fn of_truck(plan: Plan, progress: Progress, now: Moment) -> OrderView {
       leave_by,
     }
     :proceed => about(plan, at, "proceed", "Go ahead, and report when you're clear of it.")
-    :stand_down => stand_down()
+    :stand_down => stand_down(progress)
   }
 }
 
 table hold_text(reason: Hold) -> Str {
   :forbidden_hours    => "Stay in the bay. The next leg would run into forbidden hours."
+  :planner            => "Stay in the bay. The planner is holding the run."
   :escorts_not_posted => "Do not enter. The escorts aren't all at their posts."
   :bridge_not_checked => "Stop short of the bridge. It hasn't been checked."
   :bridge_too_low     => "Stay where you are. A bridge ahead is too low for the load."
@@ -80,7 +81,7 @@ fn of_escort(plan: Plan, progress: Progress, number: Size) -> OrderView {
       order: "lead",
       text: "You have no more posts. Stay in front of the truck.",
     }
-    :stand_down => stand_down()
+    :stand_down => stand_down(progress)
   }
 }
 
@@ -89,4 +90,12 @@ fn about(plan: Plan, point: Size, order: Str, words: Str) -> OrderView {
   OrderView { order, point, place, text: "{place}: {words}" }
 }
 
-fn stand_down() -> OrderView { OrderView { order: "stand_down", text: "The run is over." } }
+fn stand_down(progress: Progress) -> OrderView {
+  text = if progress.is_canceled {
+    "The run is canceled. Stop safely, and call the planner."
+  } else {
+    "The truck has arrived."
+  }
+
+  OrderView { order: "stand_down", text }
+}

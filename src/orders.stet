@@ -9,6 +9,7 @@ pub const release_lasts = 10m
 
 pub type Hold =
   | forbidden_hours
+  | planner
   | escorts_not_posted
   | bridge_not_checked
   | bridge_too_low
@@ -24,8 +25,8 @@ pub type TruckOrder =
   | stand_down
 
 pub fn for_truck(plan: Plan, progress: Progress, now: Moment) -> TruckOrder {
+  if progress.is_over(plan) { return :stand_down }
   if progress.stage is :driving { return :drive_to }
-  if progress.has_arrived(plan) { return :stand_down }
   if hold(plan, progress, now) is some(reason) { return :hold(reason) }
   if plan.route[progress.point].kind is not :bay { return :proceed }
 
@@ -54,6 +55,7 @@ pub fn hold(plan: Plan, progress: Progress, now: Moment) -> Hold? {
     :junction if progress.escorts.count(escort => escort.is_posted_at(at)) < point.escorts =>
       :escorts_not_posted
     :low_bridge if not progress.checked_bridges.has(at) => :bridge_not_checked
+    :bay if progress.is_held_by_planner => :planner
     :bay if last_start(plan, progress, now) is some(last) and last < now => :forbidden_hours
     :junction | :low_bridge | :bay | :passing_place => none
   }
@@ -94,6 +96,7 @@ pub fn EscortOrder.point(self) -> Size? {
 
 pub fn for_escort(plan: Plan, progress: Progress, number: Size) -> EscortOrder {
   escort = progress.escorts[number]
+  if progress.is_canceled { return :stand_down }
   if escort.stage is :reopening(junction) { return :reopen_junction(junction) }
   if progress.has_arrived(plan) { return :stand_down }
 

@@ -8,7 +8,8 @@ import ./access
 import ./crew { Crew, Driver, Vehicle }
 import ./log { Timing }
 import ./plan { Flaw, Plan, max_points }
-import ./progress { Progress }
+import ./progress { Command, Note, Progress }
+import ./runs
 import ./state { database }
 
 pub fn add_routes(edit router: http.Router<Text>) {
@@ -16,6 +17,10 @@ pub fn add_routes(edit router: http.Router<Text>) {
   router.with(http.Options { max_body: 1 << 20 }, group => group.write("POST /runs", create))
   router.write("PUT /runs/:id/drivers/:vehicle", assign_driver)
   router.write("DELETE /runs/:id/drivers/:vehicle", remove_driver)
+  router.write("PUT /runs/:id/hold", hold)
+  router.write("DELETE /runs/:id/hold", lift_hold)
+  router.write("POST /runs/:id/cancel", cancel)
+  router.write("DELETE /runs/:id", delete)
 }
 
 data NewRun is Json { id: Text }
@@ -92,4 +97,37 @@ fn remove_driver(caller: SignedIn<Text>, request: Request, id: Str, vehicle: Str
 
 fn vehicle_called(plan: Plan, label: Str) -> Vehicle {
   error.found(crew.vehicles(plan.escorts).first_where(vehicle => vehicle.label() == label))
+}
+
+data Why is Json { note: Note }
+
+fn hold(caller: SignedIn<Text>, request: Request, id: Str, why: Why) -> Response {
+  send(caller, request, id, :hold(why.note))
+}
+
+fn lift_hold(caller: SignedIn<Text>, request: Request, id: Str) -> Response {
+  send(caller, request, id, :lift_hold)
+}
+
+fn cancel(caller: SignedIn<Text>, request: Request, id: Str, why: Why) -> Response {
+  send(caller, request, id, :cancel(why.note))
+}
+
+fn send(caller: SignedIn<Text>, request: Request, id: Str, command: Command) -> Response {
+  database.write(request, caller, (state, tx) => {
+    runs.apply(edit state, access.planner_for(state, tx, id), command, tx.now)
+    http.empty(204)
+  })
+}
+
+fn delete(caller: SignedIn<Text>, request: Request, id: Str) -> Response {
+  database.write(request, caller, (state, tx) => {
+    planner = access.planner_for(state, tx, id)
+    if not planner.progress(state).is_over(planner.plan(state)) {
+      fail error.conflict("the run has to arrive or be canceled first", code: "run_is_active")
+    }
+
+    state.remove_run(id)
+    http.empty(204)
+  })
 }

@@ -40,6 +40,8 @@ pub type Progress {
   pub readonly escorts: List<Escort>,
   pub readonly checked_bridges: List<Size> = [],
   pub readonly delays: List<Delay> = [],  // the latest for each point
+  pub readonly is_held_by_planner: Bool = false,
+  pub readonly is_canceled: Bool = false,
 }
 
 pub Progress is store.Row
@@ -53,12 +55,20 @@ pub fn Progress.has_arrived(self, plan: Plan) -> Bool {
   @point == plan.route.size - 1 and @stage is not :driving
 }
 
+pub fn Progress.is_over(self, plan: Plan) -> Bool { @is_canceled or @has_arrived(plan) }
+
 pub type Status = reached | cleared
 
 // An escort gives the headroom that it measured when it clears a bridge.
 pub data Report { point: Size, status: Status, headroom_cm: Centimeters? = none }
 
-pub type Command = report(Vehicle, Report) | ask_release | delay(Delay, Note)
+pub type Command =
+  | report(Vehicle, Report)
+  | ask_release
+  | delay(Delay, Note)
+  | hold(Note)
+  | lift_hold
+  | cancel(Note)
 
 pub type Refusal =
   | out_of_turn
@@ -68,14 +78,28 @@ pub type Refusal =
   | wrong_headroom
   | no_such_point
   | too_much_delay
+  | truck_in_junction
+  | run_is_over
 
 // After a Refusal, the Progress is as it was.
 pub fn Progress.apply(edit self, plan: Plan, command: Command, now: Moment) {
+  // The last escorts may still be leaving their posts when the truck arrives.
+  if @is_canceled or (@has_arrived(plan) and command is not :report(_, _)) {
+    fail Refusal.run_is_over
+  }
+
   match command {
     :report(:truck, report) => @move_truck(plan, report, now)
     :report(:escort(escort), report) => @move_escort(plan, escort, report)
     :ask_release => @ask_release(plan, now)
     :delay(delay, _) => @expect_delay(plan, delay)
+    :hold(_) => @is_held_by_planner = true
+    :lift_hold => @is_held_by_planner = false
+    :cancel(_) => {
+      // That would call off the escorts who are guarding it.
+      if @stage is :admitted { fail Refusal.truck_in_junction }
+      @is_canceled = true
+    }
   }
 
   is_at_junction = plan.route[@point].kind is :junction
@@ -83,10 +107,7 @@ pub fn Progress.apply(edit self, plan: Plan, command: Command, now: Moment) {
 }
 
 fn Progress.ask_release(edit self, plan: Plan, now: Moment) {
-  if @stage is :driving or plan.route[@point].kind is not :bay or @has_arrived(plan) {
-    fail Refusal.not_in_bay
-  }
-
+  if @stage is :driving or plan.route[@point].kind is not :bay { fail Refusal.not_in_bay }
   @stage = if orders.hold(plan, self, now) is none { :released(now) } else { :standing }
 }
 

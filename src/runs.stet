@@ -13,6 +13,9 @@ import ./plan { Plan }
 import ./progress { Command, Refusal }
 import ./state { State, database }
 
+// The longest route, with every escort at every junction, makes about 35,000.
+pub const max_entries = 50_000
+
 pub fn add_routes(edit router: http.Router<Text>) {
   router.read("GET /runs", list)
   router.read("GET /runs/:id", show)
@@ -42,7 +45,15 @@ fn list(caller: SignedIn<Text>, request: Request, paging: Paging) -> RunPage {
 }
 
 data VehicleView is Json { vehicle: Text, driver: Text?, order: OrderView, posts: List<Size>? }
-data RunView is Json { name: Text, leg: Leg?, vehicles: List<VehicleView> }
+type Status = active | arrived | canceled
+
+data RunView is Json {
+  name: Text,
+  status: Status,
+  is_held_by_planner: Bool,
+  leg: Leg?,
+  vehicles: List<VehicleView>,
+}
 
 fn show(caller: SignedIn<Text>, request: Request, id: Str) -> RunView {
   now = Clock.now()
@@ -56,7 +67,21 @@ fn show(caller: SignedIn<Text>, request: Request, id: Str) -> RunView {
       posts: if vehicle is :escort(number) { progress.escorts[number].posts } else { none },
     })
 
-    RunView { name: plan.name, leg: viewer.timing(state).leg, vehicles }
+    status: Status = if progress.is_canceled {
+      :canceled
+    } else if progress.has_arrived(plan) {
+      :arrived
+    } else {
+      :active
+    }
+
+    RunView {
+      name: plan.name,
+      status,
+      is_held_by_planner: progress.is_held_by_planner,
+      leg: viewer.timing(state).leg,
+      vehicles,
+    }
   })
 }
 
@@ -87,6 +112,11 @@ pub fn apply(edit state: State, viewer: Viewer, command: Command, now: Moment) {
   var after = copy before, timing = viewer.timing(state)
   after.apply(plan, command, now) catch refusal { fail refused(refusal) }
 
+  // A run that has filled its log can still be canceled, and then deleted.
+  if state.entries.count_under(run) >= max_entries and command is not :cancel(_) {
+    fail error.conflict("this run's log is full", code: "log_full")
+  }
+
   for event in timing.record(plan, before, command, after, now) {
     entry = Entry { at: now, by: viewer.name(), event }
     state.entries.insert((run, state.entries.count_under(run)), Private(run, entry))
@@ -102,6 +132,8 @@ fn refused(refusal: Refusal) -> error.Error {
     :not_released => "the truck hasn't been released, or its release has lapsed"
     :truck_is_held => "the truck is being held"
     :not_in_bay => "the truck isn't waiting in a bay"
+    :truck_in_junction => "the truck has been told to enter a junction, and hasn't cleared it"
+    :run_is_over => "the run is over"
     :no_such_point => "a delay is on the way to one of the route's points, after the first"
     :too_much_delay => "the delays ahead of the truck would add up to more than a day"
     :wrong_headroom =>

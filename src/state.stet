@@ -33,6 +33,17 @@ pub State is store.Tables
 
 pub const database = saved_state.Database<State>.new()
 
+pub fn State.remove_run(edit self, run: Str) {
+  // A new table won't compile until it's listed here.
+  State { crews: _, plans: _, progress: _, timings: _, entries: _ } = self
+
+  @crews.remove(run)
+  @plans.remove(run)
+  @progress.remove(run)
+  @timings.remove(run)
+  _ = @entries.remove_range(:under(run))
+}
+
 pub State is saved_state.Stored {
   keeps_members = true
 
@@ -53,13 +64,14 @@ pub State is saved_state.Stored {
 
     tx.guard_rule("only a run's crew moves it on", only_crew)
 
-    only_grows = entries.all_changes(before.entries, (_, was, _) => was is none)
-    tx.guard_rule("a run's log only grows", only_grows)
+    only_grows =
+      entries.all_changes(before.entries, ((run, _), was, _) => was is none or not crews.has(run))
+    tx.guard_rule("a run's log only grows, until the run is deleted", only_grows)
 
     tx.guard_rule(
       "a planner has a limited number of runs",
       crews.count_by(it => it.planner, tx.user_id) <= max_runs_per_planner,
-      message: "You have too many runs.",
+      message: "You have too many runs. Delete one that's over.",
     )
   }
 }

@@ -53,3 +53,11 @@ test "a run's log only grows" {
   expect not is_allowed("ann", state => state.entries.put(("run", 0), entry("run", :late)))
   expect not is_allowed("ann", state => state.entries.remove(("run", 0)))
 }
+
+test "a deleted run leaves no rows, and takes no others with it" {
+  var state = State {}
+  for id in ["run", "run2"] { add_run(edit state, id) }
+  state.remove_run("run")
+  expect state.entries.all().keys() == [("run2", 0)] and state.plans.all().keys() == ["run2"]
+  expect is_allowed("ann", edited => edited.remove_run("run"))
+}
