@@ -15,6 +15,13 @@ pub type Trip = Duration where 0s < it <= 24h * max_trip_days
 // It includes `from`, but not `until`.
 pub data Period { from: Moment, until: Moment } where from < until, "has to end after it begins"
 
+// Whether a trip that begins at `start` is wholly outside every one of the periods.
+pub spec fn avoids(periods: [Period], start: Moment, trip: Duration) -> Bool {
+  every period in periods {
+    start.micros() + trip.micros() <= period.from.micros() or period.until <= start
+  }
+}
+
 pub type Weekday = mon | tue | wed | thu | fri | sat | sun
 pub type Weekdays = List<Weekday> where 1 <= it.size <= 7
 
@@ -30,7 +37,12 @@ pub data Hours is Json { time_zone: Text, weekly: Curfews = [], closures: Closur
 pub fn Hours.has_known_zone(self) -> Bool { tzdata.load(@time_zone) is not none }
 
 // Every forbidden period that can touch a trip which begins within `search_days` of now.
-pub fn Hours.periods(self, now: Moment) -> List<Period> { @closures + @weekly_periods(now) }
+pub fn Hours.periods(self, now: Moment) -> List<Period> {
+  claim every closure in @closures { result.has(closure) }
+  claim every period in @weekly_periods(now) { result.has(period) }
+
+  @closures + @weekly_periods(now)
+}
 
 pub fn Hours.weekly_periods(self, now: Moment) -> List<Period> {
   local = tzdata.load(@time_zone) else panic("a plan's time zone was checked")
@@ -71,6 +83,14 @@ fn days_after(date: Date, days: Int) -> Date {
 
 // When the first period that isn't over begins. That's in the past if it's under way.
 pub fn next_forbidden(periods: [Period], now: Moment) -> Moment? {
+  claim every period in periods {
+    if period.until > now { result is some(from) and from <= period.from }
+  }
+
+  claim if result is some(from) {
+    any period in periods { period.from == from and period.until > now }
+  }
+
   periods.filter(period => period.until > now).map(period => period.from).min()
 }
 

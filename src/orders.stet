@@ -25,6 +25,23 @@ pub type TruckOrder =
   | stand_down
 
 pub fn for_truck(plan: Plan, progress: Progress, now: Moment) -> TruckOrder {
+  // Whenever the truck pulls out, from now to the time that it's given, its trip is clear.
+  claim if result is :leave(leave_by) {
+    now <= leave_by and every start: Moment {
+      if now <= start <= leave_by {
+        hours.avoids(plan.forbidden.periods(now), start, trip(plan, progress))
+      }
+    }
+  }
+
+  // It's only held for forbidden hours if they're really in the way.
+  claim if result is :hold(:forbidden_hours) {
+    not hours.avoids(plan.forbidden.periods(now), now, trip(plan, progress))
+  }
+
+  // There's no other way out of a bay.
+  claim if result is :proceed { plan.route[progress.point].kind is not :bay }
+
   if progress.is_over(plan) { return :stand_down }
   if progress.stage is :driving { return :drive_to }
   if hold(plan, progress, now) is some(reason) { return :hold(reason) }
@@ -33,7 +50,8 @@ pub fn for_truck(plan: Plan, progress: Progress, now: Moment) -> TruckOrder {
   :released(released_at) = progress.stage else return :ask_release
   lapses = released_at + release_lasts
   if now > lapses { return :ask_release }
-  :leave(min(lapses, last_start(plan, progress, now) else lapses))
+  spare = time_to_spare(plan, progress, now) else return :leave(lapses)
+  :leave(min(lapses, now + spare))
 }
 
 // Why a truck that's standing at its point can't go on.
@@ -56,24 +74,35 @@ pub fn hold(plan: Plan, progress: Progress, now: Moment) -> Hold? {
       :escorts_not_posted
     :low_bridge if not progress.checked_bridges.has(at) => :bridge_not_checked
     :bay if progress.is_held_by_planner => :planner
-    :bay if last_start(plan, progress, now) is some(last) and last < now => :forbidden_hours
+    :bay if time_to_spare(plan, progress, now) is some(spare) and spare < 0s => :forbidden_hours
     :junction | :low_bridge | :bay | :passing_place => none
   }
 }
 
 // The estimated time from the truck's bay to the next, with the delays that are known on the way.
 pub fn trip(plan: Plan, progress: Progress) -> Trip {
+  spec from = progress.point
+  claim every to in from + 1..plan.route.size {
+    if plan.is_leg(from, to) {
+      result.micros()
+        == 60_000_000 * (
+          plan.route[from + 1..to + 1].sum(point => point.minutes)
+            + progress.delays.filter(delay => from < delay.point <= to).sum(delay => delay.minutes)
+        )
+    }
+  }
+
   (bay, next_bay) = (progress.point, plan.next_bay(progress.point))
   delayed =
     progress.delays.sum(delay => if bay < delay.point <= next_bay { delay.minutes } else { 0 })
   1m * (plan.leg_minutes(bay) + delayed)
 }
 
-// The last moment at which the truck can leave its bay, and reach the next before travel is
+// How much longer the truck can stay in its bay, and still reach the next before travel is
 // forbidden. Returns none if no forbidden hours are in sight.
-fn last_start(plan: Plan, progress: Progress, now: Moment) -> Moment? {
+fn time_to_spare(plan: Plan, progress: Progress, now: Moment) -> Duration? {
   forbidden_from = try hours.next_forbidden(plan.forbidden.periods(now), now)
-  forbidden_from - trip(plan, progress)
+  forbidden_from - now - trip(plan, progress)
 }
 
 pub type EscortOrder =

@@ -44,7 +44,15 @@ pub type Flaw =
   | leg_never_fits(Int)
 
 // A leg runs from one bay to the next.
+pub spec fn Plan.is_leg(self, from: Int, to: Int) -> Bool {
+  0 <= from < to < @route.size
+    and @route[to].kind is :bay
+    and every at in from + 1..to { @route[at].kind is not :bay }
+}
+
 pub fn Plan.next_bay(self, after: Size) -> Size {
+  claim @is_leg(after, result)
+
   for at in after + 1..@route.size {
     if @route[at].kind is :bay { return at }
   }
