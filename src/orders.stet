@@ -42,6 +42,16 @@ pub fn for_truck(plan: Plan, progress: Progress, now: Moment) -> TruckOrder {
   // There's no other way out of a bay.
   claim if result is :proceed { plan.route[progress.point].kind is not :bay }
 
+  spec at = progress.point
+  claim if result is :proceed and plan.route[at].kind is :junction {
+    progress.escorts.count(escort => escort.stage is :at_post and escort.posts.first() == at)
+      >= plan.route[at].escorts
+  }
+
+  claim if result is :proceed and plan.route[at].kind is :low_bridge {
+    progress.checked_bridges.has(at)
+  }
+
   if progress.is_over(plan) { return :stand_down }
   if progress.stage is :driving { return :drive_to }
   if hold(plan, progress, now) is some(reason) { return :hold(reason) }
@@ -124,6 +134,25 @@ pub fn EscortOrder.point(self) -> Size? {
 }
 
 pub fn for_escort(plan: Plan, progress: Progress, number: Size) -> EscortOrder {
+  spec own = progress.escorts[number]
+
+  // An escort that the truck has passed isn't sent to a post, or anywhere else in front of it.
+  claim if own.stage is :reopening(_) | :behind {
+    result is :reopen_junction(_) | :follow | :overtake(_) | :stand_down
+  }
+
+  // It overtakes only where there's room, and while the truck is told to stand there.
+  claim if result is :overtake(at) {
+    at == progress.point
+      and (plan.route[at].kind is :passing_place or plan.route[at].passing)
+      and every now: Moment { for_truck(plan, progress, now) == :hold(:escorts_overtaking) }
+  }
+
+  // One that has confirmed a junction is told to stay.
+  claim if own.stage is :at_post and own.posts.first() is some(at) and not progress.is_over(plan) {
+    if plan.route[at].kind is :junction { result == :hold_junction(at) }
+  }
+
   escort = progress.escorts[number]
   if progress.is_canceled { return :stand_down }
   if escort.stage is :reopening(junction) { return :reopen_junction(junction) }

@@ -81,8 +81,74 @@ pub type Refusal =
   | truck_in_junction
   | run_is_over
 
-// After a Refusal, the Progress is as it was.
+spec fn reports(command: Command, vehicle: Vehicle, status: Status, point: Int) -> Bool {
+  command is :report(by, report)
+    and by == vehicle
+    and report.status == status
+    and report.point == point
+}
+
+spec fn Escort.is_behind(self) -> Bool { @stage is :reopening(_) | :behind }
+
+// The orders are only as safe as the facts here, so the claims say how each fact can come about.
 pub fn Progress.apply(edit self, plan: Plan, command: Command, now: Moment) {
+  spec was = old self
+  spec order = orders.for_truck(plan, was, now)
+  claim if fails { identical(self, was) }
+
+  // The truck passes one point at a time, by its own report, and only once it's been told to.
+  claim @point == was.point
+    or (@point == was.point + 1
+      and reports(command, :truck, :cleared, was.point)
+      and (order is :leave(_) | :proceed
+        or (was.stage is :admitted and order is :hold(:escorts_not_posted))))
+
+  claim if @stage is :admitted {
+    @point == was.point
+      and (was.stage is :admitted or orders.for_truck(plan, self, now) is :proceed)
+  }
+
+  // A bridge counts as checked only once someone has measured more room than the load needs.
+  claim every bridge in @checked_bridges {
+    was.checked_bridges.has(bridge)
+      or (command is :report(:escort(_), report)
+        and report.point == bridge
+        and report.headroom_cm is some(cm)
+        and cm > plan.load_height_cm)
+  }
+
+  claim @escorts.size == was.escorts.size
+
+  // A post is confirmed only by that escort's own report of reaching it.
+  claim every number: Size, post: Size {
+    if number < @escorts.size and @escorts[number].is_posted_at(post) {
+      (was.escorts[number].is_posted_at(post)
+          and not (succeeds and reports(command, :escort(number), :cleared, post)))
+        or reports(command, :escort(number), :reached, post)
+    }
+  }
+
+  // It stays confirmed until the escort says that it has left, or the truck leaves it behind.
+  claim every number: Size, post: Size {
+    if number < @escorts.size and was.escorts[number].is_posted_at(post) {
+      if was.point == post and @point > post {
+        @escorts[number].is_behind()
+      } else {
+        @escorts[number].is_posted_at(post) or reports(command, :escort(number), :cleared, post)
+      }
+    }
+  }
+
+  // An escort gets in front again only by reporting that it has overtaken where it was told to.
+  claim every number: Size {
+    if number < @escorts.size
+        and was.escorts[number].is_behind()
+        and not @escorts[number].is_behind() {
+      orders.for_escort(plan, was, number) == :overtake(was.point)
+        and reports(command, :escort(number), :cleared, was.point)
+    }
+  }
+
   // The last escorts may still be leaving their posts when the truck arrives.
   if @is_canceled or (@has_arrived(plan) and command is not :report(_, _)) {
     fail Refusal.run_is_over
@@ -130,7 +196,7 @@ fn Progress.move_truck(edit self, plan: Plan, report: Report, now: Moment) {
     (:reached, :drive_to) => @stage = :standing
     (:cleared, :leave(_) | :proceed) => @clear_point()
     // An escort may have left its post when the truck was already in the junction.
-    (:cleared, :hold(_)) if @stage is :admitted => @clear_point()
+    (:cleared, :hold(:escorts_not_posted)) if @stage is :admitted => @clear_point()
     (:cleared, :hold(_)) => fail Refusal.truck_is_held
     (:cleared, :ask_release) => fail Refusal.not_released
     else => fail Refusal.out_of_turn
