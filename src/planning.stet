@@ -14,7 +14,7 @@ import ./state { database }
 
 pub fn add_routes(edit router: http.Router<Text>) {
   // allow(mass-assignment): a Plan is exactly what the planner enters
-  router.with(http.Options { max_body: 1 << 20 }, group => group.write("POST /runs", create))
+  router.with(http.Options { max_body: 2 << 20 }, group => group.write("POST /runs", create))
   router.write("PUT /runs/:id/drivers/:vehicle", assign_driver)
   router.write("DELETE /runs/:id/drivers/:vehicle", remove_driver)
   router.write("PUT /runs/:id/hold", hold)

@@ -3,14 +3,44 @@
 import exec
 import json { Json }
 import settings
+import time { TimeOfDay }
 import unix
 import web
-import /src/hours { Hours }
-import /src/plan { Plan, Point }
+import /src/hours { Curfew, Hours, Period, Weekday }
+import /src/plan { Kind, Plan, Point, max_escorts, max_points }
 
 data Login is Json { name: Text, password: Text }
 data Joined is Json { token: Text }
 data NewRun is Json { id: Text }
+data Report is Json { point: Int, status: Text }
+data Order is Json { order: Text, point: Int }
+data Entry is Json { event: Text }
+data LogPage is Json { entries: List<Entry> }
+
+// Every list and name is as long as it may be. The first leg takes a minute, and the hours leave
+// it clear, whenever this runs.
+fn largest_plan(now: Moment) -> Plan {
+  name = "🚚".repeat(120)
+  route = List.filled_by(max_points, at => {
+    kind: Kind = if at % 2 == 0 and 0 < at < max_points - 1 { :junction } else { :bay }
+    escorts = if kind is :junction { max_escorts } else { 0 }
+    Point { name, kind, minutes: min(at, 1), escorts, passing: kind is :bay }
+  })
+
+  weekly = List.filled_by(50, i => {
+    from: TimeOfDay = time.time_of_day(now + 2h + 10m * i)
+    Curfew { days: Weekday.all, from, until: from.plus(5m) }
+  })
+
+  closures =
+    List.filled_by(200, i => Period { from: now + 1h * (i + 1), until: now + 1h * (i + 1) + 1m })
+  forbidden = Hours { time_zone: "UTC", weekly, closures }
+  Plan { name, escorts: max_escorts, load_height_cm: 480, route, forbidden }
+}
+
+fn check_order(order: Order, expected: Str, point: Int) {
+  if order.order != expected or order.point != point { panic("the truck got the wrong order") }
+}
 
 // Starts the server, and waits until it says that it's ready.
 fn start() -> exec.Child {
@@ -27,17 +57,21 @@ fn main() {
   login = Login { name: "ann", password: "a long password" }
   token = api.post_json<Joined>("/join", json.encode(login)).token
   api.auth = web.bearer_from_secret(copy token, url)
-  route: List<Point> = [
-    Point { name: "A", kind: :bay, minutes: 0 },
-    Point { name: "B", kind: :bay, minutes: 5 },
-  ]
-  _ = api.post_json<NewRun>("/runs", json.encode(Plan {
-    name: "Short",
-    escorts: 0,
-    load_height_cm: 480,
-    route,
-    forbidden: Hours { time_zone: "UTC" },
-  }))
+
+  plan = largest_plan(Clock.now())
+  id = api.post_json<NewRun>("/runs", json.encode(plan)).id
+  driver = json.object().put("name", "ann").finish()
+  _ = api.request("/runs/{id}/drivers/truck", web.Request { method: "PUT", body: :json(driver) })
+  check_order(api.post_json<Order>("/runs/{id}/release", "\{}"), "leave", 0)
+  left = json.encode(Report { point: 0, status: "cleared" })
+  check_order(api.post_json<Order>("/runs/{id}/reports", left), "drive_to", 1)
+
+  // It's all really on the disk.
+  _ = exec.stop(server, :kill, 0s)
+  server = start()
+  check_order(api.get_json<Order>("/runs/{id}/order"), "drive_to", 1)
+  if api.get_json<Plan>("/runs/{id}/plan").route != plan.route { panic("the route has changed") }
+  if api.get_json<LogPage>("/runs/{id}/log").entries.size != 2 { panic("the log has changed") }
 
   // On Windows, :term is a kill.
   stopped = exec.stop(server, :term, 10s)
