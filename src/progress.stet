@@ -22,6 +22,8 @@ pub type EscortStage =
 pub data Escort { posts: List<Size>, stage: EscortStage = :in_front }
 
 pub fn Escort.is_posted_at(self, point: Size) -> Bool {
+  claim result == (@stage is :at_post and @posts.size > 0 and @posts[0] == point)
+
   @stage is :at_post and @posts.first() == point
 }
 
@@ -48,6 +50,13 @@ pub Progress is store.Row
 
 // The truck starts in the first bay, with the escorts in front of it.
 pub fn Progress.new(plan: Plan) -> Progress {
+  claim if succeeds {
+    result.point == 0
+      and result.stage is :standing
+      and result.checked_bridges.is_empty()
+      and every escort in result.escorts { escort.stage is :in_front }
+  }
+
   Progress { escorts: rota.share_posts(plan).map(posts => Escort { posts }) }
 }
 
@@ -103,6 +112,12 @@ pub fn Progress.apply(edit self, plan: Plan, command: Command, now: Moment) {
       and (order is :leave(_) | :proceed
         or (was.stage is :admitted and order is :hold(:escorts_not_posted))))
 
+  // It only counts as standing once it says so.
+  claim if @stage is not :driving {
+    @point == was.point
+      and (was.stage is not :driving or reports(command, :truck, :reached, @point))
+  }
+
   claim if @stage is :admitted {
     @point == was.point
       and (was.stage is :admitted or orders.for_truck(plan, self, now) is :proceed)
@@ -128,15 +143,18 @@ pub fn Progress.apply(edit self, plan: Plan, command: Command, now: Moment) {
     }
   }
 
-  // It stays confirmed until the escort says that it has left, or the truck leaves it behind.
+  // It stays confirmed until the escort says that it has left, or the truck has passed it.
   claim every number: Size, post: Size {
     if number < @escorts.size and was.escorts[number].is_posted_at(post) {
-      if was.point == post and @point > post {
-        @escorts[number].is_behind()
-      } else {
-        @escorts[number].is_posted_at(post) or reports(command, :escort(number), :cleared, post)
-      }
+      @escorts[number].is_posted_at(post)
+        or reports(command, :escort(number), :cleared, post)
+        or (was.point == post and @point > post)
     }
+  }
+
+  // The truck leaves an escort behind by passing its post, whether or not that was confirmed.
+  claim every number, escort in was.escorts {
+    if @point > was.point and escort.posts.first() == was.point { @escorts[number].is_behind() }
   }
 
   // An escort gets in front again only by reporting that it has overtaken where it was told to.

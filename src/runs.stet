@@ -112,8 +112,7 @@ pub fn apply(edit state: State, viewer: Viewer, command: Command, now: Moment) {
   var after = copy before, timing = viewer.timing(state)
   after.apply(plan, command, now) catch refusal { fail refused(refusal) }
 
-  // A run that has filled its log can still be canceled, and then deleted.
-  if state.entries.count_under(run) >= max_entries and command is not :cancel(_) {
+  if state.entries.count_under(run) >= max_entries and not is_taken_when_full(command) {
     fail error.conflict("this run's log is full", code: "log_full")
   }
 
@@ -124,6 +123,13 @@ pub fn apply(edit state: State, viewer: Viewer, command: Command, now: Moment) {
 
   state.progress.put(run, Private(run, after))
   state.timings.put(run, Private(run, timing))
+}
+
+// An escort can always take back its confirmation, the truck can get out of a junction, and the
+// planner can cancel. None of those can be repeated, so the log still has a limit.
+fn is_taken_when_full(command: Command) -> Bool {
+  command is :cancel(_)
+    or (command is :report(_, report) and report.status is :cleared and report.headroom_cm is none)
 }
 
 fn refused(refusal: Refusal) -> error.Error {
