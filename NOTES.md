@@ -2,15 +2,33 @@
 
 ## Open questions
 - **What if forbidden hours begin while a late truck is on the road?** SPEC.md only rules its release. It's guided on to the next bay, since that's the next safe stop.
+- **Should a release wait for the escorts ahead?** It doesn't, since some can only reach their posts once the truck is on its way. So the truck may wait short of a junction, and that time isn't in its estimate.
 - **Is a bay a passing place?** Only if the planner marks it as one.
-- **What if the truck leaves a bay in time, but can't report that until its release has lapsed?** The report is refused, since it looks the same as leaving too late. So the driver reports first, and pulls out on the answer.
+- **What if the truck leaves a bay in time, but can't report that until its release has lapsed?** The report is refused, since it looks the same as leaving too late. So the driver reports first, and pulls out on the answer. From that report on, the service takes the truck to be on the road, and can't tell if it lingers.
 - **What if an escort falls behind the truck on the open road?** The service only knows what's reported. It takes the escorts to start in front of the truck, and each to stay there until the truck passes its junction.
 
 ## Rules that must always hold
 1. The truck is only told to leave a bay if its estimated time to the next bay avoids all forbidden hours.
 2. The truck is never told to enter a junction unless all the escorts that it needs have confirmed their posts, or to go under a low bridge that hasn't been checked.
 3. An escort is only sent past the truck at a passing place, and the truck stands there until it's by.
-4. An escort isn't called off its junction while the truck still has to cross it.
-5. If a plan is accepted and everyone follows their orders, the truck gets to the end.
+4. An escort isn't called off its junction while the truck still has to cross it, unless the run is canceled.
+5. If a plan is accepted and everyone follows their orders, and no bridge, delay or planner stops it, the truck gets to the end.
 6. What's in a run's log stays there, unchanged, for as long as the run is kept.
 7. Only a run's planner and drivers can see or change it, and a driver only reports for their own vehicle.
+
+## Other rules
+- A plan is refused if too few escorts can be in front of the truck at some hazard, or if a leg never fits between the weekly hours. To change a plan, cancel the run and plan another from the truck's bay.
+- Escorts take junctions in turn. Every low bridge is checked by one escort, which stays in front of the truck.
+- The truck waits at a passing place for every escort behind it that has a post left.
+- A release lasts ten minutes, or less if the leg stops fitting. A hold that arises meanwhile overrides it.
+- A trip may end just as forbidden hours begin, or begin just as they end.
+- If the clocks skip or repeat a time in the weekly hours, it's read in the way that forbids more. Zones come from the copy of the tz database that's built in.
+- `next_opening` is left out if there's none within 14 days.
+- A bridge that's measured at the load's height or less holds the truck in any bay, or else short of the bridge, until it's measured higher. The planner's height includes any margin.
+- The latest delay for a point replaces the one before, whoever reported it, so 0 clears it.
+- A report that doesn't follow from the driver's order gets 409 and changes nothing. So does a repeat, unless it has the same idempotency key, and then it gets the order as it is now.
+- If an escort leaves after the truck was told to enter, the truck is told to hold, but may still report that it has crossed.
+- A run can't be canceled from when the truck is told to enter a junction until it clears it.
+- A hold in a bay is logged from the truck's first refused request to leave. One for forbidden hours ends at the run's first write after the leg fits.
+- A planner can name any account as a driver, for one vehicle in a run. A replaced driver loses access at once, and the new one takes over the vehicle's order.
+- The limits are 1,000 points, 20 escorts, 50 weekly rules and 200 closures in a plan, a day for a leg, a day of delays ahead of the truck, 1,000 runs for a planner, and 50,000 entries in a log. A run with a full log takes only a cancellation, or a report of clearing a point that has no measurement.

@@ -1,3 +1,109 @@
 # Leapfrogging the Wide Load
 
-An HTTP service that guides an oversize truck and its escorts along a fixed route.
+An HTTP service that guides an oversize truck and its escorts along a fixed route. A planner enters the route and the hours when travel is forbidden. Each driver reports reaching or clearing a post, and gets their next order. The service releases the truck from one bay to the next, and logs its holds and delays.
+
+## Running it
+
+    stet build
+    tmp/main
+
+It listens on 127.0.0.1:8080 and keeps its data in data/. `HOST`, `PORT` and `DATA` change those, and `HOSTS` lists the names that it answers to.
+
+In another shell, make two accounts, plan a run and name its drivers:
+
+```sh
+api() { token=$1 method=$2 path=$3; curl -s -w '\n' -X "$method" "127.0.0.1:8080$path" -H "Authorization: Bearer $token" ${4:+--json "$4"}; }
+field() { sed "s/.*\"$1\":\"\([^\"]*\)\".*/\1/"; }
+join() { curl -s 127.0.0.1:8080/join --json "{\"name\": \"$1\", \"password\": \"a long password\"}" | field token; }
+ann=$(join ann) bob=$(join bob)
+
+run=/runs/$(api $ann POST /runs '{
+  "name": "Transformer to Elm Farm", "escorts": 1, "load_height_cm": 480,
+  "route": [
+    {"name": "Depot", "kind": "bay", "minutes": 0},
+    {"name": "Mill roundabout", "kind": "junction", "minutes": 12, "escorts": 1},
+    {"name": "Bypass", "kind": "passing_place", "minutes": 6},
+    {"name": "Rail bridge", "kind": "low_bridge", "minutes": 9},
+    {"name": "Elm Farm", "kind": "bay", "minutes": 15}
+  ],
+  "forbidden": {
+    "time_zone": "Europe/London",
+    "weekly": [{"days": ["mon", "tue", "wed", "thu", "fri"], "from": "07:00", "until": "09:30"}],
+    "closures": [{"from": "2027-12-24T12:00:00Z", "until": "2027-12-27T00:00:00Z"}]
+  }
+}' | field id)
+api $ann PUT $run/drivers/truck '{"name": "bob"}'
+api $ann PUT $run/drivers/escort-1 '{"name": "ann"}'
+```
+
+Then drive it. If the leg would run into forbidden hours, the first answer is `hold`, and says when to ask again.
+
+```sh
+api $bob POST $run/release                                      # leave
+api $bob POST $run/reports '{"point": 0, "status": "cleared"}'  # drive_to 1
+api $bob POST $run/reports '{"point": 1, "status": "reached"}'  # hold: escorts_not_posted
+api $ann POST $run/reports '{"point": 1, "status": "reached"}'  # hold_junction
+api $bob GET $run/order                                         # proceed
+api $bob POST $run/reports '{"point": 1, "status": "cleared"}'  # drive_to 2
+api $ann POST $run/reports '{"point": 1, "status": "cleared"}'  # follow
+api $bob POST $run/reports '{"point": 2, "status": "reached"}'  # hold: escorts_overtaking
+api $ann GET $run/order                                         # overtake
+api $ann POST $run/reports '{"point": 2, "status": "cleared"}'  # drive_to 3
+api $ann POST $run/reports '{"point": 3, "status": "reached"}'  # check_bridge
+api $ann POST $run/reports '{"point": 3, "status": "cleared", "headroom_cm": 510}'  # lead
+api $ann GET "$run/log?event=held&event=hold_ended"
+```
+
+## Routes
+
+| Route | Who | What it does |
+|-|-|-|
+| `POST /join`, `/login`, `/logout` | anyone | Accounts. The first two take `name` and `password`, and return a bearer `token` |
+| `POST /runs` | anyone signed in | Saves a plan, and makes the caller its planner |
+| `GET /runs` | anyone signed in | The runs that the caller plans or drives |
+| `GET /runs/:id` | its crew | Each vehicle's driver, order and remaining posts, and when the truck is due |
+| `GET /runs/:id/plan` | its crew | The plan |
+| `GET /runs/:id/log` | its crew | The log, oldest first. Each `event=` keeps one kind |
+| `POST /runs/:id/delays` | its crew | `point`, `minutes`, `note`: the road to that point takes that much longer |
+| `GET /runs/:id/order` | a driver | Their order. A driver who's waiting polls this |
+| `POST /runs/:id/reports` | a driver | `point`, and a `status` of `reached` or `cleared`. Returns their order |
+| `POST /runs/:id/release` | the truck's driver | Asks to leave the bay. Returns `leave` or `hold` |
+| `PUT`, `DELETE /runs/:id/drivers/:vehicle` | its planner | Names or removes the driver of `truck`, `escort-1` and so on |
+| `PUT`, `DELETE /runs/:id/hold` | its planner | Holds the truck at its next bay, with a `note`, or lifts that |
+| `POST /runs/:id/cancel` | its planner | Ends the run, with a `note` |
+| `DELETE /runs/:id` | its planner | Deletes a run that's over, and its log |
+
+The two lists take `limit`, and `from` with the last page's `next`. Send an `idempotency-key` header with a write that you may retry. `GET /healthz` says that the server is up.
+
+**A plan's points** are numbered from 0, and the first and last are bays. `minutes` is the truck's time from the point before, so include the usual waits. A bay with `"passing": true` is also a passing place. Weekly hours end on the next day unless `until` is later than `from`, so 00:00 to 00:00 is a whole day.
+
+**An order** has `text` to read out, and the `point` and `place` that it's about.
+
+| Order | For | Then |
+|-|-|-|
+| `drive_to` | both | Report `reached`. The truck stops short of a junction or a bridge |
+| `ask_release` | truck | Ask when you're ready |
+| `leave` | truck | Report `cleared` by `leave_by`, and pull out on the answer |
+| `proceed` | truck | Go through, and report `cleared` |
+| `hold` | truck | Wait. The `reason` is `forbidden_hours` (with `next_opening`), `planner`, `escorts_not_posted`, `escorts_overtaking`, `bridge_not_checked` or `bridge_too_low` |
+| `hold_junction` | escort | Stay. If you have to leave, report `cleared`, which takes back your confirmation |
+| `check_bridge` | escort | Report `cleared` with `headroom_cm` |
+| `reopen_junction`, `overtake` | escort | Do so, and report `cleared` |
+| `follow`, `lead` | escort | Stay behind the truck, or in front of it |
+| `stand_down` | both | The run is over |
+
+**The log's events** are `reached`, `cleared`, `left_post`, `measured`, `released`, `held`, `hold_ended`, `delay`, `late`, `overran` (into forbidden hours), `planner_hold`, `planner_hold_lifted` and `canceled`. Those that have a length give it in `seconds`.
+
+## What's proved, and what isn't
+
+Proved, of the functions that decide orders and take reports:
+- When the truck is told to leave a bay, its trip avoids every closure and every weekly period that was found, whenever it pulls out up to `leave_by`. The trip is the planned minutes to the next bay, plus the delays on record for that leg. It's only held for forbidden hours if one of those is in the way. Turning weekly local times into periods, and recording delays, are only tested.
+- The truck is only told to enter a junction while as many escorts as the plan asks for have confirmed it. Only an escort's own report confirms its post, and its report of leaving takes that back.
+- The truck is only told to go under a low bridge once an escort has measured more headroom than the load's height.
+- The truck passes one point at a time, by its own report, and only once it's been told to.
+- An escort whose junction the truck has crossed isn't sent to another post until it reports overtaking. It's only told to overtake at a passing place, while the truck is told to stand there.
+- An escort that has confirmed a junction is told to hold it until the truck has crossed, the escort reports leaving, or the run is over.
+
+Checked on every write: a plan is never edited, a log only grows until its run is deleted, only a run's planner changes its crew, and only its crew moves it on.
+
+Only tested: that the escorts' rota covers every hazard and gets the truck to the end, `next_opening`, the planner's hold and canceling, what the log says, who may call each route, the JSON and words that an order is sent in, and that answered reports survive crashes and races.
