@@ -6,10 +6,11 @@
 - **Is a bay a passing place?** Only if the planner marks it as one.
 - **What if the truck leaves a bay in time, but can't report that until its release has lapsed?** The report is refused, since it looks the same as leaving too late. So the driver reports first, and pulls out on the answer. From that report on, the service takes the truck to be on the road, and can't tell if it lingers.
 - **What if an escort falls behind the truck on the open road?** The service only knows what's reported. It takes the escorts to start in front of the truck, and each to stay there until the truck passes its junction.
+- **What if the planner changes the driver of an escort that has confirmed a junction?** SPEC.md doesn't say. The confirmation is withdrawn, and whoever drives that escort next has to report reaching the junction. The change is refused while the truck may be in that junction, as a cancellation is.
 
 ## Rules that must always hold
 1. The truck is only told to leave a bay if its estimated time to the next bay avoids all forbidden hours.
-2. The truck is never told to enter a junction unless all the escorts that it needs have confirmed their posts, or to go under a low bridge that hasn't been checked.
+2. The truck is never told to enter a junction unless all the escorts that it needs have confirmed their posts, each by a different person who still drives it, or to go under a low bridge that hasn't been checked.
 3. An escort is only sent past the truck at a passing place, and the truck stands there until it's by.
 4. An escort isn't called off its junction while the truck still has to cross it, unless the run is canceled.
 5. If a plan is accepted and everyone follows their orders, and no bridge, delay or planner stops it, the truck gets to the end.
@@ -30,5 +31,5 @@
 - If an escort leaves after the truck was told to enter, the truck is told to hold, but may still report that it has crossed.
 - A run can't be canceled from when the truck is told to enter a junction until it clears it.
 - A hold in a bay is logged from the truck's first refused request to leave. One for forbidden hours ends at the run's first write after the leg fits.
-- A planner can name any account as a driver, for one vehicle in a run. A replaced driver loses access at once, and the new one takes over the vehicle's order.
-- The limits are 1,000 points, 20 escorts, 50 weekly rules and 200 closures in a plan, a day for a leg, a day of delays ahead of the truck, 1,000 runs for a planner, and 50,000 entries in a log. A run with a full log takes only a cancellation, or a report of clearing a point that has no measurement.
+- A planner can name any account as a driver, for one vehicle in a run. A replaced driver loses access at once, and the new one takes over the vehicle's order, apart from a confirmed junction.
+- The limits are 1,000 points, 20 escorts, 50 weekly rules and 200 closures in a plan, a day for a leg, a day of delays ahead of the truck, 1,000 runs for a planner, and 50,000 entries in a log. A run with a full log takes only a cancellation, a change of driver, or a report of clearing a point that has no measurement.

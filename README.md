@@ -68,7 +68,7 @@ api $ann GET "$run/log?event=held&event=hold_ended"
 | `GET /runs/:id/order` | a driver | Their order. A driver who's waiting polls this |
 | `POST /runs/:id/reports` | a driver | `point`, and a `status` of `reached` or `cleared`. Returns their order |
 | `POST /runs/:id/release` | the truck's driver | Asks to leave the bay. Returns `leave` or `hold` |
-| `PUT`, `DELETE /runs/:id/drivers/:vehicle` | its planner | Names or removes the driver of `truck`, `escort-1` and so on |
+| `PUT`, `DELETE /runs/:id/drivers/:vehicle` | its planner | Names or removes the driver of `truck`, `escort-1` and so on. That withdraws a junction that the last driver had confirmed, and gets 409 if the truck may be in it |
 | `PUT`, `DELETE /runs/:id/hold` | its planner | Holds the truck at its next bay, with a `note`, or lifts that |
 | `POST /runs/:id/cancel` | its planner | Ends the run, with a `note` |
 | `DELETE /runs/:id` | its planner | Deletes a run that's over, and its log |
@@ -92,17 +92,17 @@ The two lists take `limit`, and `from` with the last page's `next`. Send an `ide
 | `follow`, `lead` | escort | Stay behind the truck, or in front of it |
 | `stand_down` | both | The run is over |
 
-**The log's events** are `reached`, `cleared`, `left_post`, `measured`, `released`, `held`, `hold_ended`, `delay`, `late`, `overran` (into forbidden hours), `planner_hold`, `planner_hold_lifted` and `canceled`. Those that have a length give it in `seconds`.
+**The log's events** are `reached`, `cleared`, `left_post`, `post_withdrawn` (by a change of driver), `measured`, `released`, `held`, `hold_ended`, `delay`, `late`, `overran` (into forbidden hours), `planner_hold`, `planner_hold_lifted` and `canceled`. Those that have a length give it in `seconds`.
 
 ## What's proved, and what isn't
 
 Proved, of the functions that decide orders and take reports:
 - When the truck is told to leave a bay, its trip avoids every closure and every weekly period that was found, whenever it pulls out up to `leave_by`. The trip is the planned minutes to the next bay, plus the delays on record for that leg. It's only held for forbidden hours if one of those is in the way. Turning weekly local times into periods, and recording delays, are only tested.
-- The truck is only told to enter a junction while as many escorts as the plan asks for have confirmed it. Only an escort's own report confirms its post, and its report of leaving takes that back.
+- The truck is only told to enter a junction while as many escorts as the plan asks for have confirmed it. Only an escort's own report confirms its post, and its report of leaving takes that back, as does a withdrawal.
 - The truck is only told to go under a low bridge once an escort has measured more headroom than the load's height.
 - The truck passes one point at a time, by its own report, and only once it's been told to.
 - An escort whose junction the truck has crossed isn't sent to another post until it reports overtaking. It's only told to overtake at a passing place, while the truck is told to stand there.
-- An escort that has confirmed a junction is told to hold it until the truck has crossed, the escort reports leaving, or the run is over.
+- An escort that has confirmed a junction is told to hold it until the truck has crossed, the escort reports leaving, its post is withdrawn, or the run is over.
 
 Checked on every write: a plan is never edited, a log only grows until its run is deleted, only a run's planner changes its crew, and only its crew moves it on.
 

@@ -1,5 +1,6 @@
 // What a run's log says about each change: the report itself, and any hold or delay that it shows.
 import json { Json }
+import ./crew { Vehicle }
 import ./hours
 import ./orders { Hold }
 import ./plan { Plan }
@@ -19,6 +20,7 @@ pub type Kind =
   | planner_hold
   | planner_hold_lifted
   | canceled
+  | post_withdrawn  // the driver who had confirmed a junction was removed or replaced
 
 pub data Event is Json {
   event: Kind,
@@ -77,6 +79,11 @@ fn own_event(plan: Plan, before: Progress, command: Command, after: Progress) ->
     }
     :lift_hold => none
     :cancel(note) => Event { event: :canceled, point: after.point, note }
+    :withdraw_post(number) => Event {
+      event: :post_withdrawn,
+      point: before.escorts[number].posts[0],
+      vehicle: Vehicle.escort(number).label(),
+    }
     :report(vehicle, report) => {
       was_holding =
         vehicle is :escort(number) and orders.for_escort(plan, before, number) is :hold_junction(_)

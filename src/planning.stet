@@ -4,13 +4,14 @@ import json { Json }
 import server/http { Created, Reply, Request, Response, SignedIn }
 import server/private_rows { Private }
 import server/verbs { Verbs }
-import ./access
+import ./access { Viewer }
 import ./crew { Crew, Driver, Vehicle }
 import ./log { Timing }
+import ./orders
 import ./plan { Flaw, Plan, max_points }
 import ./progress { Command, Note, Progress }
 import ./runs
-import ./state { database }
+import ./state { State, database }
 
 pub fn add_routes(edit router: http.Router<Text>) {
   // allow(mass-assignment): a Plan is exactly what the planner enters
@@ -75,12 +76,8 @@ fn assign_driver(
     member = tx.members.by_name(new.name)
       else fail error.bad_request("nobody has that name", code: "unknown_driver")
 
-    var changed = copy planner.crew
-    if not changed.assign(Driver { member: member.id, name: member.name, vehicle: driven }) {
-      fail error.conflict("they drive another of this run's vehicles", code: "already_driving")
-    }
-
-    state.crews.put(id, changed)
+    driver = Driver { member: member.id, name: member.name, vehicle: driven }
+    set_driver(edit state, planner, driven, driver, tx.now)
     http.empty(204)
   })
 }
@@ -88,11 +85,28 @@ fn assign_driver(
 fn remove_driver(caller: SignedIn<Text>, request: Request, id: Str, vehicle: Str) -> Response {
   database.write(request, caller, (state, tx) => {
     planner = access.planner_for(state, tx, id)
-    var changed = copy planner.crew
-    changed.vacate(vehicle_called(planner.plan(state), vehicle))
-    state.crews.put(id, changed)
+    set_driver(edit state, planner, vehicle_called(planner.plan(state), vehicle), none, tx.now)
     http.empty(204)
   })
+}
+
+fn set_driver(edit state: State, planner: Viewer, vehicle: Vehicle, next: Driver?, now: Moment) {
+  var changed = copy planner.crew
+  changed.vacate(vehicle)
+  if next is some(driver) and not changed.assign(driver) {
+    fail error.conflict("they drive another of this run's vehicles", code: "already_driving")
+  }
+
+  // A confirmation is one person's word. If it outlasted them, they could give another from a
+  // second car.
+  if vehicle is :escort(number)
+      and changed.driver_of(vehicle)?.member != planner.crew.driver_of(vehicle)?.member
+      and orders.for_escort(planner.plan(state), planner.progress(state), number)
+        is :hold_junction(_) {
+    runs.apply(edit state, planner, :withdraw_post(number), now)
+  }
+
+  state.crews.put(planner.run(), changed)
 }
 
 fn vehicle_called(plan: Plan, label: Str) -> Vehicle {

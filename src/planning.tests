@@ -1,6 +1,7 @@
+import tasks
 import server/scenarios
-import ./samples { bay, junction, plan_through }
-import ./scenes { order_in, set_up_run, with_server }
+import ./samples { bay, junction, low_bridge, plan_through }
+import ./scenes { assign, order_in, set_up_run, with_server }
 
 with scenarios
 
@@ -56,5 +57,89 @@ test "the planner can delete a run once it's over" {
     expect team.planner.delete(team.path).status() == 204
     expect team.truck.get("{team.path}/order").status() == 404
     expect team.planner.get("/runs").int_at("runs.size") == 0
+  })
+}
+
+test "one person can't confirm two posts by changing cars" {
+  with_server(() => {
+    team = set_up_run("ann", plan_through(2, [junction(2)]))
+    (truck, first, second) = (team.truck, team.escorts[0], team.escorts[1])
+    team.pull_out(0)
+    _ = team.reached(truck, 1)
+    expect team.reached(first, 1) == "hold_junction 1"
+
+    expect team.planner.delete("{team.path}/drivers/escort-1").status() == 204
+    expect assign(team.planner, team.path, "escort-2", "ann-escort-1").status() == 204
+    expect team.reached(first, 1) == "hold_junction 1"
+    expect team.order(truck) == "hold 1 escorts_not_posted"
+    expect team.events().ends_with("held 1, reached 1, post_withdrawn 1, reached 1")
+
+    expect assign(team.planner, team.path, "escort-1", "ann-escort-2").status() == 204
+    expect team.reached(second, 1) == "hold_junction 1" and team.order(truck) == "proceed 1"
+  })
+}
+
+test "an escort's new driver has to confirm its junction again, but the same one doesn't" {
+  with_server(() => {
+    team = set_up_run("ann", plan_through(1, [junction(1)]))
+    _ = team.reached(team.escorts[0], 1)
+    expect assign(team.planner, team.path, "escort-1", "ann-escort-1").status() == 204
+    expect assign(team.planner, team.path, "escort-1", "ann-truck").status() == 409
+    expect team.order(team.escorts[0]) == "hold_junction 1"
+
+    expect assign(team.planner, team.path, "escort-1", "ann").status() == 204
+    expect team.order(team.planner) == "drive_to 1"
+    entry = team.planner.get("{team.path}/log?event=post_withdrawn")
+    expect entry.text_at("entries.0.vehicle") == "escort-1"
+    expect entry.text_at("entries.0.by") == "ann"
+  })
+}
+
+test "a change of driver doesn't undo a bridge's measurement" {
+  with_server(() => {
+    team = set_up_run("ann", plan_through(1, [low_bridge()]))
+    _ = team.reached(team.escorts[0], 1)
+    _ = team.measured(team.escorts[0], 1, 470)
+    expect assign(team.planner, team.path, "escort-1", "ann").status() == 204
+    expect team.order(team.planner) == "check_bridge 1"
+    expect team.order(team.truck) == "hold 0 bridge_too_low"
+  })
+}
+
+test "the driver who guards a junction stays while the truck may be in it" {
+  with_server(() => {
+    team = set_up_run("ann", plan_through(2, [junction(1), junction(1)]))
+    team.pull_out(0)
+    for i, escort in team.escorts { _ = team.reached(escort, i + 1) }
+    expect team.reached(team.truck, 1) == "proceed 1"
+
+    guard = "{team.path}/drivers/escort-1"
+    expect order_in(team.planner.delete(guard)) == "409 truck_in_junction"
+    expect order_in(assign(team.planner, team.path, "escort-1", "ann")) == "409 truck_in_junction"
+    expect team.planner.delete("{team.path}/drivers/escort-2").status() == 204
+
+    _ = team.cleared(team.truck, 1)
+    expect team.planner.delete(guard).status() == 204
+    expect team.reached(team.truck, 2) == "hold 2 escorts_not_posted"
+  })
+}
+
+test "a driver who's removed as they confirm a junction either guards it or doesn't count" {
+  with_server(() => {
+    team = set_up_run("ann", plan_through(1, [junction(1)]))
+    team.pull_out(0)
+    replies = simulate(only: [], () => tasks.map_index(3, i => match i {
+      0 => team.planner.delete("{team.path}/drivers/escort-1")
+      1 => team.report(team.escorts[0], "reached", 1)
+      else => team.report(team.truck, "reached", 1)
+    }))
+
+    if replies[0].status() == 204 {
+      expect team.order(team.truck) == "hold 1 escorts_not_posted"
+      expect order_in(replies[2]) == "hold 1 escorts_not_posted"
+    } else {
+      expect order_in(replies[0]) == "409 truck_in_junction"
+      expect team.order(team.escorts[0]) == "hold_junction 1"
+    }
   })
 }

@@ -78,6 +78,7 @@ pub type Command =
   | hold(Note)
   | lift_hold
   | cancel(Note)
+  | withdraw_post(Size)  // the driver who confirmed this escort's junction is being taken off it
 
 pub type Refusal =
   | out_of_turn
@@ -95,6 +96,10 @@ spec fn reports(command: Command, vehicle: Vehicle, status: Status, point: Int) 
     and by == vehicle
     and report.status == status
     and report.point == point
+}
+
+spec fn takes_back(command: Command, number: Size, post: Int) -> Bool {
+  reports(command, :escort(number), :cleared, post) or command == :withdraw_post(number)
 }
 
 spec fn Escort.is_behind(self) -> Bool { @stage is :reopening(_) | :behind }
@@ -138,18 +143,25 @@ pub fn Progress.apply(edit self, plan: Plan, command: Command, now: Moment) {
   claim every number: Size, post: Size {
     if number < @escorts.size and @escorts[number].is_posted_at(post) {
       (was.escorts[number].is_posted_at(post)
-          and not (succeeds and reports(command, :escort(number), :cleared, post)))
+          and not (succeeds and takes_back(command, number, post)))
         or reports(command, :escort(number), :reached, post)
     }
   }
 
-  // It stays confirmed until the escort says that it has left, or the truck has passed it.
+  // It stays confirmed until that's taken back, or the truck has passed it.
   claim every number: Size, post: Size {
     if number < @escorts.size and was.escorts[number].is_posted_at(post) {
       @escorts[number].is_posted_at(post)
-        or reports(command, :escort(number), :cleared, post)
+        or takes_back(command, number, post)
         or (was.point == post and @point > post)
     }
+  }
+
+  // A post isn't withdrawn while the truck may be in it, and its escort is sent straight back.
+  claim if succeeds and command is :withdraw_post(number) {
+    orders.for_escort(plan, was, number) is :hold_junction(post)
+      and not (was.stage is :admitted and was.point == post)
+      and orders.for_escort(plan, self, number) == :drive_to(post)
   }
 
   // The truck leaves an escort behind by passing its post, whether or not that was confirmed.
@@ -184,6 +196,7 @@ pub fn Progress.apply(edit self, plan: Plan, command: Command, now: Moment) {
       if @stage is :admitted { fail Refusal.truck_in_junction }
       @is_canceled = true
     }
+    :withdraw_post(number) => @withdraw_post(plan, number)
   }
 
   is_at_junction = plan.route[@point].kind is :junction
@@ -257,4 +270,10 @@ fn Progress.move_escort(edit self, plan: Plan, number: Size, report: Report) {
     (:cleared, :check_bridge(_)) => escort.stage = :too_low
     else => fail Refusal.out_of_turn
   }
+}
+
+fn Progress.withdraw_post(edit self, plan: Plan, number: Size) {
+  :hold_junction(post) = orders.for_escort(plan, self, number) else fail Refusal.out_of_turn
+  if @stage is :admitted and post == @point { fail Refusal.truck_in_junction }
+  @escorts[number].stage = :in_front
 }

@@ -125,10 +125,10 @@ pub fn apply(edit state: State, viewer: Viewer, command: Command, now: Moment) {
   state.timings.put(run, Private(run, timing))
 }
 
-// An escort can always take back its confirmation, the truck can get out of a junction, and the
-// planner can cancel. None of those can be repeated, so the log still has a limit.
+// A confirmation can always be taken back, the truck can get out of a junction, and the planner can
+// cancel. None of those can be repeated, so the log still has a limit.
 fn is_taken_when_full(command: Command) -> Bool {
-  command is :cancel(_)
+  command is :cancel(_) | :withdraw_post(_)
     or (command is :report(_, report) and report.status is :cleared and report.headroom_cm is none)
 }
 

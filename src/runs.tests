@@ -6,7 +6,7 @@ import ./samples { junction, monday, plan_through }
 
 fn escort_report(status: Status) -> Command { :report(:escort(0), Report { point: 1, status }) }
 
-test "a full log refuses more, but lets an escort leave its post and the planner cancel" {
+test "a full log refuses more, but lets a confirmation be taken back and the planner cancel" {
   plan = plan_through(1, [junction(1)])
   var state = State {}
   state.crews.insert("run", Crew { planner: "ann", planner_name: "Ann" })
@@ -19,7 +19,7 @@ test "a full log refuses more, but lets an escort leave its post and the planner
 
   viewer = access.writer_for(state, saved_state.fake_tx("ann", monday()), "run")
   apply(edit state, viewer, escort_report(:reached), monday())
-  apply(edit state, viewer, escort_report(:cleared), monday())
+  apply(edit state, viewer, each(escort_report(:cleared), :withdraw_post(0)), monday())
   expect apply(edit state, viewer, escort_report(:reached), monday()) fails error.Error {
     status: 409,
     ..,
