@@ -1,11 +1,13 @@
-// Drives generated routes, with reports in any order and some of them wrong. What the drivers are
-// told is checked against a picture of the road that's made only from the reports that were taken.
+// Drives generated routes, with reports in any order and some of them wrong, and with closures,
+// delays and the planner's commands among them. What the drivers are told is checked against a
+// picture of the road that's made only from the commands that were taken.
 import time
 import ./crew { Vehicle }
-import ./progress { Command, Report, Status }
+import ./hours { Period }
+import ./progress { Command, Delay, Report, Status }
 import ./samples { Sketch, curfew, london, monday }
 
-data Car { last_post: Int = 0, is_at_post: Bool = false, is_in_front: Bool = true }
+data Car { final_post: Int, last_post: Int = 0, is_at_post: Bool = false, is_in_front: Bool = true }
 
 type Road {
   plan: Plan,
@@ -14,15 +16,28 @@ type Road {
   cars: List<Car>,
   truck_stands_at: Int? = 0,
   truck_cleared: Int = -1,
-  safe_bridges: List<Int> = [],
+  may_be_in_junction: Bool = false,
+  headrooms: Map<Int, Int> = Map(),  // the latest for each bridge
+  delays: Map<Int, Int> = Map(),     // the latest for each point
+  is_held_by_planner: Bool = false,
 }
 
+// Each is so many five-minute steps from the start of the run, and lasts so many more minutes.
+type Closings = List<(u8, u8)> where it.size <= 3
+
 // Travel is forbidden from 15:00 to 17:00 each day, and the run keeps to UTC.
-fn Road.new(sketch: Sketch) -> Road {
+fn Road.new(sketch: Sketch, closings: Closings) -> Road {
   var forbidden = london([curfew(hours.Weekday.all, "15:00", "17:00")])
   forbidden.time_zone = "UTC"
+  forbidden.closures = closings.map(((steps, minutes)) => {
+    from = monday() + 5m * Int(steps)
+    Period { from, until: from + 1m * (Int(minutes) + 1) }
+  })
+
   plan = Plan { ..sketch.plan(), forbidden }
-  Road { plan, progress: Progress(plan), now: monday(), cars: List.filled(plan.escorts, Car {}) }
+  progress = Progress(plan)
+  cars = progress.escorts.map(escort => Car { final_post: escort.posts.last() else 0 })
+  Road { plan, progress, now: monday(), cars }
 }
 
 // Returns whether the command was taken.
@@ -36,7 +51,19 @@ fn Road.send(edit self, command: Command) -> Bool {
   match command {
     :report(:truck, report) => @truck_did(report)
     :report(:escort(number), report) => @escort_did(number, report)
-    else => {}
+    :delay(delay, _) => @delays[delay.point] = delay.minutes
+    :hold(_) => @is_held_by_planner = true
+    :lift_hold => @is_held_by_planner = false
+    :withdraw_post(number) => {
+      expect not (@may_be_in_junction and @cars[number].last_post == @truck_stands_at)
+      @cars[number].is_at_post = false
+    }
+    :ask_release => {}
+    :cancel(_) => panic("check_cancel tries that, on a copy")
+  }
+
+  if @truck_stands_at is some(at) and @plan.route[at].kind is :junction {
+    if for_truck(@plan, @progress, @now) is :proceed { @may_be_in_junction = true }
   }
 
   @check_orders()
@@ -50,9 +77,10 @@ fn Road.truck_did(edit self, report: Report) {
     return
   }
 
-  if @plan.route[report.point].kind is :bay { @check_leg(report.point, @now) }
+  expect @may_be_in_junction or @reasons_to_wait(report.point).is_empty()
   @truck_stands_at = none
   @truck_cleared = report.point
+  @may_be_in_junction = false
   if @plan.route[report.point].kind is not :junction { return }
   for edit car in @cars {
     if car.last_post == report.point { car.is_in_front = false }
@@ -65,39 +93,92 @@ fn Road.escort_did(edit self, number: Size, report: Report) {
   car.is_at_post = report.status is :reached
   if report.status is :reached { car.last_post = report.point }
   if point.kind is :passing_place | :bay { car.is_in_front = true }
-  if report.headroom_cm is some(cm) and cm > @plan.load_height_cm {
-    @safe_bridges.push(report.point)
-    car.is_at_post = false
+  if report.headroom_cm is some(cm) {
+    @headrooms[report.point] = cm
+    car.is_at_post = cm <= @plan.load_height_cm
   }
 }
 
-// Looks at the clock in each minute of the leg.
-fn Road.check_leg(self, bay: Int, start: Moment) {
-  var at = start
-  for point in @plan.route[bay + 1..] {
-    for _ in 0..point.minutes {
-      expect time.time_of_day(at).hour is not 15 | 16
-      at += 1m
-    }
+fn Road.leg_minutes(self, bay: Int) -> Int {
+  var minutes = 0
+  for to in bay + 1..@plan.route.size {
+    minutes += @plan.route[to].minutes + (@delays.get(to) else 0)
+    if @plan.route[to].kind is :bay { break }
+  }
 
-    if point.kind is :bay { return }
+  minutes
+}
+
+// Looks at the clock in each minute of the leg.
+fn Road.is_leg_clear(self, bay: Int, start: Moment) -> Bool {
+  for minute in 0..@leg_minutes(bay) {
+    at = start + 1m * minute
+    if time.time_of_day(at).hour is 15 | 16 { return false }
+    if @plan.forbidden.closures.any(closure => closure.from <= at < closure.until) { return false }
+  }
+
+  true
+}
+
+// Everything that keeps a truck from going on, if it's standing at this point.
+fn Road.reasons_to_wait(self, at: Int) -> List<Hold> {
+  point = @plan.route[at]
+  is_bay = point.kind is :bay
+  has_room = point.kind is :passing_place or point.passing
+  Hold.all.filter(reason => match reason {
+    :forbidden_hours => is_bay and not @is_leg_clear(at, @now)
+    :planner => is_bay and @is_held_by_planner
+    :escorts_not_posted =>
+      @cars.count(car => car.is_at_post and car.last_post == at) < point.escorts
+    :bridge_not_checked => point.kind is :low_bridge and not @headrooms.has(at)
+    :bridge_too_low =>
+      @headrooms.any((bridge, cm) => cm <= @plan.load_height_cm and (is_bay or bridge == at))
+    :escorts_overtaking =>
+      has_room and @cars.any(car => not car.is_in_front and car.final_post > at)
+  })
+}
+
+fn Road.has_arrived(self) -> Bool { @truck_stands_at == @plan.route.size - 1 }
+
+fn Road.check_truck_order(self, order: TruckOrder) {
+  expect (order is :stand_down) == @has_arrived()
+  expect (order is :drive_to) == (@truck_stands_at is none)
+  at = @truck_stands_at else return
+  if @has_arrived() { return }
+
+  if @plan.route[at].kind is :bay { expect trip(@plan, @progress) == 1m * @leg_minutes(at) }
+  reasons = @reasons_to_wait(at)
+  if order is :hold(reason) {
+    expect reasons.has(reason)
+    return
+  }
+
+  expect reasons.is_empty()
+  expect (order is :proceed) == (@plan.route[at].kind is not :bay)
+  if order is :leave(leave_by) { expect @now <= leave_by and @is_leg_clear(at, leave_by) }
+}
+
+// A cancellation would end the drive, so it's tried on a copy, at every step.
+fn Road.check_cancel(self) {
+  var canceled = copy @progress
+  canceled.apply(@plan, :cancel("high winds"), @now) catch _ {
+    expect @may_be_in_junction or @has_arrived()
+    return
+  }
+
+  expect not @may_be_in_junction and not @has_arrived()
+  expect for_truck(@plan, canceled, @now) == :stand_down
+  for number in 0..@cars.size { expect for_escort(@plan, canceled, number) == :stand_down }
+  for vehicle in crew.vehicles(@plan.escorts) {
+    command = @next_command(vehicle) else continue
+    expect canceled.apply(@plan, command, @now) fails :run_is_over
   }
 }
 
 fn Road.check_orders(self) {
   truck_order = for_truck(@plan, @progress, @now)
-  if truck_order is :leave(leave_by) {
-    expect @now <= leave_by
-    for start in [@now, leave_by] { @check_leg(@truck_cleared + 1, start) }
-  }
-
-  if truck_order is :proceed {
-    at = @truck_cleared + 1
-    point = @plan.route[at]
-    expect @truck_stands_at == at and point.kind is not :bay
-    expect @cars.count(car => car.is_at_post and car.last_post == at) >= point.escorts
-    expect point.kind is not :low_bridge or @safe_bridges.has(at)
-  }
+  @check_truck_order(truck_order)
+  @check_cancel()
 
   for number, car in @cars {
     order = for_escort(@plan, @progress, number)
@@ -157,16 +238,23 @@ type Offset = Int where -1 <= it <= 2
 type Step =
   | obey(Who)
   | obey_all
+  | truck_goes_on                    // as far as it may, while the escorts do nothing
   | any_report(Who, Status, Offset)  // about a point near the truck
   | measure_low(Who, Offset)
+  | find_low_bridges  // each escort that has one to check goes there, and finds it too low
   | ask_release
   | wait(u8)
+  | delay(Offset, u8)
+  | hold
+  | lift_hold
+  | change_driver(Who)
 
 fn Road.play(edit self, step: Step) {
   vehicles = crew.vehicles(@plan.escorts)
   match step {
     :obey(who) => _ = @obey(vehicles[who % vehicles.size])
     :obey_all => _ = @obey_all()
+    :truck_goes_on => while @obey(:truck) {}
     :any_report(who, status, offset) => if Size.of(@progress.point + offset) is some(point) {
       _ = @send(:report(vehicles[who % vehicles.size], Report { point, status }))
     }
@@ -177,19 +265,37 @@ fn Road.play(edit self, step: Step) {
         headroom_cm: 480,
       }))
     }
+    :find_low_bridges => for number, escort in copy @progress.escorts {
+      point = escort.posts.first() else continue
+      if @plan.route[point].kind is not :low_bridge { continue }
+      _ = @send(:report(:escort(number), Report { point, status: :reached }))
+      _ = @send(:report(:escort(number), Report { point, status: :cleared, headroom_cm: 480 }))
+    }
     :ask_release => _ = @send(:ask_release)
     :wait(minutes) => {
       @now += 1m * Int(minutes)
       @check_orders()
     }
+    :delay(offset, minutes) => if Size.of(@progress.point + offset) is some(point) {
+      is_taken = @send(:delay(Delay { point, minutes }, "roadworks"))
+      expect is_taken == (0 < point < @plan.route.size and not @has_arrived())
+    }
+    :hold => expect @send(:hold("high winds")) or @has_arrived()
+    :lift_hold => expect @send(:lift_hold) or @has_arrived()
+    :change_driver(who) => _ = @send(:withdraw_post(who % @cars.size))
   }
 }
 
 // The steps are played again after each round of orders, so that they meet every part of the route.
-test "nobody is sent into harm, and the truck gets to the end" (sketch: Sketch, steps: [Step]) {
-  var road = Road(sketch) catch _ { return }  // Some routes have too few escorts.
+test "nobody is sent into harm, and the truck gets to the end" (
+  sketch: Sketch,
+  closings: Closings,
+  steps: [Step],
+) {
+  var road = Road(sketch, closings) catch _ { return }  // Some routes have too few escorts.
   for _ in 0..10 {
     for step in steps { road.play(step) }
+    road.play(:lift_hold)
     _ = road.obey_all()
   }
 
@@ -198,7 +304,7 @@ test "nobody is sent into harm, and the truck gets to the end" (sketch: Sketch, 
     if road.obey_all() { continue }
     expect for_truck(road.plan, road.progress, road.now) == :hold(:forbidden_hours)
     road.now += 1h
-    hours_waited += 1
+    if road.plan.forbidden.closures.all(closure => closure.until < road.now) { hours_waited += 1 }
     expect hours_waited <= 24
   }
 
