@@ -52,6 +52,7 @@ pub Progress is store.Row
 pub fn Progress.new(plan: Plan) -> Progress {
   claim if succeeds {
     result.point == 0
+      and result.delays.is_empty()
       and result.stage is :standing
       and result.checked_bridges.is_empty()
       and every escort in result.escorts { escort.stage is :in_front }
@@ -100,6 +101,10 @@ spec fn reports(command: Command, vehicle: Vehicle, status: Status, point: Int) 
 
 spec fn takes_back(command: Command, number: Size, post: Int) -> Bool {
   reports(command, :escort(number), :cleared, post) or command == :withdraw_post(number)
+}
+
+spec fn Progress.delays_to(self, point: Int) -> [Delay] {
+  @delays.filter(delay => delay.point == point)
 }
 
 spec fn Escort.is_behind(self) -> Bool { @stage is :reopening(_) | :behind }
@@ -179,6 +184,24 @@ pub fn Progress.apply(edit self, plan: Plan, command: Command, now: Moment) {
     }
   }
 
+  claim if command is not :delay(_, _) { identical(@delays, was.delays) }
+
+  // An accepted delay is on record until the next for that point replaces it, or the truck has
+  // passed. Nothing else puts one there.
+  claim every point in @point + 1..plan.route.size {
+    if succeeds and command is :delay(delay, _) and delay.point == point {
+      @delays_to(point) == [delay]
+    } else {
+      @delays_to(point) == was.delays_to(point)
+    }
+  }
+
+  // A delay on the route is only refused if the run is over, or it would make more than a day.
+  claim if fails and command is :delay(delay, _) and 0 < delay.point < plan.route.size {
+    others = was.delays.filter(other => other.point > was.point and other.point != delay.point)
+    was.is_over(plan) or others.sum(other => other.minutes) + delay.minutes > 24 * 60
+  }
+
   // The last escorts may still be leaving their posts when the truck arrives.
   if @is_canceled or (@has_arrived(plan) and command is not :report(_, _)) {
     fail Refusal.run_is_over
@@ -210,13 +233,34 @@ fn Progress.ask_release(edit self, plan: Plan, now: Moment) {
 
 // Only a delay beyond the truck's point can bear on a release, so the others aren't kept.
 fn Progress.expect_delay(edit self, plan: Plan, delay: Delay) {
+  claim if succeeds and delay.point > @point { @delays_to(delay.point) == [delay] }
+  claim every point in @point + 1..plan.route.size {
+    if point != delay.point { @delays_to(point) == (old self).delays_to(point) }
+  }
+
   if not 0 < delay.point < plan.route.size { fail Refusal.no_such_point }
   if delay.point <= @point { return }
 
   var delays = @delays.filter(other => other.point > @point and other.point != delay.point)
   delays.push(delay)
   if delays.sum(each => each.minutes) > max_leg_minutes { fail Refusal.too_much_delay }
+  prove every point in @point + 1..plan.route.size {
+    if point != delay.point {
+      delays.filter(each => each.point == point) == @delays_to(point)
+    }
+  } by {
+    keeps_other_delays(@delays, @point, delay.point, point)
+  }
+
   @delays = delays
+}
+
+proof fn keeps_other_delays(delays: [Delay], passed: Int, replaced: Int, point: Int) {
+  require point > passed and point != replaced
+  claim delays
+      .filter(other => other.point > passed and other.point != replaced)
+      .filter(each => each.point == point)
+    == delays.filter(each => each.point == point)
 }
 
 fn Progress.move_truck(edit self, plan: Plan, report: Report, now: Moment) {
