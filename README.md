@@ -104,7 +104,9 @@ Proved, of the functions that decide orders and take reports:
 - The truck passes one point at a time, by its own report, and only once it's been told to.
 - An escort whose junction the truck has crossed isn't sent to another post until it reports overtaking. It's only told to overtake at a passing place, while the truck is told to stand there.
 - An escort that has confirmed a junction is told to hold it until the truck has crossed, the escort reports leaving, its post is withdrawn, or the run is over.
+- The truck isn't told to leave a bay during the planner's hold, or from when a bridge is measured too low until it's measured higher. Every hold has a real reason, and a truck that asks to leave with none is told to.
+- A run can't be canceled from when the truck is told to enter a junction until it clears it. It can at any other time before it's over.
 
 Checked on every write: a plan is never edited, a log only grows until its run is deleted, only a run's planner changes its crew, and only its crew moves it on.
 
-Only tested: that the escorts' rota covers every hazard and gets the truck to the end, `next_opening`, the planner's hold and canceling, what the log says, who may call each route, the JSON and words that an order is sent in, and that answered reports survive crashes and races.
+Only tested: that the escorts' rota covers every hazard and gets the truck to the end, `next_opening`, what the log says, who may call each route, the JSON and words that an order is sent in, and that answered reports survive crashes and races.

@@ -42,6 +42,14 @@ pub fn for_truck(plan: Plan, progress: Progress, now: Moment) -> TruckOrder {
   // There's no other way out of a bay.
   claim if result is :proceed { plan.route[progress.point].kind is not :bay }
 
+  // It stays in a bay during the planner's hold, and while any bridge is known to be too low.
+  claim if result is :leave(_) {
+    not progress.is_held_by_planner
+      and every escort in progress.escorts { escort.stage is not :too_low }
+  }
+
+  claim if progress.is_canceled { result is :stand_down }
+
   spec at = progress.point
   claim if result is :proceed and plan.route[at].kind is :junction {
     progress.escorts.count(escort => escort.stage is :at_post and escort.posts.first() == at)
@@ -50,6 +58,25 @@ pub fn for_truck(plan: Plan, progress: Progress, now: Moment) -> TruckOrder {
 
   claim if result is :proceed and plan.route[at].kind is :low_bridge {
     progress.checked_bridges.has(at)
+  }
+
+  claim if result is :proceed | :hold(:escorts_not_posted) {
+    every escort in progress.escorts { escort.stage is not :too_low or escort.posts.first() != at }
+  }
+
+  // The other holds are only for real reasons too.
+  claim if result is :hold(reason) {
+    kind = plan.route[at].kind
+    match reason {
+      :forbidden_hours => kind is :bay
+      :planner => kind is :bay and progress.is_held_by_planner
+      :escorts_not_posted =>
+        progress.escorts.count(escort => escort.is_posted_at(at)) < plan.route[at].escorts
+      :bridge_not_checked => kind is :low_bridge and not progress.checked_bridges.has(at)
+      :bridge_too_low => any escort in progress.escorts { escort.stage is :too_low }
+      :escorts_overtaking => (kind is :passing_place or plan.route[at].passing)
+        and any escort in progress.escorts { escort.is_behind() and escort.posts.size > 0 }
+    }
   }
 
   if progress.is_over(plan) { return :stand_down }

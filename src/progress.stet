@@ -107,13 +107,25 @@ spec fn Progress.delays_to(self, point: Int) -> [Delay] {
   @delays.filter(delay => delay.point == point)
 }
 
-spec fn Escort.is_behind(self) -> Bool { @stage is :reopening(_) | :behind }
+pub spec fn Escort.is_behind(self) -> Bool { @stage is :reopening(_) | :behind }
+
+spec fn Escort.is_stopped_by_bridge(self, plan: Plan) -> Bool {
+  @stage is :too_low and @posts.first() is some(at) and plan.route.get(at)?.kind != :junction
+}
+
+spec fn measures(command: Command, number: Size, plan: Plan, is_enough: Bool) -> Bool {
+  command is :report(:escort(by), report)
+    and by == number
+    and report.headroom_cm is some(cm)
+    and (cm > plan.load_height_cm) == is_enough
+}
 
 // The orders are only as safe as the facts here, so the claims say how each fact can come about.
 pub fn Progress.apply(edit self, plan: Plan, command: Command, now: Moment) {
   spec was = old self
   spec order = orders.for_truck(plan, was, now)
   claim if fails { identical(self, was) }
+  claim @escorts.size == was.escorts.size
 
   // The truck passes one point at a time, by its own report, and only once it's been told to.
   claim @point == was.point
@@ -133,6 +145,45 @@ pub fn Progress.apply(edit self, plan: Plan, command: Command, now: Moment) {
       and (was.stage is :admitted or orders.for_truck(plan, self, now) is :proceed)
   }
 
+  // From when it's told to enter a junction until it clears it, the run can't be canceled.
+  claim every later: Moment {
+    if succeeds
+        and plan.route[@point].kind is :junction
+        and orders.for_truck(plan, self, later) is :proceed {
+      @stage is :admitted
+    }
+  }
+
+  claim if was.stage is :admitted
+      and @point == was.point
+      and plan.route.get(@point)?.kind == :junction {
+    @stage is :admitted and @is_canceled == was.is_canceled
+  }
+
+  // The planner can cancel at any other time, and hold the run at any time. Only that does either.
+  claim if command is :cancel(_) { fails == (was.is_over(plan) or was.stage is :admitted) }
+  claim if command is :hold(_) | :lift_hold { fails == was.is_over(plan) }
+  claim @is_canceled == (was.is_canceled or (succeeds and command is :cancel(_)))
+  claim @is_held_by_planner
+    == if succeeds and command is :hold(_) | :lift_hold {
+      command is :hold(_)
+    } else {
+      was.is_held_by_planner
+    }
+
+  // If the truck asks to leave and nothing holds it, it's told to.
+  claim if command is :ask_release and order is :ask_release {
+    succeeds and orders.for_truck(plan, self, now) is :leave(_)
+  }
+
+  // A bridge is too low from when an escort measures it so, until that escort measures more room.
+  claim every number, escort in @escorts {
+    escort.is_stopped_by_bridge(plan)
+      == ((succeeds and measures(command, number, plan, is_enough: false))
+        or (was.escorts[number].is_stopped_by_bridge(plan)
+          and not (succeeds and measures(command, number, plan, is_enough: true))))
+  }
+
   // A bridge counts as checked only once someone has measured more room than the load needs.
   claim every bridge in @checked_bridges {
     was.checked_bridges.has(bridge)
@@ -141,8 +192,6 @@ pub fn Progress.apply(edit self, plan: Plan, command: Command, now: Moment) {
         and report.headroom_cm is some(cm)
         and cm > plan.load_height_cm)
   }
-
-  claim @escorts.size == was.escorts.size
 
   // A post is confirmed only by that escort's own report of reaching it.
   claim every number: Size, post: Size {
@@ -264,6 +313,10 @@ proof fn keeps_other_delays(delays: [Delay], passed: Int, replaced: Int, point: 
 }
 
 fn Progress.move_truck(edit self, plan: Plan, report: Report, now: Moment) {
+  claim every number, was in old @escorts {
+    if was.stage is :too_low { @escorts.get(number) == was }
+  }
+
   if report.point != @point { fail Refusal.out_of_turn }
   if report.headroom_cm is not none { fail Refusal.wrong_headroom }
 
@@ -279,6 +332,15 @@ fn Progress.move_truck(edit self, plan: Plan, report: Report, now: Moment) {
 }
 
 fn Progress.clear_point(edit self) {
+  claim @point == old @point + 1 and @escorts.size == old @escorts.size
+  claim every number, was in old @escorts {
+    if was.posts.first() == old @point {
+      @escorts[number].posts == was.posts[1..] and @escorts[number].stage == :reopening(old @point)
+    } else {
+      identical(@escorts[number], was)
+    }
+  }
+
   point = @point
   for edit escort in @escorts {
     if escort.posts.first() == point {
