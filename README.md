@@ -97,7 +97,8 @@ The two lists take `limit`, and `from` with the last page's `next`. Send an `ide
 ## What's proved, and what isn't
 
 Proved, of the functions that decide orders and take reports:
-- When the truck is told to leave a bay, its trip avoids every closure and every weekly period that was found, whenever it pulls out up to `leave_by`. The trip is the planned minutes to the next bay, plus the delays on record for that leg. It's only held for forbidden hours if one of those is in the way. Turning weekly local times into periods is only tested.
+- When the truck is told to leave a bay, its trip avoids every closure and every weekly period, whenever it pulls out up to `leave_by`. The trip is the planned minutes to the next bay, plus the delays on record for that leg. It's only held for forbidden hours if one of those is in the way.
+- The weekly periods miss no moment that a rule forbids by the local clock. That assumes that the time zone library puts local times in order, which is tested for every zone. That the periods forbid no more than the rules do is only tested.
 - An accepted delay stays on record until the next for that point replaces it, or the truck has passed.
 - The truck is only told to enter a junction while as many escorts as the plan asks for have confirmed it. Only an escort's own report confirms its post, and its report of leaving takes that back, as does a withdrawal.
 - The truck is only told to go under a low bridge once an escort has measured more headroom than the load's height.

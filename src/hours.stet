@@ -44,25 +44,84 @@ pub fn Hours.periods(self, now: Moment) -> List<Period> {
   @closures + @weekly_periods(now)
 }
 
+// Whether a local time is within the rule, if that begins on this date.
+spec fn Curfew.covers(self, date: Date, shown: LocalTime) -> Bool {
+  match shown.date.day_number() - date.day_number() {
+    0 => @from <= shown.time and (shown.time < @until or @until <= @from)
+    1 => @until <= @from and shown.time < @until
+    else => false
+  }
+}
+
+// What's assumed of a zone whose clocks show `shown` at this moment: each local time up to that has
+// come at least once, and each later one is still to come.
+spec fn keeps_order(local: Zone, at: Moment, shown: LocalTime) -> Bool {
+  every wall: LocalTime {
+    is_due = (wall.date.day_number(), wall.time) <= (shown.date.day_number(), shown.time)
+    if local.to_moment(wall) returns found {
+      match found {
+        :unique(moment) => is_due == (moment <= at)
+        :ambiguous(first, last) | :skipped(first, last) => if is_due {
+          first <= at
+        } else {
+          at < last
+        }
+      }
+    }
+  }
+}
+
+// Whether the periods have every moment at which someone who looked at the local clock would say
+// that a rule of this date forbids travel.
+spec fn Hours.has_rules_of(self, date: Date, local: Zone, periods: [Period]) -> Bool {
+  every curfew in @weekly {
+    every at: Moment, shown: LocalTime {
+      if curfew.days.has(Weekday.all[date.weekday() - 1])
+          and curfew.covers(date, shown)
+          and keeps_order(local, at, shown) {
+        any period in periods { period.from <= at < period.until }
+      }
+    }
+  }
+}
+
 pub fn Hours.weekly_periods(self, now: Moment) -> List<Period> {
+  // No rule is missed, from two days ago until well after the longest trip.
+  claim tzdata.load(@time_zone) is some(clocks) and every ahead in -2..18 {
+    if clocks.to_local(now).date.plus_days(ahead) is some(day) {
+      @has_rules_of(day, clocks, result)
+    }
+  }
+
   local = tzdata.load(@time_zone) else panic("a plan's time zone was checked")
   today = local.to_local(now).date
 
   // A day to spare at each end allows for a change of the clocks.
   var periods = List<Period>()
-  for offset in -2..=search_days + max_trip_days + 1 {
-    date = days_after(today, offset)
-    weekday = Weekday.all[date.weekday() - 1]
-    for curfew in @weekly {
-      if curfew.days.has(weekday) { periods.push(curfew.beginning_on(date, local)) }
+  for offset in -2..search_days + max_trip_days + 2 {
+    invariant every ahead in -2..offset {
+      if today.plus_days(ahead) is some(day) { @has_rules_of(day, local, periods) }
     }
+
+    periods.append(@periods_from(days_after(today, offset), local))
   }
 
   periods
 }
 
+fn Hours.periods_from(self, date: Date, local: Zone) -> List<Period> {
+  claim @has_rules_of(date, local, result)
+
+  weekday = Weekday.all[date.weekday() - 1]
+  @weekly.filter(curfew => curfew.days.has(weekday)).map(curfew => curfew.beginning_on(date, local))
+}
+
 // If the clocks skip or repeat one of its times, this takes the reading that forbids more.
 fn Curfew.beginning_on(self, date: Date, local: Zone) -> Period {
+  claim every at: Moment, shown: LocalTime {
+    if keeps_order(local, at, shown) and @covers(date, shown) { result.from <= at < result.until }
+  }
+
   last_date = if @until > @from { date } else { days_after(date, 1) }
   (from, _) = readings(local, LocalTime { date, time: @from })
   (_, until) = readings(local, LocalTime { date: last_date, time: @until })

@@ -86,3 +86,32 @@ test "weekly periods agree with the local clock" (rules: Rules, wait: u8) {
     }
   }
 }
+
+// This is what `keeps_order` assumes, and that the longest trip ends within the days that are
+// expanded.
+fn check_clocks(local: Zone, at: Moment) {
+  shown = local.to_local(at)
+  for minutes in [-90, -60, -30, -15, -1, 0, 1, 15, 30, 60, 90, -40_000_000, 40_000_000] {
+    wall = shown.plus(1m * minutes) else panic("it's far from the years 0 and 9999")
+    (first, last) = readings(local, wall)
+    expect if minutes <= 0 { first <= at } else { at < last }
+  }
+
+  for trip in [1h, 24h * max_trip_days + 10m] {
+    expect -1 <= local.to_local(at + trip).date.day_number() - shown.date.day_number() <= 3
+  }
+}
+
+test "every zone's clocks keep their order as they change" {
+  for name in tzdata.names() {
+    local = tzdata.load(name) else panic("the zone exists")
+    var change = moment("2027-01-01T00:00:00Z")
+    for _ in 0..5 {
+      for minutes in [-61, -60, -30, -1, 0, 1, 30, 59, 60] {
+        check_clocks(local, change + 1m * minutes)
+      }
+
+      change = local.next_change(change) else break
+    }
+  }
+}
