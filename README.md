@@ -107,7 +107,8 @@ Proved, of the functions that decide orders and take reports:
 - An escort that has confirmed a junction is told to hold it until the truck has crossed, the escort reports leaving, its post is withdrawn, or the run is over.
 - The truck isn't told to leave a bay during the planner's hold, or from when a bridge is measured too low until it's measured higher. Every hold has a real reason, and a truck that asks to leave with none is told to.
 - A run can't be canceled from when the truck is told to enter a junction until it clears it. It can at any other time before it's over.
+- The rota gives each junction as many different escorts as it needs, and each low bridge one. An escort's posts are in order, with a passing place between a junction and the next post. That a route is only refused if no rota could cover it is only tested.
 
 Checked on every write: a plan is never edited, a log only grows until its run is deleted, only a run's planner changes its crew, and only its crew moves it on.
 
-Only tested: that the escorts' rota covers every hazard and gets the truck to the end, `next_opening`, what the log says, who may call each route, the JSON and words that an order is sent in, and that answered reports survive crashes and races.
+Only tested: that the truck gets to the end, `next_opening`, what the log says, who may call each route, the JSON and words that an order is sent in, and that answered reports survive crashes and races.

@@ -22,7 +22,11 @@ pub data Point {
   passing: Bool = false,     // whether a bay is also a passing place
 }
 
-pub fn Point.is_passing_place(self) -> Bool { @kind is :passing_place or @passing }
+pub fn Point.is_passing_place(self) -> Bool {
+  claim result == (@kind == :passing_place or @passing)
+
+  @kind is :passing_place or @passing
+}
 
 pub data Plan is Json {
   name: Name,

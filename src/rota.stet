@@ -4,21 +4,67 @@
 // behind the truck once it has crossed. At a passing place they overtake, and join the back of the
 // queue. Checking a bridge leaves an escort in front, so the head of the queue does that on its
 // way.
-import ./plan { Plan }
+import ./plan { Plan, Point }
 
 // This point needs more escorts than can be in front of the truck by then.
 pub data TooFewEscorts { point: Int }
 
+pub spec fn escorts_needed(point: Point) -> Int {
+  match point.kind {
+    :junction => point.escorts
+    :low_bridge => 1
+    :bay | :passing_place => 0
+  }
+}
+
+// Whether an escort that had this post can be in front of the truck at a later point.
+pub spec fn can_get_ahead(plan: Plan, post: Int, later: Int) -> Bool {
+  plan.route.get(post)?.kind != :junction or any at in post + 1..later {
+    plan.route.get(at) is some(point) and point.is_passing_place()
+  }
+}
+
+// Whether one escort can do all of these posts, in this order.
+pub spec fn is_doable(plan: Plan, posts: [Size]) -> Bool {
+  every j in 0..posts.size {
+    every i in 0..j {
+      posts[i] < posts[j] and can_get_ahead(plan, posts[i], posts[j])
+    }
+  }
+}
+
 // Returns each escort's posts, in the order of the route.
 pub fn share_posts(plan: Plan) -> List<List<Size>> {
+  claim if succeeds { result.size == plan.escorts }
+
+  // Each hazard gets just as many different escorts as it needs, and no other point gets any.
+  claim if succeeds {
+    every at, point in plan.route { result.count(own => own.has(at)) == escorts_needed(point) }
+  }
+
+  claim if succeeds {
+    every own in result {
+      is_doable(plan, own) and every post in own { post < plan.route.size }
+    }
+  }
+
   var posts = List.filled(plan.escorts, List<Size>())
   var in_front = Deque<Int>(), behind = List<Int>()
-  for escort in 0..plan.escorts { in_front.push_back(escort) }
+  for escort in 0..plan.escorts {
+    invariant in_front.items() == range_list(0, escort)
+
+    in_front.push_back(escort)
+  }
 
   for at, point in plan.route {
+    invariant is_shared_up_to(plan, at, 0, posts, in_front.items(), behind)
+
     match point.kind {
-      :junction => for _ in 0..point.escorts {
+      :junction => for taken in 0..point.escorts {
+        invariant is_shared_up_to(plan, at, taken, posts, in_front.items(), behind)
+
         escort = in_front.pop_front() else fail TooFewEscorts { point: at }
+        prove not in_front.items().has(escort)
         posts[escort].push(at)
         behind.push(escort)
       }
@@ -27,11 +73,43 @@ pub fn share_posts(plan: Plan) -> List<List<Size>> {
         posts[escort].push(at)
       }
       :bay | :passing_place => if point.is_passing_place() {
-        for escort in behind { in_front.push_back(escort) }
+        spec waiting = in_front.items()
+        for done, escort in behind {
+          invariant in_front.items() == waiting + behind[..done]
+
+          in_front.push_back(escort)
+        }
+
         behind.clear()
       }
     }
   }
 
   posts
+}
+
+// The points before `at` have their escorts, and that point has `taken` of them so far.
+spec fn is_shared_up_to(
+  plan: Plan,
+  at: Int,
+  taken: Int,
+  posts: [List<Size>],
+  in_front: [Int],
+  behind: [Int],
+) -> Bool {
+  posts.size == plan.escorts
+    and 0 <= at <= plan.route.size
+    and every escort: Int { in_front.count_of(escort) + behind.count_of(escort) <= 1 }
+    and every own in posts {
+      is_doable(plan, own) and every post in own { post < at or (post == at and taken > 0) }
+    }
+    and every done in 0..at {
+      posts.count(own => own.has(done)) == escorts_needed(plan.route[done])
+    }
+    and posts.count(own => own.has(at)) == taken
+    and every escort in behind { 0 <= escort < posts.size }
+    and every escort in in_front {
+      0 <= escort < posts.size
+        and every post in posts[escort] { post < at and can_get_ahead(plan, post, at) }
+    }
 }
