@@ -108,6 +108,7 @@ Proved, of the functions that decide orders and take reports:
 - The truck isn't told to leave a bay during the planner's hold, or from when a bridge is measured too low until it's measured higher. Every hold has a real reason, and a truck that asks to leave with none is told to.
 - A run can't be canceled from when the truck is told to enter a junction until it clears it. It can at any other time before it's over.
 - The rota gives each junction as many different escorts as it needs, and each low bridge one. An escort's posts are in order, with a passing place between a junction and the next post. That a route is only refused if no rota could cover it is only tested.
+- The truck never waits for escorts who are all waiting for it: one of them always has an order that it can carry out, and the report of that is taken.
 
 Checked on every write: a plan is never edited, a log only grows until its run is deleted, only a run's planner changes its crew, and only its crew moves it on.
 

@@ -194,3 +194,17 @@ pub fn for_escort(plan: Plan, progress: Progress, number: Size) -> EscortOrder {
   if escort.stage is :in_front { return :drive_to(post) }
   if plan.route[post].kind is :junction { :hold_junction(post) } else { :check_bridge(post) }
 }
+
+// The truck never waits for escorts who are all waiting for it.
+pub proof fn never_deadlocks(plan: Plan, progress: Progress, now: Moment) {
+  require progress.point < plan.route.size and progress.is_covered(plan)
+  claim if for_truck(plan, progress, now)
+      is :hold(:escorts_not_posted | :bridge_not_checked | :escorts_overtaking) {
+    any number in 0..progress.escorts.size {
+      for_escort(plan, progress, number) is :drive_to(_)
+        | :check_bridge(_)
+        | :reopen_junction(_)
+        | :overtake(_)
+    }
+  }
+}

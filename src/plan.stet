@@ -54,6 +54,11 @@ pub spec fn Plan.is_leg(self, from: Int, to: Int) -> Bool {
     and every at in from + 1..to { @route[at].kind is not :bay }
 }
 
+// From `from` up to, but not including, `to`.
+pub spec fn Plan.has_passing_place(self, from: Int, to: Int) -> Bool {
+  any at in from..to { @route.get(at) is some(point) and point.is_passing_place() }
+}
+
 pub fn Plan.next_bay(self, after: Size) -> Size {
   claim @is_leg(after, result)
 
@@ -70,6 +75,13 @@ pub fn Plan.leg_minutes(self, bay: Size) -> Int {
 
 // Fails with the first Flaw that it finds.
 pub fn Plan.validate(self, now: Moment) {
+  // The truck starts and ends in a bay, and no junction can go unguarded.
+  claim if succeeds {
+    @route.first()?.kind == :bay
+      and @route.last()?.kind == :bay
+      and every point in @route { point.kind is not :junction or point.escorts > 0 }
+  }
+
   if not 2 <= @route.size <= max_points { fail Flaw.route_size }
   if not @forbidden.has_known_zone() { fail Flaw.unknown_time_zone }
 

@@ -1,7 +1,7 @@
 // Where a run's vehicles are, and how their drivers' reports move them on.
 import server/store
 import ./crew { Vehicle }
-import ./orders
+import ./orders { EscortOrder }
 import ./plan { Centimeters, Minutes, Plan, max_leg_minutes }
 import ./rota
 
@@ -48,6 +48,30 @@ pub type Progress {
 
 pub Progress is store.Row
 
+// Whether the escort's posts are hazards ahead of a truck at `point`, which it can get to in turn.
+spec fn Escort.can_do_posts(self, plan: Plan, point: Int) -> Bool {
+  rota.is_doable(plan, @posts)
+    and every post in @posts {
+      point <= post < plan.route.size and plan.route[post].kind is :junction | :low_bridge
+    }
+    and match @stage {
+      :in_front => true
+      :at_post => @posts.size > 0
+      :too_low => @posts.size > 0 and plan.route[@posts[0]].kind is :low_bridge
+      :reopening(_) | :behind => @posts.size == 0 or plan.has_passing_place(point, @posts[0])
+    }
+}
+
+// Whether every hazard that's left has the escorts that it needs. It's true of every saved run.
+pub spec fn Progress.is_covered(self, plan: Plan) -> Bool {
+  every escort in @escorts { escort.can_do_posts(plan, @point) }
+    and every at in @point..plan.route.size {
+      @escorts.count(escort => escort.posts.has(at))
+          == if @checked_bridges.has(at) { 0 } else { rota.escorts_needed(plan.route[at]) }
+        and (plan.route[at].kind is :low_bridge or not @checked_bridges.has(at))
+    }
+}
+
 // The truck starts in the first bay, with the escorts in front of it.
 pub fn Progress.new(plan: Plan) -> Progress {
   claim if succeeds {
@@ -57,6 +81,8 @@ pub fn Progress.new(plan: Plan) -> Progress {
       and result.checked_bridges.is_empty()
       and every escort in result.escorts { escort.stage is :in_front }
   }
+
+  claim if succeeds { result.is_covered(plan) }
 
   Progress { escorts: rota.share_posts(plan).map(posts => Escort { posts }) }
 }
@@ -99,6 +125,16 @@ spec fn reports(command: Command, vehicle: Vehicle, status: Status, point: Int) 
     and report.point == point
 }
 
+spec fn carries_out(report: Report, order: EscortOrder) -> Bool {
+  match (order, report.status, report.headroom_cm) {
+    (:drive_to(at), :reached, none)
+      | (:check_bridge(at), :cleared, some(_))
+      | (:hold_junction(at) | :reopen_junction(at) | :overtake(at), :cleared, none) =>
+        report.point == at
+    else => false
+  }
+}
+
 spec fn takes_back(command: Command, number: Size, post: Int) -> Bool {
   reports(command, :escort(number), :cleared, post) or command == :withdraw_post(number)
 }
@@ -126,6 +162,20 @@ pub fn Progress.apply(edit self, plan: Plan, command: Command, now: Moment) {
   spec order = orders.for_truck(plan, was, now)
   claim if fails { identical(self, was) }
   claim @escorts.size == was.escorts.size
+  claim if was.is_covered(plan) { @is_covered(plan) }
+
+  // A driver who does as they're told has their report taken.
+  claim if command is :report(:truck, report)
+      and report.point == was.point
+      and report.headroom_cm is none {
+    if (report.status, order) is (:reached, :drive_to) | (:cleared, :leave(_) | :proceed) {
+      succeeds
+    }
+  }
+
+  claim if command is :report(:escort(number), report) and number < was.escorts.size {
+    if carries_out(report, orders.for_escort(plan, was, number)) { succeeds }
+  }
 
   // The truck passes one point at a time, by its own report, and only once it's been told to.
   claim @point == was.point
@@ -313,6 +363,7 @@ proof fn keeps_other_delays(delays: [Delay], passed: Int, replaced: Int, point: 
 }
 
 fn Progress.move_truck(edit self, plan: Plan, report: Report, now: Moment) {
+  claim if (old self).is_covered(plan) { @is_covered(plan) }
   claim every number, was in old @escorts {
     if was.stage is :too_low { @escorts.get(number) == was }
   }
@@ -329,17 +380,35 @@ fn Progress.move_truck(edit self, plan: Plan, report: Report, now: Moment) {
     (:cleared, :ask_release) => fail Refusal.not_released
     else => fail Refusal.out_of_turn
   }
+
+  prove if report.status is :cleared and (old self).is_covered(plan) { @is_covered(plan) } by {
+    passing_keeps_cover(plan, old self, self)
+  }
+}
+
+proof fn passing_keeps_cover(plan: Plan, was: Progress, after: Progress) {
+  require was.is_covered(plan) and was.point < plan.route.size and after.point == was.point + 1
+  require after.escorts.size == was.escorts.size and after.checked_bridges == was.checked_bridges
+  require plan.route[was.point].kind is not :low_bridge or was.checked_bridges.has(was.point)
+  require every number, escort in was.escorts {
+    escort.is_passed_as(after.escorts[number], was.point)
+      and not (plan.route[was.point].is_passing_place() and escort.has_to_overtake())
+  }
+
+  claim after.is_covered(plan)
+}
+
+spec fn Escort.is_passed_as(self, after: Escort, point: Size) -> Bool {
+  if @posts.first() == point {
+    after.posts == @posts[1..] and after.stage == :reopening(point)
+  } else {
+    identical(after, self)
+  }
 }
 
 fn Progress.clear_point(edit self) {
   claim @point == old @point + 1 and @escorts.size == old @escorts.size
-  claim every number, was in old @escorts {
-    if was.posts.first() == old @point {
-      @escorts[number].posts == was.posts[1..] and @escorts[number].stage == :reopening(old @point)
-    } else {
-      identical(@escorts[number], was)
-    }
-  }
+  claim every number, was in old @escorts { was.is_passed_as(@escorts[number], old @point) }
 
   point = @point
   for edit escort in @escorts {
@@ -354,6 +423,8 @@ fn Progress.clear_point(edit self) {
 }
 
 fn Progress.move_escort(edit self, plan: Plan, number: Size, report: Report) {
+  claim if (old self).is_covered(plan) { @is_covered(plan) }
+
   order = orders.for_escort(plan, self, number)
   if order.point() != report.point { fail Refusal.out_of_turn }
 

@@ -1,4 +1,4 @@
-import ./orders { EscortOrder, TruckOrder }
+import ./orders { TruckOrder }
 import ./plan { Point }
 import ./samples {
   bay, curfew, junction, london, low_bridge, monday, passing_bay, passing_place, plan_through,

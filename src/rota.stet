@@ -19,9 +19,7 @@ pub spec fn escorts_needed(point: Point) -> Int {
 
 // Whether an escort that had this post can be in front of the truck at a later point.
 pub spec fn can_get_ahead(plan: Plan, post: Int, later: Int) -> Bool {
-  plan.route.get(post)?.kind != :junction or any at in post + 1..later {
-    plan.route.get(at) is some(point) and point.is_passing_place()
-  }
+  plan.route.get(post)?.kind != :junction or plan.has_passing_place(post + 1, later)
 }
 
 // Whether one escort can do all of these posts, in this order.
