@@ -109,7 +109,8 @@ Proved, of the functions that decide orders and take reports:
 - A run can't be canceled from when the truck is told to enter a junction until it clears it. It can at any other time before it's over.
 - The rota gives each junction as many different escorts as it needs, and each low bridge one. An escort's posts are in order, with a passing place between a junction and the next post. That a route is only refused if no rota could cover it is only tested.
 - The truck never waits for escorts who are all waiting for it: one of them always has an order that it can carry out, and the report of that is taken.
+- The order that a driver is sent is the one that was decided for their own vehicle, from the run's saved plan and progress, and its JSON reads back the same.
 
 Checked on every write: a plan is never edited, a log only grows until its run is deleted, only a run's planner changes its crew, and only its crew moves it on.
 
-Only tested: that the truck gets to the end, `next_opening`, what the log says, who may call each route, the JSON and words that an order is sent in, and that answered reports survive crashes and races.
+Only tested: that the truck gets to the end, `next_opening`, what the log says, who may call each route, the words that an order is sent in, and that answered reports survive crashes and races.

@@ -2,7 +2,7 @@
 import json { Json }
 import ./crew { Vehicle }
 import ./hours
-import ./orders { Hold }
+import ./orders { EscortOrder, Hold, TruckOrder }
 import ./plan { Plan }
 import ./progress { Progress }
 
@@ -16,7 +16,42 @@ pub data OrderView is Json {
   leave_by: Moment? = none,
 }
 
+spec fn OrderView.tells_truck(self, decided: TruckOrder, at: Int) -> Bool {
+  @point == (if decided is :stand_down { none } else { some(at) })
+    and @reason == (if decided is :hold(reason) { some(reason) } else { none })
+    and @leave_by == (if decided is :leave(leave_by) { some(leave_by) } else { none })
+    and @order == match decided {
+      :drive_to => "drive_to"
+      :hold(_) => "hold"
+      :ask_release => "ask_release"
+      :leave(_) => "leave"
+      :proceed => "proceed"
+      :stand_down => "stand_down"
+    }
+}
+
+spec fn OrderView.tells_escort(self, decided: EscortOrder) -> Bool {
+  @reason is none and @leave_by is none and match decided {
+    :drive_to(at) => @order == "drive_to" and @point == at
+    :hold_junction(at) => @order == "hold_junction" and @point == at
+    :check_bridge(at) => @order == "check_bridge" and @point == at
+    :reopen_junction(at) => @order == "reopen_junction" and @point == at
+    :overtake(at) => @order == "overtake" and @point == at
+    :follow => @order == "follow" and @point is none
+    :lead => @order == "lead" and @point is none
+    :stand_down => @order == "stand_down" and @point is none
+  }
+}
+
 pub fn of(plan: Plan, progress: Progress, vehicle: Vehicle, now: Moment) -> OrderView {
+  // Its fields give the order that was decided for this vehicle. The words are only tested.
+  claim match vehicle {
+    :truck => result.tells_truck(orders.for_truck(plan, progress, now), progress.point)
+    :escort(number) => result.tells_escort(orders.for_escort(plan, progress, number))
+  }
+
+  claim if result.point is some(at) { result.place == plan.route[at].name }
+
   match vehicle {
     :truck => of_truck(plan, progress, now)
     :escort(number) => of_escort(plan, progress, number)
@@ -98,4 +133,9 @@ fn stand_down(progress: Progress) -> OrderView {
   }
 
   OrderView { order: "stand_down", text }
+}
+
+// Nothing is lost on the way to the driver, such as part of `leave_by`.
+pub proof fn reads_back(view: OrderView) {
+  claim json.try_decode<OrderView>(json.encode(view)) == view
 }

@@ -33,6 +33,14 @@ pub State is store.Tables
 
 pub const database = saved_state.Database<State>.new()
 
+pub spec fn State.saved_plan(self, run: Str) -> Plan? {
+  (try @plans.row(run)).read(private_rows.read_as(run))
+}
+
+pub spec fn State.saved_progress(self, run: Str) -> Progress? {
+  (try @progress.row(run)).read(private_rows.read_as(run))
+}
+
 pub fn State.remove_run(edit self, run: Str) {
   // A new table won't compile until it's listed here.
   State { crews: _, plans: _, progress: _, timings: _, entries: _ } = self

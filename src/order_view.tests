@@ -1,0 +1,53 @@
+import ./progress { Command, Report, Status }
+import ./samples { junction, low_bridge, monday, passing_place, plan_through }
+
+type Radio { plan: Plan, progress: Progress }
+
+fn Radio.new(plan: Plan) -> Radio { Radio { plan, progress: Progress(plan) } }
+fn Radio.send(edit self, command: Command) { @progress.apply(@plan, command, monday()) }
+fn Radio.words(self, vehicle: Vehicle) -> Text { of(@plan, @progress, vehicle, monday()).text }
+
+// Makes a report, and returns what's read out to that driver next.
+fn Radio.report(edit self, vehicle: Vehicle, status: Status, point: Size) -> Text {
+  @send(:report(vehicle, Report { point, status }))
+  @words(vehicle)
+}
+
+test "the words of each order say what the driver should do" {
+  var radio = Radio(plan_through(1, [junction(1), passing_place(), low_bridge()]))
+  car: Vehicle = :escort(0)
+  expect radio.words(:truck).starts_with("Bay: Stay in the bay")
+  expect radio.words(car).starts_with("Junction: Drive to this post")
+  radio.send(:ask_release)
+  expect radio.words(:truck).starts_with("Bay: You're released")
+  expect radio.report(:truck, :cleared, 0).starts_with("Junction: Drive up to it, go no further")
+  expect radio.report(:truck, :reached, 1).starts_with("Junction: Do not enter")
+  expect radio.report(car, :reached, 1).starts_with("Junction: Hold the junction")
+  expect radio.words(:truck).starts_with("Junction: Go ahead")
+
+  _ = radio.report(:truck, :cleared, 1)
+  expect radio.words(car).starts_with("Junction: The truck is through")
+  expect radio.report(car, :cleared, 1).ends_with("Do not overtake.")
+  expect radio.report(:truck, :reached, 2).starts_with("Wide road: Stand still")
+  expect radio.words(car).starts_with("Wide road: Overtake the truck")
+
+  _ = radio.report(car, :cleared, 2)
+  _ = radio.report(:truck, :cleared, 2)
+  expect radio.report(:truck, :reached, 3).starts_with("Bridge: Stop short of the bridge")
+  expect radio.report(car, :reached, 3).starts_with("Bridge: Measure the headroom")
+  radio.send(:report(car, Report { point: 3, status: :cleared, headroom_cm: 480 }))
+  expect radio.words(:truck).starts_with("Bridge: Stay where you are")
+  radio.send(:report(car, Report { point: 3, status: :cleared, headroom_cm: 481 }))
+  expect radio.words(car).ends_with("Stay in front of the truck.")
+
+  _ = radio.report(:truck, :cleared, 3)
+  expect radio.report(:truck, :reached, 4) == "The truck has arrived."
+}
+
+test "a truck that's held in a bay is told to stay, and a canceled run to stop" {
+  expect hold_text(each(:forbidden_hours, :planner)).starts_with("Stay in the bay")
+
+  var radio = Radio(plan_through(1, []))
+  radio.send(:cancel("high winds"))
+  expect radio.words(each(:truck, :escort(0))).starts_with("The run is canceled. Stop safely")
+}
