@@ -111,6 +111,6 @@ Proved, of the functions that decide orders and take reports:
 - The truck never waits for escorts who are all waiting for it: one of them always has an order that it can carry out, and the report of that is taken.
 - The order that a driver is sent is the one that was decided for their own vehicle, from the run's saved plan and progress, and its JSON reads back the same.
 
-Checked on every write: a plan is never edited, a log only grows until its run is deleted, only a run's planner changes its crew, and only its crew moves it on.
+Proved for every route, and checked again on every write: a plan is never edited, a log only grows until its run is deleted, only a run's planner changes its crew, and only its crew moves it on.
 
 Only tested: that the truck gets to the end, `next_opening`, what the log says, who may call each route, the words that an order is sent in, and that answered reports survive crashes and races.

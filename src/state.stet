@@ -61,20 +61,24 @@ pub State is saved_state.Stored {
 
     only_planner = crews.all_old_rows(before.crews, crew => crew.planner == tx.user_id)
       and crews.all_new_values(before.crews, crew => crew.planner, id => id == tx.user_id)
-    tx.guard_rule("only a run's planner changes its crew", only_planner)
+    kept_only_planner = tx.keeps_rule("only a run's planner changes its crew", only_planner)
+    proved require kept_only_planner
 
     is_fixed = plans.all_changes(before.plans, (_, was, now) => was is none or now is none)
-    tx.guard_rule("a plan is never edited", is_fixed)
+    kept_is_fixed = tx.keeps_rule("a plan is never edited", is_fixed)
+    proved require kept_is_fixed
 
     only_crew = progress.all_changes(before.progress, (run, _, _) => {
       (before.crews.get(run) else crews.get(run)) is some(crew) and crew.includes(tx.user_id)
     })
 
-    tx.guard_rule("only a run's crew moves it on", only_crew)
+    kept_only_crew = tx.keeps_rule("only a run's crew moves it on", only_crew)
+    proved require kept_only_crew
 
     only_grows =
       entries.all_changes(before.entries, ((run, _), was, _) => was is none or not crews.has(run))
-    tx.guard_rule("a run's log only grows, until the run is deleted", only_grows)
+    kept_only_grows = tx.keeps_rule("a run's log only grows, until the run is deleted", only_grows)
+    proved require kept_only_grows
 
     tx.guard_rule(
       "a planner has a limited number of runs",
