@@ -4,14 +4,15 @@ import error
 import server/http
 import server/private_rows { Private, Reader }
 import server/saved_state { Tx }
+import ./changes
 import ./crew { Crew, Vehicle }
 import ./log { Entry, Timing }
 import ./plan { Plan }
-import ./progress { Progress }
+import ./progress { Command, Progress }
 import ./state { State }
 
 // One of a run's crew, who may see all of that run.
-pub check Viewer { reader: Reader, member: Text, pub readonly crew: Crew }
+pub check Viewer { reader: Reader, pub readonly member: Text, pub readonly crew: Crew }
 
 pub fn viewer_for(state: State, caller: http.SignedIn<Text>, run: Str) -> Viewer {
   admit(state, caller.id, run)
@@ -21,10 +22,7 @@ pub fn writer_for(state: State, tx: Tx, run: Str) -> Viewer { admit(state, tx.us
 
 pub fn planner_for(state: State, tx: Tx, run: Str) -> Viewer {
   viewer = writer_for(state, tx, run)
-  if viewer.member != viewer.crew.planner {
-    fail error.forbidden("only the planner may", code: "not_planner")
-  }
-
+  viewer.require_planner()
   viewer
 }
 
@@ -47,9 +45,25 @@ pub fn Viewer.own_vehicle(self) -> Vehicle {
   @vehicle() else fail error.forbidden("you aren't one of this run's drivers", code: "not_driver")
 }
 
-pub fn Viewer.require_truck(self) {
-  if @vehicle() is not some(:truck) {
-    fail error.forbidden("only the truck's driver may", code: "not_truck_driver")
+// Fails unless this command is the viewer's to send.
+pub fn Viewer.permit(self, command: Command) {
+  claim if succeeds { changes.may_send(@crew, @member, command) }
+
+  match command {
+    :report(vehicle, _) => if @own_vehicle() != vehicle {
+      fail error.forbidden("you don't drive that vehicle", code: "not_driver")
+    }
+    :ask_release => if @vehicle() is not some(:truck) {
+      fail error.forbidden("only the truck's driver may", code: "not_truck_driver")
+    }
+    :delay(_, _) => if not @crew.includes(@member) { fail error.not_found() }
+    :hold(_) | :lift_hold | :cancel(_) | :withdraw_post(_) => @require_planner()
+  }
+}
+
+fn Viewer.require_planner(self) {
+  if @member != @crew.planner {
+    fail error.forbidden("only the planner may", code: "not_planner")
   }
 }
 

@@ -25,6 +25,10 @@ pub fn Crew.includes(self, member: Str) -> Bool {
   member == @planner or @drivers.any(driver => driver.member == member)
 }
 
+pub spec fn Crew.drives(self, member: Str, vehicle: Vehicle) -> Bool {
+  any driver in @drivers { driver.member == member and driver.vehicle == vehicle }
+}
+
 pub fn Crew.vehicle_of(self, member: Str) -> Vehicle? {
   @drivers.first_where(driver => driver.member == member)?.vehicle
 }

@@ -66,10 +66,7 @@ fn report(caller: SignedIn<Text>, request: Request, id: Str, new: NewReport) -> 
 fn ask_release(caller: SignedIn<Text>, request: Request, id: Str) -> OrderView {
   claim if succeeds { is_current_order(result, caller, id) }
 
-  send(caller, request, id, viewer => {
-    viewer.require_truck()
-    :ask_release
-  })
+  send(caller, request, id, _ => :ask_release)
 }
 
 data NewDelay is Json { point: Size, minutes: Minutes, note: Note }

@@ -19,6 +19,9 @@ import ./state { database }
 // A run's rows can only be read for one of its crew.
 claim never uses private_rows.read_as except [access.viewer_for, access.writer_for]
 
+// Once a run is added, its saved progress only changes by a command that `runs.apply` accepts.
+claim never uses state.State.save_progress except [runs.apply]
+
 fn add_routes(edit router: http.Router<Text>) {
   accounts.add_routes(edit router)
   planning.add_routes(edit router)

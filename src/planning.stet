@@ -2,7 +2,6 @@
 import error
 import json { Json }
 import server/http { Created, Reply, Request, Response, SignedIn }
-import server/private_rows { Private }
 import server/verbs { Verbs }
 import ./access { Viewer }
 import ./crew { Crew, Driver, Vehicle }
@@ -28,20 +27,16 @@ data NewRun is Json { id: Text }
 
 fn create(caller: SignedIn<Text>, request: Request, plan: Plan) -> Response {
   plan.validate(Clock.now()) catch flaw { fail bad_plan(flaw) }
-  start = Progress(plan) catch e {
-    fail error.bad_request(
-      "too few escorts can be in front of the truck at point {e.point}",
-      code: "too_few_escorts",
-    )
-  }
-
   database.write(request, caller, (state, tx) => {
     id = tx.new_id()
     planner = tx.members.get(tx.user_id) else panic("a signed-in caller is a member")
-    state.crews.insert(id, Crew { planner: tx.user_id, planner_name: planner.name })
-    state.plans.insert(id, Private(id, plan))
-    state.progress.insert(id, Private(id, start))
-    state.timings.insert(id, Private(id, Timing {}))
+    state.add_run(id, Crew { planner: tx.user_id, planner_name: planner.name }, plan) catch e {
+      fail error.bad_request(
+        "too few escorts can be in front of the truck at point {e.point}",
+        code: "too_few_escorts",
+      )
+    }
+
     Created(NewRun { id }).respond()
   })
 }

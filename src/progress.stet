@@ -184,7 +184,16 @@ pub fn Progress.apply(edit self, plan: Plan, command: Command, now: Moment) {
       and (order is :leave(_) | :proceed
         or (was.stage is :admitted and order is :hold(:escorts_not_posted))))
 
-  // It only counts as standing once it says so.
+  // A command changes no other vehicle, except for the escorts that the truck leaves behind.
+  claim command is :report(:truck, _) | :ask_release or @stage == was.stage or @stage is :admitted
+  claim every number, escort in was.escorts {
+    @escorts[number] == escort
+      or (command is :report(:escort(by), _) and by == number)
+      or (command == :withdraw_post(number) and @escorts[number].stage is :in_front)
+      or (@point > was.point and escort.posts.first() == was.point)
+  }
+
+  // The truck only counts as standing once it says so.
   claim if @stage is not :driving {
     @point == was.point
       and (was.stage is not :driving or reports(command, :truck, :reached, @point))
@@ -323,6 +332,13 @@ pub fn Progress.apply(edit self, plan: Plan, command: Command, now: Moment) {
 
   is_at_junction = plan.route[@point].kind is :junction
   if is_at_junction and orders.for_truck(plan, self, now) is :proceed { @stage = :admitted }
+}
+
+// The progress that a command leads to, in a form that claims can name.
+pub fn Progress.after(self, plan: Plan, command: Command, now: Moment) -> Progress {
+  var next = copy self
+  next.apply(plan, command, now)
+  next
 }
 
 fn Progress.ask_release(edit self, plan: Plan, now: Moment) {

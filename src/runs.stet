@@ -6,6 +6,7 @@ import server/http { Request, SignedIn }
 import server/private_rows { Private }
 import server/verbs { Verbs }
 import ./access { Viewer }
+import ./changes
 import ./crew
 import ./log { Entry, Event, Leg }
 import ./order_view { OrderView }
@@ -108,9 +109,27 @@ fn show_log(caller: SignedIn<Text>, request: Request, id: Str, query: LogQuery) 
 
 // Saves what a command does together with its entries in the log.
 pub fn apply(edit state: State, viewer: Viewer, command: Command, now: Moment) {
+  // What's saved is what this command made of the run, and it was the viewer's to send.
+  claim if succeeds {
+    run = viewer.run()
+    (old state).saved_plan(run) is some(plan)
+      and (old state).saved_progress(run) is some(was)
+      and state.saved_progress(run) is some(next)
+      and was.after(plan, command, now) == next
+      and changes.may_send(viewer.crew, viewer.member, command)
+      and changes.is_own_doing(viewer.crew, viewer.member, was, next)
+  }
+
+  claim if succeeds {
+    state.progress.differs_only_at(old state.progress, viewer.run())
+  }
+
+  claim identical(state.crews, old state.crews) and identical(state.plans, old state.plans)
+
+  viewer.permit(command)
   (run, plan, before) = (viewer.run(), viewer.plan(state), viewer.progress(state))
-  var after = copy before, timing = viewer.timing(state)
-  after.apply(plan, command, now) catch refusal { fail refused(refusal) }
+  var timing = viewer.timing(state)
+  after = before.after(plan, command, now) catch refusal { fail refused(refusal) }
 
   if state.entries.count_under(run) >= max_entries and not is_taken_when_full(command) {
     fail error.conflict("this run's log is full", code: "log_full")
@@ -121,7 +140,7 @@ pub fn apply(edit state: State, viewer: Viewer, command: Command, now: Moment) {
     state.entries.insert((run, state.entries.count_under(run)), Private(run, entry))
   }
 
-  state.progress.put(run, Private(run, after))
+  state.save_progress(run, after)
   state.timings.put(run, Private(run, timing))
 }
 

@@ -1,5 +1,5 @@
 import server/saved_state
-import ./crew { Crew }
+import ./crew { Crew, Driver }
 import ./log { Timing }
 import ./progress { Progress, Report, Status }
 import ./samples { junction, monday, plan_through }
@@ -8,11 +8,9 @@ fn escort_report(status: Status) -> Command { :report(:escort(0), Report { point
 
 test "a full log refuses more, but lets a confirmation be taken back and the planner cancel" {
   plan = plan_through(1, [junction(1)])
-  var state = State {}
-  state.crews.insert("run", Crew { planner: "ann", planner_name: "Ann" })
-  state.plans.insert("run", Private("run", plan))
-  state.progress.insert("run", Private("run", Progress(plan)))
-  state.timings.insert("run", Private("run", Timing {}))
+  ann = Driver { member: "ann", name: "Ann", vehicle: :escort(0) }
+  var state = State()
+  state.add_run("run", Crew { planner: "ann", planner_name: "Ann", drivers: [ann] }, plan)
 
   entry = Entry { at: monday(), by: "Ann", event: Event { event: :delay, point: 1 } }
   for number in 0..max_entries - 1 { state.entries.insert(("run", number), Private("run", entry)) }

@@ -2,6 +2,7 @@
 import server/private_rows { Private }
 import server/saved_state { Tx }
 import server/store
+import ./changes
 import ./crew { Crew }
 import ./log { Entry, Timing }
 import ./plan { Plan }
@@ -24,21 +25,41 @@ pub CrewIndexes is store.Indexes<Text, Crew> {
 pub type State {
   pub crews: store.Table<Text, Crew, store.InMemory, CrewIndexes> = store.Table(),
   pub plans: store.Table<Text, Private<Plan>> = store.Table(),
-  pub progress: store.Table<Text, Private<Progress>> = store.Table(),
+  pub readonly progress: store.Table<Text, Private<Progress>> = store.Table(),
   pub timings: store.Table<Text, Private<Timing>> = store.Table(),
   pub entries: store.Table<(Text, Int), Private<Entry>> = store.Table(),  // numbered from 0
 }
 
 pub State is store.Tables
 
+pub fn State.new() -> State { State {} }
+
 pub const database = saved_state.Database<State>.new()
 
 pub spec fn State.saved_plan(self, run: Str) -> Plan? {
-  (try @plans.row(run)).read(private_rows.read_as(run))
+  (try @plans.contents().get(run)).read(private_rows.read_as(run))
 }
 
 pub spec fn State.saved_progress(self, run: Str) -> Progress? {
-  (try @progress.row(run)).read(private_rows.read_as(run))
+  (try @progress.contents().get(run)).read(private_rows.read_as(run))
+}
+
+// Fails if the plan's escorts can't cover its route.
+pub fn State.add_run(edit self, run: Str, take crew: Crew, plan: Plan) {
+  claim if succeeds {
+    @saved_plan(run) == plan and @saved_progress(run) == Progress(plan)
+  }
+
+  start = Progress(plan)
+  @crews.insert(run, crew)
+  @plans.insert(run, Private(run, plan))
+  @progress.insert(run, Private(run, start))
+  @timings.insert(run, Private(run, Timing {}))
+}
+
+// main.stet lets only `runs.apply` call this.
+pub fn State.save_progress(edit self, run: Str, take progress: Progress) {
+  @progress.put(run, Private(run, progress))
 }
 
 pub fn State.remove_run(edit self, run: Str) {
@@ -85,5 +106,10 @@ pub State is saved_state.Stored {
       crews.count_by(it => it.planner, tx.user_id) <= max_runs_per_planner,
       message: "You have too many runs. Delete one that's over.",
     )
+
+    // These are only proved, and never run. Only tests can skip that.
+    if not tx.skips_proof {
+      proved require every run: Text { changes.is_fair(before, after, run, tx.user_id) }
+    }
   }
 }
