@@ -1,6 +1,7 @@
 // What any change may do to a run. `State.rules` has each of these proved for every route. They're
 // written apart from access.stet and the handlers, so that a slip there can't change them too.
 import ./crew { Crew }
+import ./plan { Plan }
 import ./progress { Command, Progress }
 import ./state { State }
 
@@ -38,4 +39,42 @@ pub spec fn is_fair(before: State, after: State, run: Text, member: Str) -> Bool
     after.saved_progress(run) else return before.saved_plan(run) is some(plan) and was.is_over(plan)
   identical(was, next)
     or (before.crews.contents().get(run) is some(crew) and is_own_doing(crew, member, was, next))
+}
+
+pub spec fn guards_junction(plan: Plan, progress: Progress, number: Size) -> Bool {
+  not progress.is_over(plan)
+    and progress.escorts.get(number) is some(escort)
+    and escort.stage is :at_post
+    and escort.posts.first() is some(post)
+    and plan.route.get(post)?.kind == :junction
+}
+
+// An escort only counts as guarding a junction while it's still driven by the person who confirmed
+// that. Nobody drives two, so each confirmation is a different person's.
+pub spec fn keeps_guards(before: State, after: State, run: Text, member: Str) -> Bool {
+  plan = after.saved_plan(run) else return true
+  next = after.saved_progress(run) else return true
+  every number in 0..next.escorts.size {
+    if guards_junction(plan, next, number) {
+      before.crews.contents().get(run) is some(crew)
+        and after.crews.contents().get(run) is some(next_crew)
+        and next_crew.has_same_driver(crew, :escort(number))
+        and (crew.drives(member, :escort(number))
+          or (before.saved_progress(run) is some(was)
+            and was.escorts.get(number) == next.escorts[number]))
+    }
+  }
+}
+
+// What's true of each saved run, from when it's added.
+pub spec fn is_sound(state: State, run: Text) -> Bool {
+  progress = state.saved_progress(run) else return true
+  state.crews.contents().get(run) is some(crew)
+    and crew.is_one_to_one()
+    and state.saved_plan(run) is some(plan)
+    and progress.is_covered(plan)
+}
+
+pub proof fn starts_sound() {
+  claim every run: Text { is_sound(State(), run) }
 }

@@ -29,6 +29,22 @@ pub spec fn Crew.drives(self, member: Str, vehicle: Vehicle) -> Bool {
   any driver in @drivers { driver.member == member and driver.vehicle == vehicle }
 }
 
+// Nobody drives two vehicles, and no vehicle has two drivers.
+pub spec fn Crew.is_one_to_one(self) -> Bool {
+  every a in @drivers {
+    every b in @drivers { (a.member == b.member) == (a.vehicle == b.vehicle) }
+  }
+}
+
+pub spec fn Crew.has_same_driver(self, other: Crew, vehicle: Vehicle) -> Bool {
+  every driver in @drivers {
+    driver.vehicle != vehicle or other.drives(driver.member, vehicle)
+  }
+    and every driver in other.drivers {
+      driver.vehicle != vehicle or @drives(driver.member, vehicle)
+    }
+}
+
 pub fn Crew.vehicle_of(self, member: Str) -> Vehicle? {
   @drivers.first_where(driver => driver.member == member)?.vehicle
 }

@@ -118,6 +118,8 @@ pub fn apply(edit state: State, viewer: Viewer, command: Command, now: Moment) {
       and was.after(plan, command, now) == next
       and changes.may_send(viewer.crew, viewer.member, command)
       and changes.is_own_doing(viewer.crew, viewer.member, was, next)
+      and (not was.is_covered(plan) or next.is_covered(plan))
+      and if command is :withdraw_post(number) { next.escorts.get(number)?.stage == :in_front }
   }
 
   claim if succeeds {

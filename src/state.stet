@@ -110,6 +110,13 @@ pub State is saved_state.Stored {
     // These are only proved, and never run. Only tests can skip that.
     if not tx.skips_proof {
       proved require every run: Text { changes.is_fair(before, after, run, tx.user_id) }
+      proved require every run: Text {
+        if changes.is_sound(before, run) { changes.is_sound(after, run) }
+      }
+
+      proved require every run: Text {
+        if changes.is_sound(before, run) { changes.keeps_guards(before, after, run, tx.user_id) }
+      }
     }
   }
 }
