@@ -112,6 +112,7 @@ Proved, of the functions that decide orders and take reports:
 - The order that a driver is sent is the one that was decided for their own vehicle, from the run's saved plan and progress, and its JSON reads back the same.
 - A run's saved progress only changes by an accepted command, from someone who may send it. In any route, a driver moves only their own vehicle, only the planner holds or cancels a run, and it's only deleted once it's over.
 - In any route, an escort only counts as guarding a junction while it's still driven by the person who confirmed that, and nobody drives two vehicles.
+- To someone who isn't on a run's crew, each reply or refusal from `GET /runs/:id`, `/plan` and `/order` is the same as if that run didn't exist, and so is that from its `/log`.
 
 Proved for every route, and checked again on every write: a plan is never edited, a log only grows until its run is deleted, only a run's planner changes its crew, and only its crew moves it on.
 

@@ -28,6 +28,13 @@ pub fn planner_for(state: State, tx: Tx, run: Str) -> Viewer {
 
 // Someone else's run gets 404, as if it didn't exist.
 fn admit(state: State, member: Str, run: Str) -> Viewer {
+  claim succeeds
+    == (state.crews.row(run) is some(crew)
+      and (member == crew.planner or any driver in crew.drivers { driver.member == member }))
+  claim if succeeds {
+    result.reader.owner == run and result.member == member and state.crews.row(run) == result.crew
+  }
+
   crew = error.found(state.crews.get(run))
   if not crew.includes(member) { fail error.not_found() }
   Viewer { reader: private_rows.read_as(run), member, crew }

@@ -28,7 +28,7 @@ fn current_order(caller: SignedIn<Text>, request: Request, id: Str) -> OrderView
   database.read(request, state => order_for(state, caller, id, now))
 }
 
-fn order_for(state: State, caller: SignedIn<Text>, id: Str, now: Moment) -> OrderView {
+pub fn order_for(state: State, caller: SignedIn<Text>, id: Str, now: Moment) -> OrderView {
   // It's the order of the vehicle that the caller drives, from this run's saved plan and progress.
   claim if succeeds {
     state.crews.row(id) is some(crew)

@@ -13,6 +13,7 @@ import ./access
 import ./accounts
 import ./driving
 import ./planning
+import ./privacy
 import ./runs
 import ./state { database }
 

@@ -3,6 +3,7 @@ import json
 import server/access_test { Customer }
 import server/request_search
 import server/scenarios { kill, start }
+import server/two_worlds
 import ./samples { junction, low_bridge, passing_place, plan_through }
 import ./scenes { assign, set_up_run, sign_up, with_server }
 
@@ -88,4 +89,20 @@ test "each route keeps customers apart" with scenarios {
 test "no sequence of requests breaks a rule" (seed: request_search.Seed) with scenarios {
   set_time_limit(120s)
   request_search.run(with_server, seed, set_up_customer)
+}
+
+test "someone who isn't on a run's crew can't tell that it exists" with scenarios {
+  set_time_limit(120s)
+  two_worlds.run(with_server, worlds => {
+    ann = sign_up("ann")
+    other = set_up_run("bo", plan_through(0, []))
+    _ = worlds.secretly(owner: ann, outsiders: [other.planner, other.truck], () => {
+      created = ann.post("/runs", json.encode(plan_through(1, [junction(1)])))
+      expect ann.put("/runs/{created.text_at("id")}/hold", `{"note":"protest"}`).status() == 204
+      created
+    })
+
+    other.pull_out(0)
+    worlds.also_get(["/runs?limit=1", "{other.path}/log?limit=1"])
+  })
 }

@@ -24,7 +24,7 @@ pub fn add_routes(edit router: http.Router<Text>) {
   router.read("GET /runs/:id/log", show_log)
 }
 
-type PageSize = Int where 1 <= it <= 200
+pub type PageSize = Int where 1 <= it <= 200
 data Paging is http.Query { from: Text = "", limit: PageSize = 50 }
 
 // Anyone can name a driver, so the list says whose run each is.
@@ -45,10 +45,10 @@ fn list(caller: SignedIn<Text>, request: Request, paging: Paging) -> RunPage {
   })
 }
 
-data VehicleView is Json { vehicle: Text, driver: Text?, order: OrderView, posts: List<Size>? }
-type Status = active | arrived | canceled
+pub data VehicleView is Json { vehicle: Text, driver: Text?, order: OrderView, posts: List<Size>? }
+pub type Status = active | arrived | canceled
 
-data RunView is Json {
+pub data RunView is Json {
   name: Text,
   status: Status,
   is_held_by_planner: Bool,
@@ -58,53 +58,66 @@ data RunView is Json {
 
 fn show(caller: SignedIn<Text>, request: Request, id: Str) -> RunView {
   now = Clock.now()
-  database.read(request, state => {
-    viewer = access.viewer_for(state, caller, id)
-    (plan, progress) = (viewer.plan(state), viewer.progress(state))
-    vehicles = crew.vehicles(plan.escorts).map(vehicle => VehicleView {
-      vehicle: vehicle.label(),
-      driver: viewer.crew.driver_of(vehicle)?.name,
-      order: order_view.of(plan, progress, vehicle, now),
-      posts: if vehicle is :escort(number) { progress.escorts[number].posts } else { none },
-    })
+  database.read(request, state => view_for(state, caller, id, now))
+}
 
-    status: Status = if progress.is_canceled {
-      :canceled
-    } else if progress.has_arrived(plan) {
-      :arrived
-    } else {
-      :active
-    }
-
-    RunView {
-      name: plan.name,
-      status,
-      is_held_by_planner: progress.is_held_by_planner,
-      leg: viewer.timing(state).leg,
-      vehicles,
-    }
+pub fn view_for(state: State, caller: SignedIn<Text>, id: Str, now: Moment) -> RunView {
+  viewer = access.viewer_for(state, caller, id)
+  (plan, progress) = (viewer.plan(state), viewer.progress(state))
+  vehicles = crew.vehicles(plan.escorts).map(vehicle => VehicleView {
+    vehicle: vehicle.label(),
+    driver: viewer.crew.driver_of(vehicle)?.name,
+    order: order_view.of(plan, progress, vehicle, now),
+    posts: if vehicle is :escort(number) { progress.escorts[number].posts } else { none },
   })
+
+  status: Status = if progress.is_canceled {
+    :canceled
+  } else if progress.has_arrived(plan) {
+    :arrived
+  } else {
+    :active
+  }
+
+  RunView {
+    name: plan.name,
+    status,
+    is_held_by_planner: progress.is_held_by_planner,
+    leg: viewer.timing(state).leg,
+    vehicles,
+  }
 }
 
 fn show_plan(caller: SignedIn<Text>, request: Request, id: Str) -> Plan {
-  database.read(request, state => access.viewer_for(state, caller, id).plan(state))
+  database.read(request, state => plan_for(state, caller, id))
 }
 
-data LogQuery is http.Query { event: List<log.Kind> = [], from: Text = "", limit: PageSize = 50 }
-data EntryView is Json { number: Int, at: Moment, by: Text, event: format.Flat<Event> }
-data LogPage is Json { entries: List<EntryView>, next: Text? }
+pub fn plan_for(state: State, caller: SignedIn<Text>, id: Str) -> Plan {
+  access.viewer_for(state, caller, id).plan(state)
+}
+
+pub data LogQuery is http.Query {
+  event: List<log.Kind> = [],
+  from: Text = "",
+  limit: PageSize = 50,
+}
+
+pub data EntryView is Json { number: Int, at: Moment, by: Text, event: format.Flat<Event> }
+pub data LogPage is Json { entries: List<EntryView>, next: Text? }
 
 fn show_log(caller: SignedIn<Text>, request: Request, id: Str, query: LogQuery) -> LogPage {
-  database.read(request, state => {
-    viewer = access.viewer_for(state, caller, id)
-    page = state.entries.all().under(id).page(query.from, query.limit, ((_, number), stored) => {
-      Entry { at, by, event } = viewer.entry(stored)
-      if not query.event.is_empty() and not query.event.has(event.event) { return none }
-      some(EntryView { number, at, by, event: format.Flat(event) })
-    })
+  database.read(request, state => log_for(state, caller, id, query))
+}
 
-    LogPage { entries: page.items, next: page.next }
+pub fn log_for(state: State, caller: SignedIn<Text>, id: Str, query: LogQuery) -> LogPage {
+  viewer = access.viewer_for(state, caller, id)
+  page = state.entries.all().under(id).page(query.from, query.limit, ((_, number), stored) => {
+    Entry { at, by, event } = viewer.entry(stored)
+    if not query.event.is_empty() and not query.event.has(event.event) { return none }
+    some(EntryView { number, at, by, event: format.Flat(event) })
   })
+
+  LogPage { entries: page.items, next: page.next }
 }
 
 // Saves what a command does together with its entries in the log.
@@ -124,6 +137,10 @@ pub fn apply(edit state: State, viewer: Viewer, command: Command, now: Moment) {
 
   claim if succeeds {
     state.progress.differs_only_at(old state.progress, viewer.run())
+  }
+
+  claim every key: (Text, Int) {
+    (old state.entries).row(key) is none or state.entries.row(key) == (old state.entries).row(key)
   }
 
   claim identical(state.crews, old state.crews) and identical(state.plans, old state.plans)
