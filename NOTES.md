@@ -29,6 +29,7 @@
 - The latest delay for a point replaces the one before, whoever reported it, so 0 clears it.
 - A report that doesn't follow from the driver's order gets 409 and changes nothing. So does a repeat, unless it has the same idempotency key, and then it gets the order as it is now.
 - If an escort leaves after the truck was told to enter, the truck is told to hold, but may still report that it has crossed.
+- An escort's new driver keeps its measurement of a bridge. Naming the same driver again changes nothing.
 - A run can't be canceled from when the truck is told to enter a junction until it clears it.
 - A hold in a bay is logged from the truck's first refused request to leave. One for forbidden hours ends at the run's first write after the leg fits.
 - A planner can name any account as a driver, for one vehicle in a run. A replaced driver loses access at once, and the new one takes over the vehicle's order, apart from a confirmed junction.

@@ -96,24 +96,38 @@ The two lists take `limit`, and `from` with the last page's `next`. Send an `ide
 
 ## What's proved, and what isn't
 
-Proved, of the functions that decide orders and take reports:
-- When the truck is told to leave a bay, its trip avoids every closure and every weekly period, whenever it pulls out up to `leave_by`. The trip is the planned minutes to the next bay, plus the delays on record for that leg. It's only held for forbidden hours if one of those is in the way.
-- The weekly periods miss no moment that a rule forbids by the local clock. That assumes that the time zone library puts local times in order, which is tested for every zone. That the periods forbid no more than the rules do is only tested.
-- An accepted delay stays on record until the next for that point replaces it, or the truck has passed.
-- The truck is only told to enter a junction while as many escorts as the plan asks for have confirmed it. Only an escort's own report confirms its post, and its report of leaving takes that back, as does a withdrawal.
+**Leaving a bay.** It's proved that:
+- When the truck is told to leave, its trip avoids every closure and every weekly period, whenever it pulls out up to `leave_by`. The trip is the planned minutes to the next bay, plus the delays on record for that leg.
+- The weekly periods miss no time that a rule forbids by the local clock, from two days back to 17 days ahead. That assumes that the time zone library puts local times in order, which is tested for every zone. That the periods forbid no more than the rules do is only tested.
+- An accepted delay stays on record until the next for that point replaces it, or the truck sets off for that point.
+- The truck isn't told to leave during the planner's hold, or from when a bridge is measured too low until it's measured higher.
+- It's only held, there or anywhere else, for a reason that applies. If it asks to leave and none does, it's told to.
+
+**Junctions, bridges and overtaking.** It's proved that:
+- The truck is only told to enter a junction while as many escorts as the plan asks for have confirmed it. Only an escort's own report confirms its post, and its report of leaving takes that back.
+- An escort only counts as guarding a junction while it's still driven by the person who confirmed that, and nobody drives two vehicles. This holds in every route.
+- An escort that has confirmed a junction is told to hold it until the truck has crossed, the escort reports leaving, or the run is over. If its driver is changed, it's sent straight back to confirm it again.
+- From when the truck is told to enter a junction until it clears it, the run can't be canceled, and the drivers who guard it can't be changed. The run can be canceled at any other time before it's over.
 - The truck is only told to go under a low bridge once an escort has measured more headroom than the load's height.
 - The truck passes one point at a time, by its own report, and only once it's been told to.
 - An escort whose junction the truck has crossed isn't sent to another post until it reports overtaking. It's only told to overtake at a passing place, while the truck is told to stand there.
-- An escort that has confirmed a junction is told to hold it until the truck has crossed, the escort reports leaving, its post is withdrawn, or the run is over.
-- The truck isn't told to leave a bay during the planner's hold, or from when a bridge is measured too low until it's measured higher. Every hold has a real reason, and a truck that asks to leave with none is told to.
-- A run can't be canceled from when the truck is told to enter a junction until it clears it. It can at any other time before it's over.
-- The rota gives each junction as many different escorts as it needs, and each low bridge one. An escort's posts are in order, with a passing place between a junction and the next post. That a route is only refused if no rota could cover it is only tested.
-- The truck never waits for escorts who are all waiting for it: one of them always has an order that it can carry out, and the report of that is taken.
-- The order that a driver is sent is the one that was decided for their own vehicle, from the run's saved plan and progress, and its JSON reads back the same.
-- A run's saved progress only changes by an accepted command, from someone who may send it. In any route, a driver moves only their own vehicle, only the planner holds or cancels a run, and it's only deleted once it's over.
-- In any route, an escort only counts as guarding a junction while it's still driven by the person who confirmed that, and nobody drives two vehicles.
-- To someone who isn't on a run's crew, each reply or refusal from `GET /runs/:id`, `/plan` and `/order` is the same as if that run didn't exist, and so is that from its `/log`.
 
-Proved for every route, and checked again on every write: a plan is never edited, a log only grows until its run is deleted, only a run's planner changes its crew, and only its crew moves it on.
+**Getting to the end.** It's proved that:
+- The rota gives each junction as many different escorts as it needs, and each low bridge one. An escort's posts are in order, with a passing place between a junction and its next post.
+- Whenever the truck is waiting for escorts, one of them has an order that it can carry out, though it may have no driver.
+- A report of carrying out an order is never refused as out of turn, or because the truck is held.
 
-Only tested: that the truck gets to the end, `next_opening`, what the log says, who may call each route, the words that an order is sent in, and that answered reports survive crashes and races.
+That the truck then arrives, and that a route is only refused if no rota could cover it, are only tested.
+
+**Requests and saved data.** It's proved that:
+- The order that a driver gets from `/order`, `/reports` or `/release` is the one that was decided for their own vehicle, from the run's saved plan and progress. Its JSON reads back the same.
+- A run's saved progress only changes by an accepted command, from someone who may send it. A report or a delay is applied as it was sent.
+- In every route, a driver moves only their own vehicle, only the planner holds or cancels a run, and it's only deleted once it's over.
+- In every route, a plan is never edited, a log only grows until its run is deleted, only a run's planner changes its crew, and only its crew moves it on. These four are also checked on every write.
+- To someone who isn't on a run's crew, each reply or refusal from `GET /runs/:id`, `/plan` and `/order` is the same as if that run didn't exist, and so is the one from its `/log`. That the list of runs, other runs' logs and the writes don't give it away is only tested.
+
+**Where the proofs stop.** They cover the calls that return, and not those that panic. They trust the libraries for the store, sign-in and HTTP, and take what's reported to be true. What they say of saved runs starts from an empty store, and nothing checks the rows that an earlier version saved.
+
+**Checked on every write:** a planner has at most 1,000 runs.
+
+**Only tested:** `next_opening`, what the log says, the words of an order, the orders that `GET /runs/:id` shows, that a plan is checked before it's saved, that each of the planner's routes sends the command that it's named for, that a command is applied at the time of its request, that the right caller's request is accepted, and that answered reports survive crashes and races.

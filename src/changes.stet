@@ -50,7 +50,7 @@ pub spec fn guards_junction(plan: Plan, progress: Progress, number: Size) -> Boo
 }
 
 // An escort only counts as guarding a junction while it's still driven by the person who confirmed
-// that. Nobody drives two, so each confirmation is a different person's.
+// that. Nobody drives two vehicles, so each confirmation is a different person's.
 pub spec fn keeps_guards(before: State, after: State, run: Text, member: Str) -> Bool {
   plan = after.saved_plan(run) else return true
   next = after.saved_progress(run) else return true

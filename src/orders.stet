@@ -48,7 +48,10 @@ pub fn for_truck(plan: Plan, progress: Progress, now: Moment) -> TruckOrder {
       and every escort in progress.escorts { escort.stage is not :too_low }
   }
 
-  claim if progress.is_canceled { result is :stand_down }
+  // A truck that's standing on a run that isn't over is either held or given a way on.
+  claim (result is :stand_down) == progress.is_over(plan)
+  claim if result is :drive_to { progress.stage is :driving }
+  claim if result is :ask_release | :leave(_) { plan.route[progress.point].kind is :bay }
 
   spec at = progress.point
   claim if result is :proceed and plan.route[at].kind is :junction {

@@ -91,7 +91,11 @@ pub fn Progress.has_arrived(self, plan: Plan) -> Bool {
   @point == plan.route.size - 1 and @stage is not :driving
 }
 
-pub fn Progress.is_over(self, plan: Plan) -> Bool { @is_canceled or @has_arrived(plan) }
+pub fn Progress.is_over(self, plan: Plan) -> Bool {
+  claim result == (@is_canceled or (@point + 1 == plan.route.size and @stage != :driving))
+
+  @is_canceled or @has_arrived(plan)
+}
 
 pub type Status = reached | cleared
 

@@ -107,7 +107,7 @@ pub State is saved_state.Stored {
       message: "You have too many runs. Delete one that's over.",
     )
 
-    // These are only proved, and never run. Only tests can skip that.
+    // These are proved for every route, and never run. Only a test can skip their proofs.
     if not tx.skips_proof {
       proved require every run: Text { changes.is_fair(before, after, run, tx.user_id) }
       proved require every run: Text {
