@@ -1,7 +1,7 @@
 import tasks
 import server/scenarios { kill, move_clock, start }
 import ./plan { Plan }
-import ./samples { curfew, junction, london, low_bridge, passing_place, plan_through }
+import ./samples { bay, curfew, junction, london, low_bridge, passing_place, plan_through }
 import ./scenes { Team, order_in, set_up_run, with_server }
 
 with scenarios
@@ -43,6 +43,17 @@ test "a truck that's held for forbidden hours is told when it can go" {
 
     move_clock(1h)
     expect team.ask_release().is_time_near("leave_by", 10m)
+  })
+}
+
+test "a delay holds the truck, however long the others are" {
+  with_server(() => {
+    forbidden = london([curfew([:mon], "09:30", "11:00")])
+    team = set_up_run("ann", Plan { ..plan_through(1, [bay()]), forbidden })
+    delays = "{team.path}/delays"
+    expect team.planner.post(delays, `{"point":2,"minutes":1440,"note":"flood"}`).status() == 204
+    _ = team.escorts[0].post(delays, `{"point":1,"minutes":45,"note":"roadworks"}`)
+    expect order_in(team.ask_release()) == "hold 0 forbidden_hours"
   })
 }
 
