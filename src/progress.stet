@@ -308,10 +308,9 @@ pub fn Progress.apply(edit self, plan: Plan, command: Command, now: Moment) {
     }
   }
 
-  // A delay on the route is only refused if the run is over, or it would make more than a day.
-  claim if fails and command is :delay(delay, _) and 0 < delay.point < plan.route.size {
-    others = was.delays.filter(other => other.point > was.point and other.point != delay.point)
-    was.is_over(plan) or others.sum(other => other.minutes) + delay.minutes > 24 * 60
+  // To refuse a delay would leave the truck to be released without it.
+  claim if command is :delay(delay, _) and 0 < delay.point < plan.route.size {
+    fails == was.is_over(plan)
   }
 
   // The last escorts may still be leaving their posts when the truck arrives.
