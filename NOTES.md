@@ -24,7 +24,7 @@
 - A release lasts ten minutes, or less if the leg stops fitting. A hold that arises meanwhile overrides it.
 - A trip may end just as forbidden hours begin, or begin just as they end.
 - If the clocks skip or repeat a time in the weekly hours, it's read in the way that forbids more. Zones come from the copy of the tz database that's built in.
-- `next_opening` is left out if there's none within 14 days.
+- `next_opening` is left out if there's none within 14 days, or if the trip wouldn't end within 16.
 - A bridge that's measured at the load's height or less holds the truck in any bay, or else short of the bridge, until it's measured higher. The planner's height includes any margin.
 - The latest delay for a point replaces the one before, whoever reported it, so 0 clears it.
 - A report that doesn't follow from the driver's order gets 409 and changes nothing. So does a repeat, unless it has the same idempotency key, and then it gets the order as it is now.
@@ -33,4 +33,4 @@
 - A run can't be canceled from when the truck is told to enter a junction until it clears it.
 - A hold in a bay is logged from the truck's first refused request to leave. One for forbidden hours ends at the run's first write after the leg fits.
 - A planner can name any account as a driver, for one vehicle in a run. A replaced driver loses access at once, and the new one takes over the vehicle's order, apart from a confirmed junction.
-- The limits are 1,000 points, 20 escorts, 50 weekly rules and 200 closures in a plan, a day for a leg, a day of delays ahead of the truck, 1,000 runs for a planner, and 50,000 entries in a log. A run with a full log takes only a cancellation, a change of driver, or a report of clearing a point that has no measurement.
+- The limits are 1,000 points, 20 escorts, 50 weekly rules and 200 closures in a plan, a day for a leg, a day for each delay, 1,000 runs for a planner, and 50,000 entries in a log. A run with a full log takes only a cancellation, a change of driver, or a report of clearing a point that has no measurement.

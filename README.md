@@ -98,8 +98,8 @@ The two lists take `limit`, and `from` with the last page's `next`. Send an `ide
 
 **Leaving a bay.** It's proved that:
 - When the truck is told to leave, its trip avoids every closure and every weekly period, whenever it pulls out up to `leave_by`. The trip is the planned minutes to the next bay, plus the delays on record for that leg.
-- The weekly periods miss no time that a rule forbids by the local clock, from two days back to 17 days ahead. That assumes that the time zone library puts local times in order, which is tested for every zone. That the periods forbid no more than the rules do is only tested.
-- An accepted delay stays on record until the next for that point replaces it, or the truck sets off for that point.
+- The weekly periods miss no time that a rule forbids by the local clock, from two days back to 17 days ahead. That assumes that the time zone library puts local times in order, which is tested for every zone. That the periods forbid no more than the rules do is only tested, and so is that they stop a trip which is delayed for longer than that.
+- A delay on the route is accepted whatever the others add up to. It stays on record until the next for that point replaces it, or the truck sets off for that point.
 - The truck isn't told to leave during the planner's hold, or from when a bridge is measured too low until it's measured higher.
 - It's only held, there or anywhere else, for a reason that applies. If it asks to leave and none does, it's told to.
 

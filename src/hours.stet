@@ -7,10 +7,11 @@ import zone { LocalTime, Zone }
 // How far ahead we look for a time to leave.
 pub const search_days = 14
 
-// The longest trip that can be checked against weekly hours.
-pub const max_trip_days = 2
+// How far ahead the weekly hours are worked out. A trip that ends after that, and begins now, takes
+// in a whole week, so it still meets every weekly rule.
+pub const known_days = search_days + 2
 
-pub type Trip = Duration where 0s < it <= 24h * max_trip_days
+pub type Trip = Duration where it > 0s
 
 // It includes `from`, but not `until`.
 pub data Period { from: Moment, until: Moment } where from < until, "has to end after it begins"
@@ -36,7 +37,7 @@ pub data Hours is Json { time_zone: Text, weekly: Curfews = [], closures: Closur
 
 pub fn Hours.has_known_zone(self) -> Bool { tzdata.load(@time_zone) is not none }
 
-// Every forbidden period that can touch a trip which begins within `search_days` of now.
+// Every closure, and every weekly period from now until `known_days` have passed.
 pub fn Hours.periods(self, now: Moment) -> List<Period> {
   claim every closure in @closures { result.has(closure) }
   claim every period in @weekly_periods(now) { result.has(period) }
@@ -86,7 +87,7 @@ spec fn Hours.has_rules_of(self, date: Date, local: Zone, periods: [Period]) -> 
 }
 
 pub fn Hours.weekly_periods(self, now: Moment) -> List<Period> {
-  // No rule is missed, from two days ago until well after the longest trip.
+  // No rule is missed, from two days ago until after the `known_days`.
   claim tzdata.load(@time_zone) is some(clocks) and every ahead in -2..18 {
     if clocks.to_local(now).date.plus_days(ahead) is some(day) {
       @has_rules_of(day, clocks, result)
@@ -98,7 +99,7 @@ pub fn Hours.weekly_periods(self, now: Moment) -> List<Period> {
 
   // A day to spare at each end allows for a change of the clocks.
   var periods = List<Period>()
-  for offset in -2..search_days + max_trip_days + 2 {
+  for offset in -2..known_days + 2 {
     invariant every ahead in -2..offset {
       if today.plus_days(ahead) is some(day) { @has_rules_of(day, local, periods) }
     }
@@ -154,12 +155,13 @@ pub fn next_forbidden(periods: [Period], now: Moment) -> Moment? {
 }
 
 // The first time, from now on, at which a trip avoids all the periods. Returns none if there's no
-// such time within `search_days`.
+// such time within `search_days`, or if the trip would then end beyond the `known_days`.
 pub fn next_opening(periods: [Period], now: Moment, trip: Trip) -> Moment? {
   var start = now
   for period in periods.sorted_by(period => period.from) {
     if period.from < start + trip and start < period.until { start = period.until }
   }
 
-  if start - now <= 24h * search_days { start } else { none }
+  is_in_sight = start - now <= 24h * search_days and start + trip - now <= 24h * known_days
+  if is_in_sight { start } else { none }
 }

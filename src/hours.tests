@@ -44,6 +44,14 @@ test "a closure counts however long ago it began" {
   expect opening(hours, "2027-01-01T00:00:00Z", 10m) is none
 }
 
+test "no opening is given for a trip that would end beyond the weekly periods" {
+  var hours = london([curfew([:fri], "07:00", "09:00")])
+  now = "2027-03-01T00:00:00Z"
+  expect opening(hours, now, 24h * 5) == moment("2027-03-05T09:00:00Z")
+  hours.closures = [Period { from: moment(now), until: moment("2027-03-14T12:00:00Z") }]
+  expect opening(hours, now, 24h * 5) is none
+}
+
 // What someone would say who looked at the local clock and the planner's list.
 fn is_forbidden(hours: Hours, local: Zone, at: Moment) -> Bool {
   wall = local.to_local(at)
@@ -87,8 +95,7 @@ test "weekly periods agree with the local clock" (rules: Rules, wait: u8) {
   }
 }
 
-// This is what `keeps_order` assumes, and that the longest trip ends within the days that are
-// expanded.
+// This is what `keeps_order` assumes, and that the local date keeps pace with the time.
 fn check_clocks(local: Zone, at: Moment) {
   shown = local.to_local(at)
   for minutes in [-90, -60, -30, -15, -1, 0, 1, 15, 30, 60, 90, -40_000_000, 40_000_000] {
@@ -97,7 +104,7 @@ fn check_clocks(local: Zone, at: Moment) {
     expect if minutes <= 0 { first <= at } else { at < last }
   }
 
-  for trip in [1h, 24h * max_trip_days + 10m] {
+  for trip in [1h, 48h + 10m] {
     expect -1 <= local.to_local(at + trip).date.day_number() - shown.date.day_number() <= 3
   }
 }

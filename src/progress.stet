@@ -2,7 +2,7 @@
 import server/store
 import ./crew { Vehicle }
 import ./orders { EscortOrder }
-import ./plan { Centimeters, Minutes, Plan, max_leg_minutes }
+import ./plan { Centimeters, Minutes, Plan }
 import ./rota
 
 pub type TruckStage =
@@ -118,7 +118,6 @@ pub type Refusal =
   | not_in_bay
   | wrong_headroom
   | no_such_point
-  | too_much_delay
   | truck_in_junction
   | run_is_over
 
@@ -361,7 +360,6 @@ fn Progress.expect_delay(edit self, plan: Plan, delay: Delay) {
 
   var delays = @delays.filter(other => other.point > @point and other.point != delay.point)
   delays.push(delay)
-  if delays.sum(each => each.minutes) > max_leg_minutes { fail Refusal.too_much_delay }
   prove every point in @point + 1..plan.route.size {
     if point != delay.point {
       delays.filter(each => each.point == point) == @delays_to(point)

@@ -171,10 +171,17 @@ test "a delay counts toward the leg that it's on, until a later report replaces 
   expect drive.truck(:reached, 2) == :hold(:forbidden_hours)
 }
 
-test "delays are on the route, and those ahead add up to at most a day" {
+test "delays are on the route" {
   var drive = under_way(0, [bay(), bay()])
   expect drive.delay(each(0, 4), 5) fails :no_such_point
-  _ = drive.delay(1, 1_440)
-  _ = drive.delay(2, 1_440)
-  expect drive.delay(3, 1) fails :too_much_delay
+}
+
+test "a leg that's delayed for days or weeks still has to avoid the weekly hours" {
+  forbidden = london([curfew([:mon], "08:00", "08:30")])
+  var drive = Drive(Plan { ..plan_through(0, List.filled(30, passing_place())), forbidden })
+  expect drive.ask() is :leave(_)
+  for days in 1..=30 {
+    expect drive.delay(days, 1_440)
+      == if days < 7 { :leave(monday() + 10m) } else { :hold(:forbidden_hours) }
+  }
 }

@@ -179,7 +179,6 @@ fn refused(refusal: Refusal) -> error.Error {
     :truck_in_junction => "the truck has been told to enter a junction, and hasn't cleared it"
     :run_is_over => "the run is over"
     :no_such_point => "a delay is on the way to one of the route's points, after the first"
-    :too_much_delay => "the delays ahead of the truck would add up to more than a day"
     :wrong_headroom =>
       "give headroom_cm when you clear a bridge that you're checking, and only then"
   }
