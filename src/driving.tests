@@ -46,6 +46,14 @@ test "a truck that's held for forbidden hours is told when it can go" {
   })
 }
 
+test "a gap that's exactly as long as the leg isn't an opening" {
+  with_server(() => {
+    forbidden = london([curfew([:mon], "09:05", "10:00"), curfew([:mon], "10:10", "11:00")])
+    team = set_up_run("ann", Plan { ..plan_through(0, []), forbidden })
+    expect team.ask_release().text_at("next_opening") == "2027-03-01T11:00:00.000Z"
+  })
+}
+
 test "a delay holds the truck, however long the others are" {
   with_server(() => {
     forbidden = london([curfew([:mon], "09:30", "11:00")])

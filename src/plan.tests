@@ -1,4 +1,4 @@
-import ./samples { bay, curfew, junction, london, monday, passing_place, plan_through }
+import ./samples { bay, curfew, junction, london, moment, monday, passing_place, plan_through }
 
 test "a leg's time is that of its points, up to and including the next bay" {
   plan = plan_through(1, [junction(1), passing_place(), bay()])
@@ -49,4 +49,11 @@ test "each leg has to fit between the weekly hours" {
 
   plan = Plan { ..plan_through(0, [bay(), passing_place()]), forbidden }
   expect plan.validate(monday()) fails :leg_never_fits(1)
+}
+
+test "a leg doesn't fit a night that's exactly as long, even if one night is longer" {
+  forbidden = london([curfew(hours.Weekday.all, "06:00", "22:00")])
+  plan = Plan { ..plan_through(0, [Point { ..bay(), minutes: 8 * 60 }]), forbidden }
+  before_clocks_go_back = moment("2027-10-25T09:00:00Z")
+  expect plan.validate(each(monday(), before_clocks_go_back)) fails :leg_never_fits(0)
 }
