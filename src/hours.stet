@@ -157,6 +157,13 @@ pub fn next_forbidden(periods: [Period], now: Moment) -> Moment? {
 // The first time, from now on, at which a trip avoids all the periods. Returns none if there's no
 // such time within `search_days`, or if the trip would then end beyond the `known_days`.
 pub fn next_opening(periods: [Period], now: Moment, trip: Trip) -> Moment? {
+  // A driver who takes up to a minute to ask and to report can still go.
+  claim if result is some(opens) {
+    now <= opens and every start: Moment {
+      if opens <= start and start - opens <= 1m { avoids(periods, start, trip) }
+    }
+  }
+
   var start = now
   for period in periods.sorted_by(period => period.from) {
     if period.from < start + trip and start < period.until { start = period.until }

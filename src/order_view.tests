@@ -1,5 +1,9 @@
+import ./hours { Weekday }
+import ./plan { Point }
 import ./progress { Command, Report, Status }
-import ./samples { junction, low_bridge, monday, passing_place, plan_through }
+import ./samples {
+  bay, curfew, junction, london, low_bridge, moment, monday, passing_place, plan_through,
+}
 
 type Radio { plan: Plan, progress: Progress }
 
@@ -50,4 +54,46 @@ test "a truck that's held in a bay is told to stay, and a canceled run to stop" 
   var radio = Radio(plan_through(1, []))
   radio.send(:cancel("high winds"))
   expect radio.words(each(:truck, :escort(0))).starts_with("The run is canceled. Stop safely")
+}
+
+type Hour = Int where 0 <= it < 24
+type FewHours = Int where 1 <= it <= 4
+
+// The hours that each leg takes, and that the driver rests before it.
+type Legs = List<(FewHours, u8)> where 1 <= it.size <= 3
+
+test "a driver who takes a while to ask and to report gets through any plan that's accepted" (
+  opens: Hour,
+  open_for: FewHours,
+  legs: Legs,
+) {
+  (from, until) = ("{((opens + open_for) % 24).zero_pad(2)}:00", "{opens.zero_pad(2)}:00")
+  var plan = Plan { ..plan_through(0, []), forbidden: london([curfew(Weekday.all, from, until)]) }
+  plan.route = [plan.route[0]] + legs.map(((length, _)) => Point { ..bay(), minutes: length * 60 })
+
+  var now = moment(each("2027-03-01T09:00:00Z", "2027-03-25T09:00:00Z", "2027-10-28T09:00:00Z"))
+  if legs.any(((length, _)) => length >= open_for) {
+    expect plan.validate(now) fails :leg_never_fits(_)
+    return
+  }
+
+  plan.validate(now)
+  var progress = Progress(plan)
+  for point, (length, rest) in legs {
+    now += 1h * Int(rest) + 1s
+    if of(plan, progress, :truck, now).order == "hold" {
+      opening = of(plan, progress, :truck, now).next_opening else panic("it's held for good")
+      now = opening + 30s
+      progress.apply(plan, :ask_release, now)
+      now += 30s
+    } else {
+      progress.apply(plan, :ask_release, now)
+    }
+
+    progress.apply(plan, :report(:truck, Report { point, status: :cleared }), now)
+    now += 1h * length
+    progress.apply(plan, :report(:truck, Report { point: point + 1, status: :reached }), now)
+  }
+
+  expect progress.has_arrived(plan)
 }
