@@ -18,13 +18,13 @@
 7. Only a run's planner and drivers can see or change it, and a driver only reports for their own vehicle.
 
 ## Other rules
-- A plan is refused if too few escorts can be in front of the truck at some hazard, or if a leg never fits between the weekly hours. To change a plan, cancel the run and plan another from the truck's bay.
+- A plan is refused if too few escorts can be in front of the truck at some hazard, or if a leg doesn't fit between an ordinary week's hours with a minute to spare. To change a plan, cancel the run and plan another from the truck's bay.
 - Escorts take junctions in turn. Every low bridge is checked by one escort, which stays in front of the truck.
 - The truck waits at a passing place for every escort behind it that has a post left.
 - A release lasts ten minutes, or less if the leg stops fitting. A hold that arises meanwhile overrides it.
 - A trip may end just as forbidden hours begin, or begin just as they end.
 - If the clocks skip or repeat a time in the weekly hours, it's read in the way that forbids more. Zones come from the copy of the tz database that's built in.
-- `next_opening` is left out if there's none within 14 days, or if the trip wouldn't end within 16.
+- `next_opening` skips a gap that leaves less than a minute to set off. It's left out if there's none within 14 days, or if the trip wouldn't end within 16.
 - A bridge that's measured at the load's height or less holds the truck in any bay, or else short of the bridge, until it's measured higher. The planner's height includes any margin.
 - The latest delay for a point replaces the one before, whoever reported it, so 0 clears it.
 - A report that doesn't follow from the driver's order gets 409 and changes nothing. So does a repeat, unless it has the same idempotency key, and then it gets the order as it is now.

@@ -100,6 +100,7 @@ The two lists take `limit`, and `from` with the last page's `next`. Send an `ide
 - When the truck is told to leave, its trip avoids every closure and every weekly period, whenever it pulls out up to `leave_by`. The trip is the planned minutes to the next bay, plus the delays on record for that leg.
 - The weekly periods miss no time that a rule forbids by the local clock, from two days back to 17 days ahead. That assumes that the time zone library puts local times in order, which is tested for every zone. That the periods forbid no more than the rules do is only tested, and so is that they stop a trip which is delayed for longer than that.
 - A delay on the route is accepted whatever the others add up to. It stays on record until the next for that point replaces it, or the truck sets off for that point.
+- A trip that begins within a minute of the next opening avoids those closures and periods too. That it's the first such time, and that it's the one sent as `next_opening`, are only tested.
 - The truck isn't told to leave during the planner's hold, or from when a bridge is measured too low until it's measured higher.
 - It's only held, there or anywhere else, for a reason that applies. If it asks to leave and none does, it's told to.
 
@@ -130,4 +131,4 @@ That the truck then arrives, and that a route is only refused if no rota could c
 
 **Checked on every write:** a planner has at most 1,000 runs.
 
-**Only tested:** `next_opening`, what the log says, the words of an order, the orders that `GET /runs/:id` shows, that a plan is checked before it's saved, that each of the planner's routes sends the command that it's named for, that a command is applied at the time of its request, that the right caller's request is accepted, and that answered reports survive crashes and races.
+**Only tested:** what the log says, the words of an order, the orders that `GET /runs/:id` shows, that a plan is checked before it's saved, that each of the planner's routes sends the command that it's named for, that a command is applied at the time of its request, that the right caller's request is accepted, and that answered reports survive crashes and races.

@@ -11,6 +11,9 @@ pub const search_days = 14
 // in a whole week, so it still meets every weekly rule.
 pub const known_days = search_days + 2
 
+// A gap has to be this much longer than a trip, for the driver to ask and to report.
+const time_to_set_off = 1m
+
 pub type Trip = Duration where it > 0s
 
 // It includes `from`, but not `until`.
@@ -154,8 +157,7 @@ pub fn next_forbidden(periods: [Period], now: Moment) -> Moment? {
   periods.filter(period => period.until > now).map(period => period.from).min()
 }
 
-// The first time, from now on, at which a trip avoids all the periods. Returns none if there's no
-// such time within `search_days`, or if the trip would then end beyond the `known_days`.
+// The first time, from now on, that the truck could be released for this trip.
 pub fn next_opening(periods: [Period], now: Moment, trip: Trip) -> Moment? {
   // A driver who takes up to a minute to ask and to report can still go.
   claim if result is some(opens) {
@@ -164,8 +166,19 @@ pub fn next_opening(periods: [Period], now: Moment, trip: Trip) -> Moment? {
     }
   }
 
+  first_gap(periods, now, trip + time_to_set_off)
+}
+
+// The first time, from now on, at which a trip avoids all the periods. Returns none if there's no
+// such time within `search_days`, or if the trip would then end beyond the `known_days`.
+fn first_gap(periods: [Period], now: Moment, trip: Trip) -> Moment? {
+  claim if result is some(from) { now <= from and avoids(periods, from, trip) }
+
   var start = now
-  for period in periods.sorted_by(period => period.from) {
+  sorted = periods.sorted_by(period => period.from)
+  for at, period in sorted {
+    invariant now <= start and avoids(sorted[..at], start, trip)
+
     if period.from < start + trip and start < period.until { start = period.until }
   }
 

@@ -1,7 +1,7 @@
 import ./samples { curfew, london, moment }
 
 fn opening(hours: Hours, now: Str, trip: Trip) -> Moment? {
-  next_opening(hours.periods(moment(now)), moment(now), trip)
+  first_gap(hours.periods(moment(now)), moment(now), trip)
 }
 
 // 2027-03-01 is a Monday, when London is on UTC.

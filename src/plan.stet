@@ -94,8 +94,8 @@ pub fn Plan.validate(self, now: Moment) {
   }
 
   // Closures end, but the truck would wait forever for a leg that the weekly hours leave no room
-  // for.
-  weekly = @forbidden.weekly_periods(now)
+  // for. They're read in UTC, so that a night that's longer once a year doesn't count.
+  weekly = Hours { ..@forbidden, time_zone: "UTC" }.weekly_periods(now)
   for at in 0..last {
     if @route[at].kind is not :bay { continue }
     minutes = @leg_minutes(at)
