@@ -1,5 +1,5 @@
 import server/scenarios { move_clock }
-import ./samples { curfew, junction, london, plan_through }
+import ./samples { bay, curfew, junction, london, low_bridge, plan_through }
 import ./scenes { Team, set_up_run, with_server }
 
 with scenarios
@@ -41,6 +41,32 @@ test "a hold in a bay is logged once, from the first request to leave" {
     _ = team.ask_release()
     expect team.events() == "reached 1, held 0, released 0, hold_ended 0"
     expect team.truck.get("{team.path}/log").int_at("entries.3.seconds") == 90 * 60
+  })
+}
+
+test "a hold in a bay is logged though the driver only waits, as they were told to" {
+  with_server(() => {
+    forbidden = london([curfew([:mon], "09:15", "11:00")])
+    team = set_up_run("ann", Plan { ..plan_through(0, [bay()]), forbidden })
+    team.pull_out(0)
+    move_clock(10m)
+    expect team.reached(team.truck, 1) == "hold 1 forbidden_hours"
+
+    move_clock(2h)
+    expect team.order(team.truck) == "ask_release 1"
+    team.pull_out(1)
+    expect team.events().ends_with("held 1, released 1, hold_ended 1, cleared 1")
+  })
+}
+
+test "a hold that overrides a release is logged" {
+  with_server(() => {
+    team = set_up_run("ann", plan_through(1, [low_bridge()]))
+    _ = team.ask_release()
+    _ = team.reached(team.escorts[0], 1)
+    _ = team.measured(team.escorts[0], 1, 470)
+    expect team.cleared(team.truck, 0) == "409 truck_is_held"
+    expect team.events() == "released 0, reached 1, measured 1, held 0"
   })
 }
 
