@@ -52,6 +52,19 @@ pub fn Timing.record(
   after: Progress,
   now: Moment,
 ) -> List<Event> {
+  // Whenever a command leaves the truck held, the log has that hold, unless the run is yet to
+  // start.
+  spec has_started = after.point > 0 or command is :ask_release or after.stage is :released(_)
+  claim if has_started and orders.for_truck(plan, after, now) is :hold(reason) {
+    @hold?.reason == reason
+  }
+
+  claim if @hold is some(open) {
+    orders.for_truck(plan, after, now) == :hold(open.reason)
+      and ((old @hold is some(was) and (was.reason, was.since) == (open.reason, open.since))
+        or result.has(Event { event: :held, point: after.point, reason: open.reason }))
+  }
+
   var events = List<Event>()
   if own_event(plan, before, command, after) is some(event) { events.push(event) }
   events.append(@time_leg(plan, before, after, now))
