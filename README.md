@@ -120,6 +120,8 @@ The two lists take `limit`, and `from` with the last page's `next`. Send an `ide
 
 That the truck then arrives, and that a route is only refused if no rota could cover it, are only tested.
 
+**The log.** It's proved that whenever a command leaves the truck held, a `held` event is made for that reason, unless that hold is already open. That leaves out a truck in its first bay that isn't asking to leave and hasn't been released. That the events are saved, and all else that the log says, is only tested.
+
 **Requests and saved data.** It's proved that:
 - The order that a driver gets from `/order`, `/reports` or `/release` is the one that was decided for their own vehicle, from the run's saved plan and progress. Its JSON reads back the same.
 - A run's saved progress only changes by an accepted command, from someone who may send it. A report or a delay is applied as it was sent.
@@ -131,4 +133,4 @@ That the truck then arrives, and that a route is only refused if no rota could c
 
 **Checked on every write:** a planner has at most 1,000 runs.
 
-**Only tested:** what the log says, the words of an order, the orders that `GET /runs/:id` shows, that a plan is checked before it's saved, that each of the planner's routes sends the command that it's named for, that a command is applied at the time of its request, that the right caller's request is accepted, and that answered reports survive crashes and races.
+**Only tested:** the words of an order, the orders that `GET /runs/:id` shows, that a plan is checked before it's saved, that each of the planner's routes sends the command that it's named for, that a command is applied at the time of its request, that the right caller's request is accepted, and that answered reports survive crashes and races.

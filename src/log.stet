@@ -156,9 +156,9 @@ fn Timing.time_hold(
   after: Progress,
   now: Moment,
 ) -> List<Event> {
-  // A truck that's resting in a bay isn't being held up until it asks to leave.
+  // A run may be planned long before it starts, so the truck isn't held up until it asks to.
   wants_to_go =
-    plan.route[after.point].kind is not :bay or command is :ask_release or @hold is not none
+    after.point > 0 or command is :ask_release or after.stage is :released(_) or @hold is not none
   reason: Hold? = if wants_to_go and orders.for_truck(plan, after, now) is :hold(why) {
     why
   } else {

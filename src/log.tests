@@ -27,7 +27,7 @@ test "the log has each report, and how long the truck was held at a junction" {
   })
 }
 
-test "a hold in a bay is logged once, from the first request to leave" {
+test "a hold in the first bay is logged once, from the first request to leave" {
   with_server(() => {
     forbidden = london([curfew([:mon], "08:00", "11:00")])
     team = set_up_run("ann", Plan { ..plan_through(1, [junction(1)]), forbidden })
