@@ -59,6 +59,17 @@ test "a hold in a bay is logged though the driver only waits, as they were told 
   })
 }
 
+test "a hold for forbidden hours ends with them, however long the driver then rests" {
+  with_server(() => {
+    forbidden = london([curfew([:mon], "08:00", "10:00")])
+    team = set_up_run("ann", Plan { ..plan_through(0, []), forbidden })
+    _ = team.ask_release()
+    move_clock(9h)
+    _ = team.ask_release()
+    expect team.planner.get("{team.path}/log?event=hold_ended").int_at("entries.0.seconds") == 3_600
+  })
+}
+
 test "a hold that overrides a release is logged" {
   with_server(() => {
     team = set_up_run("ann", plan_through(1, [low_bridge()]))
