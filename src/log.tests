@@ -1,5 +1,7 @@
 import server/scenarios { move_clock }
-import ./samples { bay, curfew, junction, london, low_bridge, plan_through }
+import ./hours { Weekday }
+import ./progress { Delay }
+import ./samples { bay, curfew, junction, london, low_bridge, monday, plan_through }
 import ./scenes { Team, set_up_run, with_server }
 
 with scenarios
@@ -109,4 +111,45 @@ test "a reported delay is logged, and can hold the truck" {
     expect team.events() == "delay 1, held 0"
     expect team.planner.get("{team.path}/log").text_at("entries.0.note") == "roadworks"
   })
+}
+
+type Step = wait(u8) | ask_release | delay(u8) | hold | lift_hold
+type Steps = List<Step> where it.size <= 20
+
+// The truck stays in its bay, and its order is read in the middle of each minute.
+test "each hold in the log lasted just as long as the truck was told to wait for it" (
+  steps: Steps,
+) {
+  weekly = [curfew(Weekday.all, "09:00", "10:00"), curfew(Weekday.all, "12:00", "15:00")]
+  plan = Plan { ..plan_through(0, []), forbidden: london(weekly) }
+  var progress = Progress(plan), timing = Timing {}, told = List<Hold?>(), held_from = 0
+  for step in [Step.ask_release][..] + steps {
+    now = monday() + 1m * told.size
+    command: Command = match step {
+      :wait(minutes) => {
+        for minute in 0..Int(minutes) {
+          order = orders.for_truck(plan, progress, now + 1m * minute + 30s)
+          told.push(if order is :hold(reason) { some(reason) } else { none })
+        }
+
+        continue
+      }
+      :ask_release => :ask_release
+      :delay(minutes) => :delay(Delay { point: 1, minutes }, "roadworks")
+      :hold => :hold("high winds")
+      :lift_hold => :lift_hold
+    }
+
+    after = progress.after(plan, command, now)
+    for event in timing.record(plan, progress, command, after, now) {
+      if event.event is :held { held_from = told.size }
+      if event.event is :hold_ended {
+        minutes = told[held_from..].find_where(reason => reason != event.reason)
+          else (told.size - held_from)
+        expect event.seconds == minutes * 60
+      }
+    }
+
+    progress = after
+  }
 }
