@@ -38,7 +38,8 @@ pub data Entry { at: Moment, by: Text, event: Event }
 // The leg that the truck is on, as it looked when it left the bay.
 pub data Leg is Json { to: Int, due: Moment, forbidden_from: Moment? }
 
-pub data OpenHold { point: Int, reason: Hold, since: Moment }
+// One for forbidden hours ends by itself at `until`, when there may be no write to log that.
+pub data OpenHold { point: Int, reason: Hold, since: Moment, until: Moment? = none }
 
 // What has begun and not yet ended. No order depends on it.
 pub data Timing { leg: Leg? = none, hold: OpenHold? = none }
@@ -165,18 +166,25 @@ fn Timing.time_hold(
     none
   }
 
-  if reason == @hold?.reason { return [] }
+  until = orders.next_opening(plan, after, now)
+  if edit @hold is some(open) and open.reason == reason and not open.has_run_out(now) {
+    open.until = until
+    return []
+  }
 
   var events = List<Event>()
   if @hold.take() is some(ended) {
-    seconds = (now - ended.since).seconds()
+    length = min(ended.until else now, now) - ended.since
+    seconds = (length + 500ms).seconds()  // to the nearest
     events.push(Event { event: :hold_ended, point: ended.point, reason: ended.reason, seconds })
   }
 
   if reason is some(begun) {
-    @hold = OpenHold { point: after.point, reason: begun, since: now }
+    @hold = OpenHold { point: after.point, reason: begun, since: now, until }
     events.push(Event { event: :held, point: after.point, reason })
   }
 
   events
 }
+
+fn OpenHold.has_run_out(self, now: Moment) -> Bool { @until is some(until) and until <= now }

@@ -1,7 +1,6 @@
 // An order as its driver gets it: in fields for an app, and in words to read out.
 import json { Json }
 import ./crew { Vehicle }
-import ./hours
 import ./orders { EscortOrder, Hold, TruckOrder }
 import ./plan { Plan }
 import ./progress { Progress }
@@ -64,12 +63,7 @@ fn of_truck(plan: Plan, progress: Progress, now: Moment) -> OrderView {
     :drive_to =>
       about(plan, at, "drive_to", "Drive up to it, go no further, and report reaching it.")
     :hold(reason) => {
-      next_opening = if reason is :forbidden_hours {
-        hours.next_opening(plan.forbidden.periods(now), now, orders.trip(plan, progress))
-      } else {
-        none
-      }
-
+      next_opening = orders.next_opening(plan, progress, now)
       OrderView { ..about(plan, at, "hold", hold_text(reason)), reason, next_opening }
     }
     :ask_release =>

@@ -119,6 +119,12 @@ pub fn hold(plan: Plan, progress: Progress, now: Moment) -> Hold? {
   }
 }
 
+// When a truck that's held for forbidden hours can go, if nothing changes meanwhile.
+pub fn next_opening(plan: Plan, progress: Progress, now: Moment) -> Moment? {
+  if for_truck(plan, progress, now) is not :hold(:forbidden_hours) { return none }
+  hours.next_opening(plan.forbidden.periods(now), now, trip(plan, progress))
+}
+
 // The estimated time from the truck's bay to the next, with the delays that are known on the way.
 pub fn trip(plan: Plan, progress: Progress) -> Trip {
   spec from = progress.point
