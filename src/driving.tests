@@ -93,6 +93,22 @@ test "a retry gets the order as it is now, and not as it was" {
   })
 }
 
+test "a driver whose answer was lost isn't sent out of the bay once it's too late" {
+  with_server(() => {
+    forbidden = london([curfew([:mon], "09:30", "11:00")])
+    team = set_up_run("ann", Plan { ..plan_through(0, []), forbidden })
+    truck = team.truck.with_header("idempotency-key", "k")
+    _ = team.ask_release()
+    _ = team.report(truck, "cleared", 0)
+
+    move_clock(1h)
+    for answer in [team.report(truck, "cleared", 0), team.truck.get("{team.path}/order")] {
+      expect answer.text_at("text").starts_with("Bay: If you're still in the last bay, stay there")
+      expect answer.text_at("leave_by") == "2027-03-01T09:20:00.000Z"
+    }
+  })
+}
+
 test "only drivers report, and only the truck's asks for release" {
   with_server(() => {
     team = set_up_run("ann", plan_through(1, [junction(1)]))
