@@ -4,6 +4,7 @@
 import time
 import ./crew { Vehicle }
 import ./hours { Period }
+import ./order_view
 import ./progress { Command, Delay, Report, Status }
 import ./samples { Sketch, curfew, london, monday }
 
@@ -20,6 +21,7 @@ type Road {
   headrooms: Map<Int, Int> = Map(),  // the latest for each bridge
   delays: Map<Int, Int> = Map(),     // the latest for each point
   is_held_by_planner: Bool = false,
+  minutes_at_release: Int = 0,  // of the leg that the truck is on
 }
 
 // Each is so many five-minute steps from the start of the run, and lasts so many more minutes.
@@ -78,6 +80,7 @@ fn Road.truck_did(edit self, report: Report) {
   }
 
   expect @may_be_in_junction or @reasons_to_wait(report.point).is_empty()
+  if @plan.route[report.point].kind is :bay { @minutes_at_release = @leg_minutes(report.point) }
   @truck_stands_at = none
   @truck_cleared = report.point
   @may_be_in_junction = false
@@ -110,8 +113,8 @@ fn Road.leg_minutes(self, bay: Int) -> Int {
 }
 
 // Looks at the clock in each minute of the leg.
-fn Road.is_leg_clear(self, bay: Int, start: Moment) -> Bool {
-  for minute in 0..@leg_minutes(bay) {
+fn Road.is_clear(self, start: Moment, minutes: Int) -> Bool {
+  for minute in 0..minutes {
     at = start + 1m * minute
     if time.time_of_day(at).hour is 15 | 16 { return false }
     if @plan.forbidden.closures.any(closure => closure.from <= at < closure.until) { return false }
@@ -126,7 +129,7 @@ fn Road.reasons_to_wait(self, at: Int) -> List<Hold> {
   is_bay = point.kind is :bay
   has_room = point.kind is :passing_place or point.passing
   Hold.all.filter(reason => match reason {
-    :forbidden_hours => is_bay and not @is_leg_clear(at, @now)
+    :forbidden_hours => is_bay and not @is_clear(@now, @leg_minutes(at))
     :planner => is_bay and @is_held_by_planner
     :escorts_not_posted =>
       @cars.count(car => car.is_at_post and car.last_post == at) < point.escorts
@@ -155,7 +158,26 @@ fn Road.check_truck_order(self, order: TruckOrder) {
 
   expect reasons.is_empty()
   expect (order is :proceed) == (@plan.route[at].kind is not :bay)
-  if order is :leave(leave_by) { expect @now <= leave_by and @is_leg_clear(at, leave_by) }
+  if order is :leave(leave_by) {
+    expect @now <= leave_by and @is_clear(leave_by, @leg_minutes(at))
+  }
+}
+
+// Until the truck reaches a point, its driver may still be in the bay, waiting for an answer.
+fn Road.check_pulling_out(self) {
+  if @truck_stands_at is not none { return }
+  view = order_view.of(@plan, @progress, :truck, @now)
+  is_warned = view.text.contains("stay there")
+  if @plan.route[@truck_cleared].kind is not :bay {
+    expect view.leave_by is none and not is_warned
+    return
+  }
+
+  leave_by = view.leave_by else panic("the truck is sent out of a bay with no time limit")
+  expect is_warned == (@now > leave_by)
+  expect @is_clear(leave_by, @minutes_at_release)
+  expect not @is_clear(leave_by + 1m, @minutes_at_release)
+  expect is_warned or @is_clear(@now, @minutes_at_release)
 }
 
 // A cancellation would end the drive, so it's tried on a copy, at every step.
@@ -178,6 +200,7 @@ fn Road.check_cancel(self) {
 fn Road.check_orders(self) {
   truck_order = for_truck(@plan, @progress, @now)
   @check_truck_order(truck_order)
+  @check_pulling_out()
   @check_cancel()
 
   for number, car in @cars {
