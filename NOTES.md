@@ -4,7 +4,7 @@
 - **What if forbidden hours begin while a late truck is on the road?** SPEC.md only rules its release. It's guided on to the next bay, since that's the next safe stop.
 - **Should a release wait for the escorts ahead?** It doesn't, since some can only reach their posts once the truck is on its way. So the truck may wait short of a junction, and that time isn't in its estimate.
 - **Is a bay a passing place?** Only if the planner marks it as one.
-- **What if the truck leaves a bay in time, but can't report that until its release has lapsed?** The report is refused, since it looks the same as leaving too late. So the driver reports first, and pulls out on the answer. From that report on, the service takes the truck to be on the road, and can't tell if it lingers.
+- **What if the truck leaves a bay in time, but can't report that until its release has lapsed?** The report is refused, since it looks the same as leaving too late. So the driver reports first, and pulls out on the answer. From that report on, the service takes the truck to be on the road, and can't tell if it lingers or never got the answer. So once it's too late to pull out, its order says to stay and call the planner if it's still in the bay. The alternative is a report that puts the truck back in its bay.
 - **What if an escort falls behind the truck on the open road?** The service only knows what's reported. It takes the escorts to start in front of the truck, and each to stay there until the truck passes its junction.
 - **What if the planner changes the driver of an escort that has confirmed a junction?** SPEC.md doesn't say. The confirmation is withdrawn, and whoever drives that escort next has to report reaching the junction. The change is refused while the truck may be in that junction, as a cancellation is.
 

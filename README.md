@@ -81,7 +81,7 @@ The two lists take `limit`, and `from` with the last page's `next`. Send an `ide
 
 | Order | For | Then |
 |-|-|-|
-| `drive_to` | both | Report `reached`. The truck stops short of a junction or a bridge |
+| `drive_to` | both | Report `reached`. The truck stops short of a junction or a bridge. If its order has a `leave_by` that has passed, and it's still in the bay, it stays there |
 | `ask_release` | truck | Ask when you're ready |
 | `leave` | truck | Report `cleared` by `leave_by`, and pull out on the answer |
 | `proceed` | truck | Go through, and report `cleared` |
@@ -98,6 +98,7 @@ The two lists take `limit`, and `from` with the last page's `next`. Send an `ide
 
 **Leaving a bay.** It's proved that:
 - When the truck is told to leave, its trip avoids every closure and every weekly period, whenever it pulls out up to `leave_by`. The trip is the planned minutes to the next bay, plus the delays on record for that leg.
+- The same goes for the `leave_by` of the `drive_to` that it pulls out on, however late that answer comes. That the words then tell it to stay is only tested.
 - The weekly periods miss no time that a rule forbids by the local clock, from two days back to 17 days ahead. That assumes that the time zone library puts local times in order, which is tested for every zone. That the periods forbid no more than the rules do is only tested, and so is that they stop a trip which is delayed for longer than that.
 - A delay on the route is accepted whatever the others add up to. It stays on record until the next for that point replaces it, or the truck sets off for that point.
 - A trip that begins within a minute of the next opening avoids those closures and periods too. That it's the first such time, and that it's the one sent as `next_opening`, are only tested.

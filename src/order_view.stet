@@ -15,10 +15,14 @@ pub data OrderView is Json {
   leave_by: Moment? = none,
 }
 
-spec fn OrderView.tells_truck(self, decided: TruckOrder, at: Int) -> Bool {
-  @point == (if decided is :stand_down { none } else { some(at) })
+spec fn OrderView.tells_truck(self, decided: TruckOrder, progress: Progress) -> Bool {
+  @point == (if decided is :stand_down { none } else { some(Int(progress.point)) })
     and @reason == (if decided is :hold(reason) { some(reason) } else { none })
-    and @leave_by == (if decided is :leave(leave_by) { some(leave_by) } else { none })
+    and @leave_by == match decided {
+      :leave(leave_by) => some(leave_by)
+      :drive_to => progress.pull_out_by
+      else => none
+    }
     and @order == match decided {
       :drive_to => "drive_to"
       :hold(_) => "hold"
@@ -45,7 +49,7 @@ spec fn OrderView.tells_escort(self, decided: EscortOrder) -> Bool {
 pub fn of(plan: Plan, progress: Progress, vehicle: Vehicle, now: Moment) -> OrderView {
   // Its fields give the order that was decided for this vehicle. The words are only tested.
   claim match vehicle {
-    :truck => result.tells_truck(orders.for_truck(plan, progress, now), progress.point)
+    :truck => result.tells_truck(orders.for_truck(plan, progress, now), progress)
     :escort(number) => result.tells_escort(orders.for_escort(plan, progress, number))
   }
 
@@ -60,8 +64,18 @@ pub fn of(plan: Plan, progress: Progress, vehicle: Vehicle, now: Moment) -> Orde
 fn of_truck(plan: Plan, progress: Progress, now: Moment) -> OrderView {
   at = progress.point
   match orders.for_truck(plan, progress, now) {
-    :drive_to =>
-      about(plan, at, "drive_to", "Drive up to it, go no further, and report reaching it.")
+    :drive_to => {
+      // There's no telling whether the truck is on the road, or never got the answer to pull out
+      // on.
+      words = if progress.pull_out_by is some(last) and now > last {
+        "If you're still in the last bay, stay there and call the planner. "
+          + "If not, drive up to it, go no further, and report reaching it."
+      } else {
+        "Drive up to it, go no further, and report reaching it."
+      }
+
+      OrderView { ..about(plan, at, "drive_to", words), leave_by: progress.pull_out_by }
+    }
     :hold(reason) => {
       next_opening = orders.next_opening(plan, progress, now)
       OrderView { ..about(plan, at, "hold", hold_text(reason)), reason, next_opening }

@@ -1,6 +1,7 @@
 // Where a run's vehicles are, and how their drivers' reports move them on.
 import server/store
 import ./crew { Vehicle }
+import ./hours
 import ./orders { EscortOrder }
 import ./plan { Centimeters, Minutes, Plan }
 import ./rota
@@ -44,6 +45,8 @@ pub type Progress {
   pub readonly delays: List<Delay> = [],  // the latest for each point
   pub readonly is_held_by_planner: Bool = false,
   pub readonly is_canceled: Bool = false,
+  // If the point before is a bay, the last time at which the truck could pull out of it
+  pub readonly pull_out_by: Moment? = none,
 }
 
 pub Progress is store.Row
@@ -186,6 +189,17 @@ pub fn Progress.apply(edit self, plan: Plan, command: Command, now: Moment) {
       and reports(command, :truck, :cleared, was.point)
       and (order is :leave(_) | :proceed
         or (was.stage is :admitted and order is :hold(:escorts_not_posted))))
+
+  // Its driver pulls out on the answer, which may be lost. So it keeps a time to do that by.
+  claim if @point > was.point and plan.route[was.point].kind is :bay {
+    every start: Moment {
+      if now <= start <= (@pull_out_by else start) {
+        hours.avoids(plan.forbidden.periods(now), start, orders.trip(plan, was))
+      }
+    }
+  }
+
+  claim if @point == was.point { @pull_out_by == was.pull_out_by }
 
   // A command changes no other vehicle, except for the escorts that the truck leaves behind.
   claim command is :report(:truck, _) | :ask_release or @stage == was.stage or @stage is :admitted
@@ -390,7 +404,8 @@ fn Progress.move_truck(edit self, plan: Plan, report: Report, now: Moment) {
 
   match (report.status, orders.for_truck(plan, self, now)) {
     (:reached, :drive_to) => @stage = :standing
-    (:cleared, :leave(_) | :proceed) => @clear_point()
+    (:cleared, :leave(_)) => @clear_point(pull_out_by: orders.last_start(plan, self, now))
+    (:cleared, :proceed) => @clear_point()
     // An escort may have left its post when the truck was already in the junction.
     (:cleared, :hold(:escorts_not_posted)) if @stage is :admitted => @clear_point()
     (:cleared, :hold(_)) => fail Refusal.truck_is_held
@@ -423,7 +438,7 @@ spec fn Escort.is_passed_as(self, after: Escort, point: Size) -> Bool {
   }
 }
 
-fn Progress.clear_point(edit self) {
+fn Progress.clear_point(edit self, pull_out_by: Moment? = none) {
   claim @point == old @point + 1 and @escorts.size == old @escorts.size
   claim every number, was in old @escorts { was.is_passed_as(@escorts[number], old @point) }
 
@@ -437,6 +452,7 @@ fn Progress.clear_point(edit self) {
 
   @point += 1
   @stage = :driving
+  @pull_out_by = pull_out_by
 }
 
 fn Progress.move_escort(edit self, plan: Plan, number: Size, report: Report) {
