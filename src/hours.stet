@@ -3,6 +3,7 @@ import json { Json }
 import time { Date, TimeOfDay }
 import tzdata
 import zone { LocalTime, Zone }
+import ./plan
 
 // How far ahead we look for a time to leave.
 pub const search_days = 14
@@ -14,7 +15,8 @@ pub const known_days = search_days + 2
 // A gap has to be this much longer than a trip, for the driver to ask and to report.
 const time_to_set_off = 1m
 
-pub type Trip = Duration where it > 0s
+// A leg takes at most a day, and so does the delay for each point after the first.
+pub type Trip = Duration where 0s < it <= 24h * plan.max_points
 
 // It includes `from`, but not `until`.
 pub data Period { from: Moment, until: Moment } where from < until, "has to end after it begins"
@@ -171,7 +173,7 @@ pub fn next_opening(periods: [Period], now: Moment, trip: Trip) -> Moment? {
 
 // The first time, from now on, at which a trip avoids all the periods. Returns none if there's no
 // such time within `search_days`, or if the trip would then end beyond the `known_days`.
-fn first_gap(periods: [Period], now: Moment, trip: Trip) -> Moment? {
+fn first_gap(periods: [Period], now: Moment, trip: Duration) -> Moment? {
   claim if result is some(from) { now <= from and avoids(periods, from, trip) }
 
   var start = now

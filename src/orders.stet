@@ -90,7 +90,8 @@ pub fn for_truck(plan: Plan, progress: Progress, now: Moment) -> TruckOrder {
   :released(released_at) = progress.stage else return :ask_release
   lapses = released_at + release_lasts
   if now > lapses { return :ask_release }
-  :leave(min(lapses, last_start(plan, progress, now) else lapses))
+  spare = time_to_spare(plan, progress, now) else return :leave(lapses)
+  :leave(min(lapses, now + spare))
 }
 
 // Why a truck that's standing at its point can't go on.
@@ -113,7 +114,7 @@ pub fn hold(plan: Plan, progress: Progress, now: Moment) -> Hold? {
       :escorts_not_posted
     :low_bridge if not progress.checked_bridges.has(at) => :bridge_not_checked
     :bay if progress.is_held_by_planner => :planner
-    :bay if last_start(plan, progress, now) is some(last) and last < now => :forbidden_hours
+    :bay if time_to_spare(plan, progress, now) is some(spare) and spare < 0s => :forbidden_hours
     :junction | :low_bridge | :bay | :passing_place => none
   }
 }
@@ -143,11 +144,11 @@ pub fn trip(plan: Plan, progress: Progress) -> Trip {
   1m * (plan.leg_minutes(bay) + delayed)
 }
 
-// The last time at which the truck can leave its bay, and still reach the next before travel is
+// How much longer the truck can stay in its bay, and still reach the next before travel is
 // forbidden. Returns none if no forbidden hours are in sight.
-pub fn last_start(plan: Plan, progress: Progress, now: Moment) -> Moment? {
+pub fn time_to_spare(plan: Plan, progress: Progress, now: Moment) -> Duration? {
   forbidden_from = try hours.next_forbidden(plan.forbidden.periods(now), now)
-  forbidden_from - trip(plan, progress)
+  forbidden_from - now - trip(plan, progress)
 }
 
 pub type EscortOrder =

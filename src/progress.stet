@@ -404,7 +404,8 @@ fn Progress.move_truck(edit self, plan: Plan, report: Report, now: Moment) {
 
   match (report.status, orders.for_truck(plan, self, now)) {
     (:reached, :drive_to) => @stage = :standing
-    (:cleared, :leave(_)) => @clear_point(pull_out_by: orders.last_start(plan, self, now))
+    (:cleared, :leave(_)) =>
+      @clear_point(pull_out_by: orders.time_to_spare(plan, self, now).map(spare => now + spare))
     (:cleared, :proceed) => @clear_point()
     // An escort may have left its post when the truck was already in the junction.
     (:cleared, :hold(:escorts_not_posted)) if @stage is :admitted => @clear_point()

@@ -176,12 +176,22 @@ test "delays are on the route" {
   expect drive.delay(each(0, 4), 5) fails :no_such_point
 }
 
-test "a leg that's delayed for days or weeks still has to avoid the weekly hours" {
+test "a leg that's delayed for days or years still has to avoid the weekly hours" {
   forbidden = london([curfew([:mon], "08:00", "08:30")])
-  var drive = Drive(Plan { ..plan_through(0, List.filled(30, passing_place())), forbidden })
-  expect drive.ask() is :leave(_)
-  for days in 1..=30 {
-    expect drive.delay(days, 1_440)
-      == if days < 7 { :leave(monday() + 10m) } else { :hold(:forbidden_hours) }
+  var plan = Plan {
+    ..plan_through(0, List.filled(998, Point { ..passing_place(), minutes: 1 })),
+    forbidden,
   }
+
+  plan.route[999].minutes = 1_440 - 998
+  plan.validate(monday())
+
+  var drive = Drive(plan)
+  expect drive.ask() is :leave(_)
+  for days in 1..=999 {
+    expect drive.delay(days, 1_440)
+      == if days < 6 { :leave(monday() + 10m) } else { :hold(:forbidden_hours) }
+  }
+
+  expect orders.next_opening(plan, drive.progress, drive.now) is none
 }
