@@ -6,22 +6,62 @@ import ./samples { junction, monday, plan_through }
 
 fn escort_report(status: Status) -> Command { :report(:escort(0), Report { point: 1, status }) }
 
+fn truck_report(status: Status, point: Size) -> Command {
+  :report(:truck, Report { point, status })
+}
+
+fn send(edit state: State, member: Str, command: Command) {
+  viewer = access.writer_for(state, saved_state.fake_tx(member, monday()), "run")
+  apply(edit state, viewer, command, monday())
+}
+
+fn fill_log(edit state: State, size: Int) {
+  entry = Entry { at: monday(), by: "Ann", event: Event { event: :delay, point: 1 } }
+  for number in state.entries.count_under("run")..size {
+    state.entries.insert(("run", number), Private("run", entry))
+  }
+}
+
 test "a full log refuses more, but lets a confirmation be taken back and the planner cancel" {
   plan = plan_through(1, [junction(1)])
   ann = Driver { member: "ann", name: "Ann", vehicle: :escort(0) }
   var state = State()
   state.add_run("run", Crew { planner: "ann", planner_name: "Ann", drivers: [ann] }, plan)
 
-  entry = Entry { at: monday(), by: "Ann", event: Event { event: :delay, point: 1 } }
-  for number in 0..max_entries - 1 { state.entries.insert(("run", number), Private("run", entry)) }
+  fill_log(edit state, max_entries - 1)
+  send(edit state, "ann", escort_report(:reached))
+  send(edit state, "ann", each(escort_report(:cleared), :withdraw_post(0)))
+  expect send(edit state, "ann", escort_report(:reached)) fails error.Error { status: 409, .. }
+  send(edit state, "ann", :cancel("too much"))
+}
 
-  viewer = access.writer_for(state, saved_state.fake_tx("ann", monday()), "run")
-  apply(edit state, viewer, escort_report(:reached), monday())
-  apply(edit state, viewer, each(escort_report(:cleared), :withdraw_post(0)), monday())
-  expect apply(edit state, viewer, escort_report(:reached), monday()) fails error.Error {
-    status: 409,
-    ..,
-  }
+test "a truck that's on the road when the log fills up still gets to its bay" {
+  plan = plan_through(1, [junction(1)])
+  drivers = [
+    Driver { member: "ann", name: "Ann", vehicle: :truck },
+    Driver { member: "bo", name: "Bo", vehicle: :escort(0) },
+  ]
 
-  apply(edit state, viewer, :cancel("too much"), monday())
+  var state = State()
+  state.add_run("run", Crew { planner: "ann", planner_name: "Ann", drivers }, plan)
+  send(edit state, "ann", :ask_release)
+  send(edit state, "ann", truck_report(:cleared, 0))
+  fill_log(edit state, max_entries)
+
+  send(edit state, "ann", truck_report(:reached, 1))
+  send(edit state, "bo", escort_report(:reached))
+  send(edit state, "ann", truck_report(:cleared, 1))
+  send(edit state, "ann", truck_report(:reached, 2))
+}
+
+test "a released truck doesn't set off once its log is too full for a hold or a delay" {
+  ann = Driver { member: "ann", name: "Ann", vehicle: :truck }
+  var state = State()
+  crew = Crew { planner: "ann", planner_name: "Ann", drivers: [ann] }
+  state.add_run("run", crew, plan_through(0, []))
+  send(edit state, "ann", :ask_release)
+  fill_log(edit state, max_entries)
+
+  command: Command = each(:hold("high winds"), :ask_release, truck_report(:cleared, 0))
+  expect send(edit state, "ann", command) fails error.Error { status: 409, .. }
 }
