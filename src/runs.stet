@@ -11,7 +11,7 @@ import ./crew
 import ./log { Entry, Event, Leg }
 import ./order_view { OrderView }
 import ./plan { Plan }
-import ./progress { Command, Refusal }
+import ./progress { Command, Progress, Refusal }
 import ./state { State, database }
 
 // The longest route, with every escort at every junction, makes about 35,000.
@@ -150,7 +150,7 @@ pub fn apply(edit state: State, viewer: Viewer, command: Command, now: Moment) {
   var timing = viewer.timing(state)
   after = before.after(plan, command, now) catch refusal { fail refused(refusal) }
 
-  if state.entries.count_under(run) >= max_entries and not is_taken_when_full(command) {
+  if not has_room(state.entries.count_under(run), plan, before, command) {
     fail error.conflict("this run's log is full", code: "log_full")
   }
 
@@ -161,6 +161,19 @@ pub fn apply(edit state: State, viewer: Viewer, command: Command, now: Moment) {
 
   state.save_progress(run, after)
   state.timings.put(run, Private(run, timing))
+}
+
+// Whether a log with this many entries takes the command.
+fn has_room(entries: Int, plan: Plan, progress: Progress, command: Command) -> Bool {
+  claim if entries < max_entries or command is :cancel(_) | :withdraw_post(_) { result }
+
+  // The truck only sets off while a hold or a delay could still stop it. From then on, there's as
+  // much room again for the reports that get it to the next bay.
+  spec is_in_bay = plan.route.get(progress.point)?.kind == :bay and progress.stage is not :driving
+  claim if result and is_in_bay and command is :report(:truck, _) { entries < max_entries }
+  claim if not is_in_bay and command is :report(_, _) and entries < 2 * max_entries { result }
+
+  entries < max_entries or is_taken_when_full(command)
 }
 
 // A confirmation can always be taken back, the truck can get out of a junction, and the planner can
