@@ -33,4 +33,5 @@
 - A run can't be canceled from when the truck is told to enter a junction until it clears it.
 - A hold is logged from the first accepted write that leaves the truck held. In the first bay, the truck also has to be asking to leave, or have been released. One for forbidden hours lasts until its `next_opening`, if it had one, and its end is logged at the next write.
 - A planner can name any account as a driver, for one vehicle in a run. A replaced driver loses access at once, and the new one takes over the vehicle's order, apart from a confirmed junction.
-- The limits are 1,000 points, 20 escorts, 50 weekly rules and 200 closures in a plan, a day for a leg, a day for each delay, 1,000 runs for a planner, and 50,000 entries in a log. A run with a full log takes only a cancellation, a change of driver, or a report of clearing a point that has no measurement.
+- The limits are 1,000 points, 20 escorts, 50 weekly rules and 200 closures in a plan, a day for a leg, a day for each delay, 1,000 runs for a planner, and 50,000 entries in a log.
+- A run with a full log keeps its truck in its bay, or guides it to the next. It takes only a cancellation, a change of driver, or a report other than leaving a bay. At twice the limit, it also refuses an escort's arrival or measurement.

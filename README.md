@@ -118,6 +118,7 @@ The two lists take `limit`, and `from` with the last page's `next`. Send an `ide
 - The rota gives each junction as many different escorts as it needs, and each low bridge one. An escort's posts are in order, with a passing place between a junction and its next post.
 - Whenever the truck is waiting for escorts, one of them has an order that it can carry out, though it may have no driver.
 - A report of carrying out an order is never refused as out of turn, or because the truck is held.
+- A full log lets no truck set off from a bay, and takes 50,000 more entries for the reports that get one to the next. That a leg needs no more than that isn't proved.
 
 That the truck then arrives, and that a route is only refused if no rota could cover it, are only tested.
 

@@ -173,14 +173,22 @@ fn has_room(entries: Int, plan: Plan, progress: Progress, command: Command) -> B
   claim if result and is_in_bay and command is :report(:truck, _) { entries < max_entries }
   claim if not is_in_bay and command is :report(_, _) and entries < 2 * max_entries { result }
 
-  entries < max_entries or is_taken_when_full(command)
+  if entries < max_entries { return true }
+
+  // An escort can leave and confirm a post, or measure a bridge, without end. Nothing else that's
+  // urgent can be repeated, so the log still has a limit.
+  can_repeat = command is :report(:escort(_), report)
+    and (report.status is :reached or report.headroom_cm is not none)
+  is_urgent(plan, progress, command) and (entries < 2 * max_entries or not can_repeat)
 }
 
-// A confirmation can always be taken back, the truck can get out of a junction, and the planner can
-// cancel. None of those can be repeated, so the log still has a limit.
-fn is_taken_when_full(command: Command) -> Bool {
-  command is :cancel(_) | :withdraw_post(_)
-    or (command is :report(_, report) and report.status is :cleared and report.headroom_cm is none)
+// Whether a truck that's on the road may need this command, to get to a bay or to be stopped.
+fn is_urgent(plan: Plan, progress: Progress, command: Command) -> Bool {
+  match command {
+    :report(:truck, _) => progress.stage is :driving or plan.route[progress.point].kind is not :bay
+    :report(:escort(_), _) | :cancel(_) | :withdraw_post(_) => true
+    :ask_release | :delay(_, _) | :hold(_) | :lift_hold => false
+  }
 }
 
 fn refused(refusal: Refusal) -> error.Error {

@@ -22,13 +22,13 @@ fn fill_log(edit state: State, size: Int) {
   }
 }
 
-test "a full log refuses more, but lets a confirmation be taken back and the planner cancel" {
+test "a log at its last limit refuses more, but lets a confirmation be taken back and the planner cancel" {
   plan = plan_through(1, [junction(1)])
   ann = Driver { member: "ann", name: "Ann", vehicle: :escort(0) }
   var state = State()
   state.add_run("run", Crew { planner: "ann", planner_name: "Ann", drivers: [ann] }, plan)
 
-  fill_log(edit state, max_entries - 1)
+  fill_log(edit state, 2 * max_entries - 1)
   send(edit state, "ann", escort_report(:reached))
   send(edit state, "ann", each(escort_report(:cleared), :withdraw_post(0)))
   expect send(edit state, "ann", escort_report(:reached)) fails error.Error { status: 409, .. }
