@@ -1,0 +1,102 @@
+// Fills the built server's memory from one account, while another's truck is on the road. A scene
+// can't do that, since it has no memory limit.
+import exec
+import json { Json }
+import settings
+import web
+import /src/hours { Hours }
+import /src/plan { Plan, Point }
+
+data Joined is Json { token: Text }
+data NewRun is Json { id: Text }
+
+fn join(url: Url, name: Str) -> web.Client {
+  var api = web.Client { site: web.site(url) }
+  login = json.object().put("name", name).put("password", "a long password").finish()
+  api.auth = web.bearer_from_secret(api.post_json<Joined>("/join", login).token, url)
+  api
+}
+
+fn status_of(api: web.Client, method: Literal, path: Url, body: Str) -> Int {
+  :response(response) =
+    api.send(path, web.Request { method, body: :json(body) }) else panic("the server didn't answer")
+  response.status
+}
+
+fn report(api: web.Client, run: Str, status: Str, point: Int) -> Int {
+  body = json.object().put("point", point).put("status", status).finish()
+  status_of(api, "POST", "/runs/{run}/reports", body)
+}
+
+fn assign(planner: web.Client, run: Str, vehicle: Str, name: Str) -> Int {
+  status_of(
+    planner,
+    "PUT",
+    "/runs/{run}/drivers/{vehicle}",
+    json.object().put("name", name).finish(),
+  )
+}
+
+fn check(what: Str, status: Int, expected: Int) {
+  if status != expected {
+    Log.line("{what} got {status}, and not {expected}")
+    panic("the wrong status")
+  }
+}
+
+// The route goes from a first bay, through `between`, to a last one.
+fn plan_through(between: [Point]) -> Text {
+  var route: List<Point> = [Point { name: "Depot", kind: :bay, minutes: 0 }]
+  route.extend(between)
+  route.push(Point { name: "Farm", kind: :bay, minutes: 1 })
+  forbidden = Hours { time_zone: "UTC" }
+  json.encode(Plan { name: "Load", escorts: 1, load_height_cm: 480, route, forbidden })
+}
+
+// Saves smaller and smaller plans, until even a small one is refused.
+fn fill_memory(api: web.Client) {
+  bay = Point { name: "🚚".repeat(120), kind: :bay, minutes: 1 }
+  var status = 0
+  for bays in [998, 100, 10] {
+    body = plan_through(List.filled(bays, bay))
+    loop {
+      status = status_of(api, "POST", "/runs", body)
+      if status != 201 { break }
+    }
+  }
+
+  check("the last plan", status, 507)
+}
+
+fn main() {
+  program = settings.program("PROGRAM") else panic("PROGRAM isn't set")
+  url = settings.url("URL") else panic("URL isn't set")
+  :started(server) = exec.start(program, exec.Start {
+    output: :pipe,
+    settings: [exec.EnvVar { name: "STET_MEMORY", value: "256M" }],
+    overrides: exec.any_environment(),
+  }) else panic("the server didn't start")
+
+  if Exec.stream(server, :output)?.next() is none { panic("the server didn't start") }
+
+  (ann, bo, cy) = (join(url, "ann"), join(url, "bob"), join(url, "cyd"))
+  junction = Point { name: "Junction", kind: :junction, minutes: 1, escorts: 1 }
+  next_bay = Point { name: "Bay", kind: :bay, minutes: 1 }
+  run = ann.post_json<NewRun>("/runs", plan_through([junction, next_bay])).id
+  check("naming a driver", assign(ann, run, "truck", "ann"), 204)
+  check("naming a driver", assign(ann, run, "escort-1", "bob"), 204)
+  check("the release", status_of(ann, "POST", "/runs/{run}/release", "\{}"), 200)
+  check("setting off", report(ann, run, "cleared", 0), 200)
+  check("confirming a post", report(bo, run, "reached", 1), 200)
+
+  fill_memory(cy)
+  check("leaving a post", report(bo, run, "cleared", 1), 200)
+  check("changing a driver", assign(ann, run, "escort-1", "cyd"), 204)
+  check("confirming a post", report(cy, run, "reached", 1), 200)
+  check("reaching a junction", report(ann, run, "reached", 1), 200)
+  check("crossing it", report(ann, run, "cleared", 1), 200)
+  check("reaching the bay", report(ann, run, "reached", 2), 200)
+  check("canceling", status_of(ann, "POST", "/runs/{run}/cancel", `{"note":"no room"}`), 204)
+  check("deleting", status_of(ann, "DELETE", "/runs/{run}", "\{}"), 204)
+  _ = exec.stop(server, :kill, 0s)
+}
