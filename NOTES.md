@@ -35,3 +35,4 @@
 - A planner can name any account as a driver, for one vehicle in a run. A replaced driver loses access at once, and the new one takes over the vehicle's order, apart from a confirmed junction.
 - The limits are 1,000 points, 20 escorts, 50 weekly rules and 200 closures in a plan, a day for a leg, a day for each delay, 1,000 runs for a planner, and 50,000 entries in a log.
 - A run with a full log keeps its truck in its bay, or guides it to the next. It takes only a cancellation, a change of driver, or a report other than leaving a bay. At twice the limit, it also refuses an escort's arrival or measurement.
+- When the server is short of memory or disk, those same writes may use the store's small reserve. Others that add data get 507.

@@ -81,7 +81,7 @@ fn report_delay(caller: SignedIn<Text>, request: Request, id: Str, new: NewDelay
 
   command: Command = :delay(Delay { point: new.point, minutes: new.minutes }, new.note)
   database.write(request, caller, (state, tx) => {
-    runs.apply(edit state, access.writer_for(state, tx, id), command, tx.now)
+    runs.apply(edit state, access.writer_for(state, tx, id), command, edit tx)
     http.empty(204)
   })
 }
@@ -96,7 +96,7 @@ fn send(
 ) -> OrderView {
   _ = database.write(request, caller, (state, tx) => {
     viewer = access.writer_for(state, tx, id)
-    runs.apply(edit state, viewer, command_for(viewer), tx.now)
+    runs.apply(edit state, viewer, command_for(viewer), edit tx)
     http.empty(204)
   })
 

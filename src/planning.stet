@@ -2,6 +2,7 @@
 import error
 import json { Json }
 import server/http { Created, Reply, Request, Response, SignedIn }
+import server/saved_state { Tx }
 import server/verbs { Verbs }
 import ./access { Viewer }
 import ./crew { Crew, Driver, Vehicle }
@@ -72,7 +73,7 @@ fn assign_driver(
       else fail error.bad_request("nobody has that name", code: "unknown_driver")
 
     driver = Driver { member: member.id, name: member.name, vehicle: driven }
-    set_driver(edit state, planner, driven, driver, tx.now)
+    set_driver(edit state, planner, driven, driver, edit tx)
     http.empty(204)
   })
 }
@@ -80,12 +81,13 @@ fn assign_driver(
 fn remove_driver(caller: SignedIn<Text>, request: Request, id: Str, vehicle: Str) -> Response {
   database.write(request, caller, (state, tx) => {
     planner = access.planner_for(state, tx, id)
-    set_driver(edit state, planner, vehicle_called(planner.plan(state), vehicle), none, tx.now)
+    set_driver(edit state, planner, vehicle_called(planner.plan(state), vehicle), none, edit tx)
     http.empty(204)
   })
 }
 
-fn set_driver(edit state: State, planner: Viewer, vehicle: Vehicle, next: Driver?, now: Moment) {
+fn set_driver(edit state: State, planner: Viewer, vehicle: Vehicle, next: Driver?, edit tx: Tx) {
+  tx.allow_when_full()  // A truck on the road may be waiting for this driver.
   var changed = copy planner.crew
   changed.vacate(vehicle)
   if next is some(driver) and not changed.assign(driver) {
@@ -98,7 +100,7 @@ fn set_driver(edit state: State, planner: Viewer, vehicle: Vehicle, next: Driver
       and changed.driver_of(vehicle)?.member != planner.crew.driver_of(vehicle)?.member
       and orders.for_escort(planner.plan(state), planner.progress(state), number)
         is :hold_junction(_) {
-    runs.apply(edit state, planner, :withdraw_post(number), now)
+    runs.apply(edit state, planner, :withdraw_post(number), edit tx)
   }
 
   state.crews.put(planner.run(), changed)
@@ -124,7 +126,7 @@ fn cancel(caller: SignedIn<Text>, request: Request, id: Str, why: Why) -> Respon
 
 fn send(caller: SignedIn<Text>, request: Request, id: Str, command: Command) -> Response {
   database.write(request, caller, (state, tx) => {
-    runs.apply(edit state, access.planner_for(state, tx, id), command, tx.now)
+    runs.apply(edit state, access.planner_for(state, tx, id), command, edit tx)
     http.empty(204)
   })
 }

@@ -4,6 +4,7 @@ import format
 import json { Json }
 import server/http { Request, SignedIn }
 import server/private_rows { Private }
+import server/saved_state { Tx }
 import server/verbs { Verbs }
 import ./access { Viewer }
 import ./changes
@@ -121,14 +122,14 @@ pub fn log_for(state: State, caller: SignedIn<Text>, id: Str, query: LogQuery) -
 }
 
 // Saves what a command does together with its entries in the log.
-pub fn apply(edit state: State, viewer: Viewer, command: Command, now: Moment) {
+pub fn apply(edit state: State, viewer: Viewer, command: Command, edit tx: Tx) {
   // What's saved is what this command made of the run, and it was the viewer's to send.
   claim if succeeds {
     run = viewer.run()
     (old state).saved_plan(run) is some(plan)
       and (old state).saved_progress(run) is some(was)
       and state.saved_progress(run) is some(next)
-      and was.after(plan, command, now) == next
+      and was.after(plan, command, old tx.now) == next
       and changes.may_send(viewer.crew, viewer.member, command)
       and changes.is_own_doing(viewer.crew, viewer.member, was, next)
       and (not was.is_covered(plan) or next.is_covered(plan))
@@ -146,6 +147,7 @@ pub fn apply(edit state: State, viewer: Viewer, command: Command, now: Moment) {
   claim identical(state.crews, old state.crews) and identical(state.plans, old state.plans)
 
   viewer.permit(command)
+  now = tx.now
   (run, plan, before) = (viewer.run(), viewer.plan(state), viewer.progress(state))
   var timing = viewer.timing(state)
   after = before.after(plan, command, now) catch refusal { fail refused(refusal) }
@@ -153,6 +155,8 @@ pub fn apply(edit state: State, viewer: Viewer, command: Command, now: Moment) {
   if not has_room(state.entries.count_under(run), plan, before, command) {
     fail error.conflict("this run's log is full", code: "log_full")
   }
+
+  if is_urgent(plan, before, command) { tx.allow_when_full() }
 
   for event in timing.record(plan, before, command, after, now) {
     entry = Entry { at: now, by: viewer.name(), event }

@@ -11,8 +11,8 @@ fn truck_report(status: Status, point: Size) -> Command {
 }
 
 fn send(edit state: State, member: Str, command: Command) {
-  viewer = access.writer_for(state, saved_state.fake_tx(member, monday()), "run")
-  apply(edit state, viewer, command, monday())
+  var tx = saved_state.fake_tx(member, monday())
+  apply(edit state, access.writer_for(state, tx, "run"), command, edit tx)
 }
 
 fn fill_log(edit state: State, size: Int) {
