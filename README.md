@@ -100,10 +100,10 @@ The two lists take `limit`, and `from` with the last page's `next`. Send an `ide
 - When the truck is told to leave, its trip avoids every closure and every weekly period, whenever it pulls out up to `leave_by`. The trip is the planned minutes to the next bay, plus the delays on record for that leg.
 - The same goes for the `leave_by` of the `drive_to` that it pulls out on, however late that answer comes. That the words then tell it to stay is only tested.
 - The weekly periods miss no time that a rule forbids by the local clock, from two days back to 17 days ahead. That assumes that the time zone library puts local times in order, which is tested for every zone. That the periods forbid no more than the rules do is only tested, and so is that they stop a trip which is delayed for longer than that.
-- A delay on the route is accepted whatever the others add up to. It stays on record until the next for that point replaces it, or the truck sets off for that point.
+- A delay on the route is never refused for what the others add up to. It stays on record until the next for that point replaces it, or the truck sets off for that point.
 - A trip that begins within a minute of the next opening avoids those closures and periods too. That it's the first such time, and that it's the one sent as `next_opening`, are only tested.
 - The truck isn't told to leave during the planner's hold, or from when a bridge is measured too low until it's measured higher.
-- It's only held, there or anywhere else, for a reason that applies. If it asks to leave and none does, it's told to.
+- It's only held, there or anywhere else, for a reason that applies. If it asks to leave and none does, it's told to, unless there's no room to log that.
 
 **Junctions, bridges and overtaking.** It's proved that:
 - The truck is only told to enter a junction while as many escorts as the plan asks for have confirmed it. Only an escort's own report confirms its post, and its report of leaving takes that back.
@@ -112,6 +112,7 @@ The two lists take `limit`, and `from` with the last page's `next`. Send an `ide
 - From when the truck is told to enter a junction until it clears it, the run can't be canceled, and the drivers who guard it can't be changed. The run can be canceled at any other time before it's over.
 - The truck is only told to go under a low bridge once an escort has measured more headroom than the load's height.
 - The truck passes one point at a time, by its own report, and only once it's been told to.
+- An escort is only sent to its own next post, which the truck is yet to pass.
 - An escort whose junction the truck has crossed isn't sent to another post until it reports overtaking. It's only told to overtake at a passing place, while the truck is told to stand there.
 
 **Getting to the end.** It's proved that:
@@ -126,7 +127,7 @@ That the truck then arrives, and that a route is only refused if no rota could c
 
 **Requests and saved data.** It's proved that:
 - The order that a driver gets from `/order`, `/reports` or `/release` is the one that was decided for their own vehicle, from the run's saved plan and progress. Its JSON reads back the same.
-- A run's saved progress only changes by an accepted command, from someone who may send it. A report or a delay is applied as it was sent.
+- A run's saved progress only changes by an accepted command, from someone who may send it. It's applied at the time of its write, and a report or a delay as it was sent.
 - In every route, a driver moves only their own vehicle, only the planner holds or cancels a run, and it's only deleted once it's over.
 - In every route, a plan is never edited, a log only grows until its run is deleted, only a run's planner changes its crew, and only its crew moves it on. These four are also checked on every write.
 - To someone who isn't on a run's crew, each reply or refusal from `GET /runs/:id`, `/plan` and `/order` is the same as if that run didn't exist, and so is the one from its `/log`. That the list of runs, other runs' logs and the writes don't give it away is only tested.
@@ -135,4 +136,4 @@ That the truck then arrives, and that a route is only refused if no rota could c
 
 **Checked on every write:** a planner has at most 1,000 runs.
 
-**Only tested:** the words of an order, the orders that `GET /runs/:id` shows, that a plan is checked before it's saved, that each of the planner's routes sends the command that it's named for, that a command is applied at the time of its request, that the right caller's request is accepted, and that answered reports survive crashes and races.
+**Only tested:** the words of an order, the orders that `GET /runs/:id` shows, that a plan is checked before it's saved, that each of the planner's routes sends the command that it's named for, that the right caller's request is accepted, that answered reports survive crashes and races, and that a truck can get to its bay when the server's memory is full.

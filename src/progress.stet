@@ -248,7 +248,7 @@ pub fn Progress.apply(edit self, plan: Plan, command: Command, now: Moment) {
     }
 
   // If the truck asks to leave and nothing holds it, it's told to.
-  claim if command is :ask_release and order is :ask_release {
+  claim if command is :ask_release and order is :ask_release | :leave(_) {
     succeeds and orders.for_truck(plan, self, now) is :leave(_)
   }
 
