@@ -7,6 +7,12 @@
 - **What if the truck leaves a bay in time, but can't report that until its release has lapsed?** The report is refused, since it looks the same as leaving too late. So the driver reports first, and pulls out on the answer. From that report on, the service takes the truck to be on the road, and can't tell if it lingers or never got the answer. So once it's too late to pull out, its order says to stay and call the planner if it's still in the bay. The alternative is a report that puts the truck back in its bay.
 - **What if an escort falls behind the truck on the open road?** The service only knows what's reported. It takes the escorts to start in front of the truck, and each to stay there until the truck passes its junction.
 - **What if the planner changes the driver of an escort that has confirmed a junction?** SPEC.md doesn't say. The confirmation is withdrawn, and whoever drives that escort next has to report reaching the junction. The change is refused while the truck may be in that junction, as a cancellation is.
+- **Who may sign up and plan runs?** Anyone, so one account can fill the server's memory with plans or logs, and then use up the reserve with reports. That stops every run. It can also crowd a driver's list with runs that they can't leave. The alternative is accounts by invitation, with a quota in bytes.
+- **Should a new run take its escorts to be in front?** It does. If it replaces a canceled run whose escorts are behind the truck, it sends them to their posts, though its first bay may be no passing place. The alternative is that each escort reports being in front before it gets a post.
+- **When should an escort take up a junction?** As soon as it's free, even if that's on a later leg and the truck is held overnight, and its confirmation never lapses. The alternative is to send escorts only to the leg that the truck is about to drive.
+- **Can a bridge that was passed as high enough be measured again?** No, so after a mistyped height only a cancellation stops a truck on that leg. The alternative is to take a correction until the truck has cleared the bridge.
+- **What if a truck that was told to enter a junction never does, as in a breakdown?** The run can't be canceled until its driver reports clearing the junction, even if the escorts have left. The alternative is a report that it has stayed out.
+- **Is any run still going that began before confirmations were withdrawn with their driver?** It may count one person twice at a junction, and nothing repairs that. Finish or cancel it before upgrading.
 
 ## Rules that must always hold
 1. The truck is only told to leave a bay if its estimated time to the next bay avoids all forbidden hours.
@@ -18,7 +24,7 @@
 7. Only a run's planner and drivers can see or change it, and a driver only reports for their own vehicle.
 
 ## Other rules
-- A plan is refused if too few escorts can be in front of the truck at some hazard, or if a leg doesn't fit between an ordinary week's hours with a minute to spare. To change a plan, cancel the run and plan another from the truck's bay.
+- A plan is refused if too few escorts can be in front of the truck at some hazard, or if a leg doesn't fit between an ordinary week's hours with a minute to spare. To change a plan, cancel the run and plan another from the truck's bay, once the escorts are in front of it.
 - Escorts take junctions in turn. Every low bridge is checked by one escort, which stays in front of the truck.
 - The truck waits at a passing place for every escort behind it that has a post left.
 - A release lasts ten minutes, or less if the leg stops fitting. A hold that arises meanwhile overrides it.
