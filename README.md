@@ -98,7 +98,7 @@ The two lists take `limit`, and `from` with the last page's `next`. Send an `ide
 
 **Leaving a bay.** It's proved that:
 - When the truck is told to leave, its trip avoids every closure and every weekly period, whenever it pulls out up to `leave_by`. The trip is the planned minutes to the next bay, plus the delays on record for that leg.
-- The same goes for the `leave_by` of the `drive_to` that it pulls out on, however late that answer comes. That the words then tell it to stay is only tested.
+- The same goes for the `leave_by` of the `drive_to` that it pulls out on, however late that answer comes, with the trip as it was when the truck reported clearing the bay. That the words then tell it to stay is only tested.
 - The weekly periods miss no time that a rule forbids by the local clock, from two days back to 17 days ahead. That assumes that the time zone library puts local times in order, which is tested for every zone. That the periods forbid no more than the rules do is only tested, and so is that they stop a trip which is delayed for longer than that.
 - A delay on the route is never refused for what the others add up to. It stays on record until the next for that point replaces it, or the truck sets off for that point.
 - A trip that begins within a minute of the next opening avoids those closures and periods too. That it's the first such time, and that it's the one sent as `next_opening`, are only tested.
@@ -112,14 +112,14 @@ The two lists take `limit`, and `from` with the last page's `next`. Send an `ide
 - From when the truck is told to enter a junction until it clears it, the run can't be canceled, and the drivers who guard it can't be changed. The run can be canceled at any other time before it's over.
 - The truck is only told to go under a low bridge once an escort has measured more headroom than the load's height.
 - The truck passes one point at a time, by its own report, and only once it's been told to.
-- An escort is only sent to its own next post, which the truck is yet to pass.
+- An escort is only told to drive to its own next post, which the truck is yet to pass.
 - An escort whose junction the truck has crossed isn't sent to another post until it reports overtaking. It's only told to overtake at a passing place, while the truck is told to stand there.
 
 **Getting to the end.** It's proved that:
 - The rota gives each junction as many different escorts as it needs, and each low bridge one. An escort's posts are in order, with a passing place between a junction and its next post.
 - Whenever the truck is waiting for escorts, one of them has an order that it can carry out, though it may have no driver.
 - A report of carrying out an order is never refused as out of turn, or because the truck is held.
-- A full log lets no truck set off from a bay, and takes 50,000 more entries for the reports that get one to the next. That a leg needs no more than that isn't proved.
+- The rule for a full log lets no truck set off from a bay, and takes 50,000 more entries for the reports that get one to the next. That each write goes by that rule is only tested, and that a leg needs no more entries is only an estimate.
 
 That the truck then arrives, and that a route is only refused if no rota could cover it, are only tested.
 

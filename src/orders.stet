@@ -177,7 +177,7 @@ pub fn for_escort(plan: Plan, progress: Progress, number: Size) -> EscortOrder {
     result is :reopen_junction(_) | :follow | :overtake(_) | :stand_down
   }
 
-  // Any other is only sent to its own next post, which the truck is yet to pass.
+  // An escort is only sent to its own next post, which the truck is yet to pass.
   claim if result is :drive_to(at) {
     own.posts.first() == at and (at >= progress.point or not progress.is_covered(plan))
   }

@@ -51,7 +51,8 @@ fn bad_plan(flaw: Flaw) -> error.Error {
     :only_bays_are_marked(at) => "point {at}: only a bay can be marked as passing"
     :leg_too_long(at) => "the leg from point {at} takes more than a day"
     :unknown_time_zone => "the time zone has to be an IANA name, such as Europe/London"
-    :leg_never_fits(at) => "the leg from point {at} doesn't fit between the weekly forbidden hours with a minute to spare"
+    :leg_never_fits(at) =>
+      "the leg from point {at} never fits the weekly hours with a minute to spare"
   }
 
   error.bad_request(reason, code: "bad_plan")
