@@ -22,7 +22,7 @@ fn fill_log(edit state: State, size: Int) {
   }
 }
 
-test "a log at its last limit refuses more, but lets a confirmation be taken back and the planner cancel" {
+test "a log at its last limit still lets a confirmation be taken back, and the planner cancel" {
   plan = plan_through(1, [junction(1)])
   ann = Driver { member: "ann", name: "Ann", vehicle: :escort(0) }
   var state = State()
