@@ -1,18 +1,10 @@
 # Notes
 
 ## Open questions
-- **What if forbidden hours begin while a late truck is on the road?** SPEC.md only rules its release. It's guided on to the next bay, since that's the next safe stop.
-- **Should a release wait for the escorts ahead?** It doesn't, since some can only reach their posts once the truck is on its way. So the truck may wait short of a junction, and that time isn't in its estimate.
-- **Is a bay a passing place?** Only if the planner marks it as one.
-- **What if the truck leaves a bay in time, but can't report that until its release has lapsed?** The report is refused, since it looks the same as leaving too late. So the driver reports first, and pulls out on the answer. From that report on, the service takes the truck to be on the road, and can't tell if it lingers or never got the answer. So once it's too late to pull out, its order says to stay and call the planner if it's still in the bay. The alternative is a report that puts the truck back in its bay.
-- **What if an escort falls behind the truck on the open road?** The service only knows what's reported. It takes the escorts to start in front of the truck, and each to stay there until the truck passes its junction.
-- **What if the planner changes the driver of an escort that has confirmed a junction?** SPEC.md doesn't say. The confirmation is withdrawn, and whoever drives that escort next has to report reaching the junction. The change is refused while the truck may be in that junction, as a cancellation is.
 - **Who may sign up and plan runs?** Anyone, so one account can fill the server's memory with plans or logs, and then use up the reserve with reports. That stops every run. It can also crowd a driver's list with runs that they can't leave. The alternative is accounts by invitation, with a quota in bytes.
 - **Should a new run take its escorts to be in front?** It does. If it replaces a canceled run whose escorts are behind the truck, it sends them to their posts, though its first bay may be no passing place. The alternative is that each escort reports being in front before it gets a post.
-- **When should an escort take up a junction?** As soon as it's free, even if that's on a later leg and the truck is held overnight, and its confirmation never lapses. The alternative is to send escorts only to the leg that the truck is about to drive.
 - **Can a bridge that was passed as high enough be measured again?** No, so after a mistyped height only a cancellation stops a truck on that leg. The alternative is to take a correction until the truck has cleared the bridge.
 - **What if a truck that was told to enter a junction never does, as in a breakdown?** The run can't be canceled until its driver reports clearing the junction, even if the escorts have left. The alternative is a report that it has stayed out.
-- **Is any run still going that began before confirmations were withdrawn with their driver?** It may count one person twice at a junction, and nothing repairs that. Finish or cancel it before upgrading.
 
 ## Rules that must always hold
 1. The truck is only told to leave a bay if its estimated time to the next bay avoids all forbidden hours.
@@ -26,8 +18,14 @@
 ## Other rules
 - A plan is refused if too few escorts can be in front of the truck at some hazard, or if a leg doesn't fit between an ordinary week's hours with a minute to spare. To change a plan, cancel the run and plan another from the truck's bay, once the escorts are in front of it.
 - Escorts take junctions in turn. Every low bridge is checked by one escort, which stays in front of the truck.
+- An escort takes up its next junction as soon as it's free, even if that's on a later leg and the truck is held overnight. Its confirmation never lapses.
+- The service only knows what's reported. It takes an escort that's in front of the truck to stay there until the truck passes its junction.
+- A bay is only a passing place if the planner marks it as one.
 - The truck waits at a passing place for every escort behind it that has a post left.
 - A release lasts ten minutes, or less if the leg stops fitting. A hold that arises meanwhile overrides it.
+- A release doesn't wait for the escorts ahead, or for them to have drivers. So the truck may wait short of a junction, and that time isn't in its estimate.
+- The truck's driver reports clearing a bay, and pulls out on the answer. That report is refused once the release has lapsed. After it, the truck is taken to be on the road, so once it's too late to pull out, its order says to stay and call the planner if it's still in the bay.
+- If forbidden hours begin while a late truck is on the road, it's guided on to the next bay.
 - A trip may end just as forbidden hours begin, or begin just as they end.
 - If the clocks skip or repeat a time in the weekly hours, it's read in the way that forbids more. Zones come from the copy of the tz database that's built in.
 - `next_opening` skips a gap that leaves less than a minute to set off. It's left out if there's none within 14 days, or if the trip wouldn't end within 16.
@@ -35,6 +33,7 @@
 - The latest delay for a point replaces the one before, whoever reported it, so 0 clears it.
 - A report that doesn't follow from the driver's order gets 409 and changes nothing. So does a repeat, unless it has the same idempotency key, and then it gets the order as it is now.
 - If an escort leaves after the truck was told to enter, the truck is told to hold, but may still report that it has crossed.
+- A change of driver withdraws that escort's confirmation of a junction, and whoever drives it next has to report reaching the junction. The change is refused while the truck may be in that junction.
 - An escort's new driver keeps its measurement of a bridge. Naming the same driver again changes nothing.
 - A run can't be canceled from when the truck is told to enter a junction until it clears it.
 - A hold is logged from the first accepted write that leaves the truck held. In the first bay, the truck also has to be asking to leave, or have been released. One for forbidden hours lasts until its `next_opening`, if it had one, and its end is logged at the next write.
