@@ -144,3 +144,66 @@ test "whatever fails, a report that was answered is kept, and a retry isn't take
     expect team.events() == "reached 1, reached 1"
   })
 }
+
+test "a bridge's height can be corrected until the truck has cleared it" {
+  with_server(() => {
+    team = set_up_run("ann", plan_through(1, [low_bridge(), junction(1)]))
+    (truck, escort) = (team.truck, team.escorts[0])
+    team.pull_out(0)
+    _ = team.reached(escort, 1)
+    expect team.measured(escort, 1, 540) == "drive_to 2"
+    expect team.reached(escort, 2) == "hold_junction 2"
+    expect team.reached(truck, 1) == "proceed 1"
+
+    for headroom_cm in [450, 480] {
+      expect team.measured(escort, 1, headroom_cm) == "hold_junction 2"
+      expect team.order(truck) == "hold 1 bridge_too_low"
+      expect team.cleared(truck, 1) == "409 truck_is_held"
+    }
+
+    expect team.measured(escort, 1, 481) == "hold_junction 2" and team.order(truck) == "proceed 1"
+    expect team.cleared(truck, 1) == "drive_to 2"
+    expect team.measured(escort, 1, 450) == "409 out_of_turn"
+
+    log = team.planner.get("{team.path}/log?event=measured")
+    heights = List.filled_by(log.int_at("entries.size"), i => log.int_at("entries.{i}.headroom_cm"))
+    expect heights == [540, 450, 480, 481]
+    expect team.events()
+      .ends_with("measured 1, held 1, measured 1, measured 1, hold_ended 1, cleared 1")
+  })
+}
+
+test "only the escort that checked a bridge corrects it, which overrides a release" {
+  with_server(() => {
+    team = set_up_run("ann", plan_through(2, [low_bridge()]))
+    (truck, checker, other) = (team.truck, team.escorts[0], team.escorts[1])
+    _ = team.reached(checker, 1)
+    _ = team.measured(checker, 1, 540)
+    expect order_in(team.ask_release()) == "leave 0"
+    expect team.measured(other, 1, 450) == "409 out_of_turn" and team.order(truck) == "leave 0"
+
+    expect team.measured(checker, 1, 450) == "lead"
+    expect team.order(truck) == "hold 0 bridge_too_low"
+    kill()
+    start([])
+    expect team.order(truck) == "hold 0 bridge_too_low"
+
+    expect team.measured(checker, 1, 540) == "lead"
+    expect order_in(team.ask_release()) == "leave 0"
+  })
+}
+
+test "a correction that races the truck either holds it, or is refused as too late" {
+  with_server(() => {
+    team = set_up_run("ann", plan_through(1, [low_bridge()]))
+    team.pull_out(0)
+    _ = team.reached(team.escorts[0], 1)
+    _ = team.measured(team.escorts[0], 1, 540)
+    _ = team.reached(team.truck, 1)
+    replies = simulate(only: [], () => tasks.map_index(2, i => {
+      if i == 0 { team.measured(team.escorts[0], 1, 450) } else { team.cleared(team.truck, 1) }
+    }))
+
+    expect replies == ["lead", "409 truck_is_held"] or replies == ["409 out_of_turn", "drive_to 2"]
+  })
+}
