@@ -5,6 +5,7 @@ import time
 import ./crew { Vehicle }
 import ./hours { Period }
 import ./order_view
+import ./plan { Centimeters }
 import ./progress { Command, Delay, Report, Status }
 import ./samples { Sketch, curfew, london, monday }
 
@@ -18,8 +19,9 @@ type Road {
   truck_stands_at: Int? = 0,
   truck_cleared: Int = -1,
   may_be_in_junction: Bool = false,
-  headrooms: Map<Int, Int> = Map(),  // the latest for each bridge
-  delays: Map<Int, Int> = Map(),     // the latest for each point
+  headrooms: Map<Int, Int> = Map(),   // the latest for each bridge
+  checkers: Map<Size, Size> = Map(),  // the escort that has found each bridge high enough, and left
+  delays: Map<Int, Int> = Map(),      // the latest for each point
   is_held_by_planner: Bool = false,
   minutes_at_release: Int = 0,  // of the leg that the truck is on
 }
@@ -91,15 +93,32 @@ fn Road.truck_did(edit self, report: Report) {
 }
 
 fn Road.escort_did(edit self, number: Size, report: Report) {
+  if report.headroom_cm is some(cm) { @headrooms[report.point] = cm }
+  if @checkers.has(report.point) { return }  // A correction is made from wherever the car is.
+
   point = @plan.route[report.point]
   edit car = @cars[number]
   car.is_at_post = report.status is :reached
   if report.status is :reached { car.last_post = report.point }
   if point.kind is :passing_place | :bay { car.is_in_front = true }
   if report.headroom_cm is some(cm) {
-    @headrooms[report.point] = cm
     car.is_at_post = cm <= @plan.load_height_cm
+    if not car.is_at_post { @checkers[report.point] = number }
   }
+}
+
+// A height is taken from the escort that's at the bridge, or that checked it, until the truck is
+// by.
+fn Road.measure(edit self, vehicle: Vehicle, point: Size, headroom_cm: Centimeters) {
+  is_own_bridge = vehicle is :escort(number)
+    and @plan.route.get(point)?.kind == :low_bridge
+    and (@checkers.get(point) == number
+      or (@cars[number].is_at_post and @cars[number].last_post == point))
+  (is_correction, escorts) = (@checkers.has(point), copy @progress.escorts)
+
+  is_taken = @send(:report(vehicle, Report { point, status: :cleared, headroom_cm }))
+  expect is_taken == (is_own_bridge and point > @truck_cleared)
+  if is_correction { expect @progress.escorts == escorts }
 }
 
 fn Road.leg_minutes(self, bay: Int) -> Int {
@@ -257,14 +276,16 @@ fn Road.obey_all(edit self) -> Bool {
 
 type Who = Int where 0 <= it <= 3
 type Offset = Int where -1 <= it <= 2
+type Headroom = Int where 479 <= it <= 482  // The load is 480.
 
 type Step =
   | obey(Who)
   | obey_all
   | truck_goes_on                    // as far as it may, while the escorts do nothing
   | any_report(Who, Status, Offset)  // about a point near the truck
-  | measure_low(Who, Offset)
-  | find_low_bridges  // each escort that has one to check goes there, and finds it too low
+  | measure(Who, Offset, Headroom)
+  | correct_bridges(Headroom)  // each that has been checked, wherever the truck is
+  | find_low_bridges           // each escort that has one to check goes there, and finds it too low
   | ask_release
   | wait(u8)
   | delay(Offset, u8)
@@ -281,18 +302,17 @@ fn Road.play(edit self, step: Step) {
     :any_report(who, status, offset) => if Size.of(@progress.point + offset) is some(point) {
       _ = @send(:report(vehicles[who % vehicles.size], Report { point, status }))
     }
-    :measure_low(who, offset) => if Size.of(@progress.point + offset) is some(point) {
-      _ = @send(:report(vehicles[who % vehicles.size], Report {
-        point,
-        status: :cleared,
-        headroom_cm: 480,
-      }))
+    :measure(who, offset, headroom) => if Size.of(@progress.point + offset) is some(point) {
+      @measure(vehicles[who % vehicles.size], point, headroom)
+    }
+    :correct_bridges(headroom) => for bridge, number in copy @checkers {
+      @measure(:escort(number), bridge, headroom)
     }
     :find_low_bridges => for number, escort in copy @progress.escorts {
       point = escort.posts.first() else continue
       if @plan.route[point].kind is not :low_bridge { continue }
       _ = @send(:report(:escort(number), Report { point, status: :reached }))
-      _ = @send(:report(:escort(number), Report { point, status: :cleared, headroom_cm: 480 }))
+      @measure(:escort(number), point, 480)
     }
     :ask_release => _ = @send(:ask_release)
     :wait(minutes) => {
@@ -319,6 +339,7 @@ test "nobody is sent into harm, and the truck gets to the end" (
   for _ in 0..10 {
     for step in steps { road.play(step) }
     road.play(:lift_hold)
+    road.play(:correct_bridges(481))
     _ = road.obey_all()
   }
 
