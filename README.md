@@ -87,7 +87,7 @@ The two lists take `limit`, and `from` with the last page's `next`. Send an `ide
 | `proceed` | truck | Go through, and report `cleared` |
 | `hold` | truck | Wait. The `reason` is `forbidden_hours` (with `next_opening`), `planner`, `escorts_not_posted`, `escorts_overtaking`, `bridge_not_checked` or `bridge_too_low` |
 | `hold_junction` | escort | Stay. If you have to leave, report `cleared`, which takes back your confirmation |
-| `check_bridge` | escort | Report `cleared` with `headroom_cm` |
+| `check_bridge` | escort | Report `cleared` with `headroom_cm`. To correct that, report it again, at any time until the truck has cleared the bridge |
 | `reopen_junction`, `overtake` | escort | Do so, and report `cleared` |
 | `follow`, `lead` | escort | Stay behind the truck, or in front of it |
 | `stand_down` | both | The run is over |

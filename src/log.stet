@@ -103,8 +103,8 @@ fn own_event(plan: Plan, before: Progress, command: Command, after: Progress) ->
         vehicle is :escort(number) and orders.for_escort(plan, before, number) is :hold_junction(_)
       event: Kind = match report.status {
         :reached => :reached
-        :cleared if was_holding => :left_post
         :cleared if report.headroom_cm is not none => :measured
+        :cleared if was_holding => :left_post
         :cleared => :cleared
       }
 

@@ -46,6 +46,7 @@ pub fn for_truck(plan: Plan, progress: Progress, now: Moment) -> TruckOrder {
   claim if result is :leave(_) {
     not progress.is_held_by_planner
       and every escort in progress.escorts { escort.stage is not :too_low }
+      and progress.failed_bridges.is_empty()
   }
 
   // A truck that's standing on a run that isn't over is either held or given a way on.
@@ -59,9 +60,7 @@ pub fn for_truck(plan: Plan, progress: Progress, now: Moment) -> TruckOrder {
       >= plan.route[at].escorts
   }
 
-  claim if result is :proceed and plan.route[at].kind is :low_bridge {
-    progress.checked_bridges.has(at)
-  }
+  claim if result is :proceed and plan.route[at].kind is :low_bridge { progress.fits_under(at) }
 
   claim if result is :proceed | :hold(:escorts_not_posted) {
     every escort in progress.escorts { escort.stage is not :too_low or escort.posts.first() != at }
@@ -76,7 +75,8 @@ pub fn for_truck(plan: Plan, progress: Progress, now: Moment) -> TruckOrder {
       :escorts_not_posted =>
         progress.escorts.count(escort => escort.is_posted_at(at)) < plan.route[at].escorts
       :bridge_not_checked => kind is :low_bridge and not progress.checked_bridges.has(at)
-      :bridge_too_low => any escort in progress.escorts { escort.stage is :too_low }
+      :bridge_too_low => not progress.failed_bridges.is_empty()
+        or any escort in progress.escorts { escort.stage is :too_low }
       :escorts_overtaking => (kind is :passing_place or plan.route[at].passing)
         and any escort in progress.escorts { escort.is_behind() and escort.posts.size > 0 }
     }
@@ -103,9 +103,10 @@ pub fn hold(plan: Plan, progress: Progress, now: Moment) -> Hold? {
   }
 
   // A bay is a better place to wait than the road, so a bridge holds the truck from further back.
-  is_blocked = progress.escorts.any(escort => {
-    escort.stage is :too_low and (point.kind is :bay or escort.posts.first() == at)
-  })
+  is_blocked = progress.failed_bridges.any(bridge => point.kind is :bay or bridge == at)
+    or progress.escorts.any(escort => {
+      escort.stage is :too_low and (point.kind is :bay or escort.posts.first() == at)
+    })
 
   if is_blocked { return :bridge_too_low }
 

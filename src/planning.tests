@@ -106,6 +106,21 @@ test "a change of driver doesn't undo a bridge's measurement" {
   })
 }
 
+test "an escort's new driver can correct its bridge, until the run is canceled" {
+  with_server(() => {
+    team = set_up_run("ann", plan_through(1, [low_bridge()]))
+    _ = team.reached(team.escorts[0], 1)
+    _ = team.measured(team.escorts[0], 1, 540)
+    expect assign(team.planner, team.path, "escort-1", "ann").status() == 204
+    expect team.cleared(team.planner, 1) == "409 out_of_turn"
+    expect team.measured(team.planner, 1, 450) == "lead"
+    expect team.order(team.truck) == "hold 0 bridge_too_low"
+
+    expect team.planner.post("{team.path}/cancel", why).status() == 204
+    expect team.measured(team.planner, 1, 540) == "409 run_is_over"
+  })
+}
+
 test "the driver who guards a junction stays while the truck may be in it" {
   with_server(() => {
     team = set_up_run("ann", plan_through(2, [junction(1), junction(1)]))

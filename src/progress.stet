@@ -47,6 +47,8 @@ pub type Progress {
   pub readonly is_canceled: Bool = false,
   // If the point before is a bay, the last time at which the truck could pull out of it
   pub readonly pull_out_by: Moment? = none,
+  // The checked bridges whose height has since been corrected to one that the load won't fit under
+  pub readonly failed_bridges: List<Size> = [],
 }
 
 pub Progress is store.Row
@@ -100,9 +102,14 @@ pub fn Progress.is_over(self, plan: Plan) -> Bool {
   @is_canceled or @has_arrived(plan)
 }
 
+// Whether the latest height that was reported for a bridge is more than the load's.
+pub fn Progress.fits_under(self, bridge: Size) -> Bool {
+  @checked_bridges.has(bridge) and not @failed_bridges.has(bridge)
+}
+
 pub type Status = reached | cleared
 
-// An escort gives the headroom that it measured when it clears a bridge.
+// An escort gives the headroom that it measured when it clears a bridge, and again to correct that.
 pub data Report { point: Size, status: Status, headroom_cm: Centimeters? = none }
 
 pub type Command =
@@ -459,6 +466,14 @@ fn Progress.clear_point(edit self, pull_out_by: Moment? = none) {
 fn Progress.move_escort(edit self, plan: Plan, number: Size, report: Report) {
   claim if (old self).is_covered(plan) { @is_covered(plan) }
 
+  if report.status is :cleared
+      and report.headroom_cm is some(cm)
+      and @may_correct(plan, number, report.point) {
+    @failed_bridges.retain(bridge => bridge != report.point)
+    if cm <= plan.load_height_cm { @failed_bridges.push(report.point) }
+    return
+  }
+
   order = orders.for_escort(plan, self, number)
   if order.point() != report.point { fail Refusal.out_of_turn }
 
@@ -481,6 +496,10 @@ fn Progress.move_escort(edit self, plan: Plan, number: Size, report: Report) {
     (:cleared, :check_bridge(_)) => escort.stage = :too_low
     else => fail Refusal.out_of_turn
   }
+}
+
+fn Progress.may_correct(self, plan: Plan, number: Size, bridge: Size) -> Bool {
+  bridge >= @point and @checked_bridges.has(bridge) and rota.has_post(plan, number, bridge)
 }
 
 fn Progress.withdraw_post(edit self, plan: Plan, number: Size) {

@@ -86,6 +86,13 @@ pub fn share_posts(plan: Plan) -> List<List<Size>> {
   posts
 }
 
+// Whether the rota gave an escort this post, done or not. A run doesn't save who checked a bridge,
+// so `share_posts` has to go on giving the same answer for a plan that's saved.
+pub fn has_post(plan: Plan, escort: Size, point: Size) -> Bool {
+  posts = share_posts(plan) catch _ { panic("a run's plan has enough escorts") }
+  posts[escort].has(point)
+}
+
 // The points before `at` have their escorts, and that point has `taken` of them so far.
 spec fn is_shared_up_to(
   plan: Plan,

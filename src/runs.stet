@@ -179,11 +179,16 @@ fn has_room(entries: Int, plan: Plan, progress: Progress, command: Command) -> B
 
   if entries < max_entries { return true }
 
-  // An escort can leave and confirm a post, or measure a bridge, without end. Nothing else that's
-  // urgent can be repeated, so the log still has a limit.
-  can_repeat = command is :report(:escort(_), report)
-    and (report.status is :reached or report.headroom_cm is not none)
-  is_urgent(plan, progress, command) and (entries < 2 * max_entries or not can_repeat)
+  is_urgent(plan, progress, command)
+    and (entries < 2 * max_entries or not can_repeat(plan, progress, command))
+}
+
+// A report that can be taken back could be made again without end, and the log would have no limit.
+// The one that takes it back is never counted here, since the truck's safety may depend on it.
+fn can_repeat(plan: Plan, progress: Progress, command: Command) -> Bool {
+  :report(:escort(_), report) = command else return false
+  cm = report.headroom_cm else return report.status is :reached
+  cm > plan.load_height_cm or not progress.fits_under(report.point)
 }
 
 // Whether a truck that's on the road may need this command, to get to a bay or to be stopped.
@@ -205,7 +210,7 @@ fn refused(refusal: Refusal) -> error.Error {
     :run_is_over => "the run is over"
     :no_such_point => "a delay is on the way to one of the route's points, after the first"
     :wrong_headroom =>
-      "give headroom_cm when you clear a bridge that you're checking, and only then"
+      "give headroom_cm when you clear a bridge or correct its height, and only then"
   }
 
   error.new(

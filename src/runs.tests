@@ -1,13 +1,18 @@
 import server/saved_state
 import ./crew { Crew, Driver }
 import ./log { Timing }
+import ./plan { Centimeters }
 import ./progress { Progress, Report, Status }
-import ./samples { junction, monday, plan_through }
+import ./samples { junction, low_bridge, monday, plan_through }
 
 fn escort_report(status: Status) -> Command { :report(:escort(0), Report { point: 1, status }) }
 
 fn truck_report(status: Status, point: Size) -> Command {
   :report(:truck, Report { point, status })
+}
+
+fn measurement(headroom_cm: Centimeters) -> Command {
+  :report(:escort(0), Report { point: 1, status: :cleared, headroom_cm })
 }
 
 fn send(edit state: State, member: Str, command: Command) {
@@ -33,6 +38,20 @@ test "a log at its last limit still lets a confirmation be taken back, and the p
   send(edit state, "ann", each(escort_report(:cleared), :withdraw_post(0)))
   expect send(edit state, "ann", escort_report(:reached)) fails error.Error { status: 409, .. }
   send(edit state, "ann", :cancel("too much"))
+}
+
+test "a log at its last limit still lets a bridge be corrected to too low, but only once" {
+  plan = plan_through(1, [low_bridge()])
+  ann = Driver { member: "ann", name: "Ann", vehicle: :escort(0) }
+  var state = State()
+  state.add_run("run", Crew { planner: "ann", planner_name: "Ann", drivers: [ann] }, plan)
+  send(edit state, "ann", escort_report(:reached))
+  send(edit state, "ann", measurement(540))
+
+  fill_log(edit state, 2 * max_entries)
+  expect send(edit state, "ann", measurement(481)) fails error.Error { status: 409, .. }
+  send(edit state, "ann", measurement(480))
+  expect send(edit state, "ann", measurement(each(480, 481))) fails error.Error { status: 409, .. }
 }
 
 test "a truck that's on the road when the log fills up still gets to its bay" {
