@@ -34,6 +34,7 @@ pub data Plan is Json {
   load_height_cm: Centimeters,
   route: List<Point>,
   forbidden: Hours,
+  escorts_behind: EscortCount = 0,  // how many start behind the truck
 }
 
 // Why a plan can't be used. A case's number is the point at fault.

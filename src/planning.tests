@@ -1,7 +1,9 @@
+import json
 import tasks
 import server/scenarios
-import ./samples { bay, junction, low_bridge, plan_through }
-import ./scenes { assign, order_in, set_up_run, with_server }
+import ./plan { Plan }
+import ./samples { bay, junction, low_bridge, passing_place, plan_through }
+import ./scenes { assign, order_in, set_up_run, sign_up, with_server }
 
 with scenarios
 
@@ -156,5 +158,55 @@ test "a driver who's removed as they confirm a junction either guards it or does
       expect order_in(replies[0]) == "409 truck_in_junction"
       expect team.order(team.escorts[0]) == "hold_junction 1"
     }
+  })
+}
+
+test "an escort that starts behind the truck follows it to a passing place" {
+  with_server(() => {
+    plan = Plan { ..plan_through(1, [passing_place(), junction(1)]), escorts_behind: 1 }
+    team = set_up_run("ann", plan)
+    escort = team.escorts[0]
+    expect team.planner.get("{team.path}/plan").int_at("escorts_behind") == 1
+    expect team.order(escort) == "follow"
+    expect team.reached(escort, 2) == "409 out_of_turn"
+
+    team.pull_out(0)
+    expect team.reached(team.truck, 1) == "hold 1 escorts_overtaking"
+    expect team.order(escort) == "overtake 1"
+    expect team.cleared(escort, 1) == "drive_to 2"
+  })
+}
+
+test "an escort that starts behind can only overtake in the first bay if that's marked as passing" {
+  with_server(() => {
+    var plan = Plan { ..plan_through(1, [junction(1)]), escorts_behind: 1 }
+    expect order_in(sign_up("bob").post("/runs", json.encode(plan))) == "400 too_few_escorts"
+
+    plan.route[0].passing = true
+    team = set_up_run("ann", plan)
+    expect team.order(team.escorts[0]) == "overtake 0"
+    expect order_in(team.ask_release()) == "hold 0 escorts_overtaking"
+  })
+}
+
+test "the escorts that start behind are those with the highest numbers" {
+  with_server(() => {
+    team = set_up_run("ann", Plan { ..plan_through(2, [junction(1)]), escorts_behind: 1 })
+    expect team.order(team.escorts[0]) == "drive_to 1" and team.order(team.escorts[1]) == "follow"
+  })
+}
+
+test "from none to all of a plan's escorts start behind, and none unless it says so" {
+  with_server(() => {
+    (ann, plan) = (sign_up("ann"), json.encode(plan_through(1, [])))
+    for number in [-1, 2, 21] {
+      body = plan.replace(`"escorts_behind":0`, `"escorts_behind":` + "{number}")
+      expect ann.post("/runs", body).status() == 400
+    }
+
+    unsaid = plan.replace(`,"escorts_behind":0`, "")
+    expect not unsaid.contains("escorts_behind")
+    id = ann.post("/runs", unsaid).text_at("id")
+    expect ann.get("/runs/{id}/plan").int_at("escorts_behind") == 0
   })
 }
