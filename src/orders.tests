@@ -5,7 +5,7 @@ import time
 import ./crew { Vehicle }
 import ./hours { Period }
 import ./order_view
-import ./plan { Centimeters }
+import ./plan { Centimeters, EscortCount }
 import ./progress { Command, Delay, Report, Status }
 import ./samples { Sketch, curfew, london, monday }
 
@@ -30,7 +30,7 @@ type Road {
 type Closings = List<(u8, u8)> where it.size <= 3
 
 // Travel is forbidden from 15:00 to 17:00 each day, and the run keeps to UTC.
-fn Road.new(sketch: Sketch, closings: Closings) -> Road {
+fn Road.new(sketch: Sketch, escorts_behind: EscortCount, closings: Closings) -> Road {
   var forbidden = london([curfew(hours.Weekday.all, "15:00", "17:00")])
   forbidden.time_zone = "UTC"
   forbidden.closures = closings.map(((steps, minutes)) => {
@@ -38,9 +38,10 @@ fn Road.new(sketch: Sketch, closings: Closings) -> Road {
     Period { from, until: from + 1m * (Int(minutes) + 1) }
   })
 
-  plan = Plan { ..sketch.plan(), forbidden }
+  plan = Plan { ..sketch.plan(escorts_behind), forbidden }
   progress = Progress(plan)
-  cars = progress.escorts.map(escort => Car { final_post: escort.posts.last() else 0 })
+  var cars = progress.escorts.map(escort => Car { final_post: escort.posts.last() else 0 })
+  for back in 1..=escorts_behind { cars[plan.escorts - back].is_in_front = false }
   Road { plan, progress, now: monday(), cars }
 }
 
@@ -335,7 +336,9 @@ test "nobody is sent into harm, and the truck gets to the end" (
   closings: Closings,
   steps: [Step],
 ) {
-  var road = Road(sketch, closings) catch _ { return }  // Some routes have too few escorts.
+  behind = each(0..=sketch.escorts)
+  var road = Road(sketch, behind, closings) catch _ { return }  // Some routes have too few escorts.
+  road.check_orders()
   for _ in 0..10 {
     for step in steps { road.play(step) }
     road.play(:lift_hold)

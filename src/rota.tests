@@ -18,9 +18,10 @@ test "an escort can check a bridge before its junction, but not after it" {
   expect share_posts(plan_through(1, [junction(1), low_bridge()])) fails TooFewEscorts { point: 2 }
 }
 
-// No rota can cover a hazard if the junctions since the last passing place have left too few.
+// No rota can cover a hazard if too few escorts were in front at the start or the last passing
+// place, or the junctions since have left too few.
 fn first_uncovered(plan: Plan) -> Int? {
-  var left_behind = 0
+  var left_behind: Int = plan.escorts_behind
   for at, point in plan.route {
     needed = if point.kind is :low_bridge { 1 } else { point.escorts }
     if left_behind + needed > plan.escorts { return at }
@@ -35,7 +36,7 @@ fn first_uncovered(plan: Plan) -> Int? {
 }
 
 test "a route is only refused if no rota could cover it" (sketch: Sketch) {
-  plan = sketch.plan()
+  plan = sketch.plan(escorts_behind: each(0..=sketch.escorts))
   if first_uncovered(plan) is some(at) {
     expect share_posts(plan) fails TooFewEscorts { point } and point == at
     return

@@ -28,16 +28,21 @@ pub type Few = Int where 1 <= it <= 3
 pub type Feature = bay | passing_bay | passing_place | low_bridge | junction(Few)
 
 // A plan that's easy to generate. It's valid, but may have too few escorts.
-pub data Sketch { escorts: Few, features: List<Feature> } where features.size <= 30
+pub data Sketch { escorts: Few, is_first_bay_passing: Bool, features: List<Feature> }
+  where features.size <= 30
 
-pub fn Sketch.plan(self) -> Plan {
-  plan_through(@escorts, @features.map(feature => match feature {
+pub fn Sketch.plan(self, escorts_behind: EscortCount) -> Plan {
+  var plan = plan_through(@escorts, @features.map(feature => match feature {
     :bay => bay()
     :passing_bay => passing_bay()
     :passing_place => passing_place()
     :low_bridge => low_bridge()
     :junction(escorts) => junction(escorts)
   }))
+
+  plan.route[0].passing = @is_first_bay_passing
+  plan.escorts_behind = escorts_behind
+  plan
 }
 
 pub fn moment(text: Str) -> Moment { time.parse(text) else panic("not a time") }
