@@ -2,25 +2,24 @@
 
 ## Open questions
 - **Who may sign up and plan runs?** Anyone, so one account can fill the server's memory with plans or logs, and then use up the reserve with reports. That stops every run. It can also crowd a driver's list with runs that they can't leave. The alternative is accounts by invitation, with a quota in bytes.
-- **Should a new run take its escorts to be in front?** It does. If it replaces a canceled run whose escorts are behind the truck, it sends them to their posts, though its first bay may be no passing place. The alternative is that each escort reports being in front before it gets a post.
 - **What if a truck that was told to enter a junction never does, as in a breakdown?** The run can't be canceled until its driver reports clearing the junction, even if the escorts have left. The alternative is a report that it has stayed out.
 
 ## Rules that must always hold
 1. The truck is only told to leave a bay if its estimated time to the next bay avoids all forbidden hours.
 2. The truck is never told to enter a junction unless all the escorts that it needs have confirmed their posts, each by a different person who still drives it, or to go under a low bridge unless its latest reported headroom is more than the load's height.
-3. An escort is only sent past the truck at a passing place, and the truck stands there until it's by.
+3. An escort is only sent past the truck at a passing place, even one that starts behind it, and the truck stands there until it's by.
 4. An escort isn't called off its junction while the truck still has to cross it, unless the run is canceled.
 5. If a plan is accepted and everyone follows their orders, and no bridge, delay or planner stops it, the truck gets to the end.
 6. What's in a run's log stays there, unchanged, for as long as the run is kept.
 7. Only a run's planner and drivers can see or change it, and a driver only reports for their own vehicle.
 
 ## Other rules
-- A plan is refused if too few escorts can be in front of the truck at some hazard, or if a leg doesn't fit between an ordinary week's hours with a minute to spare. To change a plan, cancel the run and plan another from the truck's bay, once the escorts are in front of it.
+- A plan is refused if too few escorts can be in front of the truck at some hazard, or if a leg doesn't fit between an ordinary week's hours with a minute to spare. To change a plan, cancel the run and plan another from the truck's bay, with `escorts_behind` for those that are behind it.
 - Escorts take junctions in turn. Every low bridge is checked by one escort, which stays in front of the truck.
 - An escort takes up its next junction as soon as it's free, even if that's on a later leg and the truck is held overnight. Its confirmation never lapses.
 - The service only knows what's reported. It takes an escort that's in front of the truck to stay there until the truck passes its junction.
 - A bay is only a passing place if the planner marks it as one.
-- The truck waits at a passing place for every escort behind it that has a post left.
+- The truck waits at a passing place for every escort behind it that has a post left. One that has none follows to the end, even if it started behind.
 - A release lasts ten minutes, or less if the leg stops fitting. A hold that arises meanwhile overrides it.
 - A release doesn't wait for the escorts ahead, or for them to have drivers. So the truck may wait short of a junction, and that time isn't in its estimate.
 - The truck's driver reports clearing a bay, and pulls out on the answer. That report is refused once the release has lapsed. After it, the truck is taken to be on the road, so once it's too late to pull out, its order says to stay and call the planner if it's still in the bay.

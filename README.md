@@ -77,6 +77,8 @@ The two lists take `limit`, and `from` with the last page's `next`. Send an `ide
 
 **A plan's points** are numbered from 0, and the first and last are bays. `minutes` is the truck's time from the point before, so include the usual waits. A bay with `"passing": true` is also a passing place. Weekly hours end on the next day unless `until` is later than `from`, so 00:00 to 00:00 is a whole day.
 
+**A plan's escorts** start in front of the truck, unless it gives `escorts_behind`, from 0 up to `escorts`. That many start behind it, and they're those with the highest numbers. They follow it, and have no post until they've overtaken at a passing place, which may be the first bay.
+
 **An order** has `text` to read out, and the `point` and `place` that it's about.
 
 | Order | For | Then |

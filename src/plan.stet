@@ -37,9 +37,13 @@ pub data Plan is Json {
   escorts_behind: EscortCount = 0,  // how many start behind the truck
 }
 
+// Those with the highest numbers do.
+pub fn Plan.starts_behind(self, escort: Size) -> Bool { escort >= @escorts - @escorts_behind }
+
 // Why a plan can't be used. A case's number is the point at fault.
 pub type Flaw =
   | route_size
+  | too_many_behind
   | end_is_not_bay(Int)
   | wrong_minutes(Int)
   | wrong_escorts(Int)
@@ -84,6 +88,7 @@ pub fn Plan.validate(self, now: Moment) {
   }
 
   if not 2 <= @route.size <= max_points { fail Flaw.route_size }
+  if @escorts_behind > @escorts { fail Flaw.too_many_behind }
   if not @forbidden.has_known_zone() { fail Flaw.unknown_time_zone }
 
   last = @route.size - 1

@@ -45,6 +45,7 @@ fn create(caller: SignedIn<Text>, request: Request, plan: Plan) -> Response {
 fn bad_plan(flaw: Flaw) -> error.Error {
   reason: error.Sentence = match flaw {
     :route_size => "a route has 2 to {max_points} points"
+    :too_many_behind => "escorts_behind can't be more than escorts"
     :end_is_not_bay(at) => "point {at} is an end of the route, so it has to be a bay"
     :wrong_minutes(at) => "point {at}: minutes is 0 for the first point, and at least 1 for others"
     :wrong_escorts(at) => "point {at}: a junction needs escorts, and no other point takes them"

@@ -77,19 +77,29 @@ pub spec fn Progress.is_covered(self, plan: Plan) -> Bool {
     }
 }
 
-// The truck starts in the first bay, with the escorts in front of it.
+// The truck starts in the first bay.
 pub fn Progress.new(plan: Plan) -> Progress {
   claim if succeeds {
     result.point == 0
       and result.delays.is_empty()
       and result.stage is :standing
       and result.checked_bridges.is_empty()
-      and every escort in result.escorts { escort.stage is :in_front }
+      and result.failed_bridges.is_empty()
+      and every number, escort in result.escorts {
+        escort.stage
+          == if number + plan.escorts_behind < plan.escorts { :in_front } else { :behind }
+      }
   }
 
   claim if succeeds { result.is_covered(plan) }
 
-  Progress { escorts: rota.share_posts(plan).map(posts => Escort { posts }) }
+  posts = rota.share_posts(plan)
+  escorts = List.filled_by(plan.escorts, number => Escort {
+    posts: posts[number],
+    stage: if plan.starts_behind(number) { :behind } else { :in_front },
+  })
+
+  Progress { escorts }
 }
 
 pub fn Progress.has_arrived(self, plan: Plan) -> Bool {

@@ -1,9 +1,9 @@
 // Shares a route's posts among its escorts.
 //
 // The escorts in front of the truck form a queue. A junction takes those at its head, and they're
-// behind the truck once it has crossed. At a passing place they overtake, and join the back of the
-// queue. Checking a bridge leaves an escort in front, so the head of the queue does that on its
-// way.
+// behind the truck once it has crossed, along with any that started there. At a passing place they
+// overtake, and join the back of the queue. Checking a bridge leaves an escort in front, so the
+// head of the queue does that on its way.
 import ./plan { Plan, Point }
 
 // This point needs more escorts than can be in front of the truck by then.
@@ -49,9 +49,7 @@ pub fn share_posts(plan: Plan) -> List<List<Size>> {
   var posts = List.filled(plan.escorts, List<Size>())
   var in_front = Deque<Int>(), behind = List<Int>()
   for escort in 0..plan.escorts {
-    invariant in_front.items() == range_list(0, escort)
-
-    in_front.push_back(escort)
+    if plan.starts_behind(escort) { behind.push(escort) } else { in_front.push_back(escort) }
   }
 
   for at, point in plan.route {
