@@ -3,7 +3,7 @@ import tasks
 import server/scenarios
 import ./plan { Plan }
 import ./samples { bay, junction, low_bridge, passing_place, plan_through }
-import ./scenes { assign, order_in, set_up_run, sign_up, with_server }
+import ./scenes { Team, assign, order_in, set_up_run, sign_up, with_server }
 
 with scenarios
 
@@ -208,5 +208,74 @@ test "from none to all of a plan's escorts start behind, and none unless it says
     expect not unsaid.contains("escorts_behind")
     id = ann.post("/runs", unsaid).text_at("id")
     expect ann.get("/runs/{id}/plan").int_at("escorts_behind") == 0
+  })
+}
+
+// The truck is told to enter a junction, and then reports that it hasn't.
+fn break_down() -> Team {
+  team = set_up_run("ann", plan_through(1, [junction(1)]))
+  team.pull_out(0)
+  _ = team.reached(team.escorts[0], 1)
+  expect team.reached(team.truck, 1) == "proceed 1"
+  expect order_in(team.planner.post("{team.path}/cancel", why)) == "409 truck_in_junction"
+  expect team.stayed_out(team.truck, 1) == "drive_to 1"
+  team
+}
+
+test "a run can be canceled once its truck has stayed out of a junction" {
+  with_server(() => {
+    team = break_down()
+    expect team.events().ends_with("reached 1, stayed_out 1")
+    expect team.planner.get("{team.path}/log?event=stayed_out").text_at("entries.0.vehicle")
+      == "truck"
+    expect team.order(team.escorts[0]) == "hold_junction 1"
+    expect team.cleared(team.truck, 1) == "409 out_of_turn"
+    expect team.stayed_out(team.truck, 1) == "409 out_of_turn"
+    expect team.planner.post("{team.path}/cancel", why).status() == 204
+  })
+}
+
+test "a truck that stayed out has to reach the junction again, and wait for a new driver" {
+  with_server(() => {
+    team = break_down()
+    relief = sign_up("relief")
+    expect assign(team.planner, team.path, "escort-1", "relief").status() == 204
+    expect team.reached(team.truck, 1) == "hold 1 escorts_not_posted"
+    expect team.stayed_out(team.truck, 1) == "409 out_of_turn"
+    expect team.stayed_out(relief, 1) == "409 out_of_turn"
+    expect team.reached(relief, 1) == "hold_junction 1" and team.order(team.truck) == "proceed 1"
+  })
+}
+
+test "the truck can stay out after its escort has left, which ends its hold" {
+  with_server(() => {
+    team = break_down()
+    expect team.reached(team.truck, 1) == "proceed 1"
+    _ = team.cleared(team.escorts[0], 1)
+    expect team.stayed_out(team.truck, 1) == "drive_to 1"
+    expect team.events().ends_with("left_post 1, held 1, stayed_out 1, hold_ended 1")
+
+    expect team.reached(team.truck, 1) == "hold 1 escorts_not_posted"
+    expect team.cleared(team.truck, 1) == "409 truck_is_held"
+  })
+}
+
+test "a cancellation that races the truck's second arrival never leaves it told to enter" {
+  with_server(() => {
+    team = break_down()
+    replies = simulate(only: [], () => tasks.map_index(2, i => {
+      if i == 0 {
+        team.planner.post("{team.path}/cancel", why)
+      } else {
+        team.report(team.truck, "reached", 1)
+      }
+    }))
+
+    if replies[0].status() == 204 {
+      expect order_in(replies[1]) == "409 run_is_over"
+    } else {
+      expect order_in(replies[0]) == "409 truck_in_junction"
+      expect order_in(replies[1]) == "proceed 1"
+    }
   })
 }

@@ -57,6 +57,10 @@ pub fn Team.cleared(self, driver: TestClient, point: Int) -> Text {
   order_in(@report(driver, "cleared", point))
 }
 
+pub fn Team.stayed_out(self, driver: TestClient, point: Int) -> Text {
+  order_in(@report(driver, "stayed_out", point))
+}
+
 pub fn Team.ask_release(self) -> Reply { @truck.post("{@path}/release", "") }
 
 pub fn Team.pull_out(self, bay: Int) {
