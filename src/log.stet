@@ -21,6 +21,7 @@ pub type Kind =
   | planner_hold_lifted
   | canceled
   | post_withdrawn  // the driver who had confirmed a junction was removed or replaced
+  | stayed_out  // the truck didn't enter a junction that it was told to
 
 pub data Event is Json {
   event: Kind,
@@ -106,6 +107,7 @@ fn own_event(plan: Plan, before: Progress, command: Command, after: Progress) ->
         :cleared if report.headroom_cm is not none => :measured
         :cleared if was_holding => :left_post
         :cleared => :cleared
+        :stayed_out => :stayed_out
       }
 
       Event {

@@ -82,6 +82,13 @@ fn Road.truck_did(edit self, report: Report) {
     return
   }
 
+  if report.status is :stayed_out {
+    expect @may_be_in_junction
+    @truck_stands_at = none
+    @may_be_in_junction = false
+    return
+  }
+
   expect @may_be_in_junction or @reasons_to_wait(report.point).is_empty()
   if @plan.route[report.point].kind is :bay { @minutes_at_release = @leg_minutes(report.point) }
   @truck_stands_at = none
@@ -94,6 +101,7 @@ fn Road.truck_did(edit self, report: Report) {
 }
 
 fn Road.escort_did(edit self, number: Size, report: Report) {
+  expect report.status is not :stayed_out
   if report.headroom_cm is some(cm) { @headrooms[report.point] = cm }
   if @checkers.has(report.point) { return }  // A correction is made from wherever the car is.
 
@@ -120,6 +128,15 @@ fn Road.measure(edit self, vehicle: Vehicle, point: Size, headroom_cm: Centimete
   is_taken = @send(:report(vehicle, Report { point, status: :cleared, headroom_cm }))
   expect is_taken == (is_own_bridge and point > @truck_cleared)
   if is_correction { expect @progress.escorts == escorts }
+}
+
+// However it's placed, a truck that can't move never keeps its run from being canceled. `send`
+// checks that a cancellation would be taken now.
+fn Road.break_down(edit self) {
+  (was_told_to_enter, escorts) = (@may_be_in_junction, copy @progress.escorts)
+  report = Report { point: @truck_cleared + 1, status: :stayed_out }
+  expect @send(:report(:truck, report)) == was_told_to_enter
+  expect not @may_be_in_junction and @progress.escorts == escorts
 }
 
 fn Road.leg_minutes(self, bay: Int) -> Int {
@@ -222,6 +239,10 @@ fn Road.check_orders(self) {
   @check_truck_order(truck_order)
   @check_pulling_out()
   @check_cancel()
+  if @may_be_in_junction {
+    var other = copy self  // Few of the drawn breakdowns come at just this moment.
+    other.break_down()
+  }
 
   for number, car in @cars {
     order = for_escort(@plan, @progress, number)
@@ -293,6 +314,7 @@ type Step =
   | hold
   | lift_hold
   | change_driver(Who)
+  | break_down
 
 fn Road.play(edit self, step: Step) {
   vehicles = crew.vehicles(@plan.escorts)
@@ -327,6 +349,7 @@ fn Road.play(edit self, step: Step) {
     :hold => expect @send(:hold("high winds")) or @has_arrived()
     :lift_hold => expect @send(:lift_hold) or @has_arrived()
     :change_driver(who) => _ = @send(:withdraw_post(who % @cars.size))
+    :break_down => @break_down()
   }
 }
 

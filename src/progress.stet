@@ -117,7 +117,10 @@ pub fn Progress.fits_under(self, bridge: Size) -> Bool {
   @checked_bridges.has(bridge) and not @failed_bridges.has(bridge)
 }
 
-pub type Status = reached | cleared
+pub type Status =
+  | reached
+  | cleared
+  | stayed_out  // the truck hasn't entered the junction that it was told to
 
 // An escort gives the headroom that it measured when it clears a bridge, and again to correct that.
 pub data Report { point: Size, status: Status, headroom_cm: Centimeters? = none }
