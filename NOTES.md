@@ -2,7 +2,6 @@
 
 ## Open questions
 - **Who may sign up and plan runs?** Anyone, so one account can fill the server's memory with plans or logs, and then use up the reserve with reports. That stops every run. It can also crowd a driver's list with runs that they can't leave. The alternative is accounts by invitation, with a quota in bytes.
-- **What if a truck that was told to enter a junction never does, as in a breakdown?** The run can't be canceled until its driver reports clearing the junction, even if the escorts have left. The alternative is a report that it has stayed out.
 
 ## Rules that must always hold
 1. The truck is only told to leave a bay if its estimated time to the next bay avoids all forbidden hours.
@@ -12,6 +11,7 @@
 5. If a plan is accepted and everyone follows their orders, and no bridge, delay or planner stops it, the truck gets to the end.
 6. What's in a run's log stays there, unchanged, for as long as the run is kept.
 7. Only a run's planner and drivers can see or change it, and a driver only reports for their own vehicle.
+8. After staying out of a junction, the truck isn't told to enter until it has reported reaching it again and all the escorts that it needs are confirmed.
 
 ## Other rules
 - A plan is refused if too few escorts can be in front of the truck at some hazard, or if a leg doesn't fit between an ordinary week's hours with a minute to spare. To change a plan, cancel the run and plan another from the truck's bay, with `escorts_behind` for those that are behind it.
@@ -30,13 +30,14 @@
 - A bridge that's measured at the load's height or less holds the truck in any bay, or else short of the bridge, until it's measured higher. The planner's height includes any margin.
 - The escort that checked a bridge may correct its height until the truck has cleared it or the run is canceled, whatever its order. The latest height counts, even if the truck had been told to leave or proceed. The escort's own order and posts don't change.
 - The latest delay for a point replaces the one before, whoever reported it, so 0 clears it.
-- Apart from a bridge's correction, a report that doesn't follow from the driver's order gets 409 and changes nothing. So does a repeat, unless it has the same idempotency key, and then it gets the order as it is now.
-- If an escort leaves after the truck was told to enter, the truck is told to hold, but may still report that it has crossed.
+- Apart from a bridge's correction and `stayed_out`, a report that doesn't follow from the driver's order gets 409 and changes nothing. So does a repeat, unless it has the same idempotency key, and then it gets the order as it is now.
+- If an escort leaves after the truck was told to enter, the truck is told to hold, but may still report that it has crossed, or stayed out.
 - A change of driver withdraws that escort's confirmation of a junction, and whoever drives it next has to report reaching the junction. The change is refused while the truck may be in that junction.
 - An escort's new driver keeps its measurement of a bridge, and may correct it. Naming the same driver again changes nothing.
-- A run can't be canceled from when the truck is told to enter a junction until it clears it.
+- A run can't be canceled from when the truck is told to enter a junction until it clears it or reports `stayed_out`.
+- Only the truck reports `stayed_out`, and only in that time. It then has the `drive_to` that it had before it arrived, with any `leave_by`. The escorts keep their orders and confirmations.
 - A hold is logged from the first accepted write that leaves the truck held. In the first bay, the truck also has to be asking to leave, or have been released. One for forbidden hours lasts until its `next_opening`, if it had one, and its end is logged at the next write.
 - A planner can name any account as a driver, for one vehicle in a run. A replaced driver loses access at once, and the new one takes over the vehicle's order, apart from a confirmed junction.
 - The limits are 1,000 points, 20 escorts, 50 weekly rules and 200 closures in a plan, a day for a leg, a day for each delay, 1,000 runs for a planner, and 50,000 entries in a log.
-- A run with a full log keeps its truck in its bay, or guides it to the next. It takes only a cancellation, a change of driver, or a report other than leaving a bay. At twice the limit, it also refuses an escort's arrival or measurement, except one that corrects a bridge from high enough to too low.
+- A run with a full log keeps its truck in its bay, or guides it to the next. It takes only a cancellation, a change of driver, or a report other than leaving a bay. At twice the limit, it also refuses the truck's arrival at a junction that it stayed out of, and an escort's arrival or measurement, except one that corrects a bridge from high enough to too low.
 - When the server is short of memory or disk, those same writes may use the store's small reserve. Others that add data get 507.

@@ -66,7 +66,7 @@ api $ann GET "$run/log?event=held&event=hold_ended"
 | `GET /runs/:id/log` | its crew | The log, oldest first. Each `event=` keeps one kind |
 | `POST /runs/:id/delays` | its crew | `point`, `minutes`, `note`: the road to that point takes that much longer |
 | `GET /runs/:id/order` | a driver | Their order. A driver who's waiting polls this |
-| `POST /runs/:id/reports` | a driver | `point`, and a `status` of `reached` or `cleared`. Returns their order |
+| `POST /runs/:id/reports` | a driver | `point`, and a `status` of `reached`, `cleared` or `stayed_out`. Returns their order |
 | `POST /runs/:id/release` | the truck's driver | Asks to leave the bay. Returns `leave` or `hold` |
 | `PUT`, `DELETE /runs/:id/drivers/:vehicle` | its planner | Names or removes the driver of `truck`, `escort-1` and so on. That withdraws a junction that the last driver had confirmed, and gets 409 if the truck may be in it |
 | `PUT`, `DELETE /runs/:id/hold` | its planner | Holds the truck at its next bay, with a `note`, or lifts that |
@@ -86,7 +86,7 @@ The two lists take `limit`, and `from` with the last page's `next`. Send an `ide
 | `drive_to` | both | Report `reached`. The truck stops short of a junction or a bridge. If its order has a `leave_by` that has passed, and it's still in the bay, it stays there |
 | `ask_release` | truck | Ask when you're ready |
 | `leave` | truck | Report `cleared` by `leave_by`, and pull out on the answer |
-| `proceed` | truck | Go through, and report `cleared` |
+| `proceed` | truck | Go through, and report `cleared`. If you can't enter a junction after all, report `stayed_out`, which takes back your arrival and lets the planner cancel or change drivers |
 | `hold` | truck | Wait. The `reason` is `forbidden_hours` (with `next_opening`), `planner`, `escorts_not_posted`, `escorts_overtaking`, `bridge_not_checked` or `bridge_too_low` |
 | `hold_junction` | escort | Stay. If you have to leave, report `cleared`, which takes back your confirmation |
 | `check_bridge` | escort | Report `cleared` with `headroom_cm`. To correct that, report it again, at any time until the truck has cleared the bridge |
@@ -94,7 +94,7 @@ The two lists take `limit`, and `from` with the last page's `next`. Send an `ide
 | `follow`, `lead` | escort | Stay behind the truck, or in front of it |
 | `stand_down` | both | The run is over |
 
-**The log's events** are `reached`, `cleared`, `left_post`, `post_withdrawn` (by a change of driver), `measured`, `released`, `held`, `hold_ended`, `delay`, `late`, `overran` (into forbidden hours), `planner_hold`, `planner_hold_lifted` and `canceled`. Those that have a length give it in `seconds`.
+**The log's events** are `reached`, `cleared`, `stayed_out`, `left_post`, `post_withdrawn` (by a change of driver), `measured`, `released`, `held`, `hold_ended`, `delay`, `late`, `overran` (into forbidden hours), `planner_hold`, `planner_hold_lifted` and `canceled`. Those that have a length give it in `seconds`.
 
 ## What's proved, and what isn't
 

@@ -21,7 +21,7 @@ pub type Kind =
   | planner_hold_lifted
   | canceled
   | post_withdrawn  // the driver who had confirmed a junction was removed or replaced
-  | stayed_out  // the truck didn't enter a junction that it was told to
+  | stayed_out      // the truck didn't enter a junction that it was told to
 
 pub data Event is Json {
   event: Kind,

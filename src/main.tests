@@ -69,6 +69,10 @@ fn set_up_customer(name: Str) -> Customer {
   _ = team.reached(team.escorts[0], 1)
   _ = team.reached(team.escorts[1], 3)
   _ = team.measured(team.escorts[1], 3, 500)
+  team.pull_out(0)
+  _ = team.reached(team.truck, 1)
+  _ = team.stayed_out(team.truck, 1)
+  _ = team.reached(team.truck, 1)
   _ = team.planner.put("{team.path}/hold", json.object().put("note", "{name}'s reason").finish())
   dismissal = team.planner.new_request("DELETE", "{team.path}/drivers/escort-3", "")
   Customer {

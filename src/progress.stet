@@ -49,6 +49,7 @@ pub type Progress {
   pub readonly pull_out_by: Moment? = none,
   // The checked bridges whose height has since been corrected to one that the load won't fit under
   pub readonly failed_bridges: List<Size> = [],
+  pub readonly stayed_out_of: Size? = none,  // the last junction at which the truck did that
 }
 
 pub Progress is store.Row
@@ -241,7 +242,8 @@ pub fn Progress.apply(edit self, plan: Plan, command: Command, now: Moment) {
       and (was.stage is :admitted or orders.for_truck(plan, self, now) is :proceed)
   }
 
-  // From when it's told to enter a junction until it clears it, the run can't be canceled.
+  // From when it's told to enter a junction until it clears it or stays out, the run can't be
+  // canceled.
   claim every later: Moment {
     if succeeds
         and plan.route[@point].kind is :junction
@@ -253,7 +255,21 @@ pub fn Progress.apply(edit self, plan: Plan, command: Command, now: Moment) {
   claim if was.stage is :admitted
       and @point == was.point
       and plan.route.get(@point)?.kind == :junction {
-    @stage is :admitted and @is_canceled == was.is_canceled
+    @is_canceled == was.is_canceled
+      and (@stage is :admitted or reports(command, :truck, :stayed_out, @point))
+  }
+
+  // Only the truck can stay out, and only then. That takes back its arrival, and nothing else.
+  claim if command is :report(vehicle, report) and report.status is :stayed_out {
+    succeeds
+        == (vehicle is :truck
+          and was.stage is :admitted
+          and not was.is_canceled
+          and report.point == was.point
+          and report.headroom_cm is none)
+      and if succeeds {
+        @stage is :driving and @point == was.point and @escorts == was.escorts
+      }
   }
 
   // The planner can cancel at any other time, and hold the run at any time. Only that does either.
@@ -420,10 +436,15 @@ fn Progress.move_truck(edit self, plan: Plan, report: Report, now: Moment) {
   }
 
   if report.point != @point { fail Refusal.out_of_turn }
+  if report.status is :stayed_out and @stage is not :admitted { fail Refusal.out_of_turn }
   if report.headroom_cm is not none { fail Refusal.wrong_headroom }
 
   match (report.status, orders.for_truck(plan, self, now)) {
     (:reached, :drive_to) => @stage = :standing
+    (:stayed_out, _) => {
+      @stage = :driving
+      @stayed_out_of = @point
+    }
     (:cleared, :leave(_)) =>
       @clear_point(pull_out_by: orders.time_to_spare(plan, self, now).map(spare => now + spare))
     (:cleared, :proceed) => @clear_point()
@@ -488,7 +509,7 @@ fn Progress.move_escort(edit self, plan: Plan, number: Size, report: Report) {
   }
 
   order = orders.for_escort(plan, self, number)
-  if order.point() != report.point { fail Refusal.out_of_turn }
+  if order.point() != report.point or report.status is :stayed_out { fail Refusal.out_of_turn }
 
   ends_check = report.status is :cleared and order is :check_bridge(_)
   if ends_check != (report.headroom_cm is not none) { fail Refusal.wrong_headroom }

@@ -186,7 +186,11 @@ fn has_room(entries: Int, plan: Plan, progress: Progress, command: Command) -> B
 // A report that can be taken back could be made again without end, and the log would have no limit.
 // The one that takes it back is never counted here, since the truck's safety may depend on it.
 fn can_repeat(plan: Plan, progress: Progress, command: Command) -> Bool {
-  :report(:escort(_), report) = command else return false
+  :report(vehicle, report) = command else return false
+  if vehicle is :truck {
+    return report.status is :reached and progress.stayed_out_of == report.point
+  }
+
   cm = report.headroom_cm else return report.status is :reached
   cm > plan.load_height_cm or not progress.fits_under(report.point)
 }

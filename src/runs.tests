@@ -73,6 +73,26 @@ test "a truck that's on the road when the log fills up still gets to its bay" {
   send(edit state, "ann", truck_report(:reached, 2))
 }
 
+test "a log at its last limit still lets the truck stay out, but not try again" {
+  drivers = [
+    Driver { member: "ann", name: "Ann", vehicle: :truck },
+    Driver { member: "bo", name: "Bo", vehicle: :escort(0) },
+  ]
+
+  var state = State()
+  crew = Crew { planner: "ann", planner_name: "Ann", drivers }
+  state.add_run("run", crew, plan_through(1, [junction(1)]))
+  send(edit state, "ann", :ask_release)
+  send(edit state, "ann", truck_report(:cleared, 0))
+  send(edit state, "bo", escort_report(:reached))
+  fill_log(edit state, 2 * max_entries)
+
+  send(edit state, "ann", truck_report(:reached, 1))
+  send(edit state, "ann", truck_report(:stayed_out, 1))
+  expect send(edit state, "ann", truck_report(:reached, 1)) fails error.Error { status: 409, .. }
+  send(edit state, "ann", :cancel("broken down"))
+}
+
 test "a released truck doesn't set off once its log is too full for a hold or a delay" {
   ann = Driver { member: "ann", name: "Ann", vehicle: :truck }
   var state = State()
