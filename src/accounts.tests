@@ -1,10 +1,15 @@
 import json
-import server/scenarios { Reply, anonymous, checkpoint, start }
+import server/scenarios { Reply, anonymous, checkpoint, count_files_containing, start, stored_rows }
+import ./main
 import ./scenes { order_in, with_server }
 
 with scenarios
 
 const code = "tall-load-2027"
+
+fn with_code(scene: fn()) {
+  scenarios.run(main.main, settings: ["JOIN_CODE={code}"], scene)
+}
 
 fn login(name: Str) -> json.Writer {
   json.object().put("name", name).put("password", "a long password")
@@ -33,6 +38,74 @@ test "once there's a join code, it takes that to join, but not to log in" {
 
     expect not join_as("bob", code).text_at("token").is_empty()
     expect can_log_in("bob") and join_as("ann", code).status() == 409
+  })
+}
+
+// What a stranger might send as the code
+type Guess = text(Text) | start_of_code(u8) | code_and(Char) | code_in_capitals | json(json.Sample)
+
+fn Guess.to_json(self) -> Text {
+  match self {
+    :text(text) => json.quote(text)
+    :start_of_code(size) => json.quote(code.first_bytes(size % code.size))
+    :code_and(more) => json.quote("{code}{more}")
+    :code_in_capitals => json.quote(code.upper_ascii())
+    :json(sample) => json.encode(sample.tree())
+  }
+}
+
+test "whatever else is sent gets the same refusal, and saves nothing" (
+  guess: Guess,
+  password: Text,
+) {
+  with_code(() => {
+    expect join_as("ann", code).status() == 200
+    (refused, rows) = (join_as("bob", none), stored_rows())
+    expect order_in(refused) == "403 bad_code"
+    if guess.to_json() == json.quote(code) { return }
+
+    for name in ["ann", "bob", ""] {
+      body = `{"name":`
+        + json.quote(name)
+        + `,"password":`
+        + json.quote(password)
+        + `,"code":`
+        + guess.to_json()
+        + `}`
+      reply = anonymous().post("/join", body)
+      expect reply.status() == 403 and reply.body == refused.body
+    }
+
+    expect stored_rows() == rows
+  })
+}
+
+test "the code counts in a form too, but not in a query or a body that can't be read" {
+  with_code(() => {
+    form = "name=ann&password=a+long+password"
+    expect order_in(anonymous().post("/join?code={code}", form, :form)) == "403 bad_code"
+    for body in ["", "[]", "\{", code] {
+      expect order_in(anonymous().post("/join", body)) == "403 bad_code"
+    }
+
+    expect anonymous().post("/join", "{form}&code={code}", :form).status() == 200
+  })
+}
+
+test "the code is in no reply, log or file" {
+  with_server(() => {
+    since = checkpoint()
+    start(["JOIN_CODE={code}"])
+    replies = [
+      join_as("ann", code),
+      join_as("ann", code),
+      join_as("", code),
+      join_as("bob", "{code}!"),
+      anonymous().post("/join?code={code}", login("bob").finish()),
+    ]
+
+    expect not replies.any(reply => reply.contains(code))
+    expect since.places_reached(code) == [] and count_files_containing(code) == 0
   })
 }
 
