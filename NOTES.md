@@ -1,7 +1,7 @@
 # Notes
 
 ## Open questions
-- **Who may sign up and plan runs?** Anyone, so one account can fill the server's memory with plans or logs, and then use up the reserve with reports. That stops every run. It can also crowd a driver's list with runs that they can't leave. The alternative is accounts by invitation, with a quota in bytes.
+- **Should wrong join codes be slowed down?** They aren't, since every one has to get 403 `bad_code` and the ticket gives no limit. So a short code can be guessed. The alternative is 429 after a few wrong ones from an address.
 
 ## Rules that must always hold
 1. The truck is only told to leave a bay if its estimated time to the next bay avoids all forbidden hours.
@@ -12,6 +12,7 @@
 6. What's in a run's log stays there, unchanged, for as long as the run is kept.
 7. Only a run's planner and drivers can see or change it, and a driver only reports for their own vehicle.
 8. After staying out of a junction, the truck isn't told to enter until it has reported reaching it again and all the escorts that it needs are confirmed.
+9. If the server has a `JOIN_CODE`, nobody makes an account without it, and it's never in a reply or a log.
 
 ## Other rules
 - A plan is refused if too few escorts can be in front of the truck at some hazard, or if a leg doesn't fit between an ordinary week's hours with a minute to spare. To change a plan, cancel the run and plan another from the truck's bay, with `escorts_behind` for those that are behind it.
@@ -38,6 +39,7 @@
 - Only the truck reports `stayed_out`, and only in that time. It then has the `drive_to` that it had before it arrived, with any `leave_by`. The escorts keep their orders and confirmations.
 - A hold is logged from the first accepted write that leaves the truck held. In the first bay, the truck also has to be asking to leave, or have been released. One for forbidden hours lasts until its `next_opening`, if it had one, and its end is logged at the next write.
 - A planner can name any account as a driver, for one vehicle in a run. A replaced driver loses access at once, and the new one takes over the vehicle's order, apart from a confirmed junction.
+- The join code has to match exactly, and is checked before the name and the password. A body that can't be read, or whose `code` isn't text, has no code.
 - The limits are 1,000 points, 20 escorts, 50 weekly rules and 200 closures in a plan, a day for a leg, a day for each delay, 1,000 runs for a planner, and 50,000 entries in a log.
 - A run with a full log keeps its truck in its bay, or guides it to the next. It takes only a cancellation, a change of driver, or a report other than leaving a bay. At twice the limit, it also refuses the truck's arrival at a junction that it stayed out of, and an escort's arrival or measurement, except one that corrects a bridge from high enough to too low.
 - When the server is short of memory or disk, those same writes may use the store's small reserve. Others that add data get 507.

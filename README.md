@@ -9,6 +9,8 @@ An HTTP service that guides an oversize truck and its escorts along a fixed rout
 
 It listens on 127.0.0.1:8080 and keeps its data in data/. `HOST`, `PORT` and `DATA` change those, and `HOSTS` lists the names that it answers to.
 
+**Set `JOIN_CODE` before you expose the service,** or anyone can make an account. Make it long and random, since wrong guesses aren't limited. The server won't start with an empty one. There's no quota, so whoever has an account is trusted not to fill the server's memory, which would stop every run.
+
 In another shell, make two accounts, plan a run and name its drivers:
 
 ```sh
@@ -58,7 +60,7 @@ api $ann GET "$run/log?event=held&event=hold_ended"
 
 | Route | Who | What it does |
 |-|-|-|
-| `POST /join`, `/login`, `/logout` | anyone | Accounts. The first two take `name` and `password`, and return a bearer `token` |
+| `POST /join`, `/login`, `/logout` | anyone | Accounts. The first two take `name` and `password`, and return a bearer `token`. If `JOIN_CODE` is set, `/join` needs that as its `code`, or gets 403 `bad_code` |
 | `POST /runs` | anyone signed in | Saves a plan, and makes the caller its planner |
 | `GET /runs` | anyone signed in | The runs that the caller plans or drives |
 | `GET /runs/:id` | its crew | Each vehicle's driver, order and remaining posts, and when the truck is due |

@@ -1,8 +1,33 @@
 // Signing up, and logging in and out. Planners and drivers have the same kind of account.
+import error
+import settings
+import sha256
+import server/account
 import server/http { Anyone, NoLimit, Request, Response, SignedIn }
 import server/members
 import server/verbs { Verbs }
 import ./state { database }
+
+// What it takes to join. Only the code's hash is kept, so no reply or log can have the code.
+pub type Door { code_hash: [u8; 32]? }
+
+pub fn Door.from_settings() -> Door {
+  if settings.secret("JOIN_CODE") is some(code) {
+    return Door { code_hash: sha256.sha256(code.expose()) }
+  }
+
+  // `settings` takes an empty variable for one that isn't set, which would let everyone in.
+  if Env.names().has("JOIN_CODE") { fail settings.invalid("JOIN_CODE", "can't be empty") }
+  Door { code_hash: none }
+}
+
+fn Door.lets_in(self, request: Request) -> Bool {
+  hash = @code_hash else return true
+
+  // A body that can't be read has no code.
+  sent = account.text_in(request, "code") catch _ { return false }
+  sha256.constant_time_eq(sha256.sha256(sent), hash)
+}
 
 pub fn add_routes(edit router: http.Router<Text>) {
   router.write("POST /logout", log_out)
@@ -14,8 +39,13 @@ pub fn add_routes(edit router: http.Router<Text>) {
   })
 }
 
-// server/members limits these two itself.
+// server/members limits these two itself, though it never sees a request with the wrong code.
 fn join(_: Anyone<NoLimit>, request: Request) -> Response {
+  // This comes first, or the sign-up's refusal would tell a stranger that a name is taken.
+  if not settings.Given<Door>.get().lets_in(request) {
+    fail error.forbidden("the join code is missing or wrong", code: "bad_code")
+  }
+
   members.sign_up_by_name(request, database)
 }
 

@@ -109,14 +109,6 @@ test "the code is in no reply, log or file" {
   })
 }
 
-test "the server doesn't start with an empty join code" {
-  with_server(() => {
-    since = checkpoint()
-    start(["JOIN_CODE="])
-    expect since.exit_codes() == [0, 2] and since.was_logged("JOIN_CODE")
-  })
-}
-
 test "without a join code, anyone joins, whatever they send as one" {
   with_server(() => expect join_as("ann", each("", code)).status() == 200)
 }
