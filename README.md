@@ -113,17 +113,19 @@ The two lists take `limit`, and `from` with the last page's `next`. Send an `ide
 - The truck is only told to enter a junction while as many escorts as the plan asks for have confirmed it. Only an escort's own report confirms its post, and its report of leaving takes that back.
 - An escort only counts as guarding a junction while it's still driven by the person who confirmed that, and nobody drives two vehicles. This holds in every route.
 - An escort that has confirmed a junction is told to hold it until the truck has crossed, the escort reports leaving, or the run is over. If its driver is changed, it's sent straight back to confirm it again.
-- From when the truck is told to enter a junction until it clears it, the run can't be canceled, and the drivers who guard it can't be changed. The run can be canceled at any other time before it's over.
-- The truck is only told to go under a low bridge once an escort has measured more headroom than the load's height.
+- From when the truck is told to enter a junction until it clears it or reports staying out, the run can't be canceled, and the drivers who guard it can't be changed. The run can be canceled at any other time before it's over.
+- A report of staying out is taken just in that time, and only from the truck. It changes no escort's post or confirmation, and the truck isn't told to enter again until it reports reaching the junction.
+- The truck is only told to go under a low bridge while the latest height that was accepted for it is more than the load's.
+- Until the truck has cleared a checked bridge or the run is canceled, the escort that the rota gave it to can correct its height, and no other can. That changes no escort's posts. That this is the escort that measured it is only tested.
 - The truck passes one point at a time, by its own report, and only once it's been told to.
 - An escort is only told to drive to its own next post, which the truck is yet to pass.
-- An escort whose junction the truck has crossed isn't sent to another post until it reports overtaking. It's only told to overtake at a passing place, while the truck is told to stand there.
+- The escorts that start behind the truck are the plan's `escorts_behind` with the highest numbers. One of those, or one whose junction the truck has crossed, isn't sent to a post until it reports overtaking. It's only told to overtake at a passing place, while the truck is told to stand there.
 
 **Getting to the end.** It's proved that:
-- The rota gives each junction as many different escorts as it needs, and each low bridge one. An escort's posts are in order, with a passing place between a junction and its next post.
+- The rota gives each junction as many different escorts as it needs, and each low bridge one. An escort's posts are in order, with a passing place between a junction and its next post, and before the first if it starts behind the truck.
 - Whenever the truck is waiting for escorts, one of them has an order that it can carry out, though it may have no driver.
 - A report of carrying out an order is never refused as out of turn, or because the truck is held.
-- The rule for a full log lets no truck set off from a bay, and takes 50,000 more entries for the reports that get one to the next. That each write goes by that rule is only tested, and that a leg needs no more entries is only an estimate.
+- The rule for a full log lets no truck set off from a bay, and takes 50,000 more entries for the reports that get one to the next. However full the log is, it takes a report of staying out, and a bridge's correction from high enough to too low. That each write goes by that rule is only tested, and that a leg needs no more entries is only an estimate.
 
 That the truck then arrives, and that a route is only refused if no rota could cover it, are only tested.
 
@@ -135,6 +137,8 @@ That the truck then arrives, and that a route is only refused if no rota could c
 - In every route, a driver moves only their own vehicle, only the planner holds or cancels a run, and it's only deleted once it's over.
 - In every route, a plan is never edited, a log only grows until its run is deleted, only a run's planner changes its crew, and only its crew moves it on. These four are also checked on every write.
 - To someone who isn't on a run's crew, each reply or refusal from `GET /runs/:id`, `/plan` and `/order` is the same as if that run didn't exist, and so is the one from its `/log`. That the list of runs, other runs' logs and the writes don't give it away is only tested.
+
+**Joining.** It's proved that only `/join` signs anyone up with a password, and only once the check of the join code has passed. If the server keeps a code's hash, that takes a text in the request with the same hash. That the hash is `JOIN_CODE`'s, that every refusal looks the same, and that the code is in no reply or log are only tested.
 
 **Where the proofs stop.** They cover the calls that return, and not those that panic. They trust the libraries for the store, sign-in and HTTP, and take what's reported to be true. What they say of saved runs starts from an empty store, and nothing checks the rows that an earlier version saved.
 

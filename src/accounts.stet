@@ -22,6 +22,10 @@ pub fn Door.from_settings() -> Door {
 }
 
 fn Door.lets_in(self, request: Request) -> Bool {
+  claim if result and @code_hash is some(hash) {
+    any account.text_in(_, _) returned sent { sha256.sha256(sent) == hash }
+  }
+
   hash = @code_hash else return true
 
   // A body that can't be read has no code.
@@ -41,6 +45,8 @@ pub fn add_routes(edit router: http.Router<Text>) {
 
 // server/members limits these two itself, though it never sees a request with the wrong code.
 fn join(_: Anyone<NoLimit>, request: Request) -> Response {
+  claim before members.sign_up_by_name(_, _) { Door.lets_in returned true }
+
   // This comes first, or the sign-up's refusal would tell a stranger that a name is taken.
   if not settings.Given<Door>.get().lets_in(request) {
     fail error.forbidden("the join code is missing or wrong", code: "bad_code")

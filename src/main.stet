@@ -3,6 +3,7 @@
 import cores
 import settings
 import system
+import server/account
 import server/auth
 import server/config
 import server/http
@@ -22,6 +23,9 @@ claim never uses private_rows.read_as except [access.viewer_for, access.writer_f
 
 // Once a run is added, its saved progress only changes by a command that `runs.apply` accepts.
 claim never uses state.State.save_progress except [runs.apply]
+
+// The only route that signs anyone up with a password is the one that asks for the join code.
+claim never uses account.sign_up_with_rules except [accounts.join]
 
 fn add_routes(edit router: http.Router<Text>) {
   accounts.add_routes(edit router)

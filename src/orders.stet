@@ -52,6 +52,7 @@ pub fn for_truck(plan: Plan, progress: Progress, now: Moment) -> TruckOrder {
   // A truck that's standing on a run that isn't over is either held or given a way on.
   claim (result is :stand_down) == progress.is_over(plan)
   claim if result is :drive_to { progress.stage is :driving }
+  claim if progress.stage is :driving { result is :drive_to | :stand_down }
   claim if result is :ask_release | :leave(_) { plan.route[progress.point].kind is :bay }
 
   spec at = progress.point

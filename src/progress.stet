@@ -68,9 +68,11 @@ spec fn Escort.can_do_posts(self, plan: Plan, point: Int) -> Bool {
     }
 }
 
-// Whether every hazard that's left has the escorts that it needs. It's true of every saved run.
+// Whether every hazard that's left has the escorts that it needs, and no bridge that the truck is
+// past can hold it. It's true of every saved run.
 pub spec fn Progress.is_covered(self, plan: Plan) -> Bool {
   every escort in @escorts { escort.can_do_posts(plan, @point) }
+    and every bridge in @failed_bridges { bridge >= @point and @checked_bridges.has(bridge) }
     and every at in @point..plan.route.size {
       @escorts.count(escort => escort.posts.has(at))
           == if @checked_bridges.has(at) { 0 } else { rota.escorts_needed(plan.route[at]) }
@@ -176,11 +178,24 @@ spec fn Escort.is_stopped_by_bridge(self, plan: Plan) -> Bool {
   @stage is :too_low and @posts.first() is some(at) and plan.route.get(at)?.kind != :junction
 }
 
-spec fn measures(command: Command, number: Size, plan: Plan, is_enough: Bool) -> Bool {
+// Whether the escort gives a height for the bridge that it's at, and not for one that it has left.
+spec fn Progress.measures(
+  self,
+  command: Command,
+  number: Size,
+  plan: Plan,
+  is_enough: Bool,
+) -> Bool {
   command is :report(:escort(by), report)
     and by == number
+    and not @may_correct(plan, number, report.point)
     and report.headroom_cm is some(cm)
     and (cm > plan.load_height_cm) == is_enough
+}
+
+spec fn height_given(command: Command, bridge: Size) -> Centimeters? {
+  :report(_, report) = command else return none
+  if report.status is :cleared and report.point == bridge { report.headroom_cm } else { none }
 }
 
 // The orders are only as safe as the facts here, so the claims say how each fact can come about.
@@ -291,9 +306,9 @@ pub fn Progress.apply(edit self, plan: Plan, command: Command, now: Moment) {
   // A bridge is too low from when an escort measures it so, until that escort measures more room.
   claim every number, escort in @escorts {
     escort.is_stopped_by_bridge(plan)
-      == ((succeeds and measures(command, number, plan, is_enough: false))
+      == ((succeeds and was.measures(command, number, plan, is_enough: false))
         or (was.escorts[number].is_stopped_by_bridge(plan)
-          and not (succeeds and measures(command, number, plan, is_enough: true))))
+          and not (succeeds and was.measures(command, number, plan, is_enough: true))))
   }
 
   // A bridge counts as checked only once someone has measured more room than the load needs.
@@ -303,6 +318,33 @@ pub fn Progress.apply(edit self, plan: Plan, command: Command, now: Moment) {
         and report.point == bridge
         and report.headroom_cm is some(cm)
         and cm > plan.load_height_cm)
+  }
+
+  // The load is taken to fit under a bridge just when the latest height for it is more than its
+  // own.
+  claim every bridge: Size {
+    if was.is_covered(plan) {
+      @fits_under(bridge)
+        == if succeeds and height_given(command, bridge) is some(cm) {
+          cm > plan.load_height_cm
+        } else {
+          was.fits_under(bridge)
+        }
+    }
+  }
+
+  // Until the truck has cleared a checked bridge, the escort whose post it was can correct it, and
+  // no other can. That calls no escort back.
+  claim if command is :report(:escort(number), report)
+      and height_given(command, report.point) is not none
+      and was.checked_bridges.has(report.point)
+      and was.is_covered(plan)
+      and number < was.escorts.size {
+    succeeds
+        == (not was.is_canceled
+          and report.point >= was.point
+          and rota.has_post(plan, number, report.point))
+      and @escorts == was.escorts
   }
 
   // A post is confirmed only by that escort's own report of reaching it.
@@ -435,6 +477,14 @@ fn Progress.move_truck(edit self, plan: Plan, report: Report, now: Moment) {
     if was.stage is :too_low { @escorts.get(number) == was }
   }
 
+  claim if @point > old @point and plan.route[old @point].kind is :bay {
+    every start: Moment {
+      if now <= start <= (@pull_out_by else start) {
+        hours.avoids(plan.forbidden.periods(now), start, orders.trip(plan, old self))
+      }
+    }
+  }
+
   if report.point != @point { fail Refusal.out_of_turn }
   if report.status is :stayed_out and @stage is not :admitted { fail Refusal.out_of_turn }
   if report.headroom_cm is not none { fail Refusal.wrong_headroom }
@@ -463,6 +513,7 @@ fn Progress.move_truck(edit self, plan: Plan, report: Report, now: Moment) {
 proof fn passing_keeps_cover(plan: Plan, was: Progress, after: Progress) {
   require was.is_covered(plan) and was.point < plan.route.size and after.point == was.point + 1
   require after.escorts.size == was.escorts.size and after.checked_bridges == was.checked_bridges
+  require after.failed_bridges == was.failed_bridges and not was.failed_bridges.has(was.point)
   require plan.route[was.point].kind is not :low_bridge or was.checked_bridges.has(was.point)
   require every number, escort in was.escorts {
     escort.is_passed_as(after.escorts[number], was.point)
@@ -499,6 +550,26 @@ fn Progress.clear_point(edit self, pull_out_by: Moment? = none) {
 
 fn Progress.move_escort(edit self, plan: Plan, number: Size, report: Report) {
   claim if (old self).is_covered(plan) { @is_covered(plan) }
+  claim @escorts.size == old @escorts.size and @point == old @point and @stage == old @stage
+  claim every bridge: Size {
+    if (old self).is_covered(plan) {
+      @fits_under(bridge)
+        == if succeeds and report.point == bridge and report.headroom_cm is some(cm) {
+          cm > plan.load_height_cm
+        } else {
+          (old self).fits_under(bridge)
+        }
+    }
+  }
+
+  claim every other: Size, post: Size {
+    if other < @escorts.size and @escorts[other].is_posted_at(post) {
+      is_own_report = other == number and report.point == post
+      ((old @escorts)[other].is_posted_at(post)
+          and not (succeeds and is_own_report and report.status is :cleared))
+        or (is_own_report and report.status is :reached)
+    }
+  }
 
   if report.status is :cleared
       and report.headroom_cm is some(cm)
@@ -532,8 +603,12 @@ fn Progress.move_escort(edit self, plan: Plan, number: Size, report: Report) {
   }
 }
 
+// Whether the bridge was this escort's post, which it has done, and the truck is yet to clear it.
 fn Progress.may_correct(self, plan: Plan, number: Size, bridge: Size) -> Bool {
-  bridge >= @point and @checked_bridges.has(bridge) and rota.has_post(plan, number, bridge)
+  bridge >= @point
+    and @checked_bridges.has(bridge)
+    and not @escorts[number].posts.has(bridge)
+    and rota.has_post(plan, number, bridge)
 }
 
 fn Progress.withdraw_post(edit self, plan: Plan, number: Size) {

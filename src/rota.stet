@@ -22,6 +22,11 @@ pub spec fn can_get_ahead(plan: Plan, post: Int, later: Int) -> Bool {
   plan.route.get(post)?.kind != :junction or plan.has_passing_place(post + 1, later)
 }
 
+// Whether an escort can be in front of the truck at this point, from where it starts.
+spec fn can_start_for(plan: Plan, escort: Int, point: Int) -> Bool {
+  escort + plan.escorts_behind < plan.escorts or plan.has_passing_place(0, point)
+}
+
 // Whether one escort can do all of these posts, in this order.
 pub spec fn is_doable(plan: Plan, posts: [Size]) -> Bool {
   every j in 0..posts.size {
@@ -46,9 +51,23 @@ pub fn share_posts(plan: Plan) -> List<List<Size>> {
     }
   }
 
+  // An escort that starts behind the truck has no post before a passing place.
+  claim if succeeds {
+    every escort, own in result {
+      every post in own { can_start_for(plan, escort, post) }
+    }
+  }
+
   var posts = List.filled(plan.escorts, List<Size>())
   var in_front = Deque<Int>(), behind = List<Int>()
   for escort in 0..plan.escorts {
+    invariant every other: Int {
+      in_front.items().count_of(other) + behind.count_of(other)
+        <= if 0 <= other < escort { 1 } else { 0 }
+    }
+
+    invariant every other in in_front.items() { can_start_for(plan, other, 0) }
+
     if plan.starts_behind(escort) { behind.push(escort) } else { in_front.push_back(escort) }
   }
 
@@ -59,8 +78,15 @@ pub fn share_posts(plan: Plan) -> List<List<Size>> {
       :junction => for taken in 0..point.escorts {
         invariant is_shared_up_to(plan, at, taken, posts, in_front.items(), behind)
 
+        spec queue = in_front.items()
         escort = in_front.pop_front() else fail TooFewEscorts { point: at }
-        prove not in_front.items().has(escort)
+        prove queue == [escort] + in_front.items()
+        prove queue.count_of(escort) <= 1
+        prove not in_front.items().has(escort) by {
+          count_of_concat([escort], in_front.items(), escort)
+          count_of_positive(in_front.items(), escort)
+        }
+
         posts[escort].push(at)
         behind.push(escort)
       }
@@ -106,6 +132,9 @@ spec fn is_shared_up_to(
     and every own in posts {
       is_doable(plan, own) and every post in own { post < at or (post == at and taken > 0) }
     }
+    and every escort, own in posts {
+      every post in own { can_start_for(plan, escort, post) }
+    }
     and every done in 0..at {
       posts.count(own => own.has(done)) == escorts_needed(plan.route[done])
     }
@@ -113,6 +142,7 @@ spec fn is_shared_up_to(
     and every escort in behind { 0 <= escort < posts.size }
     and every escort in in_front {
       0 <= escort < posts.size
+        and can_start_for(plan, escort, at)
         and every post in posts[escort] { post < at and can_get_ahead(plan, post, at) }
     }
 }

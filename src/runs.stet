@@ -177,6 +177,15 @@ fn has_room(entries: Int, plan: Plan, progress: Progress, command: Command) -> B
   claim if result and is_in_bay and command is :report(:truck, _) { entries < max_entries }
   claim if not is_in_bay and command is :report(_, _) and entries < 2 * max_entries { result }
 
+  // No log is too full to hear that the truck stayed out, or that a bridge is too low after all.
+  claim if not is_in_bay and command is :report(:truck, report) and report.status is :stayed_out {
+    result
+  }
+
+  claim if command is :report(:escort(_), report) and report.headroom_cm is some(cm) {
+    if cm <= plan.load_height_cm and progress.fits_under(report.point) { result }
+  }
+
   if entries < max_entries { return true }
 
   is_urgent(plan, progress, command)
