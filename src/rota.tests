@@ -18,6 +18,21 @@ test "an escort can check a bridge before its junction, but not after it" {
   expect share_posts(plan_through(1, [junction(1), low_bridge()])) fails TooFewEscorts { point: 2 }
 }
 
+// If this changes, a saved run's bridge could no longer be corrected by the escort that checked it.
+test "a plan gets the posts that it got from earlier releases" {
+  plan = plan_through(3, [
+    low_bridge(),
+    junction(1),
+    low_bridge(),
+    junction(1),
+    passing_bay(),
+    low_bridge(),
+    junction(2),
+    low_bridge(),
+  ])
+  expect json.encode(share_posts(plan)) == "[[1,2,7],[3,4,8],[6,7]]"
+}
+
 // No rota can cover a hazard if too few escorts were in front at the start or the last passing
 // place, or the junctions since have left too few.
 fn first_uncovered(plan: Plan) -> Int? {
