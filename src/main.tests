@@ -64,7 +64,7 @@ test "only the planner names drivers, and each drives one vehicle" with scenario
 
 // One customer is a planner and the drivers of their run. The next two tests find each route by
 // themselves. If they can't make a request work, send that route one here.
-fn set_up_customer(name: Str) -> Customer {
+fn set_up_customer(name: Str, can_stay_out_again: Bool) -> Customer {
   team = set_up_run(name, plan_through(3, [junction(1), passing_place(), low_bridge()]))
   _ = team.reached(team.escorts[0], 1)
   _ = team.reached(team.escorts[1], 3)
@@ -72,7 +72,7 @@ fn set_up_customer(name: Str) -> Customer {
   team.pull_out(0)
   _ = team.reached(team.truck, 1)
   _ = team.stayed_out(team.truck, 1)
-  _ = team.reached(team.truck, 1)
+  if can_stay_out_again { _ = team.reached(team.truck, 1) }
   _ = team.planner.put("{team.path}/hold", json.object().put("note", "{name}'s reason").finish())
   dismissal = team.planner.new_request("DELETE", "{team.path}/drivers/escort-3", "")
   Customer {
@@ -85,14 +85,14 @@ test "each route keeps customers apart" with scenarios {
   set_time_limit(5m)
 
   // A driver may work for several planners, so any planner may name any account.
-  access_test.run(with_server, set_up_customer, [
+  access_test.run(with_server, name => set_up_customer(name, can_stay_out_again: true), [
     :shared_input("PUT /runs/:id/drivers/:vehicle", "name"),
   ])
 }
 
 test "no sequence of requests breaks a rule" (seed: request_search.Seed) with scenarios {
   set_time_limit(120s)
-  request_search.run(with_server, seed, set_up_customer)
+  request_search.run(with_server, seed, name => set_up_customer(name, can_stay_out_again: false))
 }
 
 test "someone who isn't on a run's crew can't tell that it exists" with scenarios {
