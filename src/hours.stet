@@ -42,12 +42,12 @@ pub data Hours is Json { time_zone: Text, weekly: Curfews = [], closures: Closur
 
 pub fn Hours.has_known_zone(self) -> Bool { tzdata.load(@time_zone) is not none }
 
-// Every closure, and every weekly period from now until `known_days` have passed.
-pub fn Hours.periods(self, now: Moment) -> List<Period> {
+// Every closure, and every weekly period from now until so many days have passed.
+pub fn Hours.periods(self, now: Moment, days: Size = known_days) -> List<Period> {
   claim every closure in @closures { result.has(closure) }
-  claim every period in @weekly_periods(now) { result.has(period) }
+  claim every period in @weekly_periods(now, days) { result.has(period) }
 
-  @closures + @weekly_periods(now)
+  @closures + @weekly_periods(now, days)
 }
 
 // Whether a local time is within the rule, if that begins on this date.
@@ -91,9 +91,9 @@ spec fn Hours.has_rules_of(self, date: Date, local: Zone, periods: [Period]) -> 
   }
 }
 
-pub fn Hours.weekly_periods(self, now: Moment) -> List<Period> {
-  // No rule is missed, from two days ago until after the `known_days`.
-  claim tzdata.load(@time_zone) is some(clocks) and every ahead in -2..18 {
+pub fn Hours.weekly_periods(self, now: Moment, days: Size = known_days) -> List<Period> {
+  // No rule is missed, from two days ago until after the `days`.
+  claim tzdata.load(@time_zone) is some(clocks) and every ahead in -2..days + 2 {
     if clocks.to_local(now).date.plus_days(ahead) is some(day) {
       @has_rules_of(day, clocks, result)
     }
@@ -104,7 +104,7 @@ pub fn Hours.weekly_periods(self, now: Moment) -> List<Period> {
 
   // A day to spare at each end allows for a change of the clocks.
   var periods = List<Period>()
-  for offset in -2..known_days + 2 {
+  for offset in -2..days + 2 {
     invariant every ahead in -2..offset {
       if today.plus_days(ahead) is some(day) { @has_rules_of(day, local, periods) }
     }
@@ -169,6 +169,13 @@ pub fn next_opening(periods: [Period], now: Moment, trip: Trip) -> Moment? {
   }
 
   first_gap(periods, now, trip + time_to_set_off)
+}
+
+// When a truck that's ready now would set off: at once if its trip is clear, or else at the next
+// opening.
+pub fn departure(periods: [Period], now: Moment, trip: Trip) -> Moment? {
+  is_clear = periods.all(period => period.until <= now or now + trip <= period.from)
+  if is_clear { now } else { next_opening(periods, now, trip) }
 }
 
 // The first time, from now on, at which a trip avoids all the periods. Returns none if there's no

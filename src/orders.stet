@@ -103,13 +103,7 @@ pub fn hold(plan: Plan, progress: Progress, now: Moment) -> Hold? {
     return :escorts_overtaking
   }
 
-  // A bay is a better place to wait than the road, so a bridge holds the truck from further back.
-  is_blocked = progress.failed_bridges.any(bridge => point.kind is :bay or bridge == at)
-    or progress.escorts.any(escort => {
-      escort.stage is :too_low and (point.kind is :bay or escort.posts.first() == at)
-    })
-
-  if is_blocked { return :bridge_too_low }
+  if is_blocked(plan, progress, at) { return :bridge_too_low }
 
   match point.kind {
     :junction if progress.escorts.count(escort => escort.is_posted_at(at)) < point.escorts =>
@@ -119,6 +113,15 @@ pub fn hold(plan: Plan, progress: Progress, now: Moment) -> Hold? {
     :bay if time_to_spare(plan, progress, now) is some(spare) and spare < 0s => :forbidden_hours
     :junction | :low_bridge | :bay | :passing_place => none
   }
+}
+
+// Whether a bridge that's too low stops the truck at this point. A bay is a better place to wait
+// than the road, so a bridge does that from further back.
+pub fn is_blocked(plan: Plan, progress: Progress, at: Size) -> Bool {
+  is_bay = plan.route[at].kind is :bay
+  progress.failed_bridges.any(bridge => is_bay or bridge == at) or progress.escorts.any(escort => {
+    escort.stage is :too_low and (is_bay or escort.posts.first() == at)
+  })
 }
 
 // When a truck that's held for forbidden hours can go, if nothing changes meanwhile.
@@ -140,10 +143,21 @@ pub fn trip(plan: Plan, progress: Progress) -> Trip {
     }
   }
 
-  (bay, next_bay) = (progress.point, plan.next_bay(progress.point))
-  delayed =
-    progress.delays.sum(delay => if bay < delay.point <= next_bay { delay.minutes } else { 0 })
-  1m * (plan.leg_minutes(bay) + delayed)
+  travel(plan, progress, progress.point, plan.next_bay(progress.point))
+}
+
+// The time on the road from one point to another, with the delays that are known between them.
+pub fn travel(plan: Plan, progress: Progress, from: Size, to: Size) -> Duration {
+  planned = plan.route[from + 1..to + 1].sum(point => point.minutes)
+  delayed = progress.delays.sum(delay => if from < delay.point <= to { delay.minutes } else { 0 })
+  1m * (planned + delayed)
+}
+
+// When the truck is expected at its own point. That's now if it's there, or overdue.
+pub fn time_at_point(plan: Plan, progress: Progress, now: Moment) -> Moment {
+  if progress.stage is not :driving { return now }
+  set_off = progress.set_off_at else return now
+  max(now, set_off + travel(plan, progress, progress.point - 1, progress.point))
 }
 
 // How much longer the truck can stay in its bay, and still reach the next before travel is

@@ -50,6 +50,8 @@ pub type Progress {
   // The checked bridges whose height has since been corrected to one that the load won't fit under
   pub readonly failed_bridges: List<Size> = [],
   pub readonly stayed_out_of: Size? = none,  // the last junction at which the truck did that
+  // When the truck cleared the point before, unless a release that didn't keep the time saved that
+  pub readonly set_off_at: Moment? = none,
 }
 
 pub Progress is store.Row
@@ -236,6 +238,7 @@ pub fn Progress.apply(edit self, plan: Plan, command: Command, now: Moment) {
   }
 
   claim if @point == was.point { @pull_out_by == was.pull_out_by }
+  claim @set_off_at == if @point == was.point { was.set_off_at } else { some(now) }
 
   // A command changes no other vehicle, except for the escorts that the truck leaves behind.
   claim command is :report(:truck, _) | :ask_release or @stage == was.stage or @stage is :admitted
@@ -391,7 +394,7 @@ pub fn Progress.apply(edit self, plan: Plan, command: Command, now: Moment) {
 
   // An accepted delay is on record until the next for that point replaces it, or the truck has
   // passed. Nothing else puts one there.
-  claim every point in @point + 1..plan.route.size {
+  claim every point in @point..plan.route.size {
     if succeeds and command is :delay(delay, _) and delay.point == point {
       @delays_to(point) == [delay]
     } else {
@@ -440,19 +443,19 @@ fn Progress.ask_release(edit self, plan: Plan, now: Moment) {
   @stage = if orders.hold(plan, self, now) is none { :released(now) } else { :standing }
 }
 
-// Only a delay beyond the truck's point can bear on a release, so the others aren't kept.
+// A delay on a stretch that's behind the truck bears on nothing, so it isn't kept.
 fn Progress.expect_delay(edit self, plan: Plan, delay: Delay) {
-  claim if succeeds and delay.point > @point { @delays_to(delay.point) == [delay] }
-  claim every point in @point + 1..plan.route.size {
+  claim if succeeds and delay.point >= @point { @delays_to(delay.point) == [delay] }
+  claim every point in @point..plan.route.size {
     if point != delay.point { @delays_to(point) == (old self).delays_to(point) }
   }
 
   if not 0 < delay.point < plan.route.size { fail Refusal.no_such_point }
-  if delay.point <= @point { return }
+  if delay.point < @point { return }
 
-  var delays = @delays.filter(other => other.point > @point and other.point != delay.point)
+  var delays = @delays.filter(other => other.point >= @point and other.point != delay.point)
   delays.push(delay)
-  prove every point in @point + 1..plan.route.size {
+  prove every point in @point..plan.route.size {
     if point != delay.point {
       delays.filter(each => each.point == point) == @delays_to(point)
     }
@@ -463,10 +466,10 @@ fn Progress.expect_delay(edit self, plan: Plan, delay: Delay) {
   @delays = delays
 }
 
-proof fn keeps_other_delays(delays: [Delay], passed: Int, replaced: Int, point: Int) {
-  require point > passed and point != replaced
+proof fn keeps_other_delays(delays: [Delay], first: Int, replaced: Int, point: Int) {
+  require point >= first and point != replaced
   claim delays
-      .filter(other => other.point > passed and other.point != replaced)
+      .filter(other => other.point >= first and other.point != replaced)
       .filter(each => each.point == point)
     == delays.filter(each => each.point == point)
 }
@@ -495,11 +498,13 @@ fn Progress.move_truck(edit self, plan: Plan, report: Report, now: Moment) {
       @stage = :driving
       @stayed_out_of = @point
     }
-    (:cleared, :leave(_)) =>
-      @clear_point(pull_out_by: orders.time_to_spare(plan, self, now).map(spare => now + spare))
-    (:cleared, :proceed) => @clear_point()
+    (:cleared, :leave(_)) => @clear_point(
+      now,
+      pull_out_by: orders.time_to_spare(plan, self, now).map(spare => now + spare),
+    )
+    (:cleared, :proceed) => @clear_point(now)
     // An escort may have left its post when the truck was already in the junction.
-    (:cleared, :hold(:escorts_not_posted)) if @stage is :admitted => @clear_point()
+    (:cleared, :hold(:escorts_not_posted)) if @stage is :admitted => @clear_point(now)
     (:cleared, :hold(_)) => fail Refusal.truck_is_held
     (:cleared, :ask_release) => fail Refusal.not_released
     else => fail Refusal.out_of_turn
@@ -531,7 +536,7 @@ spec fn Escort.is_passed_as(self, after: Escort, point: Size) -> Bool {
   }
 }
 
-fn Progress.clear_point(edit self, pull_out_by: Moment? = none) {
+fn Progress.clear_point(edit self, now: Moment, pull_out_by: Moment? = none) {
   claim @point == old @point + 1 and @escorts.size == old @escorts.size
   claim every number, was in old @escorts { was.is_passed_as(@escorts[number], old @point) }
 
@@ -545,6 +550,7 @@ fn Progress.clear_point(edit self, pull_out_by: Moment? = none) {
 
   @point += 1
   @stage = :driving
+  @set_off_at = now
   @pull_out_by = pull_out_by
 }
 

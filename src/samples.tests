@@ -1,7 +1,7 @@
 // Short ways to write a plan in a test. Each point is ten minutes from the one before.
 import time { TimeOfDay }
 import ./hours { Curfew, Curfews, Hours, Weekday }
-import ./plan { EscortCount, Plan, Point }
+import ./plan { EscortCount, Minutes, Plan, Point }
 
 pub fn bay() -> Point { Point { name: "Bay", kind: :bay, minutes: 10 } }
 pub fn passing_bay() -> Point { Point { ..bay(), passing: true } }
@@ -22,6 +22,24 @@ pub fn plan_through(escorts: EscortCount, between: [Point]) -> Plan {
   route.extend(between)
   route.push(bay())
   Plan { name: "Transformer", escorts, load_height_cm: 480, route, forbidden: london([]) }
+}
+
+// Travel is forbidden from 07:00 to 09:30 UTC every day.
+pub fn timed_plan(escorts: EscortCount, points: [(Point, Minutes)]) -> Plan {
+  var plan = plan_through(escorts, [])
+  plan.route = [plan.route[0]] + points.map(((point, minutes)) => Point { ..point, minutes })
+  plan.forbidden = Hours { time_zone: "UTC", weekly: [curfew(Weekday.all, "07:00", "09:30")] }
+  plan
+}
+
+pub fn route_a() -> Plan {
+  timed_plan(1, [
+    (junction(1), 20),
+    (passing_bay(), 10),
+    (low_bridge(), 30),
+    (junction(1), 15),
+    (bay(), 15),
+  ])
 }
 
 pub type Few = Int where 1 <= it <= 3
@@ -49,6 +67,11 @@ pub fn moment(text: Str) -> Moment { time.parse(text) else panic("not a time") }
 
 // The day on which a scene begins. London is on UTC then.
 pub fn monday() -> Moment { moment("2027-03-01T09:00:00Z") }
+
+// A time in UTC on that day, such as "05:00" or "05:14:59".
+pub fn monday_at(clock: Str) -> Moment {
+  moment("2027-03-01T{clock}{if clock.size == 5 { ":00" } else { "" }}Z")
+}
 
 pub fn london(weekly: Curfews) -> Hours { Hours { time_zone: "Europe/London", weekly } }
 

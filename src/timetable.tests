@@ -1,0 +1,161 @@
+import time
+import ./hours { Period }
+import ./plan { Centimeters, Minutes, Point }
+import ./progress { Command, Delay, Report, Status }
+import ./samples {
+  bay, curfew, junction, london, low_bridge, monday_at, passing_place, route_a, timed_plan,
+}
+
+// A run with a clock of its own, which starts on Monday at 05:00.
+type Run { plan: Plan, progress: Progress, now: Moment }
+
+fn Run.new(plan: Plan) -> Run {
+  Run { plan, progress: Progress(plan), now: monday_at("05:00") }
+}
+
+fn Run.send(edit self, command: Command) { @progress.apply(@plan, command, @now) }
+fn Run.rows(self) -> List<Row> { of(@plan, @progress, @now) }
+
+fn Run.truck(edit self, status: Status, point: Size) {
+  @send(:report(:truck, Report { point, status }))
+}
+
+fn Run.pull_out(edit self) {
+  @send(:ask_release)
+  @truck(:cleared, @progress.point)
+}
+
+fn Run.delay(edit self, point: Size, minutes: Minutes) {
+  @send(:delay(Delay { point, minutes }, "roadworks"))
+}
+
+fn Run.escort_reaches(edit self, point: Size) {
+  @send(:report(:escort(0), Report { point, status: :reached }))
+}
+
+fn Run.measure(edit self, point: Size, headroom_cm: Centimeters) {
+  @send(:report(:escort(0), Report { point, status: :cleared, headroom_cm }))
+}
+
+// The timetable in short, as in "1 06:20, 2 06:30 leaves 09:30 forbidden_hours".
+fn Run.summary(self) -> Text {
+  @rows()
+    .map(row => {
+      var words = "{row.point}"
+      if row.arrives is some(at) { words += " {time.format(at)[11..16]}" }
+      if row.leaves is some(at) { words += " leaves {time.format(at)[11..16]}" }
+      if row.reason is some(reason) { words += " {reason}" }
+      words
+    })
+    .join(", ")
+}
+
+test "the truck leaves each bay at once, or else at its next opening" {
+  var run = Run(route_a())
+  run.now = monday_at("06:00")
+  expect run.summary()
+    == "0 leaves 06:00, 1 06:20, 2 06:30 leaves 09:30 forbidden_hours, 3 10:00, 4 10:15, 5 10:30"
+
+  run.now = monday_at("05:30")
+  expect run.summary() == "0 leaves 05:30, 1 05:50, 2 06:00 leaves 06:00, 3 06:30, 4 06:45, 5 07:00"
+
+  run.now = monday_at("06:31")
+  expect run.summary()
+    == "0 leaves 09:30 forbidden_hours, 1 09:50, 2 10:00 leaves 10:00, 3 10:30, 4 10:45, 5 11:00"
+}
+
+test "a delay moves the later rows, a hold ends them, and a run that's over has none" {
+  var run = Run(route_a())
+  expect run.summary() == "0 leaves 05:00, 1 05:20, 2 05:30 leaves 05:30, 3 06:00, 4 06:15, 5 06:30"
+  run.delay(4, 31)
+  expect run.summary().ends_with("2 05:30 leaves 09:30 forbidden_hours, 3 10:00, 4 10:46, 5 11:01")
+  run.send(:hold("high winds"))
+  expect run.summary() == "0 planner"
+  run.send(:cancel("high winds"))
+  expect run.rows().is_empty()
+}
+
+test "the planner's hold ends the timetable at the next bay, unless that's the last" {
+  var run = Run(timed_plan(0, [(bay(), 10), (bay(), 10)]))
+  run.pull_out()
+  run.send(:hold("high winds"))
+  expect run.summary() == "1 05:10 planner"
+
+  run.send(:lift_hold)
+  run.truck(:reached, 1)
+  run.pull_out()
+  run.send(:hold("high winds"))
+  expect run.summary() == "2 05:10"
+  run.truck(:reached, 2)
+  expect run.rows().is_empty()
+}
+
+test "a bridge that's too low ends the timetable at a bay, or else at the bridge" {
+  var run = Run(timed_plan(1, [(passing_place(), 5), (low_bridge(), 5), (bay(), 5)]))
+  run.escort_reaches(2)
+  if each(true, false) { run.measure(2, 540) }  // so that the next is a correction
+  run.measure(2, 480)
+  expect run.summary() == "0 bridge_too_low"
+
+  run.measure(2, 540)
+  run.pull_out()
+  run.measure(2, 480)
+  expect run.summary() == "1 05:05, 2 05:10 bridge_too_low"
+}
+
+test "the truck's own stretch takes its latest delay, but never ends before now" {
+  var run = Run(timed_plan(0, [(passing_place(), 20), (bay(), 10)]))
+  run.delay(1, 5)
+  run.pull_out()
+  run.now = monday_at("05:16")
+  run.delay(2, 1)
+  expect run.summary() == "1 05:25, 2 05:36"
+  run.delay(1, 30)
+  expect run.summary() == "1 05:50, 2 06:01"
+
+  run.now = monday_at("05:25")
+  run.delay(1, 0)
+  expect run.summary() == "1 05:25, 2 05:36"
+
+  run.truck(:reached, 1)
+  run.now = monday_at("05:40")
+  expect run.summary() == "1, 2 05:51"
+  run.truck(:cleared, 1)
+  run.now = monday_at("05:45")
+  expect run.summary() == "2 05:51"
+}
+
+test "a truck that stayed out of a junction is back on the stretch that leads to it" {
+  var run = Run(timed_plan(1, [(junction(1), 20), (bay(), 10)]))
+  run.pull_out()
+  run.escort_reaches(1)
+  run.truck(:reached, 1)
+  run.delay(1, 15)
+  expect run.summary() == "1, 2 05:10"
+  run.truck(:stayed_out, 1)
+  expect run.summary() == "1 05:35, 2 05:45"
+}
+
+test "the timetable ends at a bay that the truck wouldn't leave within 14 days" {
+  var run = Run(timed_plan(0, [(bay(), 10), (bay(), 10)]))
+  run.plan.forbidden = london([])
+  run.plan.forbidden.closures = [Period { from: run.now + 15m, until: run.now + 14 * 24h }]
+  expect run.summary() == "0 leaves 05:00, 1 05:10 leaves 05:00 forbidden_hours, 2 05:10"
+  run.plan.forbidden.closures = [Period { from: run.now + 15m, until: run.now + 14 * 24h + 1s }]
+  expect run.summary() == "0 leaves 05:00, 1 05:10 forbidden_hours"
+
+  run = Run(timed_plan(0, List.filled(20, (bay(), 1_440))))
+  run.plan.forbidden = london([])
+  expect run.summary().ends_with("14 05:00 leaves 05:00, 15 05:00")
+}
+
+test "a long leg that begins near the end of the 14 days still has to avoid the weekly hours" {
+  legs: List<(Point, Minutes)> = List.filled(13, (bay(), 1_380))
+  var run = Run(timed_plan(0, legs + List.filled(7, (passing_place(), 1)) + [(bay(), 1)]))
+  run.plan.forbidden = london([curfew([:sat], "07:00", "07:01")])
+  expect run.rows().size == 22
+
+  // It's at point 13 late on the second Saturday, and now wouldn't be through by the third.
+  for point in 14..=20 { run.delay(point, 1_440) }
+  expect run.rows().size == 14 and run.summary().ends_with(" forbidden_hours")
+}
