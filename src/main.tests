@@ -69,6 +69,7 @@ fn set_up_customer(name: Str, can_stay_out_again: Bool) -> Customer {
   _ = team.reached(team.escorts[0], 1)
   _ = team.reached(team.escorts[1], 3)
   _ = team.measured(team.escorts[1], 3, 500)
+  _ = team.planner.get("{team.path}/timetable?start=2027-03-02T09:00:00Z")
   team.pull_out(0)
   _ = team.reached(team.truck, 1)
   _ = team.stayed_out(team.truck, 1)

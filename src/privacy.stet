@@ -5,13 +5,19 @@ import server/http { SignedIn }
 import ./driving
 import ./order_view { OrderView }
 import ./plan { Plan }
-import ./runs { LogPage, LogQuery, RunView }
+import ./runs { LogPage, LogQuery, RunView, Timetable, TimetableQuery }
 import ./state { State }
 
 // Each GET under /runs/:id. Add a case for each new one.
-pub type Get = run | plan | order | log(LogQuery)
+pub type Get = run | plan | order | log(LogQuery) | timetable(TimetableQuery)
 
-type Outcome = run(RunView) | plan(Plan) | order(OrderView) | log(LogPage) | refused(error.Error)
+type Outcome =
+  | run(RunView)
+  | plan(Plan)
+  | order(OrderView)
+  | log(LogPage)
+  | timetable(Timetable)
+  | refused(error.Error)
 
 fn reply_to(state: State, caller: SignedIn<Text>, id: Str, get: Get, now: Moment) -> Outcome {
   match get {
@@ -19,6 +25,7 @@ fn reply_to(state: State, caller: SignedIn<Text>, id: Str, get: Get, now: Moment
     :plan => :plan(runs.plan_for(state, caller, id))
     :order => :order(driving.order_for(state, caller, id, now))
     :log(query) => :log(runs.log_for(state, caller, id, query))
+    :timetable(query) => :timetable(runs.timetable_for(state, caller, id, query, now))
   }
 }
 

@@ -111,6 +111,10 @@ pub fn Progress.has_arrived(self, plan: Plan) -> Bool {
   @point == plan.route.size - 1 and @stage is not :driving
 }
 
+pub fn Progress.is_in_bay(self, plan: Plan) -> Bool {
+  @stage is not :driving and plan.route[@point].kind is :bay
+}
+
 pub fn Progress.is_over(self, plan: Plan) -> Bool {
   claim result == (@is_canceled or (@point + 1 == plan.route.size and @stage != :driving))
 
@@ -439,7 +443,7 @@ pub fn Progress.after(self, plan: Plan, command: Command, now: Moment) -> Progre
 }
 
 fn Progress.ask_release(edit self, plan: Plan, now: Moment) {
-  if @stage is :driving or plan.route[@point].kind is not :bay { fail Refusal.not_in_bay }
+  if not @is_in_bay(plan) { fail Refusal.not_in_bay }
   @stage = if orders.hold(plan, self, now) is none { :released(now) } else { :standing }
 }
 

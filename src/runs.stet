@@ -2,6 +2,7 @@
 import error
 import format
 import json { Json }
+import time
 import server/http { Request, SignedIn }
 import server/private_rows { Private }
 import server/saved_state { Tx }
@@ -14,6 +15,7 @@ import ./order_view { OrderView }
 import ./plan { Plan }
 import ./progress { Command, Progress, Refusal }
 import ./state { State, database }
+import ./timetable { Row }
 
 // The longest route, with every escort at every junction, makes about 35,000.
 pub const max_entries = 50_000
@@ -23,6 +25,7 @@ pub fn add_routes(edit router: http.Router<Text>) {
   router.read("GET /runs/:id", show)
   router.read("GET /runs/:id/plan", show_plan)
   router.read("GET /runs/:id/log", show_log)
+  router.read("GET /runs/:id/timetable", show_timetable)
 }
 
 pub type PageSize = Int where 1 <= it <= 200
@@ -121,6 +124,45 @@ pub fn log_for(state: State, caller: SignedIn<Text>, id: Str, query: LogQuery) -
   LogPage { entries: page.items, next: page.next }
 }
 
+pub data TimetableQuery { start: Text? = none }
+pub TimetableQuery is http.Query { null_is_none = false }
+pub data Timetable is Json { points: List<Row> }
+
+fn show_timetable(
+  caller: SignedIn<Text>,
+  request: Request,
+  id: Str,
+  query: TimetableQuery,
+) -> Timetable {
+  now = Clock.now()
+  database.read(request, state => timetable_for(state, caller, id, query, now))
+}
+
+pub fn timetable_for(
+  state: State,
+  caller: SignedIn<Text>,
+  id: Str,
+  query: TimetableQuery,
+  now: Moment,
+) -> Timetable {
+  viewer = access.viewer_for(state, caller, id)
+  (plan, progress) = (viewer.plan(state), viewer.progress(state))
+  start = if query.start is some(text) { read_start(text, now) } else { now }
+  if query.start is not none and not progress.is_in_bay(plan) { fail refused(:not_in_bay) }
+
+  var points = timetable.of(plan, progress, start)
+  if viewer.timing(state).leg is some(leg) { timetable.mark_overrun(edit points, leg) }
+  Timetable { points }
+}
+
+fn read_start(text: Str, now: Moment) -> Moment {
+  if time.parse(text) is some(start) and now <= start < timetable.calendar_ends { return start }
+  fail error.bad_request(
+    "start has to be an RFC 3339 time, from now until the year 9996",
+    code: "bad_start",
+  )
+}
+
 // Saves what a command does together with its entries in the log.
 pub fn apply(edit state: State, viewer: Viewer, command: Command, edit tx: Tx) {
   // What's saved is what this command made of the run, and it was the viewer's to send.
@@ -207,7 +249,7 @@ fn can_repeat(plan: Plan, progress: Progress, command: Command) -> Bool {
 // Whether a truck that's on the road may need this command, to get to a bay or to be stopped.
 fn is_urgent(plan: Plan, progress: Progress, command: Command) -> Bool {
   match command {
-    :report(:truck, _) => progress.stage is :driving or plan.route[progress.point].kind is not :bay
+    :report(:truck, _) => not progress.is_in_bay(plan)
     :report(:escort(_), _) | :cancel(_) | :withdraw_post(_) => true
     :ask_release | :delay(_, _) | :hold(_) | :lift_hold => false
   }

@@ -2,6 +2,7 @@
 import time { TimeOfDay }
 import ./hours { Curfew, Curfews, Hours, Weekday }
 import ./plan { EscortCount, Minutes, Plan, Point }
+import ./timetable { Row }
 
 pub fn bay() -> Point { Point { name: "Bay", kind: :bay, minutes: 10 } }
 pub fn passing_bay() -> Point { Point { ..bay(), passing: true } }
@@ -40,6 +41,20 @@ pub fn route_a() -> Plan {
     (junction(1), 15),
     (bay(), 15),
   ])
+}
+
+// A timetable in short, as in "1 06:20, 2 06:30 leaves 09:30 forbidden_hours".
+pub fn summary(rows: [Row]) -> Text {
+  parts = rows.map(row => {
+    var words = "{row.point}"
+    if row.arrives is some(at) { words += " {time.format(at)[11..16]}" }
+    if row.overrun_seconds is some(seconds) { words += " over by {seconds}s" }
+    if row.leaves is some(at) { words += " leaves {time.format(at)[11..16]}" }
+    if row.reason is some(reason) { words += " {reason}" }
+    words
+  })
+
+  parts.join(", ")
 }
 
 pub type Few = Int where 1 <= it <= 3

@@ -1,10 +1,15 @@
 // Helpers for the tests that run the real server on a simulated network, disk and clock.
 import json
-import server/scenarios { Reply, TestClient, anonymous, as_user }
+import server/scenarios { Reply, TestClient, anonymous, as_user, move_clock }
 import ./main
 import ./plan { Plan }
+import ./runs
+import ./samples { monday_at }
 
 pub fn with_server(scene: fn()) { scenarios.run(main.main, scene) }
+
+// The clock moves by whole milliseconds, so one more keeps it from stopping just short.
+pub fn set_clock(clock: Str) { move_clock(monday_at(clock) - Clock.now() + 1ms) }
 
 pub fn sign_up(name: Str) -> TestClient {
   as_user(name).with_login(anonymous().post("/join", "name={name}&password={name}+password", :form))
@@ -81,4 +86,16 @@ pub fn Team.events(self) -> Text {
   })
 
   words.join(", ")
+}
+
+pub fn Team.delay(self, point: Int, minutes: Int) {
+  body = json.object().put("point", point).put("minutes", minutes).put("note", "roadworks")
+  expect @planner.post("{@path}/delays", body.finish()).status() == 204
+}
+
+// The timetable in short, or a refusal, such as "409 not_in_bay".
+pub fn Team.timetable(self, query: Str = "") -> Text {
+  reply = @planner.get("{@path}/timetable{query}")
+  if reply.status() != 200 { return order_in(reply) }
+  samples.summary(json.decode<runs.Timetable>(reply.body).points)
 }

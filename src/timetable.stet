@@ -1,14 +1,20 @@
 // When the truck is expected at each point that's left. Like an order, that's never stored.
 import json { Json }
+import time
 import ./hours
+import ./log { Leg }
 import ./orders { Hold }
 import ./plan { Plan }
 import ./progress { Progress }
+
+// A timetable spans up to 14 days and one delayed leg, and no time after 9999 can be written.
+pub const calendar_ends = time.parse("9997-01-01T00:00:00Z") else panic("that's a time")
 
 pub data Row is Json {
   point: Size,
   place: Text,
   arrives: Moment? = none,
+  overrun_seconds: Int? = none,  // how long after forbidden hours begin that is
   leaves: Moment? = none,
   reason: Hold? = none,  // why the truck doesn't go on at once
 }
@@ -53,4 +59,14 @@ pub fn of(plan: Plan, progress: Progress, now: Moment) -> List<Row> {
 fn stop_at(plan: Plan, progress: Progress, at: Size) -> Hold? {
   if orders.is_blocked(plan, progress, at) { return :bridge_too_low }
   if plan.route[at].kind is :bay and progress.is_held_by_planner { :planner } else { none }
+}
+
+// Says so if the leg that the truck is on will now end after forbidden hours begin.
+pub fn mark_overrun(edit rows: List<Row>, leg: Leg) {
+  forbidden_from = leg.forbidden_from else return
+  for edit row in rows {
+    if row.point == leg.to and row.arrives is some(arrives) and arrives > forbidden_from {
+      row.overrun_seconds = (arrives - forbidden_from).seconds()
+    }
+  }
 }

@@ -1,10 +1,11 @@
-import time
+import server/scenarios { kill, start }
 import ./hours { Period }
 import ./plan { Centimeters, Minutes, Point }
 import ./progress { Command, Delay, Report, Status }
 import ./samples {
   bay, curfew, junction, london, low_bridge, monday_at, passing_place, route_a, timed_plan,
 }
+import ./scenes { set_clock, set_up_run, sign_up, with_server }
 
 // A run with a clock of its own, which starts on Monday at 05:00.
 type Run { plan: Plan, progress: Progress, now: Moment }
@@ -15,6 +16,7 @@ fn Run.new(plan: Plan) -> Run {
 
 fn Run.send(edit self, command: Command) { @progress.apply(@plan, command, @now) }
 fn Run.rows(self) -> List<Row> { of(@plan, @progress, @now) }
+fn Run.summary(self) -> Text { samples.summary(@rows()) }
 
 fn Run.truck(edit self, status: Status, point: Size) {
   @send(:report(:truck, Report { point, status }))
@@ -35,19 +37,6 @@ fn Run.escort_reaches(edit self, point: Size) {
 
 fn Run.measure(edit self, point: Size, headroom_cm: Centimeters) {
   @send(:report(:escort(0), Report { point, status: :cleared, headroom_cm }))
-}
-
-// The timetable in short, as in "1 06:20, 2 06:30 leaves 09:30 forbidden_hours".
-fn Run.summary(self) -> Text {
-  @rows()
-    .map(row => {
-      var words = "{row.point}"
-      if row.arrives is some(at) { words += " {time.format(at)[11..16]}" }
-      if row.leaves is some(at) { words += " leaves {time.format(at)[11..16]}" }
-      if row.reason is some(reason) { words += " {reason}" }
-      words
-    })
-    .join(", ")
 }
 
 test "the truck leaves each bay at once, or else at its next opening" {
@@ -158,4 +147,75 @@ test "a long leg that begins near the end of the 14 days still has to avoid the 
   // It's at point 13 late on the second Saturday, and now wouldn't be through by the third.
   for point in 14..=20 { run.delay(point, 1_440) }
   expect run.rows().size == 14 and run.summary().ends_with(" forbidden_hours")
+}
+
+test "a planner can try departures while the truck stands in a bay" with scenarios {
+  with_server(() => {
+    team = set_up_run("ann", route_a())
+    set_clock("05:00")
+    (path, now) = ("{team.path}/timetable", team.timetable())
+    expect now == "0 leaves 05:00, 1 05:20, 2 05:30 leaves 05:30, 3 06:00, 4 06:15, 5 06:30"
+
+    tried = team.escorts[0].get("{path}?start=2027-03-01T06:00:00Z")
+    expect tried.json_at("points.0")
+      == `{"point":0,"place":"Bay","leaves":"2027-03-01T06:00:00.000Z"}`
+    expect tried.json_at("points.2")
+      == `{"point":2,"place":"Bay","arrives":"2027-03-01T06:30:00.000Z",`
+        + `"leaves":"2027-03-01T09:30:00.000Z","reason":"forbidden_hours"}`
+    expect team.timetable("?start=2027-03-01T05:30:00Z").ends_with("5 07:00")
+    expect team.timetable("?start=9996-12-31T23:59:59Z").ends_with("5 01:29")
+    expect team.timetable() == now and team.events() == ""
+
+    for bad in ["2027-03-01T04:00:00Z", "06:00", "", "9999-12-31T00:00:00Z"] {
+      expect team.timetable("?start={bad}") == "400 bad_start"
+    }
+
+    stranger = sign_up("stranger")
+    expect stranger.get(path).status() == 404 and stranger.get("{path}?start=x").status() == 404
+
+    team.pull_out(0)
+    expect team.timetable("?start=2027-03-01T06:00:00Z") == "409 not_in_bay"
+    _ = team.reached(team.truck, 1)
+    expect team.timetable("?start=2027-03-01T06:00:00Z") == "409 not_in_bay"
+    _ = team.planner.post("{team.path}/cancel", `{"note":"high winds"}`)
+    expect team.planner.get(path).json_at("points") == "[]"
+  })
+}
+
+test "a truck that will reach its bay in forbidden hours is told by how much" with scenarios {
+  with_server(() => {
+    team = set_up_run("ann", route_a())
+    set_clock("05:00")
+    team.pull_out(0)
+    set_clock("05:16")
+    team.delay(1, 100)
+    for _ in 0..2 {
+      expect team.timetable()
+        .starts_with("1 07:00, 2 07:10 over by 600s leaves 09:30 forbidden_hours, 3 10:00")
+      expect team.planner.get(team.path).text_at("leg.due").starts_with("2027-03-01T05:30:00")
+      kill()
+      start([])
+    }
+
+    set_clock("05:25")
+    team.delay(1, 0)
+    expect team.timetable().starts_with("1 05:25, 2 05:35 leaves 05:35, 3 06:05")
+
+    // It has still overrun once those hours have ended.
+    set_clock("10:00")
+    expect team.timetable().starts_with("1 10:00, 2 10:10 over by 11400s leaves 10:10, 3 10:40")
+  })
+}
+
+test "a truck that reaches its bay just as forbidden hours begin hasn't overrun" {
+  var run = Run(timed_plan(0, [(bay(), 120)]))
+  run.pull_out()
+  var rows = run.rows()
+  mark_overrun(edit rows, Leg {
+    to: 1,
+    due: monday_at("07:00"),
+    forbidden_from: monday_at("07:00"),
+  })
+
+  expect samples.summary(rows) == "1 07:00"
 }
