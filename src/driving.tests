@@ -1,8 +1,8 @@
 import tasks
 import server/scenarios { kill, move_clock, start }
 import ./plan { Plan }
-import ./samples { bay, curfew, junction, london, low_bridge, passing_place, plan_through }
-import ./scenes { Team, order_in, set_up_run, with_server }
+import ./samples { bay, curfew, junction, london, low_bridge, passing_place, plan_through, route_a }
+import ./scenes { Team, order_in, set_clock, set_up_run, with_server }
 
 with scenarios
 
@@ -205,5 +205,35 @@ test "a correction that races the truck either holds it, or is refused as too la
     }))
 
     expect replies == ["lead", "409 truck_is_held"] or replies == ["409 out_of_turn", "drive_to 2"]
+  })
+}
+
+test "an escort is told when to expect the truck at its post, unless the timetable ends sooner" {
+  with_server(() => {
+    team = set_up_run("ann", route_a())
+    (truck, escort) = (team.truck, team.escorts[0])
+    set_clock("05:00")
+    expect team.timed_order(escort) == "drive_to 1 for 05:20"
+    _ = team.planner.put("{team.path}/hold", `{"note":"high winds"}`)
+    expect team.timed_order(escort) == "drive_to 1"
+    _ = team.planner.delete("{team.path}/hold")
+
+    expect team.report(escort, "reached", 1).is_time_near("truck_expected", 20m)
+    expect team.timed_order(escort) == "hold_junction 1 for 05:20"
+    expect team.planner.get(team.path).is_time_near("vehicles.1.order.truck_expected", 20m)
+    team.pull_out(0)
+    set_clock("05:10")
+    _ = team.reached(truck, 1)
+    expect team.timed_order(escort) == "hold_junction 1 for 05:10"
+
+    _ = team.cleared(truck, 1)
+    expect team.timed_order(escort) == "reopen_junction 1"
+    _ = team.cleared(escort, 1)
+    set_clock("06:30")
+    _ = team.reached(truck, 2)
+    expect team.timed_order(escort) == "overtake 2"
+    _ = team.cleared(escort, 2)
+    _ = team.reached(escort, 3)
+    expect team.timed_order(escort) == "check_bridge 3 for 10:00"
   })
 }

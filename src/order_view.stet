@@ -4,6 +4,7 @@ import ./crew { Vehicle }
 import ./orders { EscortOrder, Hold, TruckOrder }
 import ./plan { Plan }
 import ./progress { Progress }
+import ./timetable { Row }
 
 pub data OrderView is Json {
   order: Text,
@@ -13,6 +14,7 @@ pub data OrderView is Json {
   reason: Hold? = none,
   next_opening: Moment? = none,  // when the leg will next avoid forbidden hours
   leave_by: Moment? = none,
+  truck_expected: Moment? = none,  // at an escort's post
 }
 
 spec fn OrderView.tells_truck(self, decided: TruckOrder, progress: Progress) -> Bool {
@@ -57,8 +59,15 @@ pub fn of(plan: Plan, progress: Progress, vehicle: Vehicle, now: Moment) -> Orde
 
   match vehicle {
     :truck => of_truck(plan, progress, now)
-    :escort(number) => of_escort(plan, progress, number)
+    :escort(number) => of_escort(plan, progress, number, timetable.of(plan, progress, now), now)
   }
+}
+
+// The truck's order and then each escort's, with the timetable worked out just once.
+pub fn of_all(plan: Plan, progress: Progress, now: Moment) -> List<OrderView> {
+  rows = timetable.of(plan, progress, now)
+  [of_truck(plan, progress, now)]
+    + List.filled_by(plan.escorts, number => of_escort(plan, progress, number, rows, now))
 }
 
 fn of_truck(plan: Plan, progress: Progress, now: Moment) -> OrderView {
@@ -105,8 +114,15 @@ table hold_text(reason: Hold) -> Str {
   :escorts_overtaking => "Stand still until the escorts have overtaken."
 }
 
-fn of_escort(plan: Plan, progress: Progress, number: Size) -> OrderView {
-  match orders.for_escort(plan, progress, number) {
+fn of_escort(plan: Plan, progress: Progress, number: Size, rows: [Row], now: Moment) -> OrderView {
+  order = orders.for_escort(plan, progress, number)
+  post = order.post() else return escort_words(plan, progress, order)
+  truck_expected = timetable.expected_at(rows, post, now)
+  OrderView { ..escort_words(plan, progress, order), truck_expected }
+}
+
+fn escort_words(plan: Plan, progress: Progress, order: EscortOrder) -> OrderView {
+  match order {
     :drive_to(at) => about(plan, at, "drive_to", "Drive to this post, and report reaching it.")
     :hold_junction(at) => about(plan, at, "hold_junction", "Hold the junction for the truck.")
     :check_bridge(at) => about(

@@ -185,6 +185,14 @@ pub fn EscortOrder.point(self) -> Size? {
   }
 }
 
+// The hazard that the order is about, if the truck is yet to pass it.
+pub fn EscortOrder.post(self) -> Size? {
+  match self {
+    :drive_to(at) | :hold_junction(at) | :check_bridge(at) => at
+    :reopen_junction(_) | :overtake(_) | :follow | :lead | :stand_down => none
+  }
+}
+
 pub fn for_escort(plan: Plan, progress: Progress, number: Size) -> EscortOrder {
   spec own = progress.escorts[number]
 

@@ -68,10 +68,11 @@ fn show(caller: SignedIn<Text>, request: Request, id: Str) -> RunView {
 pub fn view_for(state: State, caller: SignedIn<Text>, id: Str, now: Moment) -> RunView {
   viewer = access.viewer_for(state, caller, id)
   (plan, progress) = (viewer.plan(state), viewer.progress(state))
+  orders = order_view.of_all(plan, progress, now)
   vehicles = crew.vehicles(plan.escorts).map(vehicle => VehicleView {
     vehicle: vehicle.label(),
     driver: viewer.crew.driver_of(vehicle)?.name,
-    order: order_view.of(plan, progress, vehicle, now),
+    order: orders[if vehicle is :escort(number) { number + 1 } else { 0 }],
     posts: if vehicle is :escort(number) { progress.escorts[number].posts } else { none },
   })
 

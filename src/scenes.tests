@@ -50,6 +50,13 @@ pub fn order_in(reply: Reply) -> Text {
 
 pub fn Team.order(self, driver: TestClient) -> Text { order_in(driver.get("{@path}/order")) }
 
+// An order with when the truck is expected, if it says, as in "drive_to 1 for 05:20".
+pub fn Team.timed_order(self, escort: TestClient) -> Text {
+  reply = escort.get("{@path}/order")
+  if not reply.body.contains(`"truck_expected":`) { return order_in(reply) }
+  "{order_in(reply)} for {reply.text_at("truck_expected")[11..16]}"
+}
+
 pub fn Team.report(self, driver: TestClient, status: Str, point: Int) -> Reply {
   driver.post("{@path}/reports", json.object().put("point", point).put("status", status).finish())
 }

@@ -61,6 +61,12 @@ fn stop_at(plan: Plan, progress: Progress, at: Size) -> Hold? {
   if plan.route[at].kind is :bay and progress.is_held_by_planner { :planner } else { none }
 }
 
+// When the truck gets to a point, which is now if it's there. Returns none if the rows end sooner.
+pub fn expected_at(rows: [Row], point: Size, now: Moment) -> Moment? {
+  row = try rows.first_where(other => other.point == point)
+  row.arrives else now
+}
+
 // Says so if the leg that the truck is on will now end after forbidden hours begin.
 pub fn mark_overrun(edit rows: List<Row>, leg: Leg) {
   forbidden_from = leg.forbidden_from else return
