@@ -22,6 +22,7 @@ pub type Kind =
   | canceled
   | post_withdrawn  // the driver who had confirmed a junction was removed or replaced
   | stayed_out      // the truck didn't enter a junction that it was told to
+  | closed          // an escort stopped the traffic at its junction
 
 pub data Event is Json {
   event: Kind,
@@ -68,13 +69,19 @@ pub fn Timing.record(
   }
 
   var events = List<Event>()
-  if own_event(plan, before, command, after) is some(event) { events.push(event) }
+  if own_event(plan, before, command, after, now) is some(event) { events.push(event) }
   events.append(@time_leg(plan, before, after, now))
   events.append(@time_hold(plan, command, after, now))
   events
 }
 
-fn own_event(plan: Plan, before: Progress, command: Command, after: Progress) -> Event? {
+fn own_event(
+  plan: Plan,
+  before: Progress,
+  command: Command,
+  after: Progress,
+  now: Moment,
+) -> Event? {
   match command {
     :ask_release => if after.stage is :released(_) {
       Event { event: :released, point: after.point }
@@ -100,14 +107,17 @@ fn own_event(plan: Plan, before: Progress, command: Command, after: Progress) ->
       vehicle: Vehicle.escort(number).label(),
     }
     :report(vehicle, report) => {
-      was_holding =
-        vehicle is :escort(number) and orders.for_escort(plan, before, number) is :hold_junction(_)
+      was_at_junction = vehicle is :escort(number)
+        and orders.for_escort(plan, before, number, now) is :stand_by(_)
+          | :close_junction(_)
+          | :hold_junction(_)
       event: Kind = match report.status {
         :reached => :reached
         :cleared if report.headroom_cm is not none => :measured
-        :cleared if was_holding => :left_post
+        :cleared if was_at_junction => :left_post
         :cleared => :cleared
         :stayed_out => :stayed_out
+        :closed => :closed
       }
 
       Event {

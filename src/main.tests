@@ -4,6 +4,7 @@ import server/access_test { Customer }
 import server/request_search
 import server/scenarios { kill, start }
 import server/two_worlds
+import ./plan { CloseMinutes, Plan }
 import ./samples { junction, low_bridge, passing_place, plan_through }
 import ./scenes { assign, set_up_run, sign_up, with_server }
 
@@ -64,13 +65,15 @@ test "only the planner names drivers, and each drives one vehicle" with scenario
 
 // One customer is a planner and the drivers of their run. The next two tests find each route by
 // themselves. If they can't make a request work, send that route one here.
-fn set_up_customer(name: Str, can_stay_out_again: Bool) -> Customer {
-  team = set_up_run(name, plan_through(3, [junction(1), passing_place(), low_bridge()]))
+fn set_up_customer(name: Str, close_minutes: CloseMinutes?, can_stay_out_again: Bool) -> Customer {
+  plan = plan_through(3, [junction(1), passing_place(), low_bridge()])
+  team = set_up_run(name, Plan { ..plan, close_minutes })
   _ = team.reached(team.escorts[0], 1)
   _ = team.reached(team.escorts[1], 3)
   _ = team.measured(team.escorts[1], 3, 500)
   _ = team.planner.get("{team.path}/timetable?start=2027-03-02T09:00:00Z")
   team.pull_out(0)
+  if close_minutes is not none { _ = team.closed(team.escorts[0], 1) }
   _ = team.reached(team.truck, 1)
   _ = team.stayed_out(team.truck, 1)
   if can_stay_out_again { _ = team.reached(team.truck, 1) }
@@ -86,14 +89,19 @@ test "each route keeps customers apart" with scenarios {
   set_time_limit(5m)
 
   // A driver may work for several planners, so any planner may name any account.
-  access_test.run(with_server, name => set_up_customer(name, can_stay_out_again: true), [
+  access_test.run(with_server, name => set_up_customer(name, 15, can_stay_out_again: true), [
     :shared_input("PUT /runs/:id/drivers/:vehicle", "name"),
   ])
 }
 
 test "no sequence of requests breaks a rule" (seed: request_search.Seed) with scenarios {
   set_time_limit(120s)
-  request_search.run(with_server, seed, name => set_up_customer(name, can_stay_out_again: false))
+  close_minutes: CloseMinutes? = each(none, some(15))
+  request_search.run(
+    with_server,
+    seed,
+    name => set_up_customer(name, close_minutes, can_stay_out_again: false),
+  )
 }
 
 test "someone who isn't on a run's crew can't tell that it exists" with scenarios {

@@ -38,6 +38,8 @@ spec fn OrderView.tells_truck(self, decided: TruckOrder, progress: Progress) -> 
 spec fn OrderView.tells_escort(self, decided: EscortOrder) -> Bool {
   @reason is none and @leave_by is none and match decided {
     :drive_to(at) => @order == "drive_to" and @point == at
+    :stand_by(at) => @order == "stand_by" and @point == at
+    :close_junction(at) => @order == "close_junction" and @point == at
     :hold_junction(at) => @order == "hold_junction" and @point == at
     :check_bridge(at) => @order == "check_bridge" and @point == at
     :reopen_junction(at) => @order == "reopen_junction" and @point == at
@@ -52,7 +54,7 @@ pub fn of(plan: Plan, progress: Progress, vehicle: Vehicle, now: Moment) -> Orde
   // Its fields give the order that was decided for this vehicle. The words are only tested.
   claim match vehicle {
     :truck => result.tells_truck(orders.for_truck(plan, progress, now), progress)
-    :escort(number) => result.tells_escort(orders.for_escort(plan, progress, number))
+    :escort(number) => result.tells_escort(orders.for_escort(plan, progress, number, now))
   }
 
   claim if result.point is some(at) { result.place == plan.route[at].name }
@@ -115,7 +117,7 @@ table hold_text(reason: Hold) -> Str {
 }
 
 fn of_escort(plan: Plan, progress: Progress, number: Size, rows: [Row], now: Moment) -> OrderView {
-  order = orders.for_escort(plan, progress, number)
+  order = orders.for_escort(plan, progress, number, now)
   post = order.post() else return escort_words(plan, progress, order)
   truck_expected = timetable.expected_at(rows, post, now)
   OrderView { ..escort_words(plan, progress, order), truck_expected }
@@ -124,6 +126,9 @@ fn of_escort(plan: Plan, progress: Progress, number: Size, rows: [Row], now: Mom
 fn escort_words(plan: Plan, progress: Progress, order: EscortOrder) -> OrderView {
   match order {
     :drive_to(at) => about(plan, at, "drive_to", "Drive to this post, and report reaching it.")
+    :stand_by(at) => about(plan, at, "stand_by", "Wait here, and let the traffic run.")
+    :close_junction(at) =>
+      about(plan, at, "close_junction", "Stop the traffic, and report the junction closed.")
     :hold_junction(at) => about(plan, at, "hold_junction", "Hold the junction for the truck.")
     :check_bridge(at) => about(
       plan,

@@ -48,6 +48,14 @@ test "the words of each order say what the driver should do" {
   expect radio.report(:truck, :reached, 4) == "The truck has arrived."
 }
 
+test "an escort is told to let the traffic run until it's time to stop it" {
+  var radio = Radio(Plan { ..plan_through(1, [junction(1)]), close_minutes: 10 })
+  expect radio.report(:escort(0), :reached, 1) == "Junction: Wait here, and let the traffic run."
+  radio.send(:ask_release)
+  _ = radio.report(:truck, :cleared, 0)
+  expect radio.words(:escort(0)).starts_with("Junction: Stop the traffic")
+}
+
 test "a truck that's held in a bay is told to stay, and a canceled run to stop" {
   expect hold_text(each(:forbidden_hours, :planner)).starts_with("Stay in the bay")
 

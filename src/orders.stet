@@ -169,6 +169,8 @@ pub fn time_to_spare(plan: Plan, progress: Progress, now: Moment) -> Duration? {
 
 pub type EscortOrder =
   | drive_to(Size)
+  | stand_by(Size)  // at a junction, and let the traffic run
+  | close_junction(Size)
   | hold_junction(Size)
   | check_bridge(Size)
   | reopen_junction(Size)
@@ -179,21 +181,21 @@ pub type EscortOrder =
 
 pub fn EscortOrder.point(self) -> Size? {
   match self {
-    :drive_to(at) | :hold_junction(at) | :check_bridge(at) | :reopen_junction(at) | :overtake(at) =>
-      at
-    :follow | :lead | :stand_down => none
+    :reopen_junction(at) | :overtake(at) => at
+    else => @post()
   }
 }
 
 // The hazard that the order is about, if the truck is yet to pass it.
 pub fn EscortOrder.post(self) -> Size? {
   match self {
-    :drive_to(at) | :hold_junction(at) | :check_bridge(at) => at
+    :drive_to(at) | :check_bridge(at) => at
+    :stand_by(at) | :close_junction(at) | :hold_junction(at) => at
     :reopen_junction(_) | :overtake(_) | :follow | :lead | :stand_down => none
   }
 }
 
-pub fn for_escort(plan: Plan, progress: Progress, number: Size) -> EscortOrder {
+pub fn for_escort(plan: Plan, progress: Progress, number: Size, now: Moment) -> EscortOrder {
   spec own = progress.escorts[number]
 
   // An escort that the truck has passed isn't sent to a post, or anywhere else in front of it.
@@ -210,7 +212,9 @@ pub fn for_escort(plan: Plan, progress: Progress, number: Size) -> EscortOrder {
   claim if result is :overtake(at) {
     at == progress.point
       and (plan.route[at].kind is :passing_place or plan.route[at].passing)
-      and every now: Moment { for_truck(plan, progress, now) == :hold(:escorts_overtaking) }
+      and every later: Moment {
+        for_truck(plan, progress, later) == :hold(:escorts_overtaking)
+      }
   }
 
   // One that has confirmed a junction is told to stay.
@@ -230,7 +234,24 @@ pub fn for_escort(plan: Plan, progress: Progress, number: Size) -> EscortOrder {
 
   post = escort.posts.first() else return :lead
   if escort.stage is :in_front { return :drive_to(post) }
+  if escort.stage is :standing_by {
+    if is_time_to_close(plan, progress, post, now) { return :close_junction(post) }
+    return :stand_by(post)
+  }
+
   if plan.route[post].kind is :junction { :hold_junction(post) } else { :check_bridge(post) }
+}
+
+// Whether the truck is near a junction, with nothing known to stop it on the way.
+fn is_time_to_close(plan: Plan, progress: Progress, junction: Size, now: Moment) -> Bool {
+  minutes = plan.close_minutes else return false
+  for at in progress.point..junction {
+    if plan.route[at].kind is :bay or is_blocked(plan, progress, at) { return false }
+  }
+
+  if progress.point < junction and for_truck(plan, progress, now) is :hold(_) { return false }
+  expected = time_at_point(plan, progress, now) + travel(plan, progress, progress.point, junction)
+  expected <= now + 1m * minutes
 }
 
 // The truck never waits for escorts who are all waiting for it.
@@ -239,7 +260,8 @@ pub proof fn never_deadlocks(plan: Plan, progress: Progress, now: Moment) {
   claim if for_truck(plan, progress, now)
       is :hold(:escorts_not_posted | :bridge_not_checked | :escorts_overtaking) {
     any number in 0..progress.escorts.size {
-      for_escort(plan, progress, number) is :drive_to(_)
+      for_escort(plan, progress, number, now) is :drive_to(_)
+        | :close_junction(_)
         | :check_bridge(_)
         | :reopen_junction(_)
         | :overtake(_)

@@ -227,7 +227,10 @@ fn Road.check_cancel(self) {
 
   expect not @may_be_in_junction and not @has_arrived()
   expect for_truck(@plan, canceled, @now) == :stand_down
-  for number in 0..@cars.size { expect for_escort(@plan, canceled, number) == :stand_down }
+  for number in 0..@cars.size {
+    expect for_escort(@plan, canceled, number, @now) == :stand_down
+  }
+
   for vehicle in crew.vehicles(@plan.escorts) {
     command = @next_command(vehicle) else continue
     expect canceled.apply(@plan, command, @now) fails :run_is_over
@@ -245,7 +248,7 @@ fn Road.check_orders(self) {
   }
 
   for number, car in @cars {
-    order = for_escort(@plan, @progress, number)
+    order = for_escort(@plan, @progress, number, @now)
     if order is :drive_to(post) {
       expect car.is_in_front and post >= car.last_post and post > @truck_cleared
     }
@@ -273,11 +276,12 @@ fn Road.next_command(self, vehicle: Vehicle) -> Command? {
     :hold(_) | :stand_down => none
   }
 
-  match for_escort(@plan, @progress, number) {
+  match for_escort(@plan, @progress, number, @now) {
     :drive_to(at) => :report(vehicle, Report { point: at, status: :reached })
     :check_bridge(at) => :report(vehicle, Report { point: at, status: :cleared, headroom_cm: 500 })
     :reopen_junction(at) | :overtake(at) => :report(vehicle, Report { point: at, status: :cleared })
-    :hold_junction(_) | :follow | :lead | :stand_down => none
+    :close_junction(at) => :report(vehicle, Report { point: at, status: :closed })
+    :stand_by(_) | :hold_junction(_) | :follow | :lead | :stand_down => none
   }
 }
 
@@ -380,6 +384,6 @@ test "nobody is sent into harm, and the truck gets to the end" (
 
   while road.obey_all() {}
   for number in 0..road.plan.escorts {
-    expect for_escort(road.plan, road.progress, number) == :stand_down
+    expect for_escort(road.plan, road.progress, number, road.now) == :stand_down
   }
 }

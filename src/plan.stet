@@ -9,6 +9,7 @@ pub const max_leg_minutes = 24 * 60
 pub type Name = Text where 1 <= it.char_count() <= 120
 pub type EscortCount = Int where 0 <= it <= max_escorts
 pub type Minutes = Int where 0 <= it <= max_leg_minutes
+pub type CloseMinutes = Int where 1 <= it <= 120
 pub type Centimeters = Int where 1 <= it <= 10_000
 
 pub type Kind = bay | junction | low_bridge | passing_place
@@ -35,10 +36,17 @@ pub data Plan is Json {
   route: List<Point>,
   forbidden: Hours,
   escorts_behind: EscortCount = 0,  // how many start behind the truck
+  // If it's given, a junction is only closed once the truck is expected within this time.
+  close_minutes: CloseMinutes? = none,
 }
 
 // Those with the highest numbers do.
 pub fn Plan.starts_behind(self, escort: Size) -> Bool { escort >= @escorts - @escorts_behind }
+
+// Whether an escort that reaches this post waits to be told to close it.
+pub fn Plan.stands_by_at(self, post: Size) -> Bool {
+  @close_minutes is not none and @route[post].kind is :junction
+}
 
 // Why a plan can't be used. A case's number is the point at fault.
 pub type Flaw =

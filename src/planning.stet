@@ -100,7 +100,7 @@ fn set_driver(edit state: State, planner: Viewer, vehicle: Vehicle, next: Driver
   // second car.
   if vehicle is :escort(number)
       and changed.driver_of(vehicle)?.member != planner.crew.driver_of(vehicle)?.member
-      and orders.for_escort(planner.plan(state), planner.progress(state), number)
+      and orders.for_escort(planner.plan(state), planner.progress(state), number, tx.now)
         is :hold_junction(_) {
     runs.apply(edit state, planner, :withdraw_post(number), edit tx)
   }

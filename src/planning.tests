@@ -211,6 +211,21 @@ test "from none to all of a plan's escorts start behind, and none unless it says
   })
 }
 
+test "close_minutes is from 1 to 120, and the saved plan shows it if it was given" {
+  with_server(() => {
+    (ann, plan) = (sign_up("ann"), json.encode(samples.route_a()))
+    for minutes in [0, 1, 120, 121] {
+      reply = ann.post("/runs", plan.replace(`"close_minutes":5`, `"close_minutes":` + "{minutes}"))
+      expect reply.status() == if minutes is 0 | 121 { 400 } else { 201 }
+      if reply.status() == 400 { continue }
+      expect ann.get("/runs/{reply.text_at("id")}/plan").int_at("close_minutes") == minutes
+    }
+
+    id = ann.post("/runs", json.encode(samples.route_a(close_minutes: none))).text_at("id")
+    expect not ann.get("/runs/{id}/plan").contains("close_minutes")
+  })
+}
+
 // The truck is told to enter a junction, and then reports that it hasn't.
 fn break_down() -> Team {
   team = set_up_run("ann", plan_through(1, [junction(1)]))

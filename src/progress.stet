@@ -18,6 +18,7 @@ pub type EscortStage =
   | too_low          // at a bridge that it measured, which the load won't fit under
   | reopening(Size)  // still at this junction, which the truck has crossed
   | behind
+  | standing_by  // at its junction, which it hasn't closed
 
 // `posts` are those still to do, in the order of the route.
 pub data Escort { posts: List<Size>, stage: EscortStage = :in_front }
@@ -65,6 +66,7 @@ spec fn Escort.can_do_posts(self, plan: Plan, point: Int) -> Bool {
     and match @stage {
       :in_front => true
       :at_post => @posts.size > 0
+      :standing_by => @posts.size > 0 and plan.stands_by_at(@posts[0])
       :too_low => @posts.size > 0 and plan.route[@posts[0]].kind is :low_bridge
       :reopening(_) | :behind => @posts.size == 0 or plan.has_passing_place(point, @posts[0])
     }
@@ -130,6 +132,7 @@ pub type Status =
   | reached
   | cleared
   | stayed_out  // the truck hasn't entered the junction that it was told to
+  | closed      // an escort has stopped the traffic at its junction
 
 // An escort gives the headroom that it measured when it clears a bridge, and again to correct that.
 pub data Report { point: Size, status: Status, headroom_cm: Centimeters? = none }
@@ -163,11 +166,30 @@ spec fn reports(command: Command, vehicle: Vehicle, status: Status, point: Int) 
 spec fn carries_out(report: Report, order: EscortOrder) -> Bool {
   match (order, report.status, report.headroom_cm) {
     (:drive_to(at), :reached, none)
+      | (:close_junction(at), :closed, none)
+      | (:stand_by(at) | :close_junction(at), :cleared, none)
       | (:check_bridge(at), :cleared, some(_))
       | (:hold_junction(at) | :reopen_junction(at) | :overtake(at), :cleared, none) =>
         report.point == at
     else => false
   }
+}
+
+spec fn Progress.is_confirmed_by(
+  self,
+  plan: Plan,
+  number: Size,
+  report: Report,
+  post: Size,
+  now: Moment,
+) -> Bool {
+  report.point == post
+    and if plan.close_minutes is not none and plan.route.get(post)?.kind == :junction {
+      report.status is :closed
+        and orders.for_escort(plan, self, number, now) == :close_junction(post)
+    } else {
+      report.status is :reached
+    }
 }
 
 spec fn takes_back(command: Command, number: Size, post: Int) -> Bool {
@@ -222,7 +244,7 @@ pub fn Progress.apply(edit self, plan: Plan, command: Command, now: Moment) {
   }
 
   claim if command is :report(:escort(number), report) and number < was.escorts.size {
-    if carries_out(report, orders.for_escort(plan, was, number)) { succeeds }
+    if carries_out(report, orders.for_escort(plan, was, number, now)) { succeeds }
   }
 
   // The truck passes one point at a time, by its own report, and only once it's been told to.
@@ -354,12 +376,15 @@ pub fn Progress.apply(edit self, plan: Plan, command: Command, now: Moment) {
       and @escorts == was.escorts
   }
 
-  // A post is confirmed only by that escort's own report of reaching it.
+  // A post is confirmed only by that escort's own report. At a junction of a plan with
+  // `close_minutes`, that's one of closing it when told to. Otherwise it's one of reaching it.
   claim every number: Size, post: Size {
     if number < @escorts.size and @escorts[number].is_posted_at(post) {
       (was.escorts[number].is_posted_at(post)
           and not (succeeds and takes_back(command, number, post)))
-        or reports(command, :escort(number), :reached, post)
+        or (command is :report(:escort(by), report)
+          and by == number
+          and was.is_confirmed_by(plan, number, report, post, now))
     }
   }
 
@@ -374,9 +399,9 @@ pub fn Progress.apply(edit self, plan: Plan, command: Command, now: Moment) {
 
   // A post isn't withdrawn while the truck may be in it, and its escort is sent straight back.
   claim if succeeds and command is :withdraw_post(number) {
-    orders.for_escort(plan, was, number) is :hold_junction(post)
+    orders.for_escort(plan, was, number, now) is :hold_junction(post)
       and not (was.stage is :admitted and was.point == post)
-      and orders.for_escort(plan, self, number) == :drive_to(post)
+      and orders.for_escort(plan, self, number, now) == :drive_to(post)
   }
 
   // The truck leaves an escort behind by passing its post, whether or not that was confirmed.
@@ -389,7 +414,7 @@ pub fn Progress.apply(edit self, plan: Plan, command: Command, now: Moment) {
     if number < @escorts.size
         and was.escorts[number].is_behind()
         and not @escorts[number].is_behind() {
-      orders.for_escort(plan, was, number) == :overtake(was.point)
+      orders.for_escort(plan, was, number, now) == :overtake(was.point)
         and reports(command, :escort(number), :cleared, was.point)
     }
   }
@@ -418,7 +443,7 @@ pub fn Progress.apply(edit self, plan: Plan, command: Command, now: Moment) {
 
   match command {
     :report(:truck, report) => @move_truck(plan, report, now)
-    :report(:escort(escort), report) => @move_escort(plan, escort, report)
+    :report(:escort(escort), report) => @move_escort(plan, escort, report, now)
     :ask_release => @ask_release(plan, now)
     :delay(delay, _) => @expect_delay(plan, delay)
     :hold(_) => @is_held_by_planner = true
@@ -428,7 +453,7 @@ pub fn Progress.apply(edit self, plan: Plan, command: Command, now: Moment) {
       if @stage is :admitted { fail Refusal.truck_in_junction }
       @is_canceled = true
     }
-    :withdraw_post(number) => @withdraw_post(plan, number)
+    :withdraw_post(number) => @withdraw_post(plan, number, now)
   }
 
   is_at_junction = plan.route[@point].kind is :junction
@@ -492,7 +517,7 @@ fn Progress.move_truck(edit self, plan: Plan, report: Report, now: Moment) {
     }
   }
 
-  if report.point != @point { fail Refusal.out_of_turn }
+  if report.point != @point or report.status is :closed { fail Refusal.out_of_turn }
   if report.status is :stayed_out and @stage is not :admitted { fail Refusal.out_of_turn }
   if report.headroom_cm is not none { fail Refusal.wrong_headroom }
 
@@ -558,7 +583,7 @@ fn Progress.clear_point(edit self, now: Moment, pull_out_by: Moment? = none) {
   @pull_out_by = pull_out_by
 }
 
-fn Progress.move_escort(edit self, plan: Plan, number: Size, report: Report) {
+fn Progress.move_escort(edit self, plan: Plan, number: Size, report: Report, now: Moment) {
   claim if (old self).is_covered(plan) { @is_covered(plan) }
   claim @escorts.size == old @escorts.size and @point == old @point and @stage == old @stage
   claim every bridge: Size {
@@ -577,7 +602,7 @@ fn Progress.move_escort(edit self, plan: Plan, number: Size, report: Report) {
       is_own_report = other == number and report.point == post
       ((old @escorts)[other].is_posted_at(post)
           and not (succeeds and is_own_report and report.status is :cleared))
-        or (is_own_report and report.status is :reached)
+        or (other == number and (old self).is_confirmed_by(plan, number, report, post, now))
     }
   }
 
@@ -589,15 +614,18 @@ fn Progress.move_escort(edit self, plan: Plan, number: Size, report: Report) {
     return
   }
 
-  order = orders.for_escort(plan, self, number)
+  order = orders.for_escort(plan, self, number, now)
   if order.point() != report.point or report.status is :stayed_out { fail Refusal.out_of_turn }
+  if report.status is :closed and order is not :close_junction(_) { fail Refusal.out_of_turn }
 
   ends_check = report.status is :cleared and order is :check_bridge(_)
   if ends_check != (report.headroom_cm is not none) { fail Refusal.wrong_headroom }
 
   edit escort = @escorts[number]
   match (report.status, order) {
-    (:reached, :drive_to(_)) => escort.stage = :at_post
+    (:reached, :drive_to(post)) if plan.stands_by_at(post) => escort.stage = :standing_by
+    (:reached, :drive_to(_)) | (:closed, :close_junction(_)) => escort.stage = :at_post
+    (:cleared, :stand_by(_) | :close_junction(_)) => escort.stage = :in_front
     // It has left too soon. To refuse the report would leave its confirmation standing.
     (:cleared, :hold_junction(_)) => escort.stage = :in_front
     (:cleared, :reopen_junction(_)) => escort.stage = :behind
@@ -621,8 +649,8 @@ fn Progress.may_correct(self, plan: Plan, number: Size, bridge: Size) -> Bool {
     and rota.has_post(plan, number, bridge)
 }
 
-fn Progress.withdraw_post(edit self, plan: Plan, number: Size) {
-  :hold_junction(post) = orders.for_escort(plan, self, number) else fail Refusal.out_of_turn
+fn Progress.withdraw_post(edit self, plan: Plan, number: Size, now: Moment) {
+  :hold_junction(post) = orders.for_escort(plan, self, number, now) else fail Refusal.out_of_turn
   if @stage is :admitted and post == @point { fail Refusal.truck_in_junction }
   @escorts[number].stage = :in_front
 }

@@ -13,7 +13,7 @@ fn Drive.send(edit self, command: Command) { _ = @progress.apply(@plan, command,
 fn Drive.truck_order(self) -> TruckOrder { orders.for_truck(@plan, @progress, @now) }
 
 fn Drive.escort_order(self, escort: Size) -> EscortOrder {
-  orders.for_escort(@plan, @progress, escort)
+  orders.for_escort(@plan, @progress, escort, @now)
 }
 
 // These make a report, and return that driver's next order.
@@ -194,4 +194,20 @@ test "a leg that's delayed for days or years still has to avoid the weekly hours
   }
 
   expect orders.next_opening(plan, drive.progress, drive.now) is none
+}
+
+test "a junction is closed from just close_minutes before the truck, and only by a plain report" {
+  var drive = Drive(Plan { ..plan_through(1, [junction(1)]), close_minutes: 4 })
+  _ = drive.ask()
+  _ = drive.truck(:cleared, 0)
+  drive.now += 6m - 1us
+  expect drive.escort(0, :reached, 1) == :stand_by(1)
+  with_height = Report { point: 1, status: :closed, headroom_cm: 500 }
+  expect drive.send(:report(each(:truck, :escort(0)), with_height)) fails :out_of_turn
+
+  drive.now += 1us
+  expect drive.escort_order(0) == :close_junction(1)
+  expect drive.send(:report(:escort(0), with_height)) fails :wrong_headroom
+  expect drive.escort(0, :closed, 2) fails :out_of_turn
+  expect drive.escort(0, :closed, 1) == :hold_junction(1)
 }

@@ -17,7 +17,7 @@ import ./progress { Command, Progress, Refusal }
 import ./state { State, database }
 import ./timetable { Row }
 
-// The longest route, with every escort at every junction, makes about 35,000.
+// The longest route, with every escort at every junction, makes about 45,000.
 pub const max_entries = 50_000
 
 pub fn add_routes(edit router: http.Router<Text>) {

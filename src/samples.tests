@@ -1,7 +1,7 @@
 // Short ways to write a plan in a test. Each point is ten minutes from the one before.
 import time { TimeOfDay }
 import ./hours { Curfew, Curfews, Hours, Weekday }
-import ./plan { EscortCount, Minutes, Plan, Point }
+import ./plan { CloseMinutes, EscortCount, Minutes, Plan, Point }
 import ./timetable { Row }
 
 pub fn bay() -> Point { Point { name: "Bay", kind: :bay, minutes: 10 } }
@@ -33,14 +33,16 @@ pub fn timed_plan(escorts: EscortCount, points: [(Point, Minutes)]) -> Plan {
   plan
 }
 
-pub fn route_a() -> Plan {
-  timed_plan(1, [
+pub fn route_a(close_minutes: CloseMinutes? = 5) -> Plan {
+  plan = timed_plan(1, [
     (junction(1), 20),
     (passing_bay(), 10),
     (low_bridge(), 30),
     (junction(1), 15),
     (bay(), 15),
   ])
+
+  Plan { ..plan, close_minutes }
 }
 
 // A timetable in short, as in "1 06:20, 2 06:30 leaves 09:30 forbidden_hours".

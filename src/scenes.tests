@@ -69,6 +69,10 @@ pub fn Team.cleared(self, driver: TestClient, point: Int) -> Text {
   order_in(@report(driver, "cleared", point))
 }
 
+pub fn Team.closed(self, driver: TestClient, point: Int) -> Text {
+  order_in(@report(driver, "closed", point))
+}
+
 pub fn Team.stayed_out(self, driver: TestClient, point: Int) -> Text {
   order_in(@report(driver, "stayed_out", point))
 }
