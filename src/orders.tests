@@ -5,11 +5,18 @@ import time
 import ./crew { Vehicle }
 import ./hours { Period }
 import ./order_view
-import ./plan { Centimeters, EscortCount }
+import ./plan { Centimeters, CloseMinutes, EscortCount }
 import ./progress { Command, Delay, Report, Status }
 import ./samples { Sketch, curfew, london, monday }
+import ./timetable { Row }
 
-data Car { final_post: Int, last_post: Int = 0, is_at_post: Bool = false, is_in_front: Bool = true }
+data Car {
+  final_post: Int,
+  last_post: Int = 0,
+  is_at_post: Bool = false,  // which it has confirmed
+  is_standing_by: Bool = false,
+  is_in_front: Bool = true,
+}
 
 type Road {
   plan: Plan,
@@ -18,6 +25,7 @@ type Road {
   cars: List<Car>,
   truck_stands_at: Int? = 0,
   truck_cleared: Int = -1,
+  truck_cleared_at: Moment = Moment.epoch(),
   may_be_in_junction: Bool = false,
   headrooms: Map<Int, Int> = Map(),   // the latest for each bridge
   checkers: Map<Size, Size> = Map(),  // the escort that has found each bridge high enough, and left
@@ -30,7 +38,12 @@ type Road {
 type Closings = List<(u8, u8)> where it.size <= 3
 
 // Travel is forbidden from 15:00 to 17:00 each day, and the run keeps to UTC.
-fn Road.new(sketch: Sketch, escorts_behind: EscortCount, closings: Closings) -> Road {
+fn Road.new(
+  sketch: Sketch,
+  escorts_behind: EscortCount,
+  closings: Closings,
+  close_minutes: CloseMinutes?,
+) -> Road {
   var forbidden = london([curfew(hours.Weekday.all, "15:00", "17:00")])
   forbidden.time_zone = "UTC"
   forbidden.closures = closings.map(((steps, minutes)) => {
@@ -38,7 +51,7 @@ fn Road.new(sketch: Sketch, escorts_behind: EscortCount, closings: Closings) -> 
     Period { from, until: from + 1m * (Int(minutes) + 1) }
   })
 
-  plan = Plan { ..sketch.plan(escorts_behind), forbidden }
+  plan = Plan { ..sketch.plan(escorts_behind), forbidden, close_minutes }
   progress = Progress(plan)
   var cars = progress.escorts.map(escort => Car { final_post: escort.posts.last() else 0 })
   for back in 1..=escorts_behind { cars[plan.escorts - back].is_in_front = false }
@@ -76,7 +89,7 @@ fn Road.send(edit self, command: Command) -> Bool {
 }
 
 fn Road.truck_did(edit self, report: Report) {
-  expect report.point == @truck_cleared + 1
+  expect report.point == @truck_cleared + 1 and report.status is not :closed
   if report.status is :reached {
     @truck_stands_at = report.point
     return
@@ -93,6 +106,7 @@ fn Road.truck_did(edit self, report: Report) {
   if @plan.route[report.point].kind is :bay { @minutes_at_release = @leg_minutes(report.point) }
   @truck_stands_at = none
   @truck_cleared = report.point
+  @truck_cleared_at = @now
   @may_be_in_junction = false
   if @plan.route[report.point].kind is not :junction { return }
   for edit car in @cars {
@@ -106,8 +120,14 @@ fn Road.escort_did(edit self, number: Size, report: Report) {
   if @checkers.has(report.point) { return }  // A correction is made from wherever the car is.
 
   point = @plan.route[report.point]
+  if report.status is :closed {
+    expect @cars[number].is_standing_by and @is_near(report.point)
+  }
+
   edit car = @cars[number]
-  car.is_at_post = report.status is :reached
+  has_to_wait = point.kind is :junction and @plan.close_minutes is not none
+  car.is_standing_by = report.status is :reached and has_to_wait
+  car.is_at_post = report.status is :reached | :closed and not car.is_standing_by
   if report.status is :reached { car.last_post = report.point }
   if point.kind is :passing_place | :bay { car.is_in_front = true }
   if report.headroom_cm is some(cm) {
@@ -176,6 +196,73 @@ fn Road.reasons_to_wait(self, at: Int) -> List<Hold> {
     :escorts_overtaking =>
       has_room and @cars.any(car => not car.is_in_front and car.final_post > at)
   })
+}
+
+// Steps along the route one stretch at a time, and waits in a bay a minute at a time.
+fn Road.walk(self, until: Int) -> List<Row> {
+  if @has_arrived() { return [] }
+
+  var rows = List<Row>(), clock = if @truck_stands_at is none { @truck_cleared_at } else { @now }
+  for at in @truck_cleared + 1..=until {
+    point = @plan.route[at]
+    var row = Row { point: at, place: point.name }
+    if @truck_stands_at != at {
+      clock = max(@now, clock + 1m * (point.minutes + (@delays.get(at) else 0)))
+      row.arrives = clock
+    }
+
+    if at == until { return rows + [row] }
+
+    reasons = @reasons_to_wait(at)
+    if reasons.has(:planner) { row.reason = :planner }
+    if reasons.has(:bridge_too_low) { row.reason = :bridge_too_low }
+    if row.reason is not none { return rows + [row] }
+    if point.kind is :bay {
+      if clock > @now + 14 * 24h { return rows + [row] }
+      if not @is_clear(clock, @leg_minutes(at)) {
+        row.reason = :forbidden_hours
+        while not @is_clear(clock, @leg_minutes(at) + 1) {
+          clock += 1m
+          never_fits = @leg_minutes(at) >= 22 * 60
+          if never_fits or clock > @now + 14 * 24h { return rows + [row] }
+        }
+      }
+
+      row.leaves = clock
+    }
+
+    rows.push(row)
+  }
+
+  rows
+}
+
+fn Road.check_timetable(self) {
+  rows = @walk(@plan.route.size - 1)
+  expect timetable.of(@plan, @progress, @now) == rows
+
+  views = order_view.of_all(@plan, @progress, @now)
+  for number, vehicle in crew.vehicles(@plan.escorts) {
+    view = views[number]
+    expect view == order_view.of(@plan, @progress, vehicle, @now)
+    is_timed = vehicle is not :truck
+      and view.order is "drive_to" | "check_bridge" | "hold_junction" | "stand_by"
+        | "close_junction"
+    row = rows.first_where(other => is_timed and view.point == other.point)
+    expect view.truck_expected == row.map(found => found.arrives else @now)
+  }
+}
+
+// Whether an escort that's standing by at this junction should close it.
+fn Road.is_near(self, junction: Int) -> Bool {
+  if @plan.route[@truck_cleared + 1..junction].any(point => point.kind is :bay) { return false }
+  if @truck_stands_at is some(at) and at < junction and not @reasons_to_wait(at).is_empty() {
+    return false
+  }
+
+  last = @walk(junction).last() else panic("the truck is yet to pass the junction")
+  minutes = @plan.close_minutes else panic("nobody stands by without close_minutes")
+  last.point == junction and (last.arrives else @now) - @now <= 1m * minutes
 }
 
 fn Road.has_arrived(self) -> Bool { @truck_stands_at == @plan.route.size - 1 }
@@ -262,6 +349,13 @@ fn Road.check_orders(self) {
     is_guarding = car.is_at_post and @plan.route[car.last_post].kind is :junction
     if is_guarding and car.last_post > @truck_cleared {
       expect order == :hold_junction(car.last_post)
+    }
+
+    if car.is_standing_by and car.last_post > @truck_cleared {
+      post = car.last_post
+      expect order == if @is_near(post) { :close_junction(post) } else { :stand_by(post) }
+    } else {
+      expect order is not :stand_by(_) | :close_junction(_)
     }
   }
 }
@@ -361,16 +455,21 @@ fn Road.play(edit self, step: Step) {
 test "nobody is sent into harm, and the truck gets to the end" (
   sketch: Sketch,
   closings: Closings,
+  close_minutes: CloseMinutes?,
   steps: [Step],
 ) {
   behind = each(0..=sketch.escorts)
-  var road = Road(sketch, behind, closings) catch _ { return }  // Some routes have too few escorts.
+
+  // Some routes have too few escorts.
+  var road = Road(sketch, behind, closings, close_minutes) catch _ { return }
   road.check_orders()
   for _ in 0..10 {
     for step in steps { road.play(step) }
+    road.check_timetable()
     road.play(:lift_hold)
     road.play(:correct_bridges(481))
     _ = road.obey_all()
+    road.check_timetable()
   }
 
   var hours_waited = 0
