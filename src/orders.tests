@@ -452,6 +452,32 @@ fn Road.play(edit self, step: Step) {
 }
 
 // The steps are played again after each round of orders, so that they meet every part of the route.
+fn Road.drive(edit self, steps: [Step]) {
+  @check_orders()
+  for _ in 0..10 {
+    for step in steps { @play(step) }
+    @check_timetable()
+    @play(:lift_hold)
+    @play(:correct_bridges(481))
+    _ = @obey_all()
+    @check_timetable()
+  }
+
+  var hours_waited = 0
+  while not @progress.has_arrived(@plan) {
+    if @obey_all() { continue }
+    expect for_truck(@plan, @progress, @now) == :hold(:forbidden_hours)
+    @now += 1h
+    if @plan.forbidden.closures.all(closure => closure.until < @now) { hours_waited += 1 }
+    expect hours_waited <= 24
+  }
+
+  while @obey_all() {}
+  for number in 0..@plan.escorts {
+    expect for_escort(@plan, @progress, number, @now) == :stand_down
+  }
+}
+
 test "nobody is sent into harm, and the truck gets to the end" (
   sketch: Sketch,
   closings: Closings,
@@ -462,27 +488,19 @@ test "nobody is sent into harm, and the truck gets to the end" (
 
   // Some routes have too few escorts.
   var road = Road(sketch, behind, closings, close_minutes) catch _ { return }
-  road.check_orders()
-  for _ in 0..10 {
-    for step in steps { road.play(step) }
-    road.check_timetable()
-    road.play(:lift_hold)
-    road.play(:correct_bridges(481))
-    _ = road.obey_all()
-    road.check_timetable()
+  road.drive(steps)
+}
+
+// Few of the drawn routes have an escort standing by beyond another hazard on the same leg.
+test "an escort that stands by beyond other hazards closes only when the truck is near" (
+  steps: [Step],
+) {
+  sketch = Sketch {
+    escorts: 3,
+    is_first_bay_passing: false,
+    features: [:junction(1), :low_bridge, :junction(2), :passing_bay, :low_bridge, :junction(3)],
   }
 
-  var hours_waited = 0
-  while not road.progress.has_arrived(road.plan) {
-    if road.obey_all() { continue }
-    expect for_truck(road.plan, road.progress, road.now) == :hold(:forbidden_hours)
-    road.now += 1h
-    if road.plan.forbidden.closures.all(closure => closure.until < road.now) { hours_waited += 1 }
-    expect hours_waited <= 24
-  }
-
-  while road.obey_all() {}
-  for number in 0..road.plan.escorts {
-    expect for_escort(road.plan, road.progress, number, road.now) == :stand_down
-  }
+  var road = Road(sketch, 0, [], each(10, 20, 120))
+  road.drive(steps)
 }
