@@ -61,15 +61,20 @@ pub fn of(plan: Plan, progress: Progress, vehicle: Vehicle, now: Moment) -> Orde
 
   match vehicle {
     :truck => of_truck(plan, progress, now)
-    :escort(number) => of_escort(plan, progress, number, timetable.of(plan, progress, now), now)
+    :escort(number) => {
+      order = orders.for_escort(plan, progress, number, now)
+      rows = if order.post() is none { List<Row>() } else { timetable.of(plan, progress, now) }
+      of_escort(plan, progress, order, rows, now)
+    }
   }
 }
 
 // The truck's order and then each escort's, with the timetable worked out just once.
 pub fn of_all(plan: Plan, progress: Progress, now: Moment) -> List<OrderView> {
   rows = timetable.of(plan, progress, now)
-  [of_truck(plan, progress, now)]
-    + List.filled_by(plan.escorts, number => of_escort(plan, progress, number, rows, now))
+  [of_truck(plan, progress, now)] + List.filled_by(plan.escorts, number => {
+    of_escort(plan, progress, orders.for_escort(plan, progress, number, now), rows, now)
+  })
 }
 
 fn of_truck(plan: Plan, progress: Progress, now: Moment) -> OrderView {
@@ -116,8 +121,13 @@ table hold_text(reason: Hold) -> Str {
   :escorts_overtaking => "Stand still until the escorts have overtaken."
 }
 
-fn of_escort(plan: Plan, progress: Progress, number: Size, rows: [Row], now: Moment) -> OrderView {
-  order = orders.for_escort(plan, progress, number, now)
+fn of_escort(
+  plan: Plan,
+  progress: Progress,
+  order: EscortOrder,
+  rows: [Row],
+  now: Moment,
+) -> OrderView {
   post = order.post() else return escort_words(plan, progress, order)
   truck_expected = timetable.expected_at(rows, post, now)
   OrderView { ..escort_words(plan, progress, order), truck_expected }

@@ -16,6 +16,8 @@ data Report is Json { point: Int, status: Text }
 data Order is Json { order: Text, point: Int }
 data Entry is Json { event: Text }
 data LogPage is Json { entries: List<Entry> }
+data Row is Json { point: Int }
+data Timetable is Json { points: List<Row> }
 
 // Every list and name is as long as it may be. The first leg takes a minute, and the hours leave
 // it clear, whenever this runs.
@@ -35,7 +37,7 @@ fn largest_plan(now: Moment) -> Plan {
   closures =
     List.filled_by(200, i => Period { from: now + 1h * (i + 1), until: now + 1h * (i + 1) + 1m })
   forbidden = Hours { time_zone: "UTC", weekly, closures }
-  Plan { name, escorts: max_escorts, load_height_cm: 480, route, forbidden }
+  Plan { name, escorts: max_escorts, load_height_cm: 480, route, forbidden, close_minutes: 120 }
 }
 
 fn check_order(order: Order, expected: Str, point: Int) {
@@ -72,6 +74,9 @@ fn main() {
   check_order(api.get_json<Order>("/runs/{id}/order"), "drive_to", 1)
   if api.get_json<Plan>("/runs/{id}/plan").route != plan.route { panic("the route has changed") }
   if api.get_json<LogPage>("/runs/{id}/log").entries.size != 2 { panic("the log has changed") }
+  if api.get_json<Timetable>("/runs/{id}/timetable").points.size != max_points - 1 {
+    panic("the timetable doesn't go to the end")
+  }
 
   // On Windows, :term is a kill.
   stopped = exec.stop(server, :term, 10s)
