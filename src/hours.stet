@@ -174,6 +174,9 @@ pub fn next_opening(periods: [Period], now: Moment, trip: Trip) -> Moment? {
 // When a truck that's ready now would set off: at once if its trip is clear, or else at the next
 // opening.
 pub fn departure(periods: [Period], now: Moment, trip: Trip) -> Moment? {
+  claim if avoids(periods, now, trip) { result == now }
+  claim if result is some(start) { now <= start and avoids(periods, start, trip) }
+
   is_clear = periods.all(period => period.until <= now or now + trip <= period.from)
   if is_clear { now } else { next_opening(periods, now, trip) }
 }

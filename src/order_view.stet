@@ -50,11 +50,22 @@ spec fn OrderView.tells_escort(self, decided: EscortOrder) -> Bool {
   }
 }
 
+spec fn OrderView.is_about_post(self) -> Bool {
+  @order is "drive_to" | "check_bridge" | "hold_junction" | "stand_by" | "close_junction"
+}
+
 pub fn of(plan: Plan, progress: Progress, vehicle: Vehicle, now: Moment) -> OrderView {
   // Its fields give the order that was decided for this vehicle. The words are only tested.
   claim match vehicle {
     :truck => result.tells_truck(orders.for_truck(plan, progress, now), progress)
     :escort(number) => result.tells_escort(orders.for_escort(plan, progress, number, now))
+  }
+
+  // An escort that has a post to go to or to keep is given the timetable's time for it.
+  claim if vehicle is :escort(_) and result.is_about_post() and result.point is some(at) {
+    result.truck_expected == timetable.expected_at(timetable.of(plan, progress, now), at, now)
+  } else {
+    result.truck_expected is none
   }
 
   claim if result.point is some(at) { result.place == plan.route[at].name }

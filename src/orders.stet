@@ -1,8 +1,8 @@
 // What each driver is told to do. An order is never stored: it's worked out whenever it's asked
 // for, so it can't outlast the facts that allowed it.
 import ./hours { Trip }
-import ./plan { Plan }
-import ./progress { Progress }
+import ./plan { Plan, max_points }
+import ./progress { Delay, Progress }
 
 // How long a driver has to pull out of a bay, unless forbidden hours are nearer than that.
 pub const release_lasts = 10m
@@ -115,9 +115,17 @@ pub fn hold(plan: Plan, progress: Progress, now: Moment) -> Hold? {
   }
 }
 
+pub spec fn is_too_low(progress: Progress, bridge: Int) -> Bool {
+  any failed in progress.failed_bridges { failed == bridge } or any escort in progress.escorts {
+    escort.stage is :too_low and escort.posts.size > 0 and escort.posts[0] == bridge
+  }
+}
+
 // Whether a bridge that's too low stops the truck at this point. A bay is a better place to wait
 // than the road, so a bridge does that from further back.
 pub fn is_blocked(plan: Plan, progress: Progress, at: Size) -> Bool {
+  claim if plan.route[at].kind is not :bay { result == is_too_low(progress, at) }
+
   is_bay = plan.route[at].kind is :bay
   progress.failed_bridges.any(bridge => is_bay or bridge == at) or progress.escorts.any(escort => {
     escort.stage is :too_low and (is_bay or escort.posts.first() == at)
@@ -146,15 +154,42 @@ pub fn trip(plan: Plan, progress: Progress) -> Trip {
   travel(plan, progress, progress.point, plan.next_bay(progress.point))
 }
 
+// The time for part of a leg, or all of it.
+pub type Travel = Duration where 0s <= it <= 24h * max_points
+
+pub spec fn minutes_between(plan: Plan, progress: Progress, from: Int, to: Int) -> Int {
+  if not 0 <= from <= to < plan.route.size { return 0 }
+  plan.route[from + 1..to + 1].sum(point => point.minutes)
+    + progress.delays.filter(delay => from < delay.point <= to).sum(delay => delay.minutes)
+}
+
 // The time on the road from one point to another, with the delays that are known between them.
-pub fn travel(plan: Plan, progress: Progress, from: Size, to: Size) -> Duration {
+pub fn travel(plan: Plan, progress: Progress, from: Size, to: Size) -> Travel {
+  claim result.micros() == 60_000_000 * minutes_between(plan, progress, from, to)
+
   planned = plan.route[from + 1..to + 1].sum(point => point.minutes)
   delayed = progress.delays.sum(delay => if from < delay.point <= to { delay.minutes } else { 0 })
+  proof sums_delays(progress.delays, from, to)
   1m * (planned + delayed)
+}
+
+proof fn sums_delays(delays: [Delay], from: Int, to: Int) {
+  claim delays.sum(delay => if from < delay.point <= to { delay.minutes } else { 0 })
+    == delays.filter(delay => from < delay.point <= to).sum(delay => delay.minutes)
+}
+
+// A stretch counts from when the truck set off on it, but never ends earlier than now.
+pub spec fn micros_at_point(plan: Plan, progress: Progress, now: Moment) -> Int {
+  if progress.stage is not :driving { return now.micros() }
+  set_off = progress.set_off_at else return now.micros()
+  minutes = minutes_between(plan, progress, progress.point - 1, progress.point)
+  max(now.micros(), min(set_off.micros() + 60_000_000 * minutes, 1 << 59))  // the last Moment
 }
 
 // When the truck is expected at its own point. That's now if it's there, or overdue.
 pub fn time_at_point(plan: Plan, progress: Progress, now: Moment) -> Moment {
+  claim result.micros() == micros_at_point(plan, progress, now)
+
   if progress.stage is not :driving { return now }
   set_off = progress.set_off_at else return now
   max(now, set_off + travel(plan, progress, progress.point - 1, progress.point))
@@ -222,6 +257,24 @@ pub fn for_escort(plan: Plan, progress: Progress, number: Size, now: Moment) -> 
     if plan.route[at].kind is :junction { result == :hold_junction(at) }
   }
 
+  // Only one that's standing by is told to close its junction, and just while the truck is near.
+  claim if result is :stand_by(at) | :close_junction(at) {
+    own.stage is :standing_by and own.posts.first() == at and not progress.is_over(plan)
+  }
+
+  claim if result is :close_junction(at) { is_near(plan, progress, at, now) }
+  claim if own.stage is :standing_by
+      and own.posts.first() is some(at)
+      and not progress.is_over(plan) {
+    is_held_short = at > progress.point and for_truck(plan, progress, now) is :hold(_)
+    result
+      == if is_near(plan, progress, at, now) and not is_held_short {
+        :close_junction(at)
+      } else {
+        :stand_by(at)
+      }
+  }
+
   escort = progress.escorts[number]
   if progress.is_canceled { return :stand_down }
   if escort.stage is :reopening(junction) { return :reopen_junction(junction) }
@@ -242,16 +295,30 @@ pub fn for_escort(plan: Plan, progress: Progress, number: Size, now: Moment) -> 
   if plan.route[post].kind is :junction { :hold_junction(post) } else { :check_bridge(post) }
 }
 
+// Whether the truck is due within `close_minutes`, with no bay or too low a bridge on the way.
+pub spec fn is_near(plan: Plan, progress: Progress, junction: Int, now: Moment) -> Bool {
+  plan.close_minutes is some(minutes)
+    and every at in progress.point..junction {
+      plan.route.get(at)?.kind != :bay and not is_too_low(progress, at)
+    }
+    and micros_at_point(plan, progress, now) - now.micros()
+      <= 60_000_000 * (minutes - minutes_between(plan, progress, progress.point, junction))
+}
+
 // Whether the truck is near a junction, with nothing known to stop it on the way.
 fn is_time_to_close(plan: Plan, progress: Progress, junction: Size, now: Moment) -> Bool {
+  claim result
+    == (is_near(plan, progress, junction, now)
+      and (junction <= progress.point or for_truck(plan, progress, now) is not :hold(_)))
+
   minutes = plan.close_minutes else return false
   for at in progress.point..junction {
     if plan.route[at].kind is :bay or is_blocked(plan, progress, at) { return false }
   }
 
   if progress.point < junction and for_truck(plan, progress, now) is :hold(_) { return false }
-  expected = time_at_point(plan, progress, now) + travel(plan, progress, progress.point, junction)
-  expected <= now + 1m * minutes
+  to_own_point = time_at_point(plan, progress, now) - now
+  to_own_point + travel(plan, progress, progress.point, junction) <= 1m * minutes
 }
 
 // The truck never waits for escorts who are all waiting for it.
@@ -260,11 +327,13 @@ pub proof fn never_deadlocks(plan: Plan, progress: Progress, now: Moment) {
   claim if for_truck(plan, progress, now)
       is :hold(:escorts_not_posted | :bridge_not_checked | :escorts_overtaking) {
     any number in 0..progress.escorts.size {
-      for_escort(plan, progress, number, now) is :drive_to(_)
-        | :close_junction(_)
-        | :check_bridge(_)
-        | :reopen_junction(_)
-        | :overtake(_)
+      if for_escort(plan, progress, number, now) returns order {
+        order is :drive_to(_)
+          | :close_junction(_)
+          | :check_bridge(_)
+          | :reopen_junction(_)
+          | :overtake(_)
+      }
     }
   }
 }

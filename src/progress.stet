@@ -183,13 +183,11 @@ spec fn Progress.is_confirmed_by(
   post: Size,
   now: Moment,
 ) -> Bool {
-  report.point == post
-    and if plan.close_minutes is not none and plan.route.get(post)?.kind == :junction {
-      report.status is :closed
-        and orders.for_escort(plan, self, number, now) == :close_junction(post)
-    } else {
-      report.status is :reached
-    }
+  report.point == post and match report.status {
+    :closed => orders.for_escort(plan, self, number, now) == :close_junction(post)
+    :reached => plan.close_minutes is none or plan.route.get(post)?.kind != :junction
+    :cleared | :stayed_out => false
+  }
 }
 
 spec fn takes_back(command: Command, number: Size, post: Int) -> Bool {
@@ -388,7 +386,12 @@ pub fn Progress.apply(edit self, plan: Plan, command: Command, now: Moment) {
     }
   }
 
-  // It stays confirmed until that's taken back, or the truck has passed it.
+  // Only an escort that's told to close its junction can report that it has.
+  claim if succeeds and command is :report(vehicle, report) and report.status is :closed {
+    vehicle is :escort(number) and was.is_confirmed_by(plan, number, report, report.point, now)
+  }
+
+  // A post stays confirmed until that's taken back, or the truck has passed it.
   claim every number: Size, post: Size {
     if number < @escorts.size and was.escorts[number].is_posted_at(post) {
       @escorts[number].is_posted_at(post)

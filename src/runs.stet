@@ -9,7 +9,7 @@ import server/saved_state { Tx }
 import server/verbs { Verbs }
 import ./access { Viewer }
 import ./changes
-import ./crew
+import ./crew { Crew }
 import ./log { Entry, Event, Leg }
 import ./order_view { OrderView }
 import ./plan { Plan }
@@ -67,11 +67,14 @@ fn show(caller: SignedIn<Text>, request: Request, id: Str) -> RunView {
 
 pub fn view_for(state: State, caller: SignedIn<Text>, id: Str, now: Moment) -> RunView {
   viewer = access.viewer_for(state, caller, id)
-  (plan, progress) = (viewer.plan(state), viewer.progress(state))
+  view_of(viewer.crew, viewer.plan(state), viewer.progress(state), viewer.timing(state).leg, now)
+}
+
+fn view_of(people: Crew, plan: Plan, progress: Progress, leg: Leg?, now: Moment) -> RunView {
   orders = order_view.of_all(plan, progress, now)
   vehicles = crew.vehicles(plan.escorts).map(vehicle => VehicleView {
     vehicle: vehicle.label(),
-    driver: viewer.crew.driver_of(vehicle)?.name,
+    driver: people.driver_of(vehicle)?.name,
     order: orders[if vehicle is :escort(number) { number + 1 } else { 0 }],
     posts: if vehicle is :escort(number) { progress.escorts[number].posts } else { none },
   })
@@ -88,7 +91,7 @@ pub fn view_for(state: State, caller: SignedIn<Text>, id: Str, now: Moment) -> R
     name: plan.name,
     status,
     is_held_by_planner: progress.is_held_by_planner,
-    leg: viewer.timing(state).leg,
+    leg,
     vehicles,
   }
 }
@@ -147,12 +150,21 @@ pub fn timetable_for(
   now: Moment,
 ) -> Timetable {
   viewer = access.viewer_for(state, caller, id)
-  (plan, progress) = (viewer.plan(state), viewer.progress(state))
+  timetable_of(viewer.plan(state), viewer.progress(state), viewer.timing(state).leg, query, now)
+}
+
+fn timetable_of(
+  plan: Plan,
+  progress: Progress,
+  leg: Leg?,
+  query: TimetableQuery,
+  now: Moment,
+) -> Timetable {
   start = if query.start is some(text) { read_start(text, now) } else { now }
   if query.start is not none and not progress.is_in_bay(plan) { fail refused(:not_in_bay) }
 
   var points = timetable.of(plan, progress, start)
-  if viewer.timing(state).leg is some(leg) { timetable.mark_overrun(edit points, leg) }
+  if leg is some(begun) { timetable.mark_overrun(edit points, begun) }
   Timetable { points }
 }
 
