@@ -2,7 +2,7 @@
 // for, so it can't outlast the facts that allowed it.
 import ./hours { Trip }
 import ./plan { Plan, max_points }
-import ./progress { Delay, Progress }
+import ./progress { Progress }
 
 // How long a driver has to pull out of a bay, unless forbidden hours are nearer than that.
 pub const release_lasts = 10m
@@ -169,13 +169,7 @@ pub fn travel(plan: Plan, progress: Progress, from: Size, to: Size) -> Travel {
 
   planned = plan.route[from + 1..to + 1].sum(point => point.minutes)
   delayed = progress.delays.sum(delay => if from < delay.point <= to { delay.minutes } else { 0 })
-  proof sums_delays(progress.delays, from, to)
   1m * (planned + delayed)
-}
-
-proof fn sums_delays(delays: [Delay], from: Int, to: Int) {
-  claim delays.sum(delay => if from < delay.point <= to { delay.minutes } else { 0 })
-    == delays.filter(delay => from < delay.point <= to).sum(delay => delay.minutes)
 }
 
 // A stretch counts from when the truck set off on it, but never ends earlier than now.

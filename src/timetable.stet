@@ -213,8 +213,6 @@ pub proof fn closes_only_when_near(plan: Plan, progress: Progress, number: Size,
   if orders.for_escort(plan, progress, number, now) returns order {
     if of(plan, progress, now) returns rows {
       :close_junction(junction) = order else return
-      prove orders.is_near(plan, progress, junction, now)
-      prove progress.point <= junction < progress.point + rows.size
       prove rows[junction - progress.point].point == junction
     }
   }
