@@ -53,6 +53,7 @@ api $ann GET $run/order                                         # overtake
 api $ann POST $run/reports '{"point": 2, "status": "cleared"}'  # drive_to 3
 api $ann POST $run/reports '{"point": 3, "status": "reached"}'  # check_bridge
 api $ann POST $run/reports '{"point": 3, "status": "cleared", "headroom_cm": 510}'  # lead
+api $ann GET $run/timetable
 api $ann GET "$run/log?event=held&event=hold_ended"
 ```
 
@@ -65,10 +66,11 @@ api $ann GET "$run/log?event=held&event=hold_ended"
 | `GET /runs` | anyone signed in | The runs that the caller plans or drives |
 | `GET /runs/:id` | its crew | Each vehicle's driver, order and remaining posts, and when the truck is due |
 | `GET /runs/:id/plan` | its crew | The plan |
+| `GET /runs/:id/timetable` | its crew | When the truck is expected at each point. While it stands in a bay, `start=` tries a later time in place of now |
 | `GET /runs/:id/log` | its crew | The log, oldest first. Each `event=` keeps one kind |
 | `POST /runs/:id/delays` | its crew | `point`, `minutes`, `note`: the road to that point takes that much longer |
 | `GET /runs/:id/order` | a driver | Their order. A driver who's waiting polls this |
-| `POST /runs/:id/reports` | a driver | `point`, and a `status` of `reached`, `cleared` or `stayed_out`. Returns their order |
+| `POST /runs/:id/reports` | a driver | `point`, and a `status` of `reached`, `cleared`, `closed` or `stayed_out`. Returns their order |
 | `POST /runs/:id/release` | the truck's driver | Asks to leave the bay. Returns `leave` or `hold` |
 | `PUT`, `DELETE /runs/:id/drivers/:vehicle` | its planner | Names or removes the driver of `truck`, `escort-1` and so on. That withdraws a junction that the last driver had confirmed, and gets 409 if the truck may be in it |
 | `PUT`, `DELETE /runs/:id/hold` | its planner | Holds the truck at its next bay, with a `note`, or lifts that |
@@ -81,7 +83,18 @@ The two lists take `limit`, and `from` with the last page's `next`. Send an `ide
 
 **A plan's escorts** start in front of the truck, unless it gives `escorts_behind`, from 0 up to `escorts`. That many start behind it, and they're those with the highest numbers. They follow it, and have no post until they've overtaken at a passing place, which may be the first bay.
 
-**An order** has `text` to read out, and the `point` and `place` that it's about.
+**A plan's junctions** are held from when their escorts reach them, unless it gives `close_minutes`, from 1 to 120. Then an escort stands by until the truck has left the last bay before its junction, isn't held on the way, and is expected within that time. Its order can change either way with no report, so it has to poll.
+
+**A timetable's `points`** go from the truck's onward, and there are none once the run is over. It takes a standing truck to go on now, adds the latest delays, and ignores waits for escorts. It ends early at a row with the `reason` `planner` or `bridge_too_low`, or at a bay that the truck wouldn't leave within 14 days from now.
+
+| A row's field | Is |
+|-|-|
+| `point`, `place` | Where |
+| `arrives` | When the truck gets there, unless it's standing there |
+| `leaves` | When it leaves a bay. If it has to wait, the `reason` is `forbidden_hours` |
+| `overrun_seconds` | How long after forbidden hours begin a truck that's between bays will reach the next |
+
+**An order** has `text` to read out, and the `point` and `place` that it's about. An escort's order about its next post has `truck_expected`, if the timetable goes that far.
 
 | Order | For | Then |
 |-|-|-|
@@ -90,13 +103,15 @@ The two lists take `limit`, and `from` with the last page's `next`. Send an `ide
 | `leave` | truck | Report `cleared` by `leave_by`, and pull out on the answer |
 | `proceed` | truck | Go through, and report `cleared`. If you can't enter a junction after all, report `stayed_out`, which takes back your arrival and lets the planner cancel or change drivers |
 | `hold` | truck | Wait. The `reason` is `forbidden_hours` (with `next_opening`), `planner`, `escorts_not_posted`, `escorts_overtaking`, `bridge_not_checked` or `bridge_too_low` |
+| `stand_by` | escort | Wait at the junction, and let the traffic run. If you have to leave, report `cleared` |
+| `close_junction` | escort | Stop the traffic, and report `closed`, which is your confirmation. If that gets 409, follow your order as it is now |
 | `hold_junction` | escort | Stay. If you have to leave, report `cleared`, which takes back your confirmation |
 | `check_bridge` | escort | Report `cleared` with `headroom_cm`. To correct that, report it again, at any time until the truck has cleared the bridge |
 | `reopen_junction`, `overtake` | escort | Do so, and report `cleared` |
 | `follow`, `lead` | escort | Stay behind the truck, or in front of it |
 | `stand_down` | both | The run is over |
 
-**The log's events** are `reached`, `cleared`, `stayed_out`, `left_post`, `post_withdrawn` (by a change of driver), `measured`, `released`, `held`, `hold_ended`, `delay`, `late`, `overran` (into forbidden hours), `planner_hold`, `planner_hold_lifted` and `canceled`. Those that have a length give it in `seconds`.
+**The log's events** are `reached`, `cleared`, `closed`, `stayed_out`, `left_post`, `post_withdrawn` (by a change of driver), `measured`, `released`, `held`, `hold_ended`, `delay`, `late`, `overran` (into forbidden hours), `planner_hold`, `planner_hold_lifted` and `canceled`. Those that have a length give it in `seconds`.
 
 ## What's proved, and what isn't
 
@@ -104,7 +119,7 @@ The two lists take `limit`, and `from` with the last page's `next`. Send an `ide
 - When the truck is told to leave, its trip avoids every closure and every weekly period, whenever it pulls out up to `leave_by`. The trip is the planned minutes to the next bay, plus the delays on record for that leg.
 - The same goes for the `leave_by` of the `drive_to` that it pulls out on, however late that answer comes, with the trip as it was when the truck reported clearing the bay. That the words then tell it to stay is only tested.
 - The weekly periods miss no time that a rule forbids by the local clock, from two days back to 17 days ahead. That assumes that the time zone library puts local times in order, which is tested for every zone. That the periods forbid no more than the rules do is only tested, and so is that they stop a trip which is delayed for longer than that.
-- A delay on the route is never refused for what the others add up to. It stays on record until the next for that point replaces it, or the truck sets off for that point.
+- A delay on the route is never refused for what the others add up to. It stays on record until the next for that point replaces it, or the truck has cleared that point.
 - A trip that begins within a minute of the next opening avoids those closures and periods too. That it's the first such time, and that it's the one sent as `next_opening`, are only tested.
 - The truck isn't told to leave during the planner's hold, or from when a bridge is measured too low until it's measured higher.
 - It's only held, there or anywhere else, for a reason that applies. If it asks to leave and none does, it's told to, unless there's no room to log that.
@@ -121,6 +136,18 @@ The two lists take `limit`, and `from` with the last page's `next`. Send an `ide
 - An escort is only told to drive to its own next post, which the truck is yet to pass.
 - The escorts that start behind the truck are the plan's `escorts_behind` with the highest numbers. One of those, or one whose junction the truck has crossed, isn't sent to a post until it reports overtaking. It's only told to overtake at a passing place, while the truck is told to stand there.
 
+**Standing by.** It's proved that:
+- An escort is never told `close_junction` while the truck has a bay to leave first, or unless the timetable has the truck there within `close_minutes`.
+- One that's standing by is told to close just when the truck is due within that time, has no bay or too low a bridge on the way, and isn't held at an earlier point.
+- In a plan with `close_minutes`, a junction is only confirmed by an escort's report of `closed` on that order. No other report of `closed` is taken.
+
+**The timetable.** It's proved that:
+- It has the truck pass a bay only by leaving it, within 14 days, on a leg that avoids every closure and every weekly period. Those are worked out to 31 days ahead, on the same terms as for a release.
+- Each arrival is the planned minutes and the delays on record after the truck leaves the last bay, or else after it's due at its own point. That's counted from when it cleared the point before, and is never earlier than now.
+- An escort's `truck_expected` is read from the timetable, in just the five orders about its next post.
+
+That the truck leaves each bay as early as it may, that the list ends at the planner's hold or a bridge that's too low, each `reason`, `overrun_seconds`, `start`, and that the route sends these rows are only tested.
+
 **Getting to the end.** It's proved that:
 - The rota gives each junction as many different escorts as it needs, and each low bridge one. An escort's posts are in order, with a passing place between a junction and its next post, and before the first if it starts behind the truck.
 - Whenever the truck is waiting for escorts, one of them has an order that it can carry out, though it may have no driver.
@@ -136,7 +163,7 @@ That the truck then arrives, and that a route is only refused if no rota could c
 - A run's saved progress only changes by an accepted command, from someone who may send it. It's applied at the time of its write, and a report or a delay as it was sent.
 - In every route, a driver moves only their own vehicle, only the planner holds or cancels a run, and it's only deleted once it's over.
 - In every route, a plan is never edited, a log only grows until its run is deleted, only a run's planner changes its crew, and only its crew moves it on. These four are also checked on every write.
-- To someone who isn't on a run's crew, each reply or refusal from `GET /runs/:id`, `/plan` and `/order` is the same as if that run didn't exist, and so is the one from its `/log`. That the list of runs, other runs' logs and the writes don't give it away is only tested.
+- To someone who isn't on a run's crew, each reply or refusal from `GET /runs/:id`, `/plan`, `/timetable` and `/order` is the same as if that run didn't exist, and so is the one from its `/log`. That the list of runs, other runs' logs and the writes don't give it away is only tested.
 
 **Joining.** It's proved that only `/join` signs anyone up with a password, and only once the check of the join code has passed. If the server keeps a code's hash, that takes a text in the request with the same hash. That the hash is `JOIN_CODE`'s, that every refusal looks the same, and that the code is in no reply or log are only tested.
 
