@@ -3,6 +3,7 @@ import ./plan { Point }
 import ./samples {
   bay, curfew, junction, london, low_bridge, monday, passing_bay, passing_place, plan_through,
 }
+import ./timetable
 
 // A run with a clock of its own, which starts on Monday at 09:00.
 type Drive { plan: Plan, progress: Progress, now: Moment }
@@ -210,4 +211,10 @@ test "a junction is closed from just close_minutes before the truck, and only by
   expect drive.send(:report(:escort(0), with_height)) fails :wrong_headroom
   expect drive.escort(0, :closed, 2) fails :out_of_turn
   expect drive.escort(0, :closed, 1) == :hold_junction(1)
+}
+
+test "a truck that set off before such times were saved is due at its next point now" {
+  var drive = under_way(0, [passing_place()])
+  drive.progress.set_off_at = none
+  expect samples.summary(timetable.of(drive.plan, drive.progress, drive.now)) == "1 09:00, 2 09:10"
 }

@@ -181,6 +181,11 @@ fn stop_at(plan: Plan, progress: Progress, at: Size) -> Hold? {
 
 // When the truck gets to a point, which is now if it's there. Returns none if the rows end sooner.
 pub fn expected_at(rows: [Row], point: Size, now: Moment) -> Moment? {
+  claim (result is none) == every row in rows { row.point != point }
+  claim if result is some(expected) {
+    any row in rows { row.point == point and (row.arrives else now) == expected }
+  }
+
   row = try rows.first_where(other => other.point == point)
   row.arrives else now
 }
