@@ -1,7 +1,7 @@
 # Notes
 
 ## Open questions
-- **Do a timetable's 14 days count from now, or from when the truck reaches each bay?** They count from now, or from `start`. So a run that takes longer than that has no times yet for its later points, and their escorts have no `truck_expected`. The alternative is to go on until a single wait is over 14 days.
+- **What should happen if a marked bridge's escort can't get to it until the truck has left the bay?** That's so if the escort first holds a junction on the same leg, or is behind the truck and can only overtake beyond the bay. The truck and the escort would wait for each other forever, against rule 5, so the plan is refused with 400 `too_few_escorts`, which names the bridge. The planner can add an escort or a passing bay, or drop the mark. The alternative is to let a mark change the escorts' posts, which would save only some of these plans.
 
 ## Rules that must always hold
 1. The truck is only told to leave a bay if its estimated time to the next bay avoids all forbidden hours.
@@ -16,6 +16,8 @@
 10. An escort is never told `close_junction` while the truck has a bay to leave first, or is expected more than `close_minutes` from now.
 11. Standing by never lets the truck into a junction, and never leaves the truck and its escorts waiting for each other.
 12. No leg that the timetable has the truck begin runs into forbidden hours.
+13. The truck is never told to leave a bay while a bridge on that leg that's marked `check_first` is unmeasured.
+14. A mark does nothing to a run but hold its truck in the bay before that bridge. It changes no escort's posts and no timetable, and a plan with no mark is never held in a bay for `bridge_not_checked`.
 
 ## Other rules
 - A plan is refused if too few escorts can be in front of the truck at some hazard, or if a leg doesn't fit between an ordinary week's hours with a minute to spare. To change a plan, cancel the run and plan another from the truck's bay, with `escorts_behind` for those that are behind it.
@@ -27,17 +29,20 @@
 - A bay is only a passing place if the planner marks it as one.
 - The truck waits at a passing place for every escort behind it that has a post left. One that has none follows to the end, even if it started behind.
 - A release lasts ten minutes, or less if the leg stops fitting. A hold that arises meanwhile overrides it.
-- A release doesn't wait for the escorts ahead, or for them to have drivers. So the truck may wait short of a junction, and that time isn't in its estimate.
+- A release doesn't wait for the escorts ahead, or for them to have drivers, except to measure a marked bridge. So the truck may wait short of a junction, and that time isn't in its estimate.
 - The truck's driver reports clearing a bay, and pulls out on the answer. That report is refused once the release has lapsed. After it, the truck is taken to be on the road, so once it's too late to pull out, its order says to stay and call the planner if it's still in the bay.
 - If forbidden hours begin while a late truck is on the road, it's guided on to the next bay.
 - A trip may end just as forbidden hours begin, or begin just as they end.
 - If the clocks skip or repeat a time in the weekly hours, it's read in the way that forbids more. Zones come from the copy of the tz database that's built in.
 - `next_opening` skips a gap that leaves less than a minute to set off. It's left out if there's none within 14 days, or if the trip wouldn't end within 16.
 - A bridge that's measured at the load's height or less holds the truck in any bay, or else short of the bridge, until it's measured higher. The planner's height includes any margin.
+- Any other reason for a hold in a bay comes before `bridge_not_checked`.
+- Any point may have `"check_first": false`, and a saved plan shows that for each point that isn't marked.
 - The escort that checked a bridge may correct its height until the truck has cleared it or the run is canceled, whatever its order. The latest height counts, even if the truck had been told to leave or proceed. The escort's own order and posts don't change.
 - The latest delay for a point replaces the one before, whoever reported it, so 0 clears it. One for the point that the truck is driving to moves its timetable, but not the leg's `due`.
 - In a timetable, the stretch that the truck is on counts from when it cleared the point before, even after `stayed_out`, and never ends earlier than now. If that was before the service kept such times, it ends now.
 - A timetable ends where the planner's hold or a bridge that's too low would stop the truck. If both would, the reason is the bridge. It also ends at a bay that the truck wouldn't leave within 14 days, with the reason `forbidden_hours` if it gets there in that time.
+- A timetable's 14 days count from now, or from `start`. So a run that takes longer has no times yet for its later points, and their escorts have no `truck_expected`.
 - `overrun_seconds` counts from the first forbidden hours after the truck left its bay, even if they've since ended, as the log's `overran` does.
 - A `start` that's past, empty or unreadable gets 400 wherever the truck is. So does one after the year 9996, since its timetable could run off the calendar.
 - Apart from a bridge's correction and `stayed_out`, a report that doesn't follow from the driver's order gets 409 and changes nothing. So does a repeat, unless it has the same idempotency key, and then it gets the order as it is now.
@@ -47,6 +52,7 @@
 - A run can't be canceled from when the truck is told to enter a junction until it clears it or reports `stayed_out`.
 - Only the truck reports `stayed_out`, and only in that time. It then has the `drive_to` that it had before it arrived, with any `leave_by`. The escorts keep their orders and confirmations.
 - A hold is logged from the first accepted write that leaves the truck held. In the first bay, the truck also has to be asking to leave, or have been released. One for forbidden hours lasts until its `next_opening`, if it had one, and its end is logged at the next write.
+- If forbidden hours take over from a wait for a marked bridge, or give way to one, the log only learns that at the next write. So with no write during those hours, the bridge's hold includes them.
 - A planner can name any account as a driver, for one vehicle in a run. A replaced driver loses access at once, and the new one takes over the vehicle's order, apart from a confirmed junction.
 - The join code has to match exactly, and is checked before the name and the password. A body that can't be read, or whose `code` isn't text, has no code.
 - Wrong join codes aren't slowed down.
