@@ -306,28 +306,31 @@ fn is_time_to_close(plan: Plan, progress: Progress, junction: Size, now: Moment)
       and (junction <= progress.point or for_truck(plan, progress, now) is not :hold(_)))
 
   minutes = plan.close_minutes else return false
-  for at in progress.point..junction {
-    if plan.route[at].kind is :bay or is_blocked(plan, progress, at) { return false }
-  }
-
+  if has_stop_before(plan, progress, junction) { return false }
   if progress.point < junction and for_truck(plan, progress, now) is :hold(_) { return false }
   to_own_point = time_at_point(plan, progress, now) - now
   to_own_point + travel(plan, progress, progress.point, junction) <= 1m * minutes
 }
 
-// The truck never waits for escorts who are all waiting for it.
+// Whether the truck has a bay or too low a bridge on its way to this point.
+fn has_stop_before(plan: Plan, progress: Progress, point: Size) -> Bool {
+  any at in progress.point..point {
+    plan.route[at].kind is :bay or is_blocked(plan, progress, at)
+  }
+}
+
+// The truck never waits for escorts who are all waiting for it, or whose orders would panic.
 pub proof fn never_deadlocks(plan: Plan, progress: Progress, now: Moment) {
   require progress.point < plan.route.size and progress.is_covered(plan)
   claim if for_truck(plan, progress, now)
       is :hold(:escorts_not_posted | :bridge_not_checked | :escorts_overtaking) {
     any number in 0..progress.escorts.size {
-      if for_escort(plan, progress, number, now) returns order {
-        order is :drive_to(_)
+      for_escort(plan, progress, number, now) returns _
+        and for_escort(plan, progress, number, now) is :drive_to(_)
           | :close_junction(_)
           | :check_bridge(_)
           | :reopen_junction(_)
           | :overtake(_)
-      }
     }
   }
 }
