@@ -18,9 +18,10 @@ pub type Kind = bay | junction | low_bridge | passing_place
 pub data Point {
   name: Name,
   kind: Kind,
-  minutes: Minutes,          // the truck's estimated time from the point before
-  escorts: EscortCount = 0,  // how many it takes to hold a junction
-  passing: Bool = false,     // whether a bay is also a passing place
+  minutes: Minutes,           // the truck's estimated time from the point before
+  escorts: EscortCount = 0,   // how many it takes to hold a junction
+  passing: Bool = false,      // whether a bay is also a passing place
+  check_first: Bool = false,  // whether a low bridge is measured before the truck leaves its bay
 }
 
 pub fn Point.is_passing_place(self) -> Bool {
@@ -56,6 +57,7 @@ pub type Flaw =
   | wrong_minutes(Int)
   | wrong_escorts(Int)
   | only_bays_are_marked(Int)
+  | only_bridges_are_checked(Int)
   | leg_too_long(Int)
   | unknown_time_zone
   | leg_never_fits(Int)
@@ -95,6 +97,10 @@ pub fn Plan.validate(self, now: Moment) {
       and every point in @route { point.kind is not :junction or point.escorts > 0 }
   }
 
+  claim if succeeds {
+    every point in @route { point.kind is :low_bridge or not point.check_first }
+  }
+
   if not 2 <= @route.size <= max_points { fail Flaw.route_size }
   if @escorts_behind > @escorts { fail Flaw.too_many_behind }
   if not @forbidden.has_known_zone() { fail Flaw.unknown_time_zone }
@@ -105,6 +111,9 @@ pub fn Plan.validate(self, now: Moment) {
     if (at == 0) != (point.minutes == 0) { fail Flaw.wrong_minutes(at) }
     if (point.kind is :junction) != (point.escorts > 0) { fail Flaw.wrong_escorts(at) }
     if point.passing and point.kind is not :bay { fail Flaw.only_bays_are_marked(at) }
+    if point.check_first and point.kind is not :low_bridge {
+      fail Flaw.only_bridges_are_checked(at)
+    }
   }
 
   // Closures end, but the truck would wait forever for a leg that the weekly hours leave no room

@@ -2,7 +2,7 @@ import json
 import tasks
 import server/scenarios
 import ./plan { Plan }
-import ./samples { bay, junction, low_bridge, passing_place, plan_through }
+import ./samples { bay, junction, low_bridge, passing_place, plan_through, route_b }
 import ./scenes { Team, assign, order_in, set_up_run, sign_up, with_server }
 
 with scenarios
@@ -291,6 +291,23 @@ test "a cancellation that races the truck's second arrival never leaves it told 
     } else {
       expect order_in(replies[0]) == "409 truck_in_junction"
       expect order_in(replies[1]) == "proceed 1"
+    }
+  })
+}
+
+test "only a low bridge can be marked check_first, and the saved plan shows the mark" {
+  with_server(() => {
+    ann = sign_up("ann")
+    id = ann.post("/runs", json.encode(route_b())).text_at("id")
+    expect ann.get("/runs/{id}/plan").json_at("route.2.check_first") == "true"
+
+    for at in [0, 1, 3, 4] {
+      var plan = route_b()
+      plan.route.append([passing_place(), bay()])
+      plan.route[at].check_first = true
+      refusal = ann.post("/runs", json.encode(plan))
+      expect order_in(refusal) == "400 bad_plan"
+        and refusal.contains("point {at}: only a low bridge")
     }
   })
 }

@@ -13,6 +13,10 @@ pub fn passing_place() -> Point {
 
 pub fn low_bridge() -> Point { Point { name: "Bridge", kind: :low_bridge, minutes: 10 } }
 
+pub fn marked_bridge(name: Str = "Bridge") -> Point {
+  Point { ..low_bridge(), name, check_first: true }
+}
+
 pub fn junction(escorts: EscortCount) -> Point {
   Point { name: "Junction", kind: :junction, minutes: 10, escorts }
 }
@@ -43,6 +47,10 @@ pub fn route_a(close_minutes: CloseMinutes? = 5) -> Plan {
   ])
 
   Plan { ..plan, close_minutes }
+}
+
+pub fn route_b() -> Plan {
+  timed_plan(2, [(junction(1), 10), (marked_bridge("Rail bridge"), 10), (bay(), 10)])
 }
 
 // A timetable in short, as in "1 06:20, 2 06:30 leaves 09:30 forbidden_hours".
