@@ -7,6 +7,7 @@ import ./hours { Period }
 import ./order_view
 import ./plan { Centimeters, CloseMinutes, EscortCount }
 import ./progress { Command, Delay, Report, Status }
+import ./rota
 import ./samples { Sketch, curfew, london, monday }
 import ./timetable { Row }
 
@@ -503,4 +504,34 @@ test "an escort that stands by beyond other hazards closes only when the truck i
 
   var road = Road(sketch, 0, [], each(10, 20, 120))
   road.drive(steps)
+}
+
+// The route is driven without its marks, and the truck only moves once the escorts can do no more.
+test "marks change no posts, and are only refused if the truck would wait forever" (
+  sketch: Sketch,
+) {
+  behind = each(0..=sketch.escorts)
+  var road = Road(sketch.unmarked(), behind, [], none) catch _ { return }
+  (marked, start) = (sketch.plan(behind), copy road.progress)
+
+  var unmeasured = List<Int>()
+  while not road.has_arrived() {
+    for number in 0..sketch.escorts {
+      while road.obey(:escort(number)) {}
+    }
+
+    if road.truck_stands_at is some(bay) and marked.route[bay].kind is :bay {
+      for at in bay..marked.next_bay(bay) {
+        if marked.route[at].check_first and not road.headrooms.has(at) { unmeasured.push(at) }
+      }
+    }
+
+    expect road.obey(:truck)
+  }
+
+  if unmeasured.is_empty() {
+    expect Progress(marked) == start
+  } else {
+    expect Progress(marked) fails rota.OutOfReach { bridge } and unmeasured.has(bridge)
+  }
 }

@@ -10,6 +10,7 @@ import ./log { Timing }
 import ./orders
 import ./plan { Flaw, Plan, max_points }
 import ./progress { Command, Note, Progress }
+import ./rota { OutOfReach, TooFewEscorts }
 import ./runs
 import ./state { State, database }
 
@@ -32,10 +33,14 @@ fn create(caller: SignedIn<Text>, request: Request, plan: Plan) -> Response {
     id = tx.new_id()
     planner = tx.members.get(tx.user_id) else panic("a signed-in caller is a member")
     state.add_run(id, Crew { planner: tx.user_id, planner_name: planner.name }, plan) catch e {
-      fail error.bad_request(
-        "too few escorts can be in front of the truck at point {e.point}",
-        code: "too_few_escorts",
-      )
+      reason: error.Sentence = match e {
+        TooFewEscorts(short) =>
+          "too few escorts can be in front of the truck at point {short.point}"
+        OutOfReach(marked) =>
+          "the escort for point {marked.bridge} can't measure it before the truck leaves its bay"
+      }
+
+      fail error.bad_request(reason, code: "too_few_escorts")
     }
 
     Created(NewRun { id }).respond()

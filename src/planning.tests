@@ -2,7 +2,9 @@ import json
 import tasks
 import server/scenarios
 import ./plan { Plan }
-import ./samples { bay, junction, low_bridge, passing_place, plan_through, route_b }
+import ./samples {
+  bay, junction, low_bridge, marked_bridge, passing_bay, passing_place, plan_through, route_b,
+}
 import ./scenes { Team, assign, order_in, set_up_run, sign_up, with_server }
 
 with scenarios
@@ -308,6 +310,31 @@ test "only a low bridge can be marked check_first, and the saved plan shows the 
       refusal = ann.post("/runs", json.encode(plan))
       expect order_in(refusal) == "400 bad_plan"
         and refusal.contains("point {at}: only a low bridge")
+    }
+  })
+}
+
+test "a plan is refused if a marked bridge's escort needs the truck to leave its bay first" {
+  with_server(() => {
+    ann = sign_up("ann")
+    for plan in [
+      plan_through(1, [junction(1), passing_place(), marked_bridge()]),
+      plan_through(1, [junction(1), bay(), passing_place(), marked_bridge()]),
+      plan_through(1, [junction(1), passing_place(), low_bridge(), marked_bridge()]),
+      Plan { ..plan_through(1, [passing_place(), marked_bridge()]), escorts_behind: 1 },
+    ] {
+      refusal = ann.post("/runs", json.encode(plan))
+      expect order_in(refusal) == "400 too_few_escorts"
+      expect refusal.contains("the escort for point {plan.route.size - 2} ")
+      expect ann.post("/runs", json.encode(Plan { ..plan, escorts: 2 })).status() == 201
+    }
+
+    for plan in [
+      plan_through(1, [marked_bridge(), junction(1)]),
+      plan_through(1, [junction(1), passing_bay(), marked_bridge()]),
+      plan_through(1, [junction(1), passing_place(), bay(), marked_bridge()]),
+    ] {
+      expect ann.post("/runs", json.encode(plan)).status() == 201
     }
   })
 }

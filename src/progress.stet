@@ -101,6 +101,10 @@ pub fn Progress.new(plan: Plan) -> Progress {
   claim if succeeds { result.is_covered(plan) }
 
   posts = rota.share_posts(plan)
+  for number, own in posts {
+    rota.check_marked_bridges(plan, own, plan.starts_behind(number))
+  }
+
   escorts = List.filled_by(plan.escorts, number => Escort {
     posts: posts[number],
     stage: if plan.starts_behind(number) { :behind } else { :in_front },

@@ -9,6 +9,9 @@ import ./plan { Plan, Point }
 // This point needs more escorts than can be in front of the truck by then.
 pub data TooFewEscorts { point: Int }
 
+// This marked bridge's escort can't get to it while the truck waits in the bay before it.
+pub data OutOfReach { bridge: Int }
+
 pub spec fn escorts_needed(point: Point) -> Int {
   match point.kind {
     :junction => point.escorts
@@ -115,6 +118,26 @@ pub fn share_posts(plan: Plan) -> List<List<Size>> {
 pub fn has_post(plan: Plan, escort: Size, point: Size) -> Bool {
   posts = share_posts(plan) catch _ { panic("a run's plan has enough escorts") }
   posts[escort].has(point)
+}
+
+// Fails if the truck would wait in a bay for an escort that needs it to move on first.
+pub fn check_marked_bridges(plan: Plan, posts: [Size], starts_behind: Bool) {
+  var behind_from: Size? = if starts_behind { 0 } else { none }
+  for post in posts {
+    point = plan.route[post]
+    if point.check_first and behind_from is some(from) and not can_pass_by_bay(plan, from, post) {
+      fail OutOfReach { bridge: post }
+    }
+
+    if point.kind is :junction { behind_from = post + 1 }
+  }
+}
+
+// Whether an escort that's behind the truck at `from` can overtake at or before the bridge's bay.
+fn can_pass_by_bay(plan: Plan, from: Size, bridge: Size) -> Bool {
+  road = plan.route[from..bridge]
+  bay = road.find_last_where(point => point.kind is :bay) else return false
+  road[..bay + 1].any(point => point.is_passing_place())
 }
 
 // The points before `at` have their escorts, and that point has `taken` of them so far.

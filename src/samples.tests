@@ -68,7 +68,7 @@ pub fn summary(rows: [Row]) -> Text {
 }
 
 pub type Few = Int where 1 <= it <= 3
-pub type Feature = bay | passing_bay | passing_place | low_bridge | junction(Few)
+pub type Feature = bay | passing_bay | passing_place | low_bridge | marked_bridge | junction(Few)
 
 // A plan that's easy to generate. It's valid, but may have too few escorts.
 pub data Sketch { escorts: Few, is_first_bay_passing: Bool, features: List<Feature> }
@@ -80,12 +80,19 @@ pub fn Sketch.plan(self, escorts_behind: EscortCount) -> Plan {
     :passing_bay => passing_bay()
     :passing_place => passing_place()
     :low_bridge => low_bridge()
+    :marked_bridge => marked_bridge()
     :junction(escorts) => junction(escorts)
   }))
 
   plan.route[0].passing = @is_first_bay_passing
   plan.escorts_behind = escorts_behind
   plan
+}
+
+pub fn Sketch.unmarked(self) -> Sketch {
+  features =
+    @features.map(feature => if feature is :marked_bridge { Feature.low_bridge } else { feature })
+  Sketch { ..self, features }
 }
 
 pub fn moment(text: Str) -> Moment { time.parse(text) else panic("not a time") }
