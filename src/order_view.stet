@@ -105,7 +105,8 @@ fn of_truck(plan: Plan, progress: Progress, now: Moment) -> OrderView {
     }
     :hold(reason) => {
       next_opening = orders.next_opening(plan, progress, now)
-      OrderView { ..about(plan, at, "hold", hold_text(reason)), reason, next_opening }
+      words = hold_words(plan, progress, reason)
+      OrderView { ..about(plan, at, "hold", words), reason, next_opening }
     }
     :ask_release =>
       about(plan, at, "ask_release", "Stay in the bay, and ask for release when you're ready.")
@@ -121,6 +122,12 @@ fn of_truck(plan: Plan, progress: Progress, now: Moment) -> OrderView {
     :proceed => about(plan, at, "proceed", "Go ahead, and report when you're clear of it.")
     :stand_down => stand_down(progress)
   }
+}
+
+fn hold_words(plan: Plan, progress: Progress, reason: Hold) -> Text {
+  if reason is not :bridge_not_checked or not progress.is_in_bay(plan) { return hold_text(reason) }
+  bridge = orders.awaited_bridge(plan, progress) else panic("the truck is held for a marked bridge")
+  "Stay in the bay. {plan.route[bridge].name} hasn't been checked."
 }
 
 table hold_text(reason: Hold) -> Str {

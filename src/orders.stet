@@ -111,8 +111,18 @@ pub fn hold(plan: Plan, progress: Progress, now: Moment) -> Hold? {
     :low_bridge if not progress.checked_bridges.has(at) => :bridge_not_checked
     :bay if progress.is_held_by_planner => :planner
     :bay if time_to_spare(plan, progress, now) is some(spare) and spare < 0s => :forbidden_hours
+    :bay if awaited_bridge(plan, progress) is not none => :bridge_not_checked
     :junction | :low_bridge | :bay | :passing_place => none
   }
+}
+
+// The nearest marked bridge between the truck's bay and the next that's still to be checked.
+pub fn awaited_bridge(plan: Plan, progress: Progress) -> Size? {
+  for at in progress.point + 1..plan.next_bay(progress.point) {
+    if plan.route[at].check_first and not progress.checked_bridges.has(at) { return at }
+  }
+
+  none
 }
 
 pub spec fn is_too_low(progress: Progress, bridge: Int) -> Bool {

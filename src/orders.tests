@@ -181,6 +181,15 @@ fn Road.is_clear(self, start: Moment, minutes: Int) -> Bool {
   true
 }
 
+fn Road.has_doubtful_bridge(self, bay: Int) -> Bool {
+  for at in bay + 1..@plan.route.size {
+    if @plan.route[at].kind is :bay { break }
+    if @plan.route[at].check_first and not @headrooms.has(at) { return true }
+  }
+
+  false
+}
+
 // Everything that keeps a truck from going on, if it's standing at this point.
 fn Road.reasons_to_wait(self, at: Int) -> List<Hold> {
   point = @plan.route[at]
@@ -191,7 +200,8 @@ fn Road.reasons_to_wait(self, at: Int) -> List<Hold> {
     :planner => is_bay and @is_held_by_planner
     :escorts_not_posted =>
       @cars.count(car => car.is_at_post and car.last_post == at) < point.escorts
-    :bridge_not_checked => point.kind is :low_bridge and not @headrooms.has(at)
+    :bridge_not_checked => (point.kind is :low_bridge and not @headrooms.has(at))
+      or (is_bay and @has_doubtful_bridge(at))
     :bridge_too_low =>
       @headrooms.any((bridge, cm) => cm <= @plan.load_height_cm and (is_bay or bridge == at))
     :escorts_overtaking =>
@@ -278,6 +288,7 @@ fn Road.check_truck_order(self, order: TruckOrder) {
   reasons = @reasons_to_wait(at)
   if order is :hold(reason) {
     expect reasons.has(reason)
+    if reason is :bridge_not_checked { expect reasons.size == 1 }  // Any other comes first.
     return
   }
 

@@ -218,3 +218,12 @@ test "a truck that set off before such times were saved is due at its next point
   drive.progress.set_off_at = none
   expect samples.summary(timetable.of(drive.plan, drive.progress, drive.now)) == "1 09:00, 2 09:10"
 }
+
+test "a marked bridge is the reason for a hold for just as long as the leg fits" {
+  var drive = Drive(samples.route_b())
+  drive.now = samples.monday_at("06:30")
+  expect drive.truck_order() == :hold(:bridge_not_checked)
+  expect orders.next_opening(drive.plan, drive.progress, drive.now) is none
+  drive.now += 1us
+  expect drive.truck_order() == :hold(:forbidden_hours)
+}
