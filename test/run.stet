@@ -40,6 +40,16 @@ fn largest_plan(now: Moment) -> Plan {
   Plan { name, escorts: max_escorts, load_height_cm: 480, route, forbidden, close_minutes: 120 }
 }
 
+// One leg, on which every point is a marked bridge.
+fn most_marks(now: Moment) -> Plan {
+  var plan = Plan { ..largest_plan(now), forbidden: Hours { time_zone: "UTC" } }
+  for edit point in plan.route[1..max_points - 1] {
+    point = Point { name: point.name, kind: :low_bridge, minutes: 1, check_first: true }
+  }
+
+  plan
+}
+
 fn check_order(order: Order, expected: Str, point: Int) {
   if order.order != expected or order.point != point { panic("the truck got the wrong order") }
 }
@@ -77,6 +87,14 @@ fn main() {
   if api.get_json<Timetable>("/runs/{id}/timetable").points.size != max_points - 1 {
     panic("the timetable doesn't go to the end")
   }
+
+  marked = api.post_json<NewRun>("/runs", json.encode(most_marks(Clock.now()))).id
+  _ = api.request("/runs/{marked}/drivers/truck", web.Request {
+    method: "PUT",
+    body: :json(driver),
+  })
+
+  check_order(api.post_json<Order>("/runs/{marked}/release", "\{}"), "hold", 0)
 
   // On Windows, :term is a kill.
   stopped = exec.stop(server, :term, 10s)
