@@ -67,6 +67,24 @@ pub fn for_truck(plan: Plan, progress: Progress, now: Moment) -> TruckOrder {
     every escort in progress.escorts { escort.stage is not :too_low or escort.posts.first() != at }
   }
 
+  // It isn't let out of a bay until the load is known to fit under each marked bridge on the leg.
+  claim if result is :ask_release | :leave(_) {
+    every bridge in at..plan.route.size {
+      if is_marked_on_leg(plan, at, bridge) { progress.fits_under(bridge) }
+    }
+  }
+
+  // Each other reason for a hold in a bay comes before a marked bridge.
+  claim if result is :hold(:bridge_not_checked) and plan.route[at].kind is :bay {
+    not progress.is_held_by_planner
+      and hours.avoids(plan.forbidden.periods(now), now, trip(plan, progress))
+      and progress.failed_bridges.is_empty()
+      and every escort in progress.escorts {
+        escort.stage is not :too_low
+          and not (plan.route[at].passing and escort.is_behind() and escort.posts.size > 0)
+      }
+  }
+
   // The other holds are only for real reasons too.
   claim if result is :hold(reason) {
     kind = plan.route[at].kind
@@ -75,6 +93,9 @@ pub fn for_truck(plan: Plan, progress: Progress, now: Moment) -> TruckOrder {
       :planner => kind is :bay and progress.is_held_by_planner
       :escorts_not_posted =>
         progress.escorts.count(escort => escort.is_posted_at(at)) < plan.route[at].escorts
+      :bridge_not_checked if kind is :bay => any bridge in at..plan.route.size {
+        is_marked_on_leg(plan, at, bridge) and not progress.checked_bridges.has(bridge)
+      }
       :bridge_not_checked => kind is :low_bridge and not progress.checked_bridges.has(at)
       :bridge_too_low => not progress.failed_bridges.is_empty()
         or any escort in progress.escorts { escort.stage is :too_low }
@@ -116,10 +137,18 @@ pub fn hold(plan: Plan, progress: Progress, now: Moment) -> Hold? {
   }
 }
 
+spec fn is_marked_on_leg(plan: Plan, bay: Int, bridge: Int) -> Bool {
+  0 <= bay < bridge < plan.route.size
+    and plan.route[bridge].kind is :low_bridge
+    and plan.route[bridge].check_first
+    and every at in bay + 1..bridge { plan.route[at].kind is not :bay }
+}
+
 // The nearest marked bridge between the truck's bay and the next that's still to be checked.
 pub fn awaited_bridge(plan: Plan, progress: Progress) -> Size? {
   for at in progress.point + 1..plan.next_bay(progress.point) {
-    if plan.route[at].check_first and not progress.checked_bridges.has(at) { return at }
+    is_marked = plan.route[at].kind is :low_bridge and plan.route[at].check_first
+    if is_marked and not progress.checked_bridges.has(at) { return at }
   }
 
   none
@@ -341,6 +370,20 @@ pub proof fn never_deadlocks(plan: Plan, progress: Progress, now: Moment) {
           | :check_bridge(_)
           | :reopen_junction(_)
           | :overtake(_)
+    }
+  }
+
+  // In a bay, the awaited bridge's own escort is in front, with no junction to hold on the way.
+  if for_truck(plan, progress, now) is :hold(:bridge_not_checked)
+      and plan.route[progress.point].kind is :bay
+      and awaited_bridge(plan, progress) is some(bridge) {
+    prove is_marked_on_leg(plan, progress.point, bridge)
+    prove progress.escorts.count(escort => escort.posts.has(bridge)) == 1
+    prove any escort in progress.escorts { escort.posts.has(bridge) }
+    prove every escort in progress.escorts {
+      if escort.posts.has(bridge) {
+        not escort.is_behind() and plan.route[escort.posts[0]].kind is :low_bridge
+      }
     }
   }
 }

@@ -58,8 +58,11 @@ pub type Progress {
 pub Progress is store.Row
 
 // Whether the escort's posts are hazards ahead of a truck at `point`, which it can get to in turn.
+// It has to get to a marked bridge while the truck is still in the bay before it.
 spec fn Escort.can_do_posts(self, plan: Plan, point: Int) -> Bool {
   rota.is_doable(plan, @posts)
+    and rota.can_check_after_junctions(plan, @posts)
+    and (not @is_behind() or rota.can_check_first(plan, point, @posts))
     and every post in @posts {
       point <= post < plan.route.size and plan.route[post].kind is :junction | :low_bridge
     }

@@ -120,10 +120,46 @@ pub fn has_post(plan: Plan, escort: Size, point: Size) -> Bool {
   posts[escort].has(point)
 }
 
+spec fn has_passing_place_by_bay(plan: Plan, from: Int, bridge: Int) -> Bool {
+  any bay in from..bridge {
+    plan.route.get(bay)?.kind == :bay and plan.has_passing_place(from, bay + 1)
+  }
+}
+
+// Whether an escort that's behind the truck at `from` can get to each marked bridge of its posts
+// from there on, while the truck is still in the bay before it.
+pub spec fn can_check_first(plan: Plan, from: Int, posts: [Size]) -> Bool {
+  every post in posts {
+    if post >= from and plan.route.get(post)?.check_first == true {
+      has_passing_place_by_bay(plan, from, post)
+    }
+  }
+}
+
+// The same, from each junction that will leave it behind.
+pub spec fn can_check_after_junctions(plan: Plan, posts: [Size]) -> Bool {
+  every post in posts {
+    if plan.route.get(post)?.kind == :junction { can_check_first(plan, post + 1, posts) }
+  }
+}
+
 // Fails if the truck would wait in a bay for an escort that needs it to move on first.
 pub fn check_marked_bridges(plan: Plan, posts: [Size], starts_behind: Bool) {
+  proved require is_doable(plan, posts)
+  claim if succeeds { can_check_after_junctions(plan, posts) }
+  claim if succeeds and starts_behind { can_check_first(plan, 0, posts) }
+
   var behind_from: Size? = if starts_behind { 0 } else { none }
-  for post in posts {
+  for done, post in posts {
+    invariant can_check_after_junctions(plan, posts[..done])
+    invariant if starts_behind {
+      behind_from is not none and can_check_first(plan, 0, posts[..done])
+    }
+
+    invariant every earlier in posts[..done] {
+      if plan.route.get(earlier)?.kind == :junction { behind_from is some(last) and earlier < last }
+    }
+
     point = plan.route[post]
     if point.check_first and behind_from is some(from) and not can_pass_by_bay(plan, from, post) {
       fail OutOfReach { bridge: post }
@@ -135,6 +171,8 @@ pub fn check_marked_bridges(plan: Plan, posts: [Size], starts_behind: Bool) {
 
 // Whether an escort that's behind the truck at `from` can overtake at or before the bridge's bay.
 fn can_pass_by_bay(plan: Plan, from: Size, bridge: Size) -> Bool {
+  claim result == has_passing_place_by_bay(plan, from, bridge)
+
   road = plan.route[from..bridge]
   bay = road.find_last_where(point => point.kind is :bay) else return false
   road[..bay + 1].any(point => point.is_passing_place())
