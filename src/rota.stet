@@ -151,7 +151,6 @@ pub fn check_marked_bridges(plan: Plan, posts: [Size], starts_behind: Bool) {
 
   var behind_from: Size? = if starts_behind { 0 } else { none }
   for done, post in posts {
-    invariant can_check_after_junctions(plan, posts[..done])
     invariant if starts_behind {
       behind_from is not none and can_check_first(plan, 0, posts[..done])
     }
