@@ -85,7 +85,9 @@ The two lists take `limit`, and `from` with the last page's `next`. Send an `ide
 
 **A plan's junctions** are held from when their escorts reach them, unless it gives `close_minutes`, from 1 to 120. Then an escort stands by until the truck has left the last bay before its junction, isn't held on the way, and is expected within that time. Its order can change either way with no report, so it has to poll.
 
-**A timetable's `points`** go from the truck's onward, and there are none once the run is over. It takes a standing truck to go on now, adds the latest delays, and ignores waits for escorts. It ends early at a row with the `reason` `planner` or `bridge_too_low`, or at a bay that the truck wouldn't leave within 14 days from now.
+**A plan's low bridges** may be marked `"check_first": true`. The truck is then held in the last bay before that bridge, for `bridge_not_checked`, until it's measured. So the bridge's escort has to be in front of the truck at that bay, or overtake there, and have no junction to hold on the way. If not, the plan gets 400 `too_few_escorts`, and needs another escort or a passing bay. A mark on any other kind of point gets 400 `bad_plan`.
+
+**A timetable's `points`** go from the truck's onward, and there are none once the run is over. It takes a standing truck to go on now, adds the latest delays, and ignores waits for escorts, including one for a marked bridge. It ends early at a row with the `reason` `planner` or `bridge_too_low`, or at a bay that the truck wouldn't leave within 14 days from now.
 
 | A row's field | Is |
 |-|-|
@@ -124,6 +126,13 @@ The two lists take `limit`, and `from` with the last page's `next`. Send an `ide
 - The truck isn't told to leave during the planner's hold, or from when a bridge is measured too low until it's measured higher.
 - It's only held, there or anywhere else, for a reason that applies. If it asks to leave and none does, it's told to, unless there's no room to log that.
 
+**Marked bridges.** It's proved that:
+- The truck isn't told to leave a bay, or to ask for release, until each marked bridge on that leg has been measured high enough.
+- It's only held in a bay for `bridge_not_checked` while a marked bridge on that leg is unmeasured, and no other reason applies. So that never happens in a plan with no mark.
+- A run only starts if each marked bridge's escort can get to it while the truck is in the bay before it. The check of a plan refuses a mark on any other kind of point.
+
+That the words name the nearest such bridge, that marks change no posts and no timetable, and that a mark on a bridge is only refused if the truck would wait forever are only tested.
+
 **Junctions, bridges and overtaking.** It's proved that:
 - The truck is only told to enter a junction while as many escorts as the plan asks for have confirmed it. Only an escort's own report confirms its post, and its report of leaving takes that back.
 - An escort only counts as guarding a junction while it's still driven by the person who confirmed that, and nobody drives two vehicles. This holds in every route.
@@ -150,7 +159,7 @@ That the truck leaves each bay as early as it may, that the list ends at the pla
 
 **Getting to the end.** It's proved that:
 - The rota gives each junction as many different escorts as it needs, and each low bridge one. An escort's posts are in order, with a passing place between a junction and its next post, and before the first if it starts behind the truck.
-- Whenever the truck is waiting for escorts, one of them has an order that it can carry out, though it may have no driver.
+- Whenever the truck is waiting for escorts, even in a bay for a marked bridge, one of them has an order that it can carry out, though it may have no driver. Deciding that order can't panic.
 - A report of carrying out an order is never refused as out of turn, or because the truck is held.
 - The rule for a full log lets no truck set off from a bay, and takes 50,000 more entries for the reports that get one to the next. However full the log is, it takes a report of staying out, and a bridge's correction from high enough to too low. That each write goes by that rule is only tested, and that a leg needs no more entries is only an estimate.
 
@@ -167,7 +176,7 @@ That the truck then arrives, and that a route is only refused if no rota could c
 
 **Joining.** It's proved that only `/join` signs anyone up with a password, and only once the check of the join code has passed. If the server keeps a code's hash, that takes a text in the request with the same hash. That the hash is `JOIN_CODE`'s, that every refusal looks the same, and that the code is in no reply or log are only tested.
 
-**Where the proofs stop.** They cover the calls that return, and not those that panic. They trust the libraries for the store, sign-in and HTTP, and take what's reported to be true. What they say of saved runs starts from an empty store, and nothing checks the rows that an earlier version saved.
+**Where the proofs stop.** Unless it's said above, they cover the calls that return, and not those that panic. They trust the libraries for the store, sign-in and HTTP, and take what's reported to be true. What they say of saved runs starts from an empty store, and nothing checks the rows that an earlier version saved.
 
 **Checked on every write:** a planner has at most 1,000 runs.
 
