@@ -118,29 +118,31 @@ The two lists take `limit`, and `from` with the last page's `next`. Send an `ide
 ## What's proved, and what isn't
 
 **Leaving a bay.** It's proved that:
-- When the truck is told to leave, its trip avoids every closure and every weekly period, whenever it pulls out up to `leave_by`. The trip is the planned minutes to the next bay, plus the delays on record for that leg.
-- The same goes for the `leave_by` of the `drive_to` that it pulls out on, however late that answer comes, with the trip as it was when the truck reported clearing the bay. That the words then tell it to stay is only tested.
-- The weekly periods miss no time that a rule forbids by the local clock, from two days back to 17 days ahead. That assumes that the time zone library puts local times in order, which is tested for every zone. That the periods forbid no more than the rules do is only tested, and so is that they stop a trip which is delayed for longer than that.
+- When the truck is told to leave, its trip avoids the closures and the weekly hours, as long as it pulls out by `leave_by`. The trip is the planned minutes to the next bay, plus the delays on record for that leg.
+- The answer to its report of clearing the bay has a safe `leave_by` too. That the words tell it to stay once that time has passed is only tested.
+- No time that the weekly hours forbid by the local clock is missed, from two days back to 17 days ahead. That assumes that the time zone library puts local times in order, which is tested for every zone. That no other time is forbidden, and that the weekly hours stop a trip of more than 17 days, are only tested.
 - A delay on the route is never refused for what the others add up to. It stays on record until the next for that point replaces it, or the truck has cleared that point.
-- A trip that begins within a minute of the next opening avoids those closures and periods too. That it's the first such time, and that it's the one sent as `next_opening`, are only tested.
+- A trip that begins within a minute of the next opening avoids forbidden hours too. That it's the first such time, and that it's the one sent as `next_opening`, are only tested.
 - The truck isn't told to leave during the planner's hold, or from when a bridge is measured too low until it's measured higher.
 - It's only held, there or anywhere else, for a reason that applies. If it asks to leave and none does, it's told to, unless there's no room to log that.
+
+Once the truck has reported clearing a bay, it's taken to be on the road, even if it never got the answer. A later hold, delay or low height doesn't take back its `drive_to`, or move its `leave_by`.
 
 **Marked bridges.** It's proved that:
 - The truck isn't told to leave a bay, or to ask for release, until each marked bridge on that leg has been measured high enough.
 - It's only held in a bay for `bridge_not_checked` while a marked bridge on that leg is unmeasured, and no other reason applies. So that never happens in a plan with no mark.
 - A run only starts if each marked bridge's escort can get to it while the truck is in the bay before it. The check of a plan refuses a mark on any other kind of point.
 
-That the words name the nearest such bridge, that marks change no posts and no timetable, and that a mark on a bridge is only refused if the truck would wait forever are only tested.
+That the words name the nearest such bridge, that marks change no posts and no timetable, and that a marked bridge is only refused if the escort that's given it couldn't get there first are only tested.
 
 **Junctions, bridges and overtaking.** It's proved that:
 - The truck is only told to enter a junction while as many escorts as the plan asks for have confirmed it. Only an escort's own report confirms its post, and its report of leaving takes that back.
-- An escort only counts as guarding a junction while it's still driven by the person who confirmed that, and nobody drives two vehicles. This holds in every route.
+- An escort only counts as guarding a junction while it's still driven by the person who confirmed that, and nobody drives two vehicles.
 - An escort that has confirmed a junction is told to hold it until the truck has crossed, the escort reports leaving, or the run is over. If its driver is changed, it's sent straight back to confirm it again.
 - From when the truck is told to enter a junction until it clears it or reports staying out, the run can't be canceled, and the drivers who guard it can't be changed. The run can be canceled at any other time before it's over.
 - A report of staying out is taken just in that time, and only from the truck. It changes no escort's post or confirmation, and the truck isn't told to enter again until it reports reaching the junction.
 - The truck is only told to go under a low bridge while the latest height that was accepted for it is more than the load's.
-- Until the truck has cleared a checked bridge or the run is canceled, the escort that the rota gave it to can correct its height, and no other can. That changes no escort's posts. That this is the escort that measured it is only tested.
+- Until the truck has cleared a checked bridge or the run is canceled, that bridge's escort can correct its height, and no other can. That changes no escort's posts. Finding which escort measured the bridge is only tested.
 - The truck passes one point at a time, by its own report, and only once it's been told to.
 - An escort is only told to drive to its own next post, which the truck is yet to pass.
 - The escorts that start behind the truck are the plan's `escorts_behind` with the highest numbers. One of those, or one whose junction the truck has crossed, isn't sent to a post until it reports overtaking. It's only told to overtake at a passing place, while the truck is told to stand there.
@@ -151,33 +153,33 @@ That the words name the nearest such bridge, that marks change no posts and no t
 - In a plan with `close_minutes`, a junction is only confirmed by an escort's report of `closed` on that order. No other report of `closed` is taken.
 
 **The timetable.** It's proved that:
-- It has the truck pass a bay only by leaving it, within 14 days, on a leg that avoids every closure and every weekly period. Those are worked out to 31 days ahead, on the same terms as for a release.
-- Each arrival is the planned minutes and the delays on record after the truck leaves the last bay, or else after it's due at its own point. That's counted from when it cleared the point before, and is never earlier than now.
+- It has the truck pass a bay only by leaving it, within 14 days, on a leg that avoids the closures and the weekly hours. Those hours are worked out as for a release, but to 31 days ahead.
+- Each stretch takes its planned minutes, plus the delay on record. The one that the truck is on counts from when it cleared the point before, and never ends earlier than now.
 - An escort's `truck_expected` is read from the timetable, in just the five orders about its next post.
 
-That the truck leaves each bay as early as it may, that the list ends at the planner's hold or a bridge that's too low, each `reason`, `overrun_seconds`, `start`, and that the route sends these rows are only tested.
+That the truck leaves each bay as early as it may, that the list ends at the planner's hold or a bridge that's too low, each `reason`, `overrun_seconds`, `start`, and that `/timetable` sends these rows are only tested.
 
 **Getting to the end.** It's proved that:
-- The rota gives each junction as many different escorts as it needs, and each low bridge one. An escort's posts are in order, with a passing place between a junction and its next post, and before the first if it starts behind the truck.
+- Each junction is given as many different escorts as it needs, and each low bridge one. An escort's posts are in order, with a passing place between a junction and its next post, and before the first if it starts behind the truck.
 - Whenever the truck is waiting for escorts, even in a bay for a marked bridge, one of them has an order that it can carry out, though it may have no driver. Deciding that order can't panic.
-- A report of carrying out an order is never refused as out of turn, or because the truck is held.
-- The rule for a full log lets no truck set off from a bay, and takes 50,000 more entries for the reports that get one to the next. However full the log is, it takes a report of staying out, and a bridge's correction from high enough to too low. That each write goes by that rule is only tested, and that a leg needs no more entries is only an estimate.
+- A report of carrying out an order is never refused as out of turn, or because the truck is held, unless that order has changed by the time the report arrives.
+- A full log keeps the truck from leaving a bay, but has room for 50,000 more entries for the reports that get it to the next. However full the log is, it takes a report of staying out, and a bridge's correction from high enough to too low. That each write checks for a full log is only tested, and that a leg needs no more entries is only an estimate.
 
-That the truck then arrives, and that a route is only refused if no rota could cover it, are only tested.
+That the truck then arrives is only tested. So is that a plan with no mark only gets `too_few_escorts` if there's no way to share out its posts. A plan with a mark can get it even though there is a way.
 
-**The log.** It's proved that whenever a command leaves the truck held, a `held` event is made for that reason, unless that hold is already open. That leaves out a truck in its first bay that isn't asking to leave and hasn't been released. That the events are saved, and all else that the log says, is only tested.
+**The log.** It's proved that whenever a report, a delay, a request for release or a change to the planner's hold leaves the truck held, a `held` event is made for that reason, unless that hold is already open. That leaves out a truck in its first bay that isn't asking to leave and hasn't been released. It also leaves out a hold that begins by the clock, such as a wait for a marked bridge once forbidden hours end, which is logged late or not at all. That the events are saved, and all else that the log says, is only tested.
 
 **Requests and saved data.** It's proved that:
 - The order that a driver gets from `/order`, `/reports` or `/release` is the one that was decided for their own vehicle, from the run's saved plan and progress. Its JSON reads back the same.
-- A run's saved progress only changes by an accepted command, from someone who may send it. It's applied at the time of its write, and a report or a delay as it was sent.
-- In every route, a driver moves only their own vehicle, only the planner holds or cancels a run, and it's only deleted once it's over.
-- In every route, a plan is never edited, a log only grows until its run is deleted, only a run's planner changes its crew, and only its crew moves it on. These four are also checked on every write.
-- To someone who isn't on a run's crew, each reply or refusal from `GET /runs/:id`, `/plan`, `/timetable` and `/order` is the same as if that run didn't exist, and so is the one from its `/log`. That the list of runs, other runs' logs and the writes don't give it away is only tested.
+- A run's saved progress only changes by an accepted request, from someone who may send it. That takes effect at the time of its write. A report or a delay is taken just as it was sent.
+- Whatever the request, a driver moves only their own vehicle, only the planner holds or cancels a run, and it's only deleted once it's over.
+- Whatever the request, a plan is never edited, a log only grows until its run is deleted, only a run's planner changes its crew, and only its crew moves it on. These four are also checked on every write.
+- To someone who isn't on a run's crew, `GET /runs/:id` and its `/plan`, `/timetable`, `/order` and `/log` answer just as if that run didn't exist. That the list of runs, other runs' logs and the writes don't give it away is only tested.
 
-**Joining.** It's proved that only `/join` signs anyone up with a password, and only once the check of the join code has passed. If the server keeps a code's hash, that takes a text in the request with the same hash. That the hash is `JOIN_CODE`'s, that every refusal looks the same, and that the code is in no reply or log are only tested.
+**Joining.** It's proved that only `/join` signs anyone up with a password, and only once the check of the join code has passed. If the server has a code, the request has to match it, by its hash. That the server's code comes from `JOIN_CODE`, that every refusal looks the same, and that the code is in no reply or log are only tested.
 
 **Where the proofs stop.** Unless it's said above, they cover the calls that return, and not those that panic. They trust the libraries for the store, sign-in and HTTP, and take what's reported to be true. What they say of saved runs starts from an empty store, and nothing checks the rows that an earlier version saved.
 
 **Checked on every write:** a planner has at most 1,000 runs.
 
-**Only tested:** the words of an order, the orders that `GET /runs/:id` shows, that a plan is checked before it's saved, that each of the planner's routes sends the command that it's named for, that the right caller's request is accepted, that answered reports survive crashes and races, and that a truck can get to its bay when the server's memory is full.
+**Only tested:** the words of an order, the orders that `GET /runs/:id` shows, that a plan is checked and then saved as it was sent, that each of the planner's requests does what it's named for, that the right caller's request is accepted, that answered reports survive crashes and races, and that a truck can get to its bay when the server's memory is full.
