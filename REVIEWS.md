@@ -31,3 +31,29 @@ README.md or NOTES.md allows each of these. I saw each, and it could hurt a user
 - Data from the last release, data behind a link, a second server on the same data, and a journal cut in half. The last two refuse to start.
 
 I didn't try a full disk or full memory, or wait for a release to lapse.
+
+## 2027-01-07, at 9d0d59a
+One new bug, in accounts. The code hasn't changed since the review above, so its bug and its questions still stand.
+
+### Bug: an account with an email address for its name can't be made a driver
+**Input.**
+1. `POST /join` with `{"name": "bob@example.com", "password": "a long password"}`. That gets 200, and he can log in and plan runs.
+2. A planner sends `PUT /runs/:id/drivers/truck` with `{"name": "bob@example.com"}`.
+
+**Right answer.** 204, and he drives the truck. NOTES.md says that a planner can name any account as a driver, and nothing tells a user to avoid such a name. If it can't be a driver's, `/join` shouldn't take it.
+
+**What it did.** 400 `unknown_driver`, "nobody has that name", while a second `/join` with the name gets 409 `taken`. It's the same for `bob@haulage` and `Bob @ Depot`, with or without a `JOIN_CODE`, after a restart, and when he names himself on his own run. The only hint is `"unconfirmed": true` in the answer to `/join`, and no route confirms or renames an account, so he has to make another. `@bob`, `bob.smith`, `O'Neil` and `José` all work.
+
+### For the owner to decide
+1. **With memory full, the runs that take the most room can't be deleted.** With `STET_MEMORY=256M`, deleting a canceled run with 10,000 entries in its log got 507. So did one with 49,000 at 512M and 1G, though not at 2G. A restart didn't help, nor did deleting 30 other runs. Runs with short logs can be deleted. In some tries, repeating the delete also got other runs' urgent writes refused for about a second. One was a bridge's correction from 520 to 450, so the truck's order stayed `proceed`. README.md only says that accounts are trusted not to fill memory.
+2. **A full disk may strand a truck on the road.** NOTES.md says that its reports may use the store's reserve when the disk is short. With a simulated full disk, every report, cancellation and login got 507 until there was room again, and nothing was lost. I don't count it as a bug, since I didn't fill a real disk, and the simulation may refuse writes that the reserve would allow. It's worth a try on a real one, as the project only tests that promise for memory.
+3. **A hold for a closure that's longer than 14 days is logged as lasting until the next write.** The truck reached its bay at 07:10 on 1 March, and the closure ended on the 17th. Polled on the 16th, its order gave that `next_opening`. It asked to leave on the 19th, and the log has 1,529,400 seconds of `forbidden_hours`, two days too many. NOTES.md allows this, as the hold began with no `next_opening`.
+4. **Names that look alike can all join.** `аnn`, with a Cyrillic first letter, was accepted beside `ann`. A planner who pastes a name could give a run to the wrong account.
+
+### What I tried, on the built server
+- 400 random plans, over about three months of a faked clock, against a separate model of `leave_by`, `next_opening`, the lengths of holds and lateness. The 354 that were accepted all arrived, with 726 lapsed releases and 1,057 holds, and no differences.
+- Full memory, also after a restart. Trucks on the road got to the end, on routes of up to 1,000 points, and logins, changes of driver and cancellations worked.
+- Paging through 1,000 runs and a log of 100,003 entries, with filters, and with cursors that were deleted or another run's. A 1,001st run, and a log at twice its limit.
+- A timetable of 1,000 bays, 50 rules, 200 closures and 999 delays. It took under 40 ms, with 20 callers polling.
+- Closures in the years 0 and 9999, posting a saved plan again, repeated JSON fields, fractions and huge numbers, odd names and join codes, and logging out. Nothing panicked.
+- A session ends 30 days after its login, even in the middle of a run. Logging in again works.
