@@ -1,10 +1,10 @@
 import json
 import tasks
-import server/scenarios { kill, move_clock, start }
+import server/scenarios { Reply, kill, move_clock, start }
 import ./plan { Plan }
 import ./samples {
   bay, curfew, junction, london, low_bridge, marked_bridge, passing_place, plan_through, route_a,
-  route_b, timed_plan,
+  route_b, route_c, timed_plan,
 }
 import ./scenes { Team, assign, order_in, set_clock, set_up_run, sign_up, with_server }
 
@@ -515,5 +515,69 @@ test "a request to leave that races a marked bridge's measurement is only grante
       "reached 1, measured 1, released 0",
       "leave 0",
     ) | ("reached 1, held 0, measured 1, hold_ended 0", "ask_release 0")
+  })
+}
+
+// An order with any time to leave by, as in "drive_to 1 by 05:00, stay".
+fn way_out(reply: Reply) -> Text {
+  var words = order_in(reply)
+  if reply.body.contains(`"leave_by":`) { words += " by {reply.text_at("leave_by")[11..16]}" }
+  if reply.text_at("text").contains("If you're still in the last bay, stay there") {
+    words += ", stay"
+  }
+
+  words
+}
+
+// It's 05:00, and the escort has measured the bridge.
+fn measure_route_c(headroom_cm: Int) -> Team {
+  team = set_up_run("ann", route_c())
+  set_clock("05:00")
+  _ = team.reached(team.escorts[0], 1)
+  _ = team.measured(team.escorts[0], 1, headroom_cm)
+  team
+}
+
+test "a driver whose answer was lost isn't sent out of the bay toward a bridge that's too low" {
+  with_server(() => {
+    team = measure_route_c(520)
+    truck = team.truck.with_header("idempotency-key", "k1")
+    _ = team.ask_release()
+    expect way_out(team.report(truck, "cleared", 0)) == "drive_to 1 by 06:40"
+
+    set_clock("05:01")
+    _ = team.measured(team.escorts[0], 1, 450)
+    for _ in 0..2 {
+      expect way_out(team.truck.get("{team.path}/order")) == "drive_to 1 by 05:00, stay"
+      expect way_out(team.report(truck, "cleared", 0)) == "drive_to 1 by 05:00, stay"
+      kill()
+      start([])
+    }
+
+    expect team.reached(team.truck, 1) == "hold 1 bridge_too_low"
+  })
+}
+
+test "the planner's hold and a delay move the time to leave by, but only out of a bay" {
+  with_server(() => {
+    team = measure_route_c(520)
+    (truck, order, hold) = (team.truck, "{team.path}/order", "{team.path}/hold")
+    team.pull_out(0)
+    set_clock("05:01")
+    _ = team.planner.put(hold, `{"note":"high winds"}`)
+    expect way_out(truck.get(order)) == "drive_to 1 by 05:00, stay"
+    expect team.timetable() == "1 05:10, 2 05:20"
+    _ = team.planner.delete(hold)
+    expect way_out(truck.get(order)) == "drive_to 1 by 06:40"
+
+    for (minutes, told) in [(30, "06:10"), (120, "04:40, stay"), (0, "06:40")] {
+      team.delay(2, minutes)
+      expect way_out(truck.get(order)) == "drive_to 1 by {told}"
+    }
+
+    _ = team.reached(truck, 1)
+    _ = team.cleared(truck, 1)
+    _ = team.planner.put(hold, `{"note":"high winds"}`)
+    expect way_out(truck.get(order)) == "drive_to 2"
   })
 }

@@ -53,6 +53,8 @@ pub fn route_b() -> Plan {
   timed_plan(2, [(junction(1), 10), (marked_bridge("Rail bridge"), 10), (bay(), 10)])
 }
 
+pub fn route_c() -> Plan { timed_plan(1, [(marked_bridge(), 10), (bay(), 10)]) }
+
 // A timetable in short, as in "1 06:20, 2 06:30 leaves 09:30 forbidden_hours".
 pub fn summary(rows: [Row]) -> Text {
   parts = rows.map(row => {
