@@ -1,6 +1,7 @@
 // An order as its driver gets it: in fields for an app, and in words to read out.
 import json { Json }
 import ./crew { Vehicle }
+import ./hours
 import ./orders { EscortOrder, Hold, TruckOrder }
 import ./plan { Plan }
 import ./progress { Progress }
@@ -54,11 +55,36 @@ spec fn OrderView.is_about_post(self) -> Bool {
   @order is "drive_to" | "check_bridge" | "hold_junction" | "stand_by" | "close_junction"
 }
 
+// Whether a truck that's still in the bay before its point would be right to pull out at any time
+// from now until `leave_by`. If it's to stay, that's no later than when it cleared the bay.
+spec fn is_safe_until(leave_by: Moment?, plan: Plan, progress: Progress, now: Moment) -> Bool {
+  bay = progress.point - 1
+  is_stopped = progress.is_held_by_planner
+    or not progress.failed_bridges.is_empty()
+    or any escort in progress.escorts { escort.stage is :too_low }
+  (not is_stopped or (leave_by is some(last) and last <= (progress.set_off_at else now)))
+    and every to in progress.point..plan.route.size {
+      every start: Moment {
+        if plan.is_leg(bay, to) and now <= start <= (leave_by else start) {
+          trip = 1m * orders.minutes_between(plan, progress, bay, to)
+          hours.avoids(plan.forbidden.periods(now), start, trip)
+        }
+      }
+    }
+}
+
 pub fn of(plan: Plan, progress: Progress, vehicle: Vehicle, now: Moment) -> OrderView {
   // Its fields give the order that was decided for this vehicle. The words are only tested.
   claim match vehicle {
     :truck => result.tells_truck(orders.for_truck(plan, progress, now), progress)
     :escort(number) => result.tells_escort(orders.for_escort(plan, progress, number, now))
+  }
+
+  // The truck may never have got the answer to pull out on, so it's still guarded in that bay.
+  claim if vehicle is :truck
+      and result.order == "drive_to"
+      and plan.route.get(progress.point - 1)?.kind == :bay {
+    is_safe_until(result.leave_by, plan, progress, now)
   }
 
   // An escort that has a post to go to or to keep is given the timetable's time for it.

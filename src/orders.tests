@@ -32,7 +32,8 @@ type Road {
   checkers: Map<Size, Size> = Map(),  // the escort that has found each bridge high enough, and left
   delays: Map<Int, Int> = Map(),      // the latest for each point
   is_held_by_planner: Bool = false,
-  minutes_at_release: Int = 0,  // of the leg that the truck is on
+  minutes_at_release: Int = 0,              // of the leg that the truck is on
+  forbidden_from: Moment = Moment.epoch(),  // the first forbidden minute after that leg began
 }
 
 // Each is so many five-minute steps from the start of the run, and lasts so many more minutes.
@@ -104,7 +105,12 @@ fn Road.truck_did(edit self, report: Report) {
   }
 
   expect @may_be_in_junction or @reasons_to_wait(report.point).is_empty()
-  if @plan.route[report.point].kind is :bay { @minutes_at_release = @leg_minutes(report.point) }
+  if @plan.route[report.point].kind is :bay {
+    @minutes_at_release = @leg_minutes(report.point)
+    @forbidden_from = @now
+    while @is_clear(@forbidden_from, 1) { @forbidden_from += 1m }
+  }
+
   @truck_stands_at = none
   @truck_cleared = report.point
   @truck_cleared_at = @now
@@ -310,10 +316,13 @@ fn Road.check_pulling_out(self) {
   }
 
   leave_by = view.leave_by else panic("the truck is sent out of a bay with no time limit")
-  expect is_warned == (@now > leave_by)
-  expect @is_clear(leave_by, @minutes_at_release)
-  expect not @is_clear(leave_by + 1m, @minutes_at_release)
-  expect is_warned or @is_clear(@now, @minutes_at_release)
+  reasons = @reasons_to_wait(@truck_cleared)
+  expect is_warned or reasons.is_empty()
+
+  last_start = @forbidden_from - 1m * max(@minutes_at_release, @leg_minutes(@truck_cleared))
+  is_stopped = reasons.has(:planner) or reasons.has(:bridge_too_low)
+  expect leave_by == if is_stopped { min(last_start, @truck_cleared_at) } else { last_start }
+  expect is_warned == (is_stopped or @now > leave_by)
 }
 
 // A cancellation would end the drive, so it's tried on a copy, at every step.
