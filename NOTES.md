@@ -18,6 +18,7 @@
 12. No leg that the timetable has the truck begin runs into forbidden hours.
 13. The truck is never told to leave a bay while a bridge on that leg that's marked `check_first` is unmeasured.
 14. A mark does nothing to a run but hold its truck in the bay before that bridge. It changes no escort's posts and no timetable, and a plan with no mark is never held in a bay for `bridge_not_checked`.
+15. A truck that may still be in its bay is told to stay there whenever the planner, a low bridge or forbidden hours would keep it in.
 
 ## Other rules
 - A plan is refused if too few escorts can be in front of the truck at some hazard, or if a leg doesn't fit between an ordinary week's hours with a minute to spare. To change a plan, cancel the run and plan another from the truck's bay, with `escorts_behind` for those that are behind it.
@@ -30,7 +31,8 @@
 - The truck waits at a passing place for every escort behind it that has a post left. One that has none follows to the end, even if it started behind.
 - A release lasts ten minutes, or less if the leg stops fitting. A hold that arises meanwhile overrides it.
 - A release doesn't wait for the escorts ahead, or for them to have drivers, except to measure a marked bridge. So the truck may wait short of a junction, and that time isn't in its estimate.
-- The truck's driver reports clearing a bay, and pulls out on the answer. That report is refused once the release has lapsed. After it, the truck is taken to be on the road, so once it's too late to pull out, its order says to stay and call the planner if it's still in the bay.
+- The truck's driver reports clearing a bay, and pulls out on the answer. That report is refused once the release has lapsed. After it, the truck is taken to be on the road, even while its order says to stay if it's still in the bay. So its reports, its timetable and the escorts' orders go on as if it had left.
+- If a truck cleared its bay before the service kept such times, the planner's hold or a bridge that's too low makes its `leave_by` now at the latest.
 - If forbidden hours begin while a late truck is on the road, it's guided on to the next bay.
 - A trip may end just as forbidden hours begin, or begin just as they end.
 - If the clocks skip or repeat a time in the weekly hours, it's read in the way that forbids more. Zones come from the copy of the tz database that's built in.

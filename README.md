@@ -96,6 +96,8 @@ The two lists take `limit`, and `from` with the last page's `next`. Send an `ide
 | `leaves` | When it leaves a bay. If it has to wait, the `reason` is `forbidden_hours` |
 | `overrun_seconds` | How long after forbidden hours begin a truck that's between bays will reach the next |
 
+**The `drive_to` out of a bay** allows for a driver who never got the answer to pull out on. Its `leave_by` is the last moment at which the leg would end by the forbidden hours that followed its release. That goes by the delays on record now, or by those at the release if they were longer. While the planner holds the run or any bridge is too low, it's no later than when the truck cleared the bay. Then, or once `leave_by` has passed, the words say to stay if it's still there.
+
 **An order** has `text` to read out, and the `point` and `place` that it's about. An escort's order about its next post has `truck_expected`, if the timetable goes that far.
 
 | Order | For | Then |
@@ -119,14 +121,12 @@ The two lists take `limit`, and `from` with the last page's `next`. Send an `ide
 
 **Leaving a bay.** It's proved that:
 - When the truck is told to leave, its trip avoids the closures and the weekly hours, as long as it pulls out by `leave_by`. The trip is the planned minutes to the next bay, plus the delays on record for that leg.
-- The answer to its report of clearing the bay has a safe `leave_by` too. That the words tell it to stay once that time has passed is only tested.
+- The `drive_to` out of the bay has a safe `leave_by` too, by the delays on record whenever it's asked for. While the planner holds the run or any bridge is too low, that's no later than when the truck cleared the bay. That it's no earlier than it need be, and that the words tell the truck to stay, are only tested.
 - No time that the weekly hours forbid by the local clock is missed, from two days back to 17 days ahead. That assumes that the time zone library puts local times in order, which is tested for every zone. That no other time is forbidden, and that the weekly hours stop a trip of more than 17 days, are only tested.
 - A delay on the route is never refused for what the others add up to. It stays on record until the next for that point replaces it, or the truck has cleared that point.
 - A trip that begins within a minute of the next opening avoids forbidden hours too. That it's the first such time, and that it's the one sent as `next_opening`, are only tested.
 - The truck isn't told to leave during the planner's hold, or from when a bridge is measured too low until it's measured higher.
 - It's only held, there or anywhere else, for a reason that applies. If it asks to leave and none does, it's told to, unless there's no room to log that.
-
-Once the truck has reported clearing a bay, it's taken to be on the road, even if it never got the answer. A later hold, delay or low height doesn't take back its `drive_to`, or move its `leave_by`.
 
 **Marked bridges.** It's proved that:
 - The truck isn't told to leave a bay, or to ask for release, until each marked bridge on that leg has been measured high enough.

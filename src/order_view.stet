@@ -1,7 +1,6 @@
 // An order as its driver gets it: in fields for an app, and in words to read out.
 import json { Json }
 import ./crew { Vehicle }
-import ./hours
 import ./orders { EscortOrder, Hold, TruckOrder }
 import ./plan { Plan }
 import ./progress { Progress }
@@ -18,12 +17,13 @@ pub data OrderView is Json {
   truck_expected: Moment? = none,  // at an escort's post
 }
 
-spec fn OrderView.tells_truck(self, decided: TruckOrder, progress: Progress) -> Bool {
+spec fn OrderView.tells_truck(self, plan: Plan, progress: Progress, now: Moment) -> Bool {
+  decided = orders.for_truck(plan, progress, now)
   @point == (if decided is :stand_down { none } else { some(Int(progress.point)) })
     and @reason == (if decided is :hold(reason) { some(reason) } else { none })
     and @leave_by == match decided {
       :leave(leave_by) => some(leave_by)
-      :drive_to => progress.pull_out_by
+      :drive_to => orders.way_out(plan, progress, now).leave_by
       else => none
     }
     and @order == match decided {
@@ -55,28 +55,10 @@ spec fn OrderView.is_about_post(self) -> Bool {
   @order is "drive_to" | "check_bridge" | "hold_junction" | "stand_by" | "close_junction"
 }
 
-// Whether a truck that's still in the bay before its point would be right to pull out at any time
-// from now until `leave_by`. If it's to stay, that's no later than when it cleared the bay.
-spec fn is_safe_until(leave_by: Moment?, plan: Plan, progress: Progress, now: Moment) -> Bool {
-  bay = progress.point - 1
-  is_stopped = progress.is_held_by_planner
-    or not progress.failed_bridges.is_empty()
-    or any escort in progress.escorts { escort.stage is :too_low }
-  (not is_stopped or (leave_by is some(last) and last <= (progress.set_off_at else now)))
-    and every to in progress.point..plan.route.size {
-      every start: Moment {
-        if plan.is_leg(bay, to) and now <= start <= (leave_by else start) {
-          trip = 1m * orders.minutes_between(plan, progress, bay, to)
-          hours.avoids(plan.forbidden.periods(now), start, trip)
-        }
-      }
-    }
-}
-
 pub fn of(plan: Plan, progress: Progress, vehicle: Vehicle, now: Moment) -> OrderView {
   // Its fields give the order that was decided for this vehicle. The words are only tested.
   claim match vehicle {
-    :truck => result.tells_truck(orders.for_truck(plan, progress, now), progress)
+    :truck => result.tells_truck(plan, progress, now)
     :escort(number) => result.tells_escort(orders.for_escort(plan, progress, number, now))
   }
 
@@ -84,7 +66,7 @@ pub fn of(plan: Plan, progress: Progress, vehicle: Vehicle, now: Moment) -> Orde
   claim if vehicle is :truck
       and result.order == "drive_to"
       and plan.route.get(progress.point - 1)?.kind == :bay {
-    is_safe_until(result.leave_by, plan, progress, now)
+    orders.is_safe_until(result.leave_by, plan, progress, now)
   }
 
   // An escort that has a post to go to or to keep is given the timetable's time for it.
@@ -118,16 +100,15 @@ fn of_truck(plan: Plan, progress: Progress, now: Moment) -> OrderView {
   at = progress.point
   match orders.for_truck(plan, progress, now) {
     :drive_to => {
-      // There's no telling whether the truck is on the road, or never got the answer to pull out
-      // on.
-      words = if progress.pull_out_by is some(last) and now > last {
+      way_out = orders.way_out(plan, progress, now)
+      words = if way_out.must_stay {
         "If you're still in the last bay, stay there and call the planner. "
           + "If not, drive up to it, go no further, and report reaching it."
       } else {
         "Drive up to it, go no further, and report reaching it."
       }
 
-      OrderView { ..about(plan, at, "drive_to", words), leave_by: progress.pull_out_by }
+      OrderView { ..about(plan, at, "drive_to", words), leave_by: way_out.leave_by }
     }
     :hold(reason) => {
       next_opening = orders.next_opening(plan, progress, now)

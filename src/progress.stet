@@ -46,7 +46,7 @@ pub type Progress {
   pub readonly delays: List<Delay> = [],  // the latest for each point
   pub readonly is_held_by_planner: Bool = false,
   pub readonly is_canceled: Bool = false,
-  // If the point before is a bay, the last time at which the truck could pull out of it
+  // If the point before is a bay, the last time to pull out of it, as it was when it was cleared
   pub readonly pull_out_by: Moment? = none,
   // The checked bridges whose height has since been corrected to one that the load won't fit under
   pub readonly failed_bridges: List<Size> = [],

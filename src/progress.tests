@@ -227,3 +227,28 @@ test "a marked bridge is the reason for a hold for just as long as the leg fits"
   drive.now += 1us
   expect drive.truck_order() == :hold(:forbidden_hours)
 }
+
+test "a truck that set off before such times were saved is still kept in its bay" {
+  var drive = Drive(samples.timed_plan(0, [(bay(), 20)]))
+  drive.now = samples.monday_at("05:00")
+  _ = drive.ask()
+  _ = drive.truck(:cleared, 0)
+  drive.progress.set_off_at = none
+  drive.now = samples.monday_at("10:00")
+  _ = drive.delay(1, 30)
+  expect orders.way_out(drive.plan, drive.progress, drive.now)
+    == orders.WayOut { leave_by: samples.monday_at("06:10"), must_stay: true }
+
+  drive.now = samples.monday_at("05:05")
+  drive.send(:hold("high winds"))
+  expect orders.way_out(drive.plan, drive.progress, drive.now)
+    == orders.WayOut { leave_by: drive.now, must_stay: true }
+}
+
+test "with no forbidden hours in sight, only a hold gives the truck a time to leave by" {
+  var drive = under_way(0, [])
+  expect orders.way_out(drive.plan, drive.progress, drive.now) == orders.WayOut {}
+  drive.send(:hold("high winds"))
+  expect orders.way_out(drive.plan, drive.progress, drive.now)
+    == orders.WayOut { leave_by: monday(), must_stay: true }
+}
