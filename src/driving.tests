@@ -6,7 +6,7 @@ import ./samples {
   bay, curfew, junction, london, low_bridge, marked_bridge, passing_place, plan_through, route_a,
   route_b, route_c, timed_plan,
 }
-import ./scenes { Team, assign, order_in, set_clock, set_up_run, sign_up, with_server }
+import ./scenes { Team, assign, order_in, set_clock, set_up_run, sign_up, with_key, with_server }
 
 with scenarios
 
@@ -541,7 +541,7 @@ fn measure_route_c(headroom_cm: Int) -> Team {
 test "a driver whose answer was lost isn't sent out of the bay toward a bridge that's too low" {
   with_server(() => {
     team = measure_route_c(520)
-    truck = team.truck.with_header("idempotency-key", "k1")
+    truck = with_key(team.truck, "k1")
     _ = team.ask_release()
     expect way_out(team.report(truck, "cleared", 0)) == "drive_to 1 by 06:40"
 
@@ -579,5 +579,47 @@ test "the planner's hold and a delay move the time to leave by, but only out of 
     _ = team.cleared(truck, 1)
     _ = team.planner.put(hold, `{"note":"high winds"}`)
     expect way_out(truck.get(order)) == "drive_to 2"
+  })
+}
+
+test "a height that would undo a correction to too low needs an idempotency key" {
+  with_server(() => {
+    team = measure_route_c(540)
+    escort = team.escorts[0]
+    expect team.measured(escort, 1, 450) == "lead"
+    for _ in 0..2 {
+      refusal = team.report_height(escort, 1, 540)
+      expect order_in(refusal) == "409 needs_key" and refusal.contains("idempotency-key")
+      kill()
+      start([])
+    }
+
+    expect team.events() == "reached 1, measured 1, measured 1"
+    expect team.order(team.truck) == "hold 0 bridge_too_low"
+    expect team.measured(with_key(escort, ""), 1, 540) == "400 odd_key"
+    expect team.measured(escort, 1, 460) == "lead"
+    expect team.measured(with_key(escort, "new"), 1, 540) == "lead"
+    expect team.order(team.truck) == "ask_release 0"
+    expect team.measured(escort, 1, 530) == "lead"
+  })
+}
+
+test "a height that's repeated with its key is answered, but doesn't undo a correction" {
+  with_server(() => {
+    team = set_up_run("ann", route_c())
+    _ = team.reached(team.escorts[0], 1)
+    for (headroom_cm, key) in [(540, "a"), (450, "b"), (540, "a")] {
+      expect team.measured(with_key(team.escorts[0], key), 1, headroom_cm) == "lead"
+    }
+
+    expect team.order(team.truck) == "hold 0 bridge_too_low"
+  })
+}
+
+test "a bridge that was too low from the first is measured again without a key" {
+  with_server(() => {
+    team = measure_route_c(480)
+    expect team.measured(team.escorts[0], 1, 481) == "lead"
+    expect team.order(team.truck) == "ask_release 0"
   })
 }

@@ -84,9 +84,17 @@ pub fn Team.pull_out(self, bay: Int) {
   expect @cleared(@truck, bay) == "drive_to {bay + 1}"
 }
 
-pub fn Team.measured(self, escort: TestClient, point: Int, headroom_cm: Int) -> Text {
+pub fn Team.report_height(self, escort: TestClient, point: Int, headroom_cm: Int) -> Reply {
   body = json.object().put("point", point).put("status", "cleared").put("headroom_cm", headroom_cm)
-  order_in(escort.post("{@path}/reports", body.finish()))
+  escort.post("{@path}/reports", body.finish())
+}
+
+pub fn Team.measured(self, escort: TestClient, point: Int, headroom_cm: Int) -> Text {
+  order_in(@report_height(escort, point, headroom_cm))
+}
+
+pub fn with_key(client: TestClient, key: Str) -> TestClient {
+  client.with_header("idempotency-key", key)
 }
 
 // The log in short, as in "released 0, cleared 0".
