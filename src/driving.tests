@@ -1,6 +1,6 @@
 import json
 import tasks
-import server/scenarios { Reply, kill, move_clock, start }
+import server/scenarios { Reply, TestClient, kill, move_clock, start }
 import ./plan { Plan }
 import ./samples {
   bay, curfew, junction, london, low_bridge, marked_bridge, passing_place, plan_through, route_a,
@@ -621,5 +621,40 @@ test "a bridge that was too low from the first is measured again without a key" 
     team = measure_route_c(480)
     expect team.measured(team.escorts[0], 1, 481) == "lead"
     expect team.order(team.truck) == "ask_release 0"
+  })
+}
+
+type Headroom = Int where 479 <= it <= 482  // The load is 480.
+
+// A new height, or one of the earlier requests just as it was
+type Sending = height(Headroom, has_key: Bool) | repeat(u8) | restart
+type Sendings = List<Sending> where it.size <= 12
+
+test "no report that's sent twice undoes a correction to too low" (sendings: Sendings) {
+  with_server(() => {
+    team = measure_route_c(540)
+    var sent: List<(TestClient, Int)> = [(team.escorts[0], 540)]
+    for number, sending in sendings {
+      match sending {
+        :height(cm, has_key) => {
+          escort = if has_key { with_key(team.escorts[0], "{number}") } else { team.escorts[0] }
+          was_too_low = team.order(team.truck) == "hold 0 bridge_too_low"
+          is_taken = team.measured(escort, 1, cm) == "lead"
+          expect is_taken or (was_too_low and cm > 480 and not has_key)
+          expect (team.order(team.truck) == "ask_release 0") == (is_taken and cm > 480)
+          sent.push((escort, cm))
+        }
+        :repeat(which) => {
+          (escort, cm) = sent[Int(which) % sent.size]
+          was_too_low = team.order(team.truck) == "hold 0 bridge_too_low"
+          _ = team.measured(escort, 1, cm)
+          expect not was_too_low or team.order(team.truck) == "hold 0 bridge_too_low"
+        }
+        :restart => {
+          kill()
+          start([])
+        }
+      }
+    }
   })
 }
