@@ -19,6 +19,7 @@
 13. The truck is never told to leave a bay while a bridge on that leg that's marked `check_first` is unmeasured.
 14. A mark does nothing to a run but hold its truck in the bay before that bridge. It changes no escort's posts and no timetable, and a plan with no mark is never held in a bay for `bridge_not_checked`.
 15. A truck that may still be in its bay is told to stay there whenever the planner, a low bridge or forbidden hours would keep it in.
+16. A report that's sent twice never undoes a correction to too low, within the limit that README.md gives.
 
 ## Other rules
 - A plan is refused if too few escorts can be in front of the truck at some hazard, or if a leg doesn't fit between an ordinary week's hours with a minute to spare. To change a plan, cancel the run and plan another from the truck's bay, with `escorts_behind` for those that are behind it.
@@ -40,7 +41,7 @@
 - A bridge that's measured at the load's height or less holds the truck in any bay, or else short of the bridge, until it's measured higher. The planner's height includes any margin.
 - Any other reason for a hold in a bay comes before `bridge_not_checked`.
 - Any point may have `"check_first": false`, and a saved plan shows that for each point that isn't marked.
-- The escort that checked a bridge may correct its height until the truck has cleared it or the run is canceled, whatever its order. The latest height counts, even if the truck had been told to leave or proceed. The escort's own order and posts don't change.
+- The escort that checked a bridge may correct its height until the truck has cleared it or the run is canceled, whatever its order. The latest height that's accepted counts, even if the truck had been told to leave or proceed. The escort's own order and posts don't change.
 - The latest delay for a point replaces the one before, whoever reported it, so 0 clears it. One for the point that the truck is driving to moves its timetable, but not the leg's `due`.
 - In a timetable, the stretch that the truck is on counts from when it cleared the point before, even after `stayed_out`, and never ends earlier than now. If that was before the service kept such times, it ends now.
 - A timetable ends where the planner's hold or a bridge that's too low would stop the truck. If both would, the reason is the bridge. It also ends at a bay that the truck wouldn't leave within 14 days, with the reason `forbidden_hours` if it gets there in that time.

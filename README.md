@@ -96,6 +96,8 @@ The two lists take `limit`, and `from` with the last page's `next`. Send an `ide
 | `leaves` | When it leaves a bay. If it has to wait, the `reason` is `forbidden_hours` |
 | `overrun_seconds` | How long after forbidden hours begin a truck that's between bays will reach the next |
 
+**Once a bridge has been corrected from high enough to too low,** a height that would make it high enough again needs an `idempotency-key` header, or it gets 409 `needs_key` and changes nothing. That keeps a late repeat of the mistake from releasing the truck. The limit is that a key is only remembered for a day, and only if its request was accepted. So a height is taken for a new one if it's sent with a key that's older than that, whose first try was refused, or that the first try didn't have.
+
 **The `drive_to` out of a bay** allows for a driver who never got the answer to pull out on. Its `leave_by` is the last moment at which the leg would end by the forbidden hours that followed its release. That goes by the delays on record now, or by those at the release if they were longer. While the planner holds the run or any bridge is too low, it's no later than when the truck cleared the bay. Then, or once `leave_by` has passed, the words say to stay if it's still there.
 
 **An order** has `text` to read out, and the `point` and `place` that it's about. An escort's order about its next post has `truck_expected`, if the timetable goes that far.
@@ -142,7 +144,8 @@ That the words name the nearest such bridge, that marks change no posts and no t
 - From when the truck is told to enter a junction until it clears it or reports staying out, the run can't be canceled, and the drivers who guard it can't be changed. The run can be canceled at any other time before it's over.
 - A report of staying out is taken just in that time, and only from the truck. It changes no escort's post or confirmation, and the truck isn't told to enter again until it reports reaching the junction.
 - The truck is only told to go under a low bridge while the latest height that was accepted for it is more than the load's.
-- Until the truck has cleared a checked bridge or the run is canceled, that bridge's escort can correct its height, and no other can. That changes no escort's posts. Finding which escort measured the bridge is only tested.
+- A correction to too low is only undone by a report that has an idempotency key. That the key is read from the request, and that its repeat changes nothing, are only tested.
+- Apart from that, a checked bridge's escort can correct its height until the truck has cleared it or the run is canceled, and no other can. That changes no escort's posts. Finding which escort measured the bridge is only tested.
 - The truck passes one point at a time, by its own report, and only once it's been told to.
 - An escort is only told to drive to its own next post, which the truck is yet to pass.
 - The escorts that start behind the truck are the plan's `escorts_behind` with the highest numbers. One of those, or one whose junction the truck has crossed, isn't sent to a post until it reports overtaking. It's only told to overtake at a passing place, while the truck is told to stand there.

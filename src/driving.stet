@@ -59,7 +59,8 @@ fn report(caller: SignedIn<Text>, request: Request, id: Str, new: NewReport) -> 
       and (made.point, made.status, made.headroom_cm) == (new.point, new.status, new.headroom_cm)
   }
 
-  sent = Report { point: new.point, status: new.status, headroom_cm: new.headroom_cm }
+  has_key = request.header("idempotency-key") is not none
+  sent = Report { point: new.point, status: new.status, headroom_cm: new.headroom_cm, has_key }
   send(caller, request, id, viewer => :report(viewer.own_vehicle(), sent))
 }
 

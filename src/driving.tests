@@ -165,7 +165,8 @@ test "a bridge's height can be corrected until the truck has cleared it" {
       expect team.cleared(truck, 1) == "409 truck_is_held"
     }
 
-    expect team.measured(escort, 1, 481) == "hold_junction 2" and team.order(truck) == "proceed 1"
+    expect team.measured(with_key(escort, "k"), 1, 481) == "hold_junction 2"
+    expect team.order(truck) == "proceed 1"
     expect team.cleared(truck, 1) == "drive_to 2"
     expect team.measured(escort, 1, 450) == "409 out_of_turn"
 
@@ -192,7 +193,7 @@ test "only the escort that checked a bridge corrects it, which overrides a relea
     start([])
     expect team.order(truck) == "hold 0 bridge_too_low"
 
-    expect team.measured(checker, 1, 540) == "lead"
+    expect team.measured(with_key(checker, "k"), 1, 540) == "lead"
     expect order_in(team.ask_release()) == "leave 0"
   })
 }
@@ -596,7 +597,7 @@ test "a height that would undo a correction to too low needs an idempotency key"
 
     expect team.events() == "reached 1, measured 1, measured 1"
     expect team.order(team.truck) == "hold 0 bridge_too_low"
-    expect team.measured(with_key(escort, ""), 1, 540) == "400 odd_key"
+    expect team.measured(with_key(escort, `""`), 1, 540) == "400 odd_key"
     expect team.measured(escort, 1, 460) == "lead"
     expect team.measured(with_key(escort, "new"), 1, 540) == "lead"
     expect team.order(team.truck) == "ask_release 0"

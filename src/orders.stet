@@ -324,6 +324,8 @@ pub fn for_escort(plan: Plan, progress: Progress, number: Size, now: Moment) -> 
     own.posts.first() == at and (at >= progress.point or not progress.is_covered(plan))
   }
 
+  claim if result is :check_bridge(at) { own.posts.has(at) }
+
   // It overtakes only where there's room, and while the truck is told to stand there.
   claim if result is :overtake(at) {
     at == progress.point

@@ -152,7 +152,12 @@ fn Road.measure(edit self, vehicle: Vehicle, point: Size, headroom_cm: Centimete
       or (@cars[number].is_at_post and @cars[number].last_post == point))
   (is_correction, escorts) = (@checkers.has(point), copy @progress.escorts)
 
-  is_taken = @send(:report(vehicle, Report { point, status: :cleared, headroom_cm }))
+  was_too_low = @headrooms.get(point) is some(cm) and cm <= @plan.load_height_cm
+  needs_key = is_correction and was_too_low and headroom_cm > @plan.load_height_cm
+  report = Report { point, status: :cleared, headroom_cm }
+  if needs_key { expect not @send(:report(vehicle, report)) }
+
+  is_taken = @send(:report(vehicle, Report { ..report, has_key: needs_key }))
   expect is_taken == (is_own_bridge and point > @truck_cleared)
   if is_correction { expect @progress.escorts == escorts }
 }

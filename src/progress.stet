@@ -142,7 +142,12 @@ pub type Status =
   | closed      // an escort has stopped the traffic at its junction
 
 // An escort gives the headroom that it measured when it clears a bridge, and again to correct that.
-pub data Report { point: Size, status: Status, headroom_cm: Centimeters? = none }
+pub data Report {
+  point: Size,
+  status: Status,
+  headroom_cm: Centimeters? = none,
+  has_key: Bool = false,  // an idempotency key, so it's known not to be a repeat
+}
 
 pub type Command =
   | report(Vehicle, Report)
@@ -159,6 +164,7 @@ pub type Refusal =
   | truck_is_held
   | not_in_bay
   | wrong_headroom
+  | needs_key
   | no_such_point
   | truck_in_junction
   | run_is_over
@@ -367,17 +373,23 @@ pub fn Progress.apply(edit self, plan: Plan, command: Command, now: Moment) {
     }
   }
 
-  // Until the truck has cleared a checked bridge, the escort whose post it was can correct it, and
-  // no other can. That calls no escort back.
+  // A correction to too low is never undone by a report that may be a repeat.
+  claim every bridge in was.failed_bridges {
+    @failed_bridges.has(bridge) or (command is :report(_, report) and report.has_key)
+  }
+
+  // Apart from that, the escort whose post it was can correct a checked bridge until the truck has
+  // cleared it, and no other can. That calls no escort back.
   claim if command is :report(:escort(number), report)
-      and height_given(command, report.point) is not none
+      and height_given(command, report.point) is some(cm)
       and was.checked_bridges.has(report.point)
       and was.is_covered(plan)
       and number < was.escorts.size {
     succeeds
         == (not was.is_canceled
           and report.point >= was.point
-          and rota.has_post(plan, number, report.point))
+          and rota.has_post(plan, number, report.point)
+          and (report.has_key or cm <= plan.load_height_cm or was.fits_under(report.point)))
       and @escorts == was.escorts
   }
 
@@ -596,6 +608,7 @@ fn Progress.clear_point(edit self, now: Moment, pull_out_by: Moment? = none) {
 fn Progress.move_escort(edit self, plan: Plan, number: Size, report: Report, now: Moment) {
   claim if (old self).is_covered(plan) { @is_covered(plan) }
   claim @escorts.size == old @escorts.size and @point == old @point and @stage == old @stage
+  claim if carries_out(report, orders.for_escort(plan, old self, number, now)) { succeeds }
   claim every bridge: Size {
     if (old self).is_covered(plan) {
       @fits_under(bridge)
@@ -616,15 +629,21 @@ fn Progress.move_escort(edit self, plan: Plan, number: Size, report: Report, now
     }
   }
 
+  order = orders.for_escort(plan, self, number, now)
   if report.status is :cleared
       and report.headroom_cm is some(cm)
       and @may_correct(plan, number, report.point) {
+    // Without a key, this could be the mistake that was corrected, arriving again.
+    is_enough = cm > plan.load_height_cm
+    if is_enough and @failed_bridges.has(report.point) and not report.has_key {
+      fail Refusal.needs_key
+    }
+
     @failed_bridges.retain(bridge => bridge != report.point)
-    if cm <= plan.load_height_cm { @failed_bridges.push(report.point) }
+    if not is_enough { @failed_bridges.push(report.point) }
     return
   }
 
-  order = orders.for_escort(plan, self, number, now)
   if order.point() != report.point or report.status is :stayed_out { fail Refusal.out_of_turn }
   if report.status is :closed and order is not :close_junction(_) { fail Refusal.out_of_turn }
 

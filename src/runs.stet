@@ -279,6 +279,8 @@ fn refused(refusal: Refusal) -> error.Error {
     :no_such_point => "a delay is on the way to one of the route's points, after the first"
     :wrong_headroom =>
       "give headroom_cm when you clear a bridge or correct its height, and only then"
+    :needs_key =>
+      "the bridge was corrected to too low, so send this height with a new idempotency-key header"
   }
 
   error.new(

@@ -12,7 +12,7 @@ fn truck_report(status: Status, point: Size) -> Command {
 }
 
 fn measurement(headroom_cm: Centimeters) -> Command {
-  :report(:escort(0), Report { point: 1, status: :cleared, headroom_cm })
+  :report(:escort(0), Report { point: 1, status: :cleared, headroom_cm, has_key: true })
 }
 
 fn send(edit state: State, member: Str, command: Command) {

@@ -36,7 +36,7 @@ fn Run.escort_reaches(edit self, point: Size) {
 }
 
 fn Run.measure(edit self, point: Size, headroom_cm: Centimeters) {
-  @send(:report(:escort(0), Report { point, status: :cleared, headroom_cm }))
+  @send(:report(:escort(0), Report { point, status: :cleared, headroom_cm, has_key: true }))
 }
 
 test "the truck leaves each bay at once, or else at its next opening" {
