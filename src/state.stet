@@ -10,6 +10,9 @@ import ./progress { Progress }
 
 const max_runs_per_planner = 1_000
 
+// A change needs room for each row that it removes, and a full server has only a small reserve.
+const max_entries_removed = 100
+
 pub data CrewIndexes { member: store.Index<Text>, planner: store.Index<Text> }
 
 pub CrewIndexes is store.Indexes<Text, Crew> {
@@ -100,6 +103,10 @@ pub State is saved_state.Stored {
       entries.all_changes(before.entries, ((run, _), was, _) => was is none or not crews.has(run))
     kept_only_grows = tx.keeps_rule("a run's log only grows, until the run is deleted", only_grows)
     proved require kept_only_grows
+
+    is_small = before.entries.size() - entries.size() <= max_entries_removed
+    kept_is_small = tx.keeps_rule("a change removes only a few of a log's entries", is_small)
+    proved require kept_is_small
 
     tx.guard_rule(
       "a planner has a limited number of runs",
