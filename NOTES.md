@@ -61,4 +61,4 @@
 - Wrong join codes aren't slowed down.
 - The limits are 1,000 points, 20 escorts, 50 weekly rules and 200 closures in a plan, a day for a leg, a day for each delay, 1,000 runs for a planner, and 50,000 entries in a log.
 - A run with a full log keeps its truck in its bay, or guides it to the next. It takes only a cancellation, a change of driver, or a report other than leaving a bay. At twice the limit, it also refuses the truck's arrival at a junction that it stayed out of, and an escort's arrival or measurement, except one that corrects a bridge from high enough to too low.
-- When the server is short of memory or disk, those same writes may use the store's small reserve. Others that add data get 507.
+- When the server is short of memory or disk, those same writes may use the store's small reserve. So may deleting a run. Others that add data get 507.

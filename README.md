@@ -75,7 +75,7 @@ api $ann GET "$run/log?event=held&event=hold_ended"
 | `PUT`, `DELETE /runs/:id/drivers/:vehicle` | its planner | Names or removes the driver of `truck`, `escort-1` and so on. That withdraws a junction that the last driver had confirmed, and gets 409 if the truck may be in it |
 | `PUT`, `DELETE /runs/:id/hold` | its planner | Holds the truck at its next bay, with a `note`, or lifts that |
 | `POST /runs/:id/cancel` | its planner | Ends the run, with a `note` |
-| `DELETE /runs/:id` | its planner | Deletes a run that's over, and its log |
+| `DELETE /runs/:id` | its planner | Deletes a run that's over, and its log, even if memory is full. It's gone at once, and a long log's room comes back a little later |
 
 The two lists take `limit`, and `from` with the last page's `next`. Send an `idempotency-key` header with a write that you may retry. `GET /healthz` says that the server is up.
 
@@ -177,6 +177,7 @@ That the truck then arrives is only tested. So is that a plan with no mark only 
 - A run's saved progress only changes by an accepted request, from someone who may send it. That takes effect at the time of its write. A report or a delay is taken just as it was sent.
 - Whatever the request, a driver moves only their own vehicle, only the planner holds or cancels a run, and it's only deleted once it's over.
 - Whatever the request, a plan is never edited, a log only grows until its run is deleted, only a run's planner changes its crew, and only its crew moves it on. These four are also checked on every write.
+- No change removes more than 100 of a log's entries, and what's left of a deleted run's log is on record for a job to remove. These two are also checked on every write. That the job gets it done, even after a restart, is only tested.
 - To someone who isn't on a run's crew, `GET /runs/:id` and its `/plan`, `/timetable`, `/order` and `/log` answer just as if that run didn't exist. That the list of runs, other runs' logs and the writes don't give it away is only tested.
 
 **Joining.** It's proved that only `/join` signs anyone up with a password, and only once the check of the join code has passed. If the server has a code, the request has to match it, by its hash. That the server's code comes from `JOIN_CODE`, that every refusal looks the same, and that the code is in no reply or log are only tested.
@@ -185,4 +186,4 @@ That the truck then arrives is only tested. So is that a plan with no mark only 
 
 **Checked on every write:** a planner has at most 1,000 runs.
 
-**Only tested:** the words of an order, the orders that `GET /runs/:id` shows, that a plan is checked and then saved as it was sent, that each of the planner's requests does what it's named for, that the right caller's request is accepted, that answered reports survive crashes and races, and that a truck can get to its bay when the server's memory is full.
+**Only tested:** the words of an order, the orders that `GET /runs/:id` shows, that a plan is checked and then saved as it was sent, that each of the planner's requests does what it's named for, that the right caller's request is accepted, that answered reports survive crashes and races, and that a truck can get to its bay, and a run can be deleted, when the server's memory is full.

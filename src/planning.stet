@@ -2,6 +2,7 @@
 import error
 import json { Json }
 import server/http { Created, Reply, Request, Response, SignedIn }
+import server/jobs
 import server/saved_state { Tx }
 import server/verbs { Verbs }
 import ./access { Viewer }
@@ -23,6 +24,7 @@ pub fn add_routes(edit router: http.Router<Text>) {
   router.write("DELETE /runs/:id/hold", lift_hold)
   router.write("POST /runs/:id/cancel", cancel)
   router.write("DELETE /runs/:id", delete)
+  router.background(() => jobs.when_due(database, s => s.trims.times(it => it.due), trim_log))
 }
 
 data NewRun is Json { id: Text }
@@ -146,7 +148,13 @@ fn delete(caller: SignedIn<Text>, request: Request, id: Str) -> Response {
       fail error.conflict("the run has to arrive or be canceled first", code: "run_is_active")
     }
 
-    state.remove_run(id)
+    tx.allow_when_full()
+    state.remove_run(id, tx.now)
     http.empty(204)
   })
+}
+
+fn trim_log(edit state: State, edit tx: Tx, run: Str) {
+  tx.allow_when_full()
+  state.trim_log(run, tx.now)
 }

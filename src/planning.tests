@@ -1,6 +1,6 @@
 import json
 import tasks
-import server/scenarios
+import server/scenarios { becomes_true, kill, start, stored_rows }
 import ./plan { Plan }
 import ./samples {
   bay, junction, low_bridge, marked_bridge, passing_bay, passing_place, plan_through, route_b,
@@ -336,5 +336,32 @@ test "a plan is refused if a marked bridge's escort needs the truck to leave its
     ] {
       expect ann.post("/runs", json.encode(plan)).status() == 201
     }
+  })
+}
+
+// A canceled run whose log takes three changes to remove
+fn long_run(name: Str) -> Team {
+  team = set_up_run(name, plan_through(0, []))
+  for _ in 0..200 { team.delay(1, 5) }
+  expect team.planner.post("{team.path}/cancel", why).status() == 204
+  team
+}
+
+test "long logs that are deleted together are gone at once, and a restart leaves none behind" {
+  with_server(() => {
+    teams = [long_run("ann"), long_run("bob")]
+    kept = set_up_run("cyd", plan_through(0, []))
+    kept.delay(1, 5)
+    _ = tasks.map(teams, team => {
+      expect team.planner.delete(team.path).status() == 204
+      expect team.truck.get("{team.path}/log").status() == 404
+    })
+
+    kill()
+    expect stored_rows("entries").size > 1
+    start([])
+    for team in teams { expect team.planner.delete(team.path).status() == 404 }
+    expect becomes_true(500ms, () => stored_rows("trims").is_empty())
+    expect stored_rows("entries").size == 1 and kept.events() == "delay 1"
   })
 }

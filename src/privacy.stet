@@ -52,7 +52,7 @@ pub fn hidden_run_changes_no_reply(
   if is_on_crew or (get is :log(_) and id != hidden) { return proof_only(true) }
 
   before = outcome_of(state, caller, id, get, now)
-  state.remove_run(hidden)
+  state.remove_run(hidden, now)
   after = outcome_of(state, caller, id, get, now)
   proof_only(identical(before, after))
 }

@@ -23,6 +23,12 @@ pub CrewIndexes is store.Indexes<Text, Crew> {
   }
 }
 
+pub data TrimIndexes { due: store.Due }
+
+pub TrimIndexes is store.Indexes<Text, Moment> {
+  fn add_keys(edit self, _run: Text, due: Moment) { @due.add(due) }
+}
+
 // Each table's key is a run's id, or begins with one. That's also the owner of that run's Private
 // rows.
 pub type State {
@@ -31,6 +37,8 @@ pub type State {
   pub readonly progress: store.Table<Text, Private<Progress>> = store.Table(),
   pub timings: store.Table<Text, Private<Timing>> = store.Table(),
   pub entries: store.Table<(Text, Int), Private<Entry>> = store.Table(),  // numbered from 0
+  // When to remove more of a deleted run's log. Nobody can read that, since the run has no crew.
+  pub trims: store.Table<Text, Moment, store.InMemory, TrimIndexes> = store.Table(),
 }
 
 pub State is store.Tables
@@ -65,15 +73,33 @@ pub fn State.save_progress(edit self, run: Str, take progress: Progress) {
   @progress.put(run, Private(run, progress))
 }
 
-pub fn State.remove_run(edit self, run: Str) {
+pub fn State.remove_run(edit self, run: Str, now: Moment) {
   // A new table won't compile until it's listed here.
-  State { crews: _, plans: _, progress: _, timings: _, entries: _ } = self
+  State { crews: _, plans: _, progress: _, timings: _, entries: _, trims: _ } = self
 
   @crews.remove(run)
   @plans.remove(run)
   @progress.remove(run)
   @timings.remove(run)
-  _ = @entries.remove_range(:under(run))
+  @trim_log(run, now)
+}
+
+// Removes the end of a deleted run's log. Any that's left is for a job, which calls this again.
+pub fn State.trim_log(edit self, run: Str, now: Moment) {
+  if @crews.has(run) { panic("only a deleted run's log is removed") }
+  size = @entries.count_under(run)
+  kept = max(size - max_entries_removed, 0)
+  for number in kept..size {
+    invariant (old @entries).size() - @entries.size() <= number - kept
+
+    @entries.remove((run, number))
+  }
+
+  if @entries.count_under(run) == 0 { @trims.remove(run) } else { @trims.put(run, now + 1ms) }
+}
+
+fn State.accounts_for_log(self, run: Text) -> Bool {
+  @crews.has(run) or @trims.has(run) or @entries.count_under(run) == 0
 }
 
 pub State is saved_state.Stored {
@@ -81,7 +107,7 @@ pub State is saved_state.Stored {
 
   fn rules(before: State, after: State, edit tx: Tx) {
     // A new table won't compile until it's listed here.
-    State { crews, plans, progress, timings: _, entries } = after
+    State { crews, plans, progress, timings: _, entries, trims } = after
 
     only_planner = crews.all_old_rows(before.crews, crew => crew.planner == tx.user_id)
       and crews.all_new_values(before.crews, crew => crew.planner, id => id == tx.user_id)
@@ -107,6 +133,11 @@ pub State is saved_state.Stored {
     is_small = before.entries.size() - entries.size() <= max_entries_removed
     kept_is_small = tx.keeps_rule("a change removes only a few of a log's entries", is_small)
     proved require kept_is_small
+
+    leaves_no_log = crews.all_changes(before.crews, (run, _, _) => after.accounts_for_log(run))
+      and trims.all_changes(before.trims, (run, _, _) => after.accounts_for_log(run))
+    kept_leaves_no_log = tx.keeps_rule("a deleted run's log is gone, or due to go", leaves_no_log)
+    proved require kept_leaves_no_log
 
     tx.guard_rule(
       "a planner has a limited number of runs",

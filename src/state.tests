@@ -2,9 +2,10 @@
 import ./samples { plan_through }
 
 // Returns whether the rules let `user_id` make this edit to a State that has one run.
-fn is_allowed(user_id: Str, make_edit: fn(edit State)) -> Bool {
+fn is_allowed(user_id: Str, entries: Int = 1, make_edit: fn(edit State)) -> Bool {
   var before = State {}
   add_run(edit before, "run")
+  for number in 1..entries { before.entries.insert(("run", number), entry("run", :late)) }
   var after = copy before, tx = saved_state.fake_tx(user_id, Moment.epoch())
   make_edit(edit after)
   saved_state.run_rules(before, after, edit tx)
@@ -22,8 +23,8 @@ fn add_run(edit state: State, id: Str) {
 }
 
 test "only a run's planner changes its crew" {
-  expect is_allowed("ann", state => state.crews.remove("run"))
-  expect not is_allowed("bo", state => state.crews.remove("run"))
+  expect is_allowed("ann", state => state.remove_run("run", Moment.epoch()))
+  expect not is_allowed("bo", state => state.remove_run("run", Moment.epoch()))
   expect not is_allowed("bo", state => state.crews.put("run", Crew {
     planner: "bo",
     planner_name: "Bo",
@@ -57,7 +58,20 @@ test "a run's log only grows" {
 test "a deleted run leaves no rows, and takes no others with it" {
   var state = State {}
   for id in ["run", "run2"] { add_run(edit state, id) }
-  state.remove_run("run")
+  state.remove_run("run", Moment.epoch())
   expect state.entries.all().keys() == [("run2", 0)] and state.plans.all().keys() == ["run2"]
-  expect is_allowed("ann", edited => edited.remove_run("run"))
+  expect is_allowed("ann", edited => edited.remove_run("run", Moment.epoch()))
+}
+
+test "a long log is removed a little at a time, and isn't forgotten" {
+  expect is_allowed("ann", entries: 101, state => state.remove_run("run", Moment.epoch()))
+  expect not is_allowed("ann", entries: 101, state => {
+    state.remove_run("run", Moment.epoch())
+    state.trim_log("run", Moment.epoch())
+  })
+
+  expect not is_allowed("ann", entries: 101, state => {
+    state.remove_run("run", Moment.epoch())
+    state.trims.remove("run")
+  })
 }
