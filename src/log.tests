@@ -1,8 +1,10 @@
-import server/scenarios { move_clock }
-import ./hours { Weekday }
+import server/scenarios { kill, move_clock, start }
+import ./hours { Hours, Period, Weekday }
 import ./progress { Delay }
-import ./samples { bay, curfew, junction, london, low_bridge, monday, plan_through }
-import ./scenes { Team, set_up_run, with_server }
+import ./samples {
+  bay, curfew, junction, london, low_bridge, moment, monday, monday_at, plan_through, route_c,
+}
+import ./scenes { Team, order_in, set_clock, set_up_run, with_server }
 
 with scenarios
 
@@ -110,6 +112,98 @@ test "a reported delay is logged, and can hold the truck" {
     _ = team.ask_release()
     expect team.events() == "delay 1, held 0"
     expect team.planner.get("{team.path}/log").text_at("entries.0.note") == "roadworks"
+  })
+}
+
+// The log's holds in short, as in "forbidden_hours 5400, planner" if the last hasn't ended.
+fn Team.holds(self) -> Text {
+  log = @planner.get("{@path}/log?event=held&event=hold_ended&limit=200")
+  var holds = List<Text>()
+  for i in 0..log.int_at("entries.size") {
+    reason = log.text_at("entries.{i}.reason")
+    expect log.text_at("entries.{i}.event") == if i % 2 == 0 { "held" } else { "hold_ended" }
+    if i % 2 == 0 {
+      holds.push(reason)
+    } else {
+      expect holds[i / 2] == reason
+      holds[i / 2] += " {log.int_at("entries.{i}.seconds")}"
+    }
+  }
+
+  holds.join(", ")
+}
+
+// The truck asks for release, before its marked bridge has been measured.
+fn ask_on_route_c(clock: Str) -> Team {
+  team = set_up_run("ann", route_c())
+  set_clock(clock)
+  _ = team.ask_release()
+  team
+}
+
+test "a wait for a marked bridge that follows forbidden hours is logged at the next write" {
+  with_server(() => {
+    team = ask_on_route_c("08:00")
+    (arrives_late, restarts) = each((false, false), (true, false), (false, true))
+    if not arrives_late { _ = team.reached(team.escorts[0], 1) }
+    set_clock("09:35")
+    if restarts {
+      kill()
+      start([])
+    }
+
+    expect team.order(team.truck) == "hold 0 bridge_not_checked"
+    expect team.holds() == "forbidden_hours"
+    set_clock("09:39")
+    if arrives_late { _ = team.reached(team.escorts[0], 1) }
+    set_clock("09:40")
+    _ = team.measured(team.escorts[0], 1, 520)
+    expect team.holds() == "forbidden_hours 5400, bridge_not_checked 600"
+  })
+}
+
+test "forbidden hours in the middle of a wait for a marked bridge are logged as their own hold" {
+  with_server(() => {
+    team = ask_on_route_c("05:00")
+    _ = team.reached(team.escorts[0], 1)
+    set_clock("10:00")
+    _ = team.measured(team.escorts[0], 1, 520)
+    expect team.holds() == "bridge_not_checked 6000, forbidden_hours 10200, bridge_not_checked 1800"
+
+    log = team.planner.get("{team.path}/log")
+    for i in 2..8 {
+      expect log.text_at("entries.{i}.at")[11..16] == "10:00"
+      expect log.text_at("entries.{i}.by") == "ann-escort-1"
+    }
+  })
+}
+
+test "the log follows the truck's reason only until it's first free to go" {
+  with_server(() => {
+    team = ask_on_route_c("05:00")
+    _ = team.reached(team.escorts[0], 1)
+    set_clock("08:00")
+    _ = team.measured(team.escorts[0], 1, 520)
+    set_clock("10:00")
+    move_clock(each(0s, 72h))
+    _ = team.ask_release()
+    expect team.holds() == "bridge_not_checked 6000, forbidden_hours 10200"
+  })
+}
+
+test "a hold that began with no next_opening ends with its closure" {
+  with_server(() => {
+    closure = Period { from: monday_at("09:15"), until: moment("2027-03-17T09:00:00Z") }
+    forbidden = Hours { time_zone: "UTC", closures: [closure] }
+    team = set_up_run("ann", Plan { ..plan_through(0, [bay()]), forbidden })
+    team.pull_out(0)
+    set_clock("09:10")
+    held = team.report(team.truck, "reached", 1)
+    expect order_in(held) == "hold 1 forbidden_hours" and not held.contains("next_opening")
+
+    move_clock(18 * 24h - 10m)
+    _ = team.ask_release()
+    expect team.holds() == "forbidden_hours 1381800"
   })
 }
 
