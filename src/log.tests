@@ -1,8 +1,9 @@
 import server/scenarios { kill, move_clock, start }
 import ./hours { Hours, Period, Weekday }
-import ./progress { Delay }
+import ./progress { Delay, Report }
 import ./samples {
-  bay, curfew, junction, london, low_bridge, moment, monday, monday_at, plan_through, route_c,
+  bay, curfew, junction, london, low_bridge, marked_bridge, moment, monday, monday_at, plan_through,
+  route_c, timed_plan,
 }
 import ./scenes { Team, order_in, set_clock, set_up_run, with_server }
 
@@ -246,4 +247,95 @@ test "each hold in the log lasted just as long as the truck was told to wait for
 
     progress = after
   }
+}
+
+// A run whose order is read every hour, with the holds that its log has and should have.
+type Watch {
+  plan: Plan,
+  progress: Progress,
+  now: Moment,
+  timing: Timing = Timing {},
+  logged: List<Event> = [],
+  expected: List<Event> = [],
+  held: (Hold, Moment)? = none,
+}
+
+// The truck's order has been what it is now since this time.
+fn Watch.look(edit self, since: Moment) {
+  reason: Hold? = if orders.for_truck(@plan, @progress, @now) is :hold(why) { why } else { none }
+  if @held is some((was, from)) {
+    if was == reason { return }
+    seconds = (since - from).seconds()
+    @expected.push(Event { event: :hold_ended, point: 1, reason: was, seconds })
+  }
+
+  @held = reason.map(why => (why, since))
+  if reason is not none { @expected.push(Event { event: :held, point: 1, reason }) }
+}
+
+fn Watch.send(edit self, command: Command) {
+  after = @progress.after(@plan, command, @now) catch _ { return }
+  events = @timing.record(@plan, @progress, command, after, @now)
+  @logged.append(events.filter(event => event.event is :held | :hold_ended))
+  @progress = after
+  @look(since: @now)
+  expect @logged == @expected
+}
+
+// Writes are on the half hour, and the clock only changes an order on the hour.
+fn Watch.wait(edit self, hours: Int) {
+  for _ in 0..hours {
+    @now += 1h
+    if @held is not none { @look(since: @now - 30m) }
+  }
+}
+
+type FewHours = Int where 0 <= it <= 4
+type ManyHours = Int where 1 <= it <= 450
+type Closures = List<(u8, ManyHours)> where it.size <= 3
+type Write = ask_release | delay(FewHours) | hold | lift_hold | measure(is_enough: Bool)
+type Writes = List<(ManyHours?, Write)> where it.size <= 8
+
+test "the log has just the holds that the truck is told of, however long nobody writes" (
+  has_weekly_hours: Bool,
+  closures: Closures,
+  writes: Writes,
+) {
+  var plan = timed_plan(1, [(bay(), 1), (marked_bridge(), 60), (bay(), 60)])
+  plan.forbidden = Hours { time_zone: "UTC" }
+  if has_weekly_hours {
+    plan.forbidden.weekly = [
+      curfew([:mon, :tue, :fri], "12:00", "15:00"),
+      curfew([:tue, :sun], "18:00", "06:00"),
+    ]
+  }
+
+  plan.forbidden.closures = closures.map(((after, length)) => {
+    from = monday_at("10:00") + 1h * Int(after)
+    Period { from, until: from + 1h * length }
+  })
+
+  var watch = Watch { plan, progress: Progress(plan), now: monday_at("09:30") }
+  watch.send(:ask_release)
+  watch.send(:report(:truck, Report { point: 0, status: :cleared }))
+  watch.send(:report(:truck, Report { point: 1, status: :reached }))
+  watch.send(:report(:escort(0), Report { point: 2, status: :reached }))
+  for (hours, write) in writes {
+    watch.wait(hours else 0)
+    watch.send(match write {
+      :ask_release => :ask_release
+      :delay(more) => :delay(Delay { point: 3, minutes: 60 * more }, "roadworks")
+      :hold => :hold("high winds")
+      :lift_hold => :lift_hold
+      :measure(is_enough) => :report(:escort(0), Report {
+        point: 2,
+        status: :cleared,
+        headroom_cm: if is_enough { 520 } else { 450 },
+        has_key: true,
+      })
+    })
+  }
+
+  watch.wait(30)
+  watch.send(:cancel("high winds"))
 }
