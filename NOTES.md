@@ -20,6 +20,7 @@
 14. A mark does nothing to a run but hold its truck in the bay before that bridge. It changes no escort's posts and no timetable, and a plan with no mark is never held in a bay for `bridge_not_checked`.
 15. A truck that may still be in its bay is told to stay there whenever the planner, a low bridge or forbidden hours would keep it in.
 16. A report that's sent twice never undoes a correction to too low, within the limit that README.md gives.
+17. Each logged hold has its true reason and length, within the limits that README.md gives.
 
 ## Other rules
 - A plan is refused if too few escorts can be in front of the truck at some hazard, or if a leg doesn't fit between an ordinary week's hours with a minute to spare. To change a plan, cancel the run and plan another from the truck's bay, with `escorts_behind` for those that are behind it.
@@ -54,8 +55,9 @@
 - An escort's new driver keeps its measurement of a bridge, and may correct it. Naming the same driver again changes nothing.
 - A run can't be canceled from when the truck is told to enter a junction until it clears it or reports `stayed_out`.
 - Only the truck reports `stayed_out`, and only in that time. It then has the `drive_to` that it had before it arrived, with any `leave_by`. The escorts keep their orders and confirmations.
-- A hold is logged from the first accepted write that leaves the truck held. In the first bay, the truck also has to be asking to leave, or have been released. One for forbidden hours lasts until its `next_opening`, if it had one, and its end is logged at the next write.
-- If forbidden hours take over from a wait for a marked bridge, or give way to one, the log only learns that at the next write. So with no write during those hours, the bridge's hold includes them.
+- A hold is logged from the first accepted write that leaves the truck held. In the first bay, the truck also has to be asking to leave, or have been released.
+- A write's own entry comes before those of the holds that it catches up on. A change of driver only catches up if it withdraws a post.
+- In a gap that `next_opening` skips, a hold for forbidden hours goes on in the log, whatever the truck's order says. A write still ends it if it releases the truck, holds it for a reason that comes first, or is what makes the leg fit.
 - A planner can name any account as a driver, for one vehicle in a run. A replaced driver loses access at once, and the new one takes over the vehicle's order, apart from a confirmed junction.
 - The join code has to match exactly, and is checked before the name and the password. A body that can't be read, or whose `code` isn't text, has no code.
 - Wrong join codes aren't slowed down.

@@ -119,6 +119,8 @@ The two lists take `limit`, and `from` with the last page's `next`. Send an `ide
 
 **The log's events** are `reached`, `cleared`, `closed`, `stayed_out`, `left_post`, `post_withdrawn` (by a change of driver), `measured`, `released`, `held`, `hold_ended`, `delay`, `late`, `overran` (into forbidden hours), `planner_hold`, `planner_hold_lifted` and `canceled`. Those that have a length give it in `seconds`.
 
+**A hold in a bay** is followed from when it's logged until the truck is first free to go, even if only the clock changes its reason. Reads log nothing, so the next write adds the missing `held` and `hold_ended` entries, in order, with its own `at` and `by`. Each `seconds` is the hold's true length, and a gap that `next_opening` skips doesn't end one. One write catches up on 50 changes of reason, which is 100 entries. If there were more, it logs the end of the hold that it has got to and leaves out the rest, and if the truck is still held, that's logged from the write.
+
 ## What's proved, and what isn't
 
 **Leaving a bay.** It's proved that:
@@ -170,7 +172,7 @@ That the truck leaves each bay as early as it may, that the list ends at the pla
 
 That the truck then arrives is only tested. So is that a plan with no mark only gets `too_few_escorts` if there's no way to share out its posts. A plan with a mark can get it even though there is a way.
 
-**The log.** It's proved that whenever a report, a delay, a request for release or a change to the planner's hold leaves the truck held, a `held` event is made for that reason, unless that hold is already open. That leaves out a truck in its first bay that isn't asking to leave and hasn't been released. It also leaves out a hold that begins by the clock, such as a wait for a marked bridge once forbidden hours end, which is logged late or not at all. That the events are saved, and all else that the log says, is only tested.
+**The log.** It's proved that whenever a report, a delay, a request for release or a change to the planner's hold leaves the truck held, a `held` event is made for that reason, unless that hold is already open. That leaves out a truck in its first bay that isn't asking to leave and hasn't been released. It also leaves out a write in a gap that `next_opening` skips, while a hold for forbidden hours is open. That the events are saved, that they follow what the clock does to a hold, each length, and all else that the log says, are only tested.
 
 **Requests and saved data.** It's proved that:
 - The order that a driver gets from `/order`, `/reports` or `/release` is the one that was decided for their own vehicle, from the run's saved plan and progress. Its JSON reads back the same.

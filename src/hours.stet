@@ -13,7 +13,7 @@ pub const search_days = 14
 pub const known_days = search_days + 2
 
 // A gap has to be this much longer than a trip, for the driver to ask and to report.
-const time_to_set_off = 1m
+pub const time_to_set_off = 1m
 
 // A leg takes at most a day, and so does the delay for each point after the first.
 pub type Trip = Duration where 0s < it <= 24h * plan.max_points
@@ -171,6 +171,19 @@ pub fn next_opening(periods: [Period], now: Moment, trip: Trip) -> Moment? {
   first_gap(periods, now, trip + time_to_set_off)
 }
 
+// The first opening from `from` up to `until`, however far apart those are.
+pub fn Hours.opening_between(self, from: Moment, until: Moment, trip: Trip) -> Moment? {
+  var start = from
+  while start <= until {
+    // A later gap may lie beyond the weekly hours that were worked out, so it's checked again.
+    gap = earliest_start(@periods(start), start, trip + time_to_set_off)
+    if gap == start { return start }
+    start = gap
+  }
+
+  none
+}
+
 // When a truck that's ready now would set off: at once if its trip is clear, or else at the next
 // opening.
 pub fn departure(periods: [Period], now: Moment, trip: Trip) -> Moment? {
@@ -186,6 +199,14 @@ pub fn departure(periods: [Period], now: Moment, trip: Trip) -> Moment? {
 fn first_gap(periods: [Period], now: Moment, trip: Duration) -> Moment? {
   claim if result is some(from) { now <= from and avoids(periods, from, trip) }
 
+  start = earliest_start(periods, now, trip)
+  is_in_sight = start - now <= 24h * search_days and start + trip - now <= 24h * known_days
+  if is_in_sight { start } else { none }
+}
+
+fn earliest_start(periods: [Period], now: Moment, trip: Duration) -> Moment {
+  claim now <= result and avoids(periods, result, trip)
+
   var start = now
   sorted = periods.sorted_by(period => period.from)
   for at, period in sorted {
@@ -194,6 +215,5 @@ fn first_gap(periods: [Period], now: Moment, trip: Duration) -> Moment? {
     if period.from < start + trip and start < period.until { start = period.until }
   }
 
-  is_in_sight = start - now <= 24h * search_days and start + trip - now <= 24h * known_days
-  if is_in_sight { start } else { none }
+  start
 }

@@ -1,10 +1,14 @@
 // What a run's log says about each change: the report itself, and any hold or delay that it shows.
 import json { Json }
+import server/store
 import ./crew { Vehicle }
 import ./hours
 import ./orders { Hold }
 import ./plan { Plan }
 import ./progress { Command, Progress }
+
+// The most entries that one write adds for the holds that began since the write before.
+const max_catch_up = 100
 
 pub type Kind =
   | reached
@@ -40,38 +44,41 @@ pub data Entry { at: Moment, by: Text, event: Event }
 // The leg that the truck is on, as it looked when it left the bay.
 pub data Leg is Json { to: Int, due: Moment, forbidden_from: Moment? }
 
-// One for forbidden hours ends by itself at `until`, when there may be no write to log that.
-pub data OpenHold { point: Int, reason: Hold, since: Moment, until: Moment? = none }
+pub data OpenHold { point: Int, reason: Hold, since: Moment }
+pub OpenHold is store.Row { removed = ["until"] }
 
 // What has begun and not yet ended. No order depends on it.
 pub data Timing { leg: Leg? = none, hold: OpenHold? = none }
 
-// Returns the events to log for a command that took the run from `before` to `after`.
+// Returns the events to log for a command that took the run from `before` to `after`. The
+// log's last entry was made at `logged_at`, and only the clock has changed a hold since then.
 pub fn Timing.record(
   edit self,
   plan: Plan,
   before: Progress,
   command: Command,
   after: Progress,
+  logged_at: Moment,
   now: Moment,
 ) -> List<Event> {
   // Whenever a command leaves the truck held, the log has that hold, unless the run is yet to
-  // start.
+  // start, or a hold for forbidden hours is lasting through a short gap.
   spec has_started = after.point > 0 or command is :ask_release or after.stage is :released(_)
   claim if has_started and orders.for_truck(plan, after, now) is :hold(reason) {
-    @hold?.reason == reason
+    @hold?.reason == reason or @outlasts_gap(plan, after, now)
   }
 
   claim if @hold is some(open) {
-    orders.for_truck(plan, after, now) == :hold(open.reason)
+    (orders.for_truck(plan, after, now) == :hold(open.reason) or @outlasts_gap(plan, after, now))
       and ((old @hold is some(was) and (was.reason, was.since) == (open.reason, open.since))
-        or result.has(Event { event: :held, point: after.point, reason: open.reason }))
+        or ((open.point == after.point or open.point == before.point)
+          and result.has(Event { event: :held, point: open.point, reason: open.reason })))
   }
 
   var events = List<Event>()
   if own_event(plan, before, command, after, now) is some(event) { events.push(event) }
   events.append(@time_leg(plan, before, after, now))
-  events.append(@time_hold(plan, command, after, now))
+  events.append(@time_hold(plan, before, command, after, logged_at, now))
   events
 }
 
@@ -165,8 +172,10 @@ fn Timing.time_leg(
 fn Timing.time_hold(
   edit self,
   plan: Plan,
+  before: Progress,
   command: Command,
   after: Progress,
+  logged_at: Moment,
   now: Moment,
 ) -> List<Event> {
   // A run may be planned long before it starts, so the truck isn't held up until it asks to.
@@ -178,25 +187,71 @@ fn Timing.time_hold(
     none
   }
 
-  until = orders.next_opening(plan, after, now)
-  if edit @hold is some(open) and open.reason == reason and not open.has_run_out(now) {
-    open.until = until
-    return []
-  }
+  var events = @catch_up(plan, before, logged_at, now)
+  is_unchanged = @hold?.reason == reason
+    or (@outlasts_gap(plan, before, now) and @outlasts_gap(plan, after, now))
+  if not is_unchanged { events.append(@change_hold(after.point, reason, now)) }
+  events
+}
 
-  var events = List<Event>()
-  if @hold.take() is some(ended) {
-    length = min(ended.until else now, now) - ended.since
-    seconds = (length + 500ms).seconds()  // to the nearest
-    events.push(Event { event: :hold_ended, point: ended.point, reason: ended.reason, seconds })
-  }
+fn Timing.outlasts_gap(self, plan: Plan, progress: Progress, now: Moment) -> Bool {
+  @hold?.reason == :forbidden_hours and orders.is_in_short_gap(plan, progress, now)
+}
 
-  if reason is some(begun) {
-    @hold = OpenHold { point: after.point, reason: begun, since: now, until }
-    events.push(Event { event: :held, point: after.point, reason })
+// Follows a hold in a bay through what the clock has done to it, until the truck was free to go.
+fn Timing.catch_up(
+  edit self,
+  plan: Plan,
+  progress: Progress,
+  from: Moment,
+  now: Moment,
+) -> List<Event> {
+  if not progress.is_in_bay(plan) { return [] }
+
+  var events = List<Event>(), clock = from
+  while @hold is some(open) {
+    (ends, next) = change_by_clock(plan, progress, open.reason, clock, now) else break
+    reason = if events.size < max_catch_up { next } else { none }
+    events.append(@change_hold(progress.point, reason, ends))
+    clock = ends
   }
 
   events
 }
 
-fn OpenHold.has_run_out(self, now: Moment) -> Bool { @until is some(until) and until <= now }
+// When the clock ended the hold that a truck in a bay had at `from`, and which took its place.
+fn change_by_clock(
+  plan: Plan,
+  progress: Progress,
+  reason: Hold,
+  from: Moment,
+  now: Moment,
+) -> (Moment, Hold?)? {
+  match reason {
+    :forbidden_hours => {
+      opens = try plan.forbidden.opening_between(from, now, orders.trip(plan, progress))
+      (opens, orders.hold(plan, progress, opens))
+    }
+    :bridge_not_checked => {
+      last_start = from + try orders.time_to_spare(plan, progress, from)
+      if last_start < now { (last_start, :forbidden_hours) } else { none }
+    }
+    :planner | :escorts_not_posted | :bridge_too_low | :escorts_overtaking => none
+  }
+}
+
+// Ends any hold that's open, and begins one if there's a reason.
+fn Timing.change_hold(edit self, point: Int, reason: Hold?, at: Moment) -> List<Event> {
+  var events = List<Event>()
+  if @hold.take() is some(ended) {
+    seconds = (at - ended.since + 500ms).seconds()  // to the nearest
+    events.push(Event { event: :hold_ended, point: ended.point, reason: ended.reason, seconds })
+  }
+
+  if reason is some(begun) {
+    @hold = OpenHold { point, reason: begun, since: at }
+    events.push(Event { event: :held, point, reason })
+  }
+
+  events
+}

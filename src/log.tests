@@ -208,6 +208,75 @@ test "a hold that began with no next_opening ends with its closure" {
   })
 }
 
+// From 06:40, the first gap in which the leg fits is 30 seconds from 09:30, and the next is at
+// 11:00.
+fn ask_before_short_gap() -> Team {
+  var plan = route_c()
+  plan.forbidden.closures = [Period { from: monday_at("09:50:30"), until: monday_at("11:00") }]
+  team = set_up_run("ann", plan)
+  set_clock("08:00")
+  _ = team.ask_release()
+  _ = team.reached(team.escorts[0], 1)
+  team
+}
+
+test "a gap that next_opening skips doesn't end a hold, even if there's a write in it" {
+  with_server(() => {
+    team = ask_before_short_gap()
+    set_clock("09:30:10")
+    expect team.order(team.truck) == "hold 0 bridge_not_checked"
+    if each(false, true) { team.delay(2, 0) }
+    set_clock("11:05")
+    _ = team.measured(team.escorts[0], 1, 520)
+    expect team.holds() == "forbidden_hours 10800, bridge_not_checked 300"
+  })
+}
+
+test "a release in such a gap does end the hold" {
+  with_server(() => {
+    team = ask_before_short_gap()
+    set_clock("09:30:10")
+    _ = team.measured(team.escorts[0], 1, 520)
+    expect team.holds() == "forbidden_hours"
+    set_clock("09:30:20")
+    team.pull_out(0)
+    expect team.holds() == "forbidden_hours 5420"
+  })
+}
+
+test "a write catches up on 50 changes of reason, and leaves out any more" {
+  with_server(() => {
+    team = ask_on_route_c("05:00")
+    days = each(25, 26)
+    move_clock(24h * days)
+    _ = team.ask_release()
+    expect team.holds()
+      == "bridge_not_checked 6000, "
+        + "forbidden_hours 10200, bridge_not_checked 76200, ".repeat(24)
+        + "forbidden_hours 10200, bridge_not_checked"
+        + if days == 25 { "" } else { " 76200, bridge_not_checked" }
+  })
+}
+
+test "a leg that's delayed beyond the reach of next_opening is held for just its closure" {
+  plan = Plan {
+    ..plan_through(0, List.filled(20, samples.passing_place())),
+    forbidden: Hours {
+      time_zone: "UTC",
+      closures: [Period { from: monday(), until: monday() + 1h }],
+    },
+  }
+
+  var progress = Progress(plan), timing = Timing {}
+  for point in 1..=20 {
+    progress.apply(plan, :delay(Delay { point, minutes: 1_440 }, "flood"), monday())
+  }
+
+  _ = timing.record(plan, progress, :ask_release, progress, monday(), monday())
+  expect timing.record(plan, progress, :lift_hold, progress, monday(), monday() + 5h)
+    == [Event { event: :hold_ended, point: 0, reason: :forbidden_hours, seconds: 3_600 }]
+}
+
 type Step = wait(u8) | ask_release | delay(u8) | hold | lift_hold
 type Steps = List<Step> where it.size <= 20
 
@@ -218,6 +287,7 @@ test "each hold in the log lasted just as long as the truck was told to wait for
   weekly = [curfew(Weekday.all, "09:00", "10:00"), curfew(Weekday.all, "12:00", "15:00")]
   plan = Plan { ..plan_through(0, []), forbidden: london(weekly) }
   var progress = Progress(plan), timing = Timing {}, told = List<Hold?>(), held_from = 0
+  var logged_at = monday()
   for step in [Step.ask_release][..] + steps {
     now = monday() + 1m * told.size
     command: Command = match step {
@@ -236,7 +306,8 @@ test "each hold in the log lasted just as long as the truck was told to wait for
     }
 
     after = progress.after(plan, command, now)
-    for event in timing.record(plan, progress, command, after, now) {
+    for event in timing.record(plan, progress, command, after, logged_at, now) {
+      logged_at = now
       if event.event is :held { held_from = told.size }
       if event.event is :hold_ended {
         minutes = told[held_from..].find_where(reason => reason != event.reason)
@@ -256,6 +327,7 @@ type Watch {
   now: Moment,
   timing: Timing = Timing {},
   logged: List<Event> = [],
+  logged_at: Moment = Moment.epoch(),
   expected: List<Event> = [],
   held: (Hold, Moment)? = none,
 }
@@ -275,7 +347,8 @@ fn Watch.look(edit self, since: Moment) {
 
 fn Watch.send(edit self, command: Command) {
   after = @progress.after(@plan, command, @now) catch _ { return }
-  events = @timing.record(@plan, @progress, command, after, @now)
+  events = @timing.record(@plan, @progress, command, after, @logged_at, @now)
+  if not events.is_empty() { @logged_at = @now }
   @logged.append(events.filter(event => event.event is :held | :hold_ended))
   @progress = after
   @look(since: @now)

@@ -177,6 +177,14 @@ pub fn next_opening(plan: Plan, progress: Progress, now: Moment) -> Moment? {
   hours.next_opening(plan.forbidden.periods(now), now, trip(plan, progress))
 }
 
+// Whether a truck that's waiting in a bay has a leg that fits, in a gap that `next_opening` skips.
+pub fn is_in_short_gap(plan: Plan, progress: Progress, now: Moment) -> Bool {
+  progress.is_in_bay(plan)
+    and for_truck(plan, progress, now) is :ask_release | :hold(:bridge_not_checked)
+    and time_to_spare(plan, progress, now) is some(spare)
+    and spare < hours.time_to_set_off
+}
+
 // The estimated time from the truck's bay to the next, with the delays that are known on the way.
 pub fn trip(plan: Plan, progress: Progress) -> Trip {
   spec from = progress.point

@@ -213,7 +213,9 @@ pub fn apply(edit state: State, viewer: Viewer, command: Command, edit tx: Tx) {
 
   if is_urgent(plan, before, command) { tx.allow_when_full() }
 
-  for event in timing.record(plan, before, command, after, now) {
+  last = state.entries.get((run, state.entries.count_under(run) - 1))
+  logged_at = if last is some(stored) { viewer.entry(stored).at } else { now }
+  for event in timing.record(plan, before, command, after, logged_at, now) {
     entry = Entry { at: now, by: viewer.name(), event }
     state.entries.insert((run, state.entries.count_under(run)), Private(run, entry))
   }
