@@ -1,7 +1,8 @@
 import json
 import server/scenarios { Reply, anonymous, checkpoint, count_files_containing, start, stored_rows }
 import ./main
-import ./scenes { order_in, with_server }
+import ./samples { plan_through }
+import ./scenes { assign, order_in, set_up_run, with_server }
 
 with scenarios
 
@@ -111,4 +112,28 @@ test "the code is in no reply, log or file" {
 
 test "without a join code, anyone joins, whatever they send as one" {
   with_server(() => expect join_as("ann", each("", code)).status() == 200)
+}
+
+test "a name that looks like an email address is refused, once the join code is right" {
+  with_code(() => {
+    rows = stored_rows()
+    for name in ["bob@example.com", "bob@haulage", "Bob @ Depot"] {
+      expect order_in(join_as(name, "tall-load")) == "403 bad_code"
+      refusal = join_as(name, code)
+      expect refusal.status() == 400 and refusal.text_at("error") == "bad_name"
+      expect refusal.contains("email address")
+    }
+
+    expect stored_rows() == rows
+  })
+}
+
+test "other names can join, and be named as drivers" {
+  with_server(() => {
+    team = set_up_run("ann", plan_through(0, []))
+    for name in ["@bob", "bob.smith", "O'Neil", "José", "@bob@home"] {
+      expect join_as(name, none).status() == 200
+      expect assign(team.planner, team.path, "truck", name).status() == 204
+    }
+  })
 }
