@@ -137,3 +137,28 @@ test "other names can join, and be named as drivers" {
     }
   })
 }
+
+type NamePart = at_sign | dot | space | word | other(Char)
+type NameParts = List<NamePart> where it.size <= 5
+
+test "whoever can join can be named as a driver" (parts: NameParts) {
+  name = parts
+    .map(part => match part {
+      :at_sign => "@"
+      :dot => "."
+      :space => " "
+      :word => "bob"
+      :other(char) => "{char}"
+    })
+    .join("")
+
+  with_server(() => {
+    team = set_up_run("planner", plan_through(0, []))
+    joined = join_as(name, none)
+    if joined.status() == 200 {
+      expect assign(team.planner, team.path, "truck", name).status() == 204
+    } else {
+      expect order_in(joined) == "400 bad_name" and not can_log_in(name)
+    }
+  })
+}
