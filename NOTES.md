@@ -58,7 +58,7 @@
 - A hold is logged from the first accepted write that leaves the truck held. In the first bay, the truck also has to be asking to leave, or have been released.
 - A write's own entry comes before those of the holds that it catches up on. A change of driver only catches up if it withdraws a post.
 - In a gap that `next_opening` skips, a hold for forbidden hours goes on in the log, whatever the truck's order says. A write still ends it if it releases the truck, holds it for a reason that comes first, or is what makes the leg fit.
-- A planner can name any account as a driver, for one vehicle in a run. A replaced driver loses access at once, and the new one takes over the vehicle's order, apart from a confirmed junction.
+- A planner can name any account as a driver, apart from an old one that's named like an email address, for one vehicle in a run. A replaced driver loses access at once, and the new one takes over the vehicle's order, apart from a confirmed junction.
 - The join code has to match exactly, and is checked before the name and the password. A body that can't be read, or whose `code` isn't text, has no code.
 - Wrong join codes aren't slowed down.
 - The limits are 1,000 points, 20 escorts, 50 weekly rules and 200 closures in a plan, a day for a leg, a day for each delay, 1,000 runs for a planner, and 50,000 entries in a log.

@@ -79,6 +79,8 @@ api $ann GET "$run/log?event=held&event=hold_ended"
 
 The two lists take `limit`, and `from` with the last page's `next`. Send an `idempotency-key` header with a write that you may retry. `GET /healthz` says that the server is up.
 
+**An account's name** can't look like an email address, since the service can't check whose that is, and so it couldn't be named as a driver. `/join` refuses a name that has an `@` and doesn't begin with one, with 400 `bad_name`, once the join code has passed. Such an account that was made earlier can still log in and plan, but not be named as a driver.
+
 **A plan's points** are numbered from 0, and the first and last are bays. `minutes` is the truck's time from the point before, so include the usual waits. A bay with `"passing": true` is also a passing place. Weekly hours end on the next day unless `until` is later than `from`, so 00:00 to 00:00 is a whole day.
 
 **A plan's escorts** start in front of the truck, unless it gives `escorts_behind`, from 0 up to `escorts`. That many start behind it, and they're those with the highest numbers. They follow it, and have no post until they've overtaken at a passing place, which may be the first bay.
@@ -182,7 +184,7 @@ That the truck then arrives is only tested. So is that a plan with no mark only 
 - No change removes more than 100 of a log's entries, and what's left of a deleted run's log is on record for a job to remove. These two are also checked on every write. That the job gets it done, even after a restart, is only tested.
 - To someone who isn't on a run's crew, `GET /runs/:id` and its `/plan`, `/timetable`, `/order` and `/log` answer just as if that run didn't exist. That the list of runs, other runs' logs and the writes don't give it away is only tested.
 
-**Joining.** It's proved that only `/join` signs anyone up with a password, and only once the check of the join code has passed. If the server has a code, the request has to match it, by its hash. That the server's code comes from `JOIN_CODE`, that every refusal looks the same, and that the code is in no reply or log are only tested.
+**Joining.** It's proved that only `/join` signs anyone up with a password, and only once the check of the join code has passed. If the server has a code, the request has to match it, by its hash. That the server's code comes from `JOIN_CODE`, that every refusal of a code looks the same, that the code is in no reply or log, and that whoever joins can be named as a driver are only tested.
 
 **Where the proofs stop.** Unless it's said above, they cover the calls that return, and not those that panic. They trust the libraries for the store, sign-in and HTTP, and take what's reported to be true. What they say of saved runs starts from an empty store, and nothing checks the rows that an earlier version saved.
 

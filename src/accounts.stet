@@ -52,6 +52,15 @@ fn join(_: Anyone<NoLimit>, request: Request) -> Response {
     fail error.forbidden("the join code is missing or wrong", code: "bad_code")
   }
 
+  // The library takes such a name for an address, and won't find it for a planner until it's
+  // confirmed, which nothing here can do.
+  if members.login_in(request, "name").name.find('@') is some(at) and at > 0 {
+    fail error.bad_request(
+      "an @ makes that an email address, and we can't check whose, so it couldn't name a driver",
+      code: "bad_name",
+    )
+  }
+
   members.sign_up_by_name(request, database)
 }
 

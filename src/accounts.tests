@@ -1,5 +1,9 @@
 import json
-import server/scenarios { Reply, anonymous, checkpoint, count_files_containing, start, stored_rows }
+import server/rules
+import server/saved_state
+import server/scenarios {
+  Reply, anonymous, as_user, checkpoint, count_files_containing, start, stored_rows,
+}
 import ./main
 import ./samples { plan_through }
 import ./scenes { assign, order_in, set_up_run, with_server }
@@ -128,6 +132,13 @@ test "a name that looks like an email address is refused, once the join code is 
   })
 }
 
+test "a name that can't be read is refused as a bad name" {
+  with_server(() => {
+    expect order_in(join_as("a\0b", none)) == "400 bad_name"
+    expect order_in(anonymous().post("/join", each("[", "\{}", `{"name":5}`))) == "400 bad_name"
+  })
+}
+
 test "other names can join, and be named as drivers" {
   with_server(() => {
     team = set_up_run("ann", plan_through(0, []))
@@ -160,5 +171,30 @@ test "whoever can join can be named as a driver" (parts: NameParts) {
     } else {
       expect order_in(joined) == "400 bad_name" and not can_log_in(name)
     }
+  })
+}
+
+fn add_old_account() {
+  with saved_state.Store = database.open() {
+    password = members.hash_password("a long password", database)
+    database.change(rules.no_caller(), (_, tx) => {
+      _ = members.add_account(edit tx, "bob@example.com", password, database)
+    })
+
+    database.close()
+  }
+}
+
+// The server, on data that has an account from before such names were refused.
+fn main_with_old_account() -> u8 {
+  add_old_account() catch _ { return 1 }
+  main.main()
+}
+
+test "an account that was made with an email address can still log in and plan" {
+  scenarios.run(main_with_old_account, () => {
+    bob = as_user("bob").with_login(anonymous().post("/login", login("bob@example.com").finish()))
+    expect bob.post("/runs", json.encode(plan_through(0, []))).status() == 201
+    expect order_in(join_as("bob@example.com", none)) == "400 bad_name"
   })
 }
