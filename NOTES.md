@@ -1,8 +1,5 @@
 # Notes
 
-## Open questions
-- **What should happen if a marked bridge's escort can't get to it until the truck has left the bay?** That's so if the escort first holds a junction on the same leg, or is behind the truck and can only overtake beyond the bay. The truck and the escort would wait for each other forever, against rule 5, so the plan is refused with 400 `too_few_escorts`, which names the bridge. The planner can add an escort or a passing bay, or drop the mark. The alternative is to let a mark change the escorts' posts, which would save only some of these plans.
-
 ## Rules that must always hold
 1. The truck is only told to leave a bay if its estimated time to the next bay avoids all forbidden hours.
 2. The truck is never told to enter a junction unless all the escorts that it needs have confirmed their posts, each by a different person who still drives it, or to go under a low bridge unless its latest reported headroom is more than the load's height.
@@ -24,6 +21,7 @@
 
 ## Other rules
 - A plan is refused if too few escorts can be in front of the truck at some hazard, or if a leg doesn't fit between an ordinary week's hours with a minute to spare. To change a plan, cancel the run and plan another from the truck's bay, with `escorts_behind` for those that are behind it.
+- A plan whose marked bridge is out of reach of its escort, until the truck has left the bay before it, is refused with 400 `too_few_escorts`, which names the bridge. A mark changes no posts, even if other posts would put the bridge in reach.
 - Escorts take junctions in turn. Every low bridge is checked by one escort, which stays in front of the truck.
 - An escort goes to its next junction as soon as it's free, even if that's on a later leg and the truck is held overnight. Without `close_minutes`, reaching it confirms it. With that, it stands by, and confirms by reporting `closed` on the order `close_junction`. A confirmation never lapses.
 - The order is `close_junction` just while the truck has cleared the last bay before the junction, isn't held at an earlier point, and is expected within `close_minutes`, inclusive. A bridge on the way that's too low leaves it not expected at all.
