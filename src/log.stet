@@ -7,7 +7,7 @@ import ./orders { Hold }
 import ./plan { Plan }
 import ./progress { Command, Progress }
 
-// The most entries that one write adds for the holds that began since the write before.
+// Once a write has added this many entries for what the clock did, it only ends the open hold.
 const max_catch_up = 100
 
 pub type Kind =
@@ -178,16 +178,18 @@ fn Timing.time_hold(
   logged_at: Moment,
   now: Moment,
 ) -> List<Event> {
+  var events = @catch_up(plan, before, logged_at, now)
+  is_waiting = @hold is not none or events.size > max_catch_up
+
   // A run may be planned long before it starts, so the truck isn't held up until it asks to.
   wants_to_go =
-    after.point > 0 or command is :ask_release or after.stage is :released(_) or @hold is not none
+    after.point > 0 or command is :ask_release or after.stage is :released(_) or is_waiting
   reason: Hold? = if wants_to_go and orders.for_truck(plan, after, now) is :hold(why) {
     why
   } else {
     none
   }
 
-  var events = @catch_up(plan, before, logged_at, now)
   is_unchanged = @hold?.reason == reason
     or (@outlasts_gap(plan, before, now) and @outlasts_gap(plan, after, now))
   if not is_unchanged { events.append(@change_hold(after.point, reason, now)) }

@@ -192,6 +192,19 @@ test "the log follows the truck's reason only until it's first free to go" {
   })
 }
 
+test "a truck that was free to leave its first bay isn't held again until it asks" {
+  with_server(() => {
+    team = ask_on_route_c("08:00")
+    _ = team.reached(team.escorts[0], 1)
+    _ = team.measured(team.escorts[0], 1, 520)
+    move_clock(24h)
+    team.delay(2, 0)
+    expect team.holds() == "forbidden_hours 5400"
+    _ = team.ask_release()
+    expect team.holds() == "forbidden_hours 5400, forbidden_hours"
+  })
+}
+
 test "a hold that began with no next_opening ends with its closure" {
   with_server(() => {
     closure = Period { from: monday_at("09:15"), until: moment("2027-03-17T09:00:00Z") }
@@ -208,8 +221,7 @@ test "a hold that began with no next_opening ends with its closure" {
   })
 }
 
-// From 06:40, the first gap in which the leg fits is 30 seconds from 09:30, and the next is at
-// 11:00.
+// The leg fits for just 30 seconds from 09:30, and then again from 11:00.
 fn ask_before_short_gap() -> Team {
   var plan = route_c()
   plan.forbidden.closures = [Period { from: monday_at("09:50:30"), until: monday_at("11:00") }]
@@ -249,7 +261,7 @@ test "a write catches up on 50 changes of reason, and leaves out any more" {
     team = ask_on_route_c("05:00")
     days = each(25, 26)
     move_clock(24h * days)
-    _ = team.ask_release()
+    if each(true, false) { _ = team.ask_release() } else { team.delay(2, 0) }
     expect team.holds()
       == "bridge_not_checked 6000, "
         + "forbidden_hours 10200, bridge_not_checked 76200, ".repeat(24)
