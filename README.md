@@ -174,14 +174,14 @@ That the truck leaves each bay as early as it may, that the list ends at the pla
 
 That the truck then arrives is only tested. So is that a plan with no mark only gets `too_few_escorts` if there's no way to share out its posts. A plan with a mark can get it even though there is a way.
 
-**The log.** It's proved that whenever a report, a delay, a request for release or a change to the planner's hold leaves the truck held, a `held` event is made for that reason, unless that hold is already open. That leaves out a truck in its first bay that isn't asking to leave and hasn't been released. It also leaves out a write in a gap that `next_opening` skips, while a hold for forbidden hours is open. That the events are saved, that they follow what the clock does to a hold, each length, and all else that the log says, are only tested.
+**The log.** It's proved that whenever a report, a delay, a request for release or a change to the planner's hold leaves the truck held, a `held` event is made for that reason, unless that hold is already open. That leaves out a truck in its first bay that isn't asking to leave and hasn't been released. It also leaves out a wait for a marked bridge while a hold for forbidden hours is open and the leg fits with less than a minute to spare. That the events are saved, that they follow what the clock does to a hold, each length, and all else that the log says, are only tested.
 
 **Requests and saved data.** It's proved that:
 - The order that a driver gets from `/order`, `/reports` or `/release` is the one that was decided for their own vehicle, from the run's saved plan and progress. Its JSON reads back the same.
-- A run's saved progress only changes by an accepted request, from someone who may send it. That takes effect at the time of its write. A report or a delay is taken just as it was sent.
+- A run's saved progress only changes by an accepted request, from someone who may send it. That takes effect at the time of its write. A report's or a delay's fields are taken just as they were sent.
 - Whatever the request, a driver moves only their own vehicle, only the planner holds or cancels a run, and it's only deleted once it's over.
 - Whatever the request, a plan is never edited, a log only grows until its run is deleted, only a run's planner changes its crew, and only its crew moves it on. These four are also checked on every write.
-- No change removes more than 100 of a log's entries, and what's left of a deleted run's log is on record for a job to remove. These two are also checked on every write. That the job gets it done, even after a restart, is only tested.
+- No change shrinks the logs by more than 100 entries, and what's left of a deleted run's log is on record for a job to remove. These two are also checked on every write. That the job gets it done, even after a restart, is only tested.
 - To someone who isn't on a run's crew, `GET /runs/:id` and its `/plan`, `/timetable`, `/order` and `/log` answer just as if that run didn't exist. That the list of runs, other runs' logs and the writes don't give it away is only tested.
 
 **Joining.** It's proved that only `/join` signs anyone up with a password, and only once the check of the join code has passed. If the server has a code, the request has to match it, by its hash. That the server's code comes from `JOIN_CODE`, that every refusal of a code looks the same, that the code is in no reply or log, and that whoever joins can be named as a driver are only tested.

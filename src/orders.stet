@@ -179,6 +179,13 @@ pub fn next_opening(plan: Plan, progress: Progress, now: Moment) -> Moment? {
 
 // Whether a truck that's waiting in a bay has a leg that fits, in a gap that `next_opening` skips.
 pub fn is_in_short_gap(plan: Plan, progress: Progress, now: Moment) -> Bool {
+  claim if result {
+    periods = plan.forbidden.periods(now)
+    hours.avoids(periods, now, trip(plan, progress))
+      and not hours.avoids(periods, now, trip(plan, progress) + 1m)
+      and for_truck(plan, progress, now) is :ask_release | :hold(:bridge_not_checked)
+  }
+
   progress.is_in_bay(plan)
     and for_truck(plan, progress, now) is :ask_release | :hold(:bridge_not_checked)
     and time_to_spare(plan, progress, now) is some(spare)
