@@ -2,7 +2,7 @@ import json
 import server/rules
 import server/saved_state
 import server/scenarios {
-  Reply, anonymous, as_user, checkpoint, count_files_containing, start, stored_rows,
+  Reply, anonymous, as_user, checkpoint, count_files_containing, kill, start, stored_rows,
 }
 import ./main
 import ./samples { plan_through }
@@ -43,6 +43,21 @@ test "once there's a join code, it takes that to join, but not to log in" {
 
     expect not join_as("bob", code).text_at("token").is_empty()
     expect can_log_in("bob") and join_as("ann", code).status() == 409
+  })
+}
+
+test "logging out ends just that login, even after a restart" {
+  with_server(() => {
+    team = set_up_run("ann", plan_through(0, []))
+    first = as_user("bob").with_login(join_as("bob", none))
+    _ = assign(team.planner, team.path, "truck", "bob")
+    second = as_user("bob").with_login(anonymous().post("/login", login("bob").finish()))
+    expect second.post("/logout", "").status() == 204
+
+    kill()
+    start([])
+    expect second.get("{team.path}/order").status() == 401
+    expect first.get("{team.path}/order").status() == 200
   })
 }
 

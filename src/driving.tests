@@ -659,3 +659,49 @@ test "no report that's sent twice undoes a correction to too low" (sendings: Sen
     }
   })
 }
+
+test "the reasons for a hold in a bay come in order" {
+  with_server(() => {
+    var plan =
+      timed_plan(2, [(low_bridge(), 10), (marked_bridge(), 10), (junction(2), 10), (bay(), 10)])
+    plan.route[0].passing = true
+    team = set_up_run("ann", Plan { ..plan, escorts_behind: 1 })
+    (truck, first, second) = (team.truck, team.escorts[0], team.escorts[1])
+    set_clock("08:00")
+    _ = team.planner.put("{team.path}/hold", `{"note":"high winds"}`)
+    _ = team.reached(first, 1)
+    _ = team.measured(first, 1, 450)
+    expect team.order(truck) == "hold 0 escorts_overtaking"
+    expect team.timetable() == "0 bridge_too_low"
+
+    _ = team.cleared(second, 0)
+    expect team.order(truck) == "hold 0 bridge_too_low"
+    _ = team.measured(first, 1, 520)
+    expect team.order(truck) == "hold 0 planner"
+    _ = team.planner.delete("{team.path}/hold")
+    expect team.order(truck) == "hold 0 forbidden_hours"
+    set_clock("09:30")
+    expect team.order(truck) == "hold 0 bridge_not_checked"
+    expect not team.events().contains("held")  // The truck never asked for release.
+  })
+}
+
+test "a truck that stayed out of the junction after a bay has its time to leave by again" {
+  with_server(() => {
+    plan = timed_plan(2, [(junction(1), 10), (bay(), 10), (low_bridge(), 10), (bay(), 10)])
+    team = set_up_run("ann", plan)
+    (truck, checker) = (team.truck, team.escorts[1])
+    set_clock("05:00")
+    _ = team.reached(team.escorts[0], 1)
+    team.pull_out(0)
+    set_clock("05:10")
+    _ = team.reached(truck, 1)
+    expect way_out(team.report(truck, "stayed_out", 1)) == "drive_to 1 by 06:40"
+
+    _ = team.reached(checker, 3)
+    expect team.measured(checker, 3, 450) == "check_bridge 3"
+    expect way_out(truck.get("{team.path}/order")) == "drive_to 1 by 05:00, stay"
+    expect team.timetable() == "1 05:10, 2 05:20 bridge_too_low"
+    expect team.reached(truck, 1) == "proceed 1"
+  })
+}

@@ -2,8 +2,8 @@ import server/scenarios { kill, move_clock, start }
 import ./hours { Hours, Period, Weekday }
 import ./progress { Delay, Report }
 import ./samples {
-  bay, curfew, junction, london, low_bridge, marked_bridge, moment, monday, monday_at, plan_through,
-  route_c, timed_plan,
+  bay, curfew, junction, london, low_bridge, marked_bridge, moment, monday, monday_at,
+  passing_place, plan_through, route_c, timed_plan,
 }
 import ./scenes { Team, order_in, set_clock, set_up_run, with_server }
 
@@ -116,6 +116,23 @@ test "a reported delay is logged, and can hold the truck" {
   })
 }
 
+test "lifting no hold isn't logged, and a delay that's behind the truck is only logged" {
+  with_server(() => {
+    team = set_up_run("ann", timed_plan(0, [(passing_place(), 10), (bay(), 10)]))
+    set_clock("05:00")
+    expect team.planner.delete("{team.path}/hold").status() == 204
+    expect team.events() == ""
+
+    team.pull_out(0)
+    set_clock("05:10")
+    _ = team.reached(team.truck, 1)
+    _ = team.cleared(team.truck, 1)
+    team.delay(1, 30)
+    expect team.planner.get("{team.path}/log?event=delay").int_at("entries.0.seconds") == 1_800
+    expect team.timetable() == "2 05:20"
+  })
+}
+
 // The log's holds in short, as in "forbidden_hours 5400, planner" if the last hasn't ended.
 fn Team.holds(self) -> Text {
   log = @planner.get("{@path}/log?event=held&event=hold_ended&limit=200")
@@ -175,6 +192,22 @@ test "forbidden hours in the middle of a wait for a marked bridge are logged as 
     for i in 2..8 {
       expect log.text_at("entries.{i}.at")[11..16] == "10:00"
       expect log.text_at("entries.{i}.by") == "ann-escort-1"
+    }
+  })
+}
+
+test "a cancellation catches the log up, and then ends the hold" {
+  with_server(() => {
+    team = ask_on_route_c("05:00")
+    set_clock("08:00")
+    _ = team.planner.post("{team.path}/cancel", `{"note":"high winds"}`)
+    expect team.events() == "held 0, canceled 0, hold_ended 0, held 0, hold_ended 0"
+    expect team.holds() == "bridge_not_checked 6000, forbidden_hours 4800"
+
+    log = team.planner.get("{team.path}/log")
+    for i in 1..5 {
+      expect log.text_at("entries.{i}.at")[11..16] == "08:00"
+      expect log.text_at("entries.{i}.by") == "ann"
     }
   })
 }
@@ -272,7 +305,7 @@ test "a write catches up on 50 changes of reason, and leaves out any more" {
 
 test "a leg that's delayed beyond the reach of next_opening is held for just its closure" {
   plan = Plan {
-    ..plan_through(0, List.filled(20, samples.passing_place())),
+    ..plan_through(0, List.filled(20, passing_place())),
     forbidden: Hours {
       time_zone: "UTC",
       closures: [Period { from: monday(), until: monday() + 1h }],

@@ -33,6 +33,26 @@ test "a plan with a flaw is refused, and the planner is told where it is" with s
   })
 }
 
+test "runs are listed newest first, in pages of 1 to 200" with scenarios {
+  with_server(() => {
+    ann = sign_up("ann")
+    for name in ["A", "B", "C"] {
+      _ = ann.post("/runs", json.encode(Plan { ..plan_through(0, []), name }))
+    }
+
+    page = ann.get("/runs?limit=2")
+    expect page.int_at("runs.size") == 2
+    expect page.text_at("runs.0.name") == "C" and page.text_at("runs.1.name") == "B"
+    rest = ann.get("/runs?limit=2&from={page.text_at("next")}")
+    expect rest.int_at("runs.size") == 1 and rest.text_at("runs.0.name") == "A"
+    expect not rest.body.contains(`"next":`)
+
+    for (limit, status) in [(0, 400), (200, 200), (201, 400)] {
+      expect ann.get("/runs?limit={limit}").status() == status
+    }
+  })
+}
+
 test "a driver sees the run until they're replaced" with scenarios {
   with_server(() => {
     team = set_up_run("ann", plan_through(1, [junction(1)]))

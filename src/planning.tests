@@ -1,7 +1,7 @@
 import json
 import tasks
 import server/scenarios { becomes_true, kill, start, stored_rows }
-import ./plan { Plan }
+import ./plan { Plan, Point }
 import ./samples {
   bay, junction, low_bridge, marked_bridge, passing_bay, passing_place, plan_through, route_b,
 }
@@ -310,6 +310,20 @@ test "only a low bridge can be marked check_first, and the saved plan shows the 
       refusal = ann.post("/runs", json.encode(plan))
       expect order_in(refusal) == "400 bad_plan"
         and refusal.contains("point {at}: only a low bridge")
+    }
+  })
+}
+
+test "a junction is refused for passing before it's refused for check_first" {
+  with_server(() => {
+    ann = sign_up("ann")
+    for (passing, words) in [
+      (true, "point 1: only a bay can be marked as passing"),
+      (false, "point 1: only a low bridge can be marked check_first"),
+    ] {
+      plan = plan_through(1, [Point { ..junction(1), passing, check_first: true }])
+      refusal = ann.post("/runs", json.encode(plan))
+      expect order_in(refusal) == "400 bad_plan" and refusal.text_at("message") == words
     }
   })
 }
