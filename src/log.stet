@@ -6,6 +6,7 @@ import ./hours
 import ./orders { Hold }
 import ./plan { Plan }
 import ./progress { Command, Progress }
+import ./travel
 
 // Once a write has added this many entries for what the clock did, it only ends the open hold.
 const max_catch_up = 100
@@ -147,7 +148,7 @@ fn Timing.time_leg(
   if after.point > before.point and plan.route[before.point].kind is :bay {
     @leg = Leg {
       to: plan.next_bay(before.point),
-      due: now + orders.trip(plan, before),
+      due: now + travel.trip(plan, before),
       forbidden_from: hours.next_forbidden(plan.forbidden.periods(now), now),
     }
   }
@@ -231,11 +232,11 @@ fn change_by_clock(
 ) -> (Moment, Hold?)? {
   match reason {
     :forbidden_hours => {
-      opens = try plan.forbidden.opening_between(from, now, orders.trip(plan, progress))
+      opens = try plan.forbidden.opening_between(from, now, travel.trip(plan, progress))
       (opens, orders.hold(plan, progress, opens))
     }
     :bridge_not_checked => {
-      last_start = from + try orders.time_to_spare(plan, progress, from)
+      last_start = from + try travel.time_to_spare(plan, progress, from)
       if last_start < now { (last_start, :forbidden_hours) } else { none }
     }
     :planner | :escorts_not_posted | :bridge_too_low | :escorts_overtaking => none

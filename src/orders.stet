@@ -3,6 +3,7 @@
 import ./hours { Trip }
 import ./plan { Plan, max_points }
 import ./progress { Progress }
+import ./travel
 
 // How long a driver has to pull out of a bay, unless forbidden hours are nearer than that.
 pub const release_lasts = 10m
@@ -29,14 +30,14 @@ pub fn for_truck(plan: Plan, progress: Progress, now: Moment) -> TruckOrder {
   claim if result is :leave(leave_by) {
     now <= leave_by and every start: Moment {
       if now <= start <= leave_by {
-        hours.avoids(plan.forbidden.periods(now), start, trip(plan, progress))
+        hours.avoids(plan.forbidden.periods(now), start, travel.trip(plan, progress))
       }
     }
   }
 
   // It's only held for forbidden hours if they're really in the way.
   claim if result is :hold(:forbidden_hours) {
-    not hours.avoids(plan.forbidden.periods(now), now, trip(plan, progress))
+    not hours.avoids(plan.forbidden.periods(now), now, travel.trip(plan, progress))
   }
 
   // There's no other way out of a bay.
@@ -77,7 +78,7 @@ pub fn for_truck(plan: Plan, progress: Progress, now: Moment) -> TruckOrder {
   // Each other reason for a hold in a bay comes before a marked bridge.
   claim if result is :hold(:bridge_not_checked) and plan.route[at].kind is :bay {
     not progress.is_held_by_planner
-      and hours.avoids(plan.forbidden.periods(now), now, trip(plan, progress))
+      and hours.avoids(plan.forbidden.periods(now), now, travel.trip(plan, progress))
       and progress.failed_bridges.is_empty()
       and every escort in progress.escorts {
         escort.stage is not :too_low
@@ -112,7 +113,7 @@ pub fn for_truck(plan: Plan, progress: Progress, now: Moment) -> TruckOrder {
   :released(released_at) = progress.stage else return :ask_release
   lapses = released_at + release_lasts
   if now > lapses { return :ask_release }
-  spare = time_to_spare(plan, progress, now) else return :leave(lapses)
+  spare = travel.time_to_spare(plan, progress, now) else return :leave(lapses)
   :leave(min(lapses, now + spare))
 }
 
@@ -131,7 +132,8 @@ pub fn hold(plan: Plan, progress: Progress, now: Moment) -> Hold? {
       :escorts_not_posted
     :low_bridge if not progress.checked_bridges.has(at) => :bridge_not_checked
     :bay if progress.is_held_by_planner => :planner
-    :bay if time_to_spare(plan, progress, now) is some(spare) and spare < 0s => :forbidden_hours
+    :bay if travel.time_to_spare(plan, progress, now) is some(spare) and spare < 0s =>
+      :forbidden_hours
     :bay if awaited_bridge(plan, progress) is not none => :bridge_not_checked
     :junction | :low_bridge | :bay | :passing_place => none
   }
@@ -174,80 +176,22 @@ pub fn is_blocked(plan: Plan, progress: Progress, at: Size) -> Bool {
 // When a truck that's held for forbidden hours can go, if nothing changes meanwhile.
 pub fn next_opening(plan: Plan, progress: Progress, now: Moment) -> Moment? {
   if for_truck(plan, progress, now) is not :hold(:forbidden_hours) { return none }
-  hours.next_opening(plan.forbidden.periods(now), now, trip(plan, progress))
+  hours.next_opening(plan.forbidden.periods(now), now, travel.trip(plan, progress))
 }
 
 // Whether a truck that's waiting in a bay has a leg that fits, in a gap that `next_opening` skips.
 pub fn is_in_short_gap(plan: Plan, progress: Progress, now: Moment) -> Bool {
   claim if result {
     periods = plan.forbidden.periods(now)
-    hours.avoids(periods, now, trip(plan, progress))
-      and not hours.avoids(periods, now, trip(plan, progress) + 1m)
+    hours.avoids(periods, now, travel.trip(plan, progress))
+      and not hours.avoids(periods, now, travel.trip(plan, progress) + 1m)
       and for_truck(plan, progress, now) is :ask_release | :hold(:bridge_not_checked)
   }
 
   progress.is_in_bay(plan)
     and for_truck(plan, progress, now) is :ask_release | :hold(:bridge_not_checked)
-    and time_to_spare(plan, progress, now) is some(spare)
+    and travel.time_to_spare(plan, progress, now) is some(spare)
     and spare < hours.time_to_set_off
-}
-
-// The estimated time from the truck's bay to the next, with the delays that are known on the way.
-pub fn trip(plan: Plan, progress: Progress) -> Trip {
-  spec from = progress.point
-  claim every to in from + 1..plan.route.size {
-    if plan.is_leg(from, to) {
-      result.micros()
-        == 60_000_000 * (
-          plan.route[from + 1..to + 1].sum(point => point.minutes)
-            + progress.delays.filter(delay => from < delay.point <= to).sum(delay => delay.minutes)
-        )
-    }
-  }
-
-  travel(plan, progress, progress.point, plan.next_bay(progress.point))
-}
-
-// The time for part of a leg, or all of it.
-pub type Travel = Duration where 0s <= it <= 24h * max_points
-
-pub spec fn minutes_between(plan: Plan, progress: Progress, from: Int, to: Int) -> Int {
-  if not 0 <= from <= to < plan.route.size { return 0 }
-  plan.route[from + 1..to + 1].sum(point => point.minutes)
-    + progress.delays.filter(delay => from < delay.point <= to).sum(delay => delay.minutes)
-}
-
-// The time on the road from one point to another, with the delays that are known between them.
-pub fn travel(plan: Plan, progress: Progress, from: Size, to: Size) -> Travel {
-  claim result.micros() == 60_000_000 * minutes_between(plan, progress, from, to)
-
-  planned = plan.route[from + 1..to + 1].sum(point => point.minutes)
-  delayed = progress.delays.sum(delay => if from < delay.point <= to { delay.minutes } else { 0 })
-  1m * (planned + delayed)
-}
-
-// A stretch counts from when the truck set off on it, but never ends earlier than now.
-pub spec fn micros_at_point(plan: Plan, progress: Progress, now: Moment) -> Int {
-  if progress.stage is not :driving { return now.micros() }
-  set_off = progress.set_off_at else return now.micros()
-  minutes = minutes_between(plan, progress, progress.point - 1, progress.point)
-  max(now.micros(), min(set_off.micros() + 60_000_000 * minutes, 1 << 59))  // the last Moment
-}
-
-// When the truck is expected at its own point. That's now if it's there, or overdue.
-pub fn time_at_point(plan: Plan, progress: Progress, now: Moment) -> Moment {
-  claim result.micros() == micros_at_point(plan, progress, now)
-
-  if progress.stage is not :driving { return now }
-  set_off = progress.set_off_at else return now
-  max(now, set_off + travel(plan, progress, progress.point - 1, progress.point))
-}
-
-// How much longer the truck can stay in its bay, and still reach the next before travel is
-// forbidden. Returns none if no forbidden hours are in sight.
-pub fn time_to_spare(plan: Plan, progress: Progress, now: Moment) -> Duration? {
-  forbidden_from = try hours.next_forbidden(plan.forbidden.periods(now), now)
-  forbidden_from - now - trip(plan, progress)
 }
 
 // Whether a truck that's still in the bay before its point would be right to pull out at any time
@@ -260,9 +204,9 @@ pub spec fn is_safe_until(leave_by: Moment?, plan: Plan, progress: Progress, now
   (not is_stopped or (leave_by is some(last) and last <= (progress.set_off_at else now)))
     and every to in progress.point..plan.route.size {
       every start: Moment {
-        is_real = start.micros() > -(1 << 59)  // Any earlier time is clamped to this first Moment.
+        is_real = start.micros() > travel.first_moment_micros  // and not clamped to it
         if plan.is_leg(bay, to) and is_real and now <= start <= (leave_by else start) {
-          trip = 1m * minutes_between(plan, progress, bay, to)
+          trip = 1m * travel.minutes_between(plan, progress, bay, to)
           hours.avoids(plan.forbidden.periods(now), start, trip)
         }
       }
@@ -284,7 +228,7 @@ pub fn way_out(plan: Plan, progress: Progress, now: Moment) -> WayOut {
   // Up to `pull_out_by`, the next forbidden hours are the ones that the truck was released for.
   in_time = min(now, progress.pull_out_by else now)
   forbidden_from = hours.next_forbidden(plan.forbidden.periods(in_time), in_time)
-  leg = travel(plan, progress, bay, plan.next_bay(bay))
+  leg = travel.between(plan, progress, bay, plan.next_bay(bay))
   leave_by = earlier(progress.pull_out_by, forbidden_from.map(from => from - leg))
 
   if progress.is_held_by_planner or is_blocked(plan, progress, bay) {
@@ -399,8 +343,9 @@ pub spec fn is_near(plan: Plan, progress: Progress, junction: Int, now: Moment) 
     and every at in progress.point..junction {
       plan.route.get(at)?.kind != :bay and not is_too_low(progress, at)
     }
-    and micros_at_point(plan, progress, now) - now.micros()
-      <= 60_000_000 * (minutes - minutes_between(plan, progress, progress.point, junction))
+    and travel.micros_at_point(plan, progress, now)
+        + travel.micros_between(plan, progress, progress.point, junction)
+      <= now.micros() + travel.micros_per_minute * minutes
 }
 
 // Whether the truck is near a junction, with nothing known to stop it on the way.
@@ -412,8 +357,8 @@ fn is_time_to_close(plan: Plan, progress: Progress, junction: Size, now: Moment)
   minutes = plan.close_minutes else return false
   if has_stop_before(plan, progress, junction) { return false }
   if progress.point < junction and for_truck(plan, progress, now) is :hold(_) { return false }
-  to_own_point = time_at_point(plan, progress, now) - now
-  to_own_point + travel(plan, progress, progress.point, junction) <= 1m * minutes
+  to_own_point = travel.time_at_point(plan, progress, now) - now
+  to_own_point + travel.between(plan, progress, progress.point, junction) <= 1m * minutes
 }
 
 // Whether the truck has a bay or too low a bridge on its way to this point.

@@ -10,6 +10,7 @@ import ./progress { Command, Delay, Report, Status }
 import ./rota
 import ./samples { Sketch, curfew, london, monday }
 import ./timetable { Row }
+import ./travel
 
 data Car {
   final_post: Int,
@@ -295,7 +296,10 @@ fn Road.check_truck_order(self, order: TruckOrder) {
   at = @truck_stands_at else return
   if @has_arrived() { return }
 
-  if @plan.route[at].kind is :bay { expect trip(@plan, @progress) == 1m * @leg_minutes(at) }
+  if @plan.route[at].kind is :bay {
+    expect travel.trip(@plan, @progress) == 1m * @leg_minutes(at)
+  }
+
   reasons = @reasons_to_wait(at)
   if order is :hold(reason) {
     expect reasons.has(reason)

@@ -5,6 +5,7 @@ import ./hours
 import ./orders { EscortOrder }
 import ./plan { Centimeters, Minutes, Plan }
 import ./rota
+import ./travel
 
 pub type TruckStage =
   | driving           // toward its point
@@ -269,7 +270,7 @@ pub fn Progress.apply(edit self, plan: Plan, command: Command, now: Moment) {
   claim if @point > was.point and plan.route[was.point].kind is :bay {
     every start: Moment {
       if now <= start <= (@pull_out_by else start) {
-        hours.avoids(plan.forbidden.periods(now), start, orders.trip(plan, was))
+        hours.avoids(plan.forbidden.periods(now), start, travel.trip(plan, was))
       }
     }
   }
@@ -534,7 +535,7 @@ fn Progress.move_truck(edit self, plan: Plan, report: Report, now: Moment) {
   claim if @point > old @point and plan.route[old @point].kind is :bay {
     every start: Moment {
       if now <= start <= (@pull_out_by else start) {
-        hours.avoids(plan.forbidden.periods(now), start, orders.trip(plan, old self))
+        hours.avoids(plan.forbidden.periods(now), start, travel.trip(plan, old self))
       }
     }
   }
@@ -551,7 +552,7 @@ fn Progress.move_truck(edit self, plan: Plan, report: Report, now: Moment) {
     }
     (:cleared, :leave(_)) => @clear_point(
       now,
-      pull_out_by: orders.time_to_spare(plan, self, now).map(spare => now + spare),
+      pull_out_by: travel.time_to_spare(plan, self, now).map(spare => now + spare),
     )
     (:cleared, :proceed) => @clear_point(now)
     // An escort may have left its post when the truck was already in the junction.

@@ -6,6 +6,7 @@ import ./log { Leg }
 import ./orders { Hold }
 import ./plan { Plan }
 import ./progress { Progress }
+import ./travel
 
 // A timetable spans up to 14 days and one delayed leg, and no time after 9999 can be written.
 pub const calendar_ends = time.parse("9997-01-01T00:00:00Z") else panic("that's a time")
@@ -32,8 +33,8 @@ spec fn Row.follows(
   left_micros: Int,
   now: Moment,
 ) -> Bool {
-  due = left_micros + 60_000_000 * orders.minutes_between(plan, progress, from, @point)
-  (@arrives else now).micros() == min(due, 1 << 59)  // which is the last Moment
+  due = left_micros + travel.micros_between(plan, progress, from, @point)
+  (@arrives else now).micros() == min(due, travel.last_moment_micros)
 }
 
 // Whether a leg that begins here is clear of the periods, all the way to the next bay.
@@ -41,7 +42,7 @@ spec fn Row.is_safe(self, plan: Plan, progress: Progress, periods: [Period]) -> 
   leaves = @leaves else return true
   plan.route.get(@point)?.kind == :bay and every to in @point + 1..plan.route.size {
     if plan.is_leg(@point, to) {
-      ends = leaves.micros() + 60_000_000 * orders.minutes_between(plan, progress, @point, to)
+      ends = leaves.micros() + travel.micros_between(plan, progress, @point, to)
       every period in periods { ends <= period.from.micros() or period.until <= leaves }
     }
   }
@@ -64,7 +65,7 @@ pub fn of(plan: Plan, progress: Progress, now: Moment) -> List<Row> {
   // Its times count from the truck's own point up to the first bay, and then from each bay.
   claim every row in result {
     if has_no_bay(plan, progress.point, row.point) {
-      row.follows(plan, progress, progress.point, orders.micros_at_point(plan, progress, now), now)
+      row.follows(plan, progress, progress.point, travel.micros_at_point(plan, progress, now), now)
     }
   }
 
@@ -93,7 +94,7 @@ pub fn of(plan: Plan, progress: Progress, now: Moment) -> List<Row> {
   periods = plan.forbidden.periods(now, days: hours.search_days + hours.known_days)
 
   // Times count from the truck's own point, and then from the last bay that it has left.
-  var rows = List<Row>(), from = progress.point, left = orders.time_at_point(plan, progress, now)
+  var rows = List<Row>(), from = progress.point, left = travel.time_at_point(plan, progress, now)
   spec first = left
   for at in progress.point..plan.route.size {
     invariant rows.size == at - progress.point
@@ -126,7 +127,7 @@ pub fn of(plan: Plan, progress: Progress, now: Moment) -> List<Row> {
       }
     }
 
-    reached = left + orders.travel(plan, progress, from, at)
+    reached = left + travel.between(plan, progress, from, at)
     row = visit(plan, progress, at, reached, periods, horizon)
     rows.push(row)
     if row.leaves is some(leaves) {
@@ -163,7 +164,7 @@ fn visit(
   if stop_at(plan, progress, at) is some(reason) { return Row { ..row, reason } }
   if plan.route[at].kind is not :bay or reached > horizon { return row }
 
-  trip = orders.travel(plan, progress, at, plan.next_bay(at))
+  trip = travel.between(plan, progress, at, plan.next_bay(at))
   leaves = hours.departure(periods, reached, trip)
   if leaves == reached { return Row { ..row, leaves } }
   if leaves is some(opening) and opening <= horizon {
