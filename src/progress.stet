@@ -7,6 +7,8 @@ import ./plan { Centimeters, Minutes, Plan }
 import ./rota
 import ./travel
 
+part progress/bridges
+
 pub type TruckStage =
   | driving           // toward its point
   | standing          // at its point, or just short of it if that's a hazard
@@ -129,11 +131,6 @@ pub fn Progress.is_over(self, plan: Plan) -> Bool {
   claim result == (@is_canceled or (@point + 1 == plan.route.size and @stage != :driving))
 
   @is_canceled or @has_arrived(plan)
-}
-
-// Whether the latest height that was reported for a bridge is more than the load's.
-pub fn Progress.fits_under(self, bridge: Size) -> Bool {
-  @checked_bridges.has(bridge) and not @failed_bridges.has(bridge)
 }
 
 pub type Status =

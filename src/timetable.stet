@@ -84,7 +84,7 @@ pub fn of(plan: Plan, progress: Progress, now: Moment) -> List<Row> {
     result.last() is some(last)
       and (last.point + 1 == plan.route.size
         or (plan.route[last.point].kind is :bay and last.leaves is none)
-        or orders.is_too_low(progress, last.point))
+        or progress.is_too_low(last.point))
   }
 
   if progress.is_over(plan) { return [] }
@@ -153,9 +153,7 @@ fn visit(
   claim result.arrives
     == if at == progress.point and progress.stage is not :driving { none } else { some(reached) }
   claim if result.leaves is some(leaves) { reached <= leaves <= horizon }
-  claim if result.reason is not none {
-    plan.route[at].kind is :bay or orders.is_too_low(progress, at)
-  }
+  claim if result.reason is not none { plan.route[at].kind is :bay or progress.is_too_low(at) }
 
   is_there = at == progress.point and progress.stage is not :driving
   arrives = if is_there { none } else { some(reached) }
@@ -176,7 +174,7 @@ fn visit(
 
 // Why the truck would be held at this point until somebody says otherwise.
 fn stop_at(plan: Plan, progress: Progress, at: Size) -> Hold? {
-  if orders.is_blocked(plan, progress, at) { return :bridge_too_low }
+  if progress.is_blocked_at(plan, at) { return :bridge_too_low }
   if plan.route[at].kind is :bay and progress.is_held_by_planner { :planner } else { none }
 }
 

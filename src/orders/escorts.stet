@@ -100,7 +100,7 @@ pub fn for_escort(plan: Plan, progress: Progress, number: Size, now: Moment) -> 
 pub spec fn is_near(plan: Plan, progress: Progress, junction: Int, now: Moment) -> Bool {
   plan.close_minutes is some(minutes)
     and every at in progress.point..junction {
-      plan.route.get(at)?.kind != :bay and not is_too_low(progress, at)
+      plan.route.get(at)?.kind != :bay and not progress.is_too_low(at)
     }
     and travel.micros_at_point(plan, progress, now)
         + travel.micros_between(plan, progress, progress.point, junction)
@@ -123,6 +123,6 @@ fn is_time_to_close(plan: Plan, progress: Progress, junction: Size, now: Moment)
 // Whether the truck has a bay or too low a bridge on its way to this point.
 fn has_stop_before(plan: Plan, progress: Progress, point: Size) -> Bool {
   any at in progress.point..point {
-    plan.route[at].kind is :bay or is_blocked(plan, progress, at)
+    plan.route[at].kind is :bay or progress.is_blocked_at(plan, at)
   }
 }

@@ -41,9 +41,7 @@ pub fn for_truck(plan: Plan, progress: Progress, now: Moment) -> TruckOrder {
 
   // It stays in a bay during the planner's hold, and while any bridge is known to be too low.
   claim if result is :leave(_) {
-    not progress.is_held_by_planner
-      and every escort in progress.escorts { escort.stage is not :too_low }
-      and progress.failed_bridges.is_empty()
+    not progress.is_held_by_planner and not progress.is_any_bridge_too_low()
   }
 
   // A truck that's standing on a run that isn't over is either held or given a way on.
@@ -52,6 +50,7 @@ pub fn for_truck(plan: Plan, progress: Progress, now: Moment) -> TruckOrder {
   claim if progress.stage is :driving { result is :drive_to | :stand_down }
   claim if result is :ask_release | :leave(_) { plan.route[progress.point].kind is :bay }
 
+  // It only goes through a hazard once the escorts have made that safe.
   spec at = progress.point
   claim if result is :proceed and plan.route[at].kind is :junction {
     progress.escorts.count(escort => escort.stage is :at_post and escort.posts.first() == at)
@@ -59,10 +58,7 @@ pub fn for_truck(plan: Plan, progress: Progress, now: Moment) -> TruckOrder {
   }
 
   claim if result is :proceed and plan.route[at].kind is :low_bridge { progress.fits_under(at) }
-
-  claim if result is :proceed | :hold(:escorts_not_posted) {
-    every escort in progress.escorts { escort.stage is not :too_low or escort.posts.first() != at }
-  }
+  claim if result is :proceed | :hold(:escorts_not_posted) { not progress.is_too_low(at) }
 
   // It isn't let out of a bay until the load is known to fit under each marked bridge on the leg.
   claim if result is :ask_release | :leave(_) {
@@ -75,10 +71,9 @@ pub fn for_truck(plan: Plan, progress: Progress, now: Moment) -> TruckOrder {
   claim if result is :hold(:bridge_not_checked) and plan.route[at].kind is :bay {
     not progress.is_held_by_planner
       and hours.avoids(plan.forbidden.periods(now), now, travel.trip(plan, progress))
-      and progress.failed_bridges.is_empty()
+      and not progress.is_any_bridge_too_low()
       and every escort in progress.escorts {
-        escort.stage is not :too_low
-          and not (plan.route[at].passing and escort.is_behind() and escort.posts.size > 0)
+        not (plan.route[at].passing and escort.is_behind() and escort.posts.size > 0)
       }
   }
 
@@ -94,8 +89,7 @@ pub fn for_truck(plan: Plan, progress: Progress, now: Moment) -> TruckOrder {
         is_marked_on_leg(plan, at, bridge) and not progress.checked_bridges.has(bridge)
       }
       :bridge_not_checked => kind is :low_bridge and not progress.checked_bridges.has(at)
-      :bridge_too_low => not progress.failed_bridges.is_empty()
-        or any escort in progress.escorts { escort.stage is :too_low }
+      :bridge_too_low => progress.is_any_bridge_too_low()
       :escorts_overtaking => (kind is :passing_place or plan.route[at].passing)
         and any escort in progress.escorts { escort.is_behind() and escort.posts.size > 0 }
     }
@@ -121,7 +115,7 @@ pub fn hold(plan: Plan, progress: Progress, now: Moment) -> Hold? {
     return :escorts_overtaking
   }
 
-  if is_blocked(plan, progress, at) { return :bridge_too_low }
+  if progress.is_blocked_at(plan, at) { return :bridge_too_low }
 
   match point.kind {
     :junction if progress.escorts.count(escort => escort.is_posted_at(at)) < point.escorts =>
@@ -150,23 +144,6 @@ pub fn awaited_bridge(plan: Plan, progress: Progress) -> Size? {
   }
 
   none
-}
-
-pub spec fn is_too_low(progress: Progress, bridge: Int) -> Bool {
-  any failed in progress.failed_bridges { failed == bridge } or any escort in progress.escorts {
-    escort.stage is :too_low and escort.posts.size > 0 and escort.posts[0] == bridge
-  }
-}
-
-// Whether a bridge that's too low stops the truck at this point. A bay is a better place to wait
-// than the road, so a bridge does that from further back.
-pub fn is_blocked(plan: Plan, progress: Progress, at: Size) -> Bool {
-  claim if plan.route[at].kind is not :bay { result == is_too_low(progress, at) }
-
-  is_bay = plan.route[at].kind is :bay
-  progress.failed_bridges.any(bridge => is_bay or bridge == at) or progress.escorts.any(escort => {
-    escort.stage is :too_low and (is_bay or escort.posts.first() == at)
-  })
 }
 
 // When a truck that's held for forbidden hours can go, if nothing changes meanwhile.

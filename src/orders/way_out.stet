@@ -5,9 +5,7 @@ part of orders
 // from now until `leave_by`. If it's to stay, that's no later than when it cleared the bay.
 pub spec fn is_safe_until(leave_by: Moment?, plan: Plan, progress: Progress, now: Moment) -> Bool {
   bay = progress.point - 1
-  is_stopped = progress.is_held_by_planner
-    or not progress.failed_bridges.is_empty()
-    or any escort in progress.escorts { escort.stage is :too_low }
+  is_stopped = progress.is_held_by_planner or progress.is_any_bridge_too_low()
   (not is_stopped or (leave_by is some(last) and last <= (progress.set_off_at else now)))
     and every to in progress.point..plan.route.size {
       every start: Moment {
@@ -38,7 +36,7 @@ pub fn way_out(plan: Plan, progress: Progress, now: Moment) -> WayOut {
   leg = travel.between(plan, progress, bay, plan.next_bay(bay))
   leave_by = earlier(progress.pull_out_by, forbidden_from.map(from => from - leg))
 
-  if progress.is_held_by_planner or is_blocked(plan, progress, bay) {
+  if progress.is_held_by_planner or progress.is_blocked_at(plan, bay) {
     return WayOut { leave_by: earlier(leave_by, progress.set_off_at else now), must_stay: true }
   }
 
