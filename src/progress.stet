@@ -463,7 +463,9 @@ pub fn Progress.apply(edit self, plan: Plan, command: Command, now: Moment) {
 
   match command {
     :report(:truck, report) => @move_truck(plan, report, now)
-    :report(:escort(escort), report) => @move_escort(plan, escort, report, now)
+    :report(:escort(number), Report { point, status: :cleared, headroom_cm: some(cm), has_key })
+      if @may_correct(plan, number, point) => @correct_bridge(plan, point, cm, has_key)
+    :report(:escort(number), report) => @move_escort(plan, number, report, now)
     :ask_release => @ask_release(plan, now)
     :delay(delay, _) => @expect_delay(plan, delay)
     :hold(_) => @is_held_by_planner = true
@@ -628,20 +630,6 @@ fn Progress.move_escort(edit self, plan: Plan, number: Size, report: Report, now
   }
 
   order = orders.for_escort(plan, self, number, now)
-  if report.status is :cleared
-      and report.headroom_cm is some(cm)
-      and @may_correct(plan, number, report.point) {
-    // Without a key, this could be the mistake that was corrected, arriving again.
-    is_enough = cm > plan.load_height_cm
-    if is_enough and @failed_bridges.has(report.point) and not report.has_key {
-      fail Refusal.needs_key
-    }
-
-    @failed_bridges.retain(bridge => bridge != report.point)
-    if not is_enough { @failed_bridges.push(report.point) }
-    return
-  }
-
   if order.point() != report.point or report.status is :stayed_out { fail Refusal.out_of_turn }
   if report.status is :closed and order is not :close_junction(_) { fail Refusal.out_of_turn }
 
@@ -666,14 +654,6 @@ fn Progress.move_escort(edit self, plan: Plan, number: Size, report: Report, now
     (:cleared, :check_bridge(_)) => escort.stage = :too_low
     else => fail Refusal.out_of_turn
   }
-}
-
-// Whether the bridge was this escort's post, which it has done, and the truck is yet to clear it.
-fn Progress.may_correct(self, plan: Plan, number: Size, bridge: Size) -> Bool {
-  bridge >= @point
-    and @checked_bridges.has(bridge)
-    and not @escorts[number].posts.has(bridge)
-    and rota.has_post(plan, number, bridge)
 }
 
 fn Progress.withdraw_post(edit self, plan: Plan, number: Size, now: Moment) {

@@ -35,3 +35,21 @@ pub fn Progress.is_blocked_at(self, plan: Plan, at: Size) -> Bool {
 pub fn Progress.fits_under(self, bridge: Size) -> Bool {
   @checked_bridges.has(bridge) and not @failed_bridges.has(bridge)
 }
+
+// Whether the bridge was this escort's post, which it has done, and the truck is yet to clear it.
+fn Progress.may_correct(self, plan: Plan, number: Size, bridge: Size) -> Bool {
+  bridge >= @point
+    and @checked_bridges.has(bridge)
+    and not @escorts[number].posts.has(bridge)
+    and rota.has_post(plan, number, bridge)
+}
+
+fn Progress.correct_bridge(edit self, plan: Plan, bridge: Size, cm: Centimeters, has_key: Bool) {
+  is_enough = cm > plan.load_height_cm
+
+  // Without a key, this could be the mistake that was corrected, arriving again.
+  if is_enough and @failed_bridges.has(bridge) and not has_key { fail Refusal.needs_key }
+
+  @failed_bridges.retain(other => other != bridge)
+  if not is_enough { @failed_bridges.push(bridge) }
+}
