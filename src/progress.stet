@@ -7,7 +7,7 @@ import ./plan { Centimeters, Minutes, Plan }
 import ./rota
 import ./travel
 
-part progress/bridges
+part progress/truck, progress/escorts, progress/bridges, progress/delays, progress/planner
 
 pub type TruckStage =
   | driving           // toward its point
@@ -470,11 +470,7 @@ pub fn Progress.apply(edit self, plan: Plan, command: Command, now: Moment) {
     :delay(delay, _) => @expect_delay(plan, delay)
     :hold(_) => @is_held_by_planner = true
     :lift_hold => @is_held_by_planner = false
-    :cancel(_) => {
-      // That would call off the escorts who are guarding it.
-      if @stage is :admitted { fail Refusal.truck_in_junction }
-      @is_canceled = true
-    }
+    :cancel(_) => @cancel()
     :withdraw_post(number) => @withdraw_post(plan, number, now)
   }
 
@@ -487,177 +483,4 @@ pub fn Progress.after(self, plan: Plan, command: Command, now: Moment) -> Progre
   var next = copy self
   next.apply(plan, command, now)
   next
-}
-
-fn Progress.ask_release(edit self, plan: Plan, now: Moment) {
-  if not @is_in_bay(plan) { fail Refusal.not_in_bay }
-  @stage = if orders.hold(plan, self, now) is none { :released(now) } else { :standing }
-}
-
-// A delay on a stretch that's behind the truck bears on nothing, so it isn't kept.
-fn Progress.expect_delay(edit self, plan: Plan, delay: Delay) {
-  claim if succeeds and delay.point >= @point { @delays_to(delay.point) == [delay] }
-  claim every point in @point..plan.route.size {
-    if point != delay.point { @delays_to(point) == (old self).delays_to(point) }
-  }
-
-  if not 0 < delay.point < plan.route.size { fail Refusal.no_such_point }
-  if delay.point < @point { return }
-
-  var delays = @delays.filter(other => other.point >= @point and other.point != delay.point)
-  delays.push(delay)
-  prove every point in @point..plan.route.size {
-    if point != delay.point {
-      delays.filter(each => each.point == point) == @delays_to(point)
-    }
-  } by {
-    keeps_other_delays(@delays, @point, delay.point, point)
-  }
-
-  @delays = delays
-}
-
-proof fn keeps_other_delays(delays: [Delay], first: Int, replaced: Int, point: Int) {
-  require point >= first and point != replaced
-  claim delays
-      .filter(other => other.point >= first and other.point != replaced)
-      .filter(each => each.point == point)
-    == delays.filter(each => each.point == point)
-}
-
-fn Progress.move_truck(edit self, plan: Plan, report: Report, now: Moment) {
-  claim if (old self).is_covered(plan) { @is_covered(plan) }
-  claim every number, was in old @escorts {
-    if was.stage is :too_low { @escorts.get(number) == was }
-  }
-
-  claim if @point > old @point and plan.route[old @point].kind is :bay {
-    every start: Moment {
-      if now <= start <= (@pull_out_by else start) {
-        hours.avoids(plan.forbidden.periods(now), start, travel.trip(plan, old self))
-      }
-    }
-  }
-
-  if report.point != @point or report.status is :closed { fail Refusal.out_of_turn }
-  if report.status is :stayed_out and @stage is not :admitted { fail Refusal.out_of_turn }
-  if report.headroom_cm is not none { fail Refusal.wrong_headroom }
-
-  match (report.status, orders.for_truck(plan, self, now)) {
-    (:reached, :drive_to) => @stage = :standing
-    (:stayed_out, _) => {
-      @stage = :driving
-      @stayed_out_of = @point
-    }
-    (:cleared, :leave(_)) => @clear_point(
-      now,
-      pull_out_by: travel.time_to_spare(plan, self, now).map(spare => now + spare),
-    )
-    (:cleared, :proceed) => @clear_point(now)
-    // An escort may have left its post when the truck was already in the junction.
-    (:cleared, :hold(:escorts_not_posted)) if @stage is :admitted => @clear_point(now)
-    (:cleared, :hold(_)) => fail Refusal.truck_is_held
-    (:cleared, :ask_release) => fail Refusal.not_released
-    else => fail Refusal.out_of_turn
-  }
-
-  prove if report.status is :cleared and (old self).is_covered(plan) { @is_covered(plan) } by {
-    passing_keeps_cover(plan, old self, self)
-  }
-}
-
-proof fn passing_keeps_cover(plan: Plan, was: Progress, after: Progress) {
-  require was.is_covered(plan) and was.point < plan.route.size and after.point == was.point + 1
-  require after.escorts.size == was.escorts.size and after.checked_bridges == was.checked_bridges
-  require after.failed_bridges == was.failed_bridges and not was.failed_bridges.has(was.point)
-  require plan.route[was.point].kind is not :low_bridge or was.checked_bridges.has(was.point)
-  require every number, escort in was.escorts {
-    escort.is_passed_as(after.escorts[number], was.point)
-      and not (plan.route[was.point].is_passing_place() and escort.has_to_overtake())
-  }
-
-  claim after.is_covered(plan)
-}
-
-spec fn Escort.is_passed_as(self, after: Escort, point: Size) -> Bool {
-  if @posts.first() == point {
-    after.posts == @posts[1..] and after.stage == :reopening(point)
-  } else {
-    identical(after, self)
-  }
-}
-
-fn Progress.clear_point(edit self, now: Moment, pull_out_by: Moment? = none) {
-  claim @point == old @point + 1 and @escorts.size == old @escorts.size
-  claim every number, was in old @escorts { was.is_passed_as(@escorts[number], old @point) }
-
-  point = @point
-  for edit escort in @escorts {
-    if escort.posts.first() == point {
-      _ = escort.posts.remove(0)
-      escort.stage = :reopening(point)
-    }
-  }
-
-  @point += 1
-  @stage = :driving
-  @set_off_at = now
-  @pull_out_by = pull_out_by
-}
-
-fn Progress.move_escort(edit self, plan: Plan, number: Size, report: Report, now: Moment) {
-  claim if (old self).is_covered(plan) { @is_covered(plan) }
-  claim @escorts.size == old @escorts.size and @point == old @point and @stage == old @stage
-  claim if carries_out(report, orders.for_escort(plan, old self, number, now)) { succeeds }
-  claim every bridge: Size {
-    if (old self).is_covered(plan) {
-      @fits_under(bridge)
-        == if succeeds and report.point == bridge and report.headroom_cm is some(cm) {
-          cm > plan.load_height_cm
-        } else {
-          (old self).fits_under(bridge)
-        }
-    }
-  }
-
-  claim every other: Size, post: Size {
-    if other < @escorts.size and @escorts[other].is_posted_at(post) {
-      is_own_report = other == number and report.point == post
-      ((old @escorts)[other].is_posted_at(post)
-          and not (succeeds and is_own_report and report.status is :cleared))
-        or (other == number and (old self).is_confirmed_by(plan, number, report, post, now))
-    }
-  }
-
-  order = orders.for_escort(plan, self, number, now)
-  if order.point() != report.point or report.status is :stayed_out { fail Refusal.out_of_turn }
-  if report.status is :closed and order is not :close_junction(_) { fail Refusal.out_of_turn }
-
-  ends_check = report.status is :cleared and order is :check_bridge(_)
-  if ends_check != (report.headroom_cm is not none) { fail Refusal.wrong_headroom }
-
-  edit escort = @escorts[number]
-  match (report.status, order) {
-    (:reached, :drive_to(post)) if plan.stands_by_at(post) => escort.stage = :standing_by
-    (:reached, :drive_to(_)) | (:closed, :close_junction(_)) => escort.stage = :at_post
-    (:cleared, :stand_by(_) | :close_junction(_)) => escort.stage = :in_front
-    // It has left too soon. To refuse the report would leave its confirmation standing.
-    (:cleared, :hold_junction(_)) => escort.stage = :in_front
-    (:cleared, :reopen_junction(_)) => escort.stage = :behind
-    (:cleared, :overtake(_)) => escort.stage = :in_front
-    (:cleared, :check_bridge(bridge))
-        if report.headroom_cm is some(cm) and cm > plan.load_height_cm => {
-      @checked_bridges.push(bridge)
-      _ = escort.posts.remove(0)
-      escort.stage = :in_front
-    }
-    (:cleared, :check_bridge(_)) => escort.stage = :too_low
-    else => fail Refusal.out_of_turn
-  }
-}
-
-fn Progress.withdraw_post(edit self, plan: Plan, number: Size, now: Moment) {
-  :hold_junction(post) = orders.for_escort(plan, self, number, now) else fail Refusal.out_of_turn
-  if @stage is :admitted and post == @point { fail Refusal.truck_in_junction }
-  @escorts[number].stage = :in_front
 }
