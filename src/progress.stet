@@ -1,8 +1,7 @@
 // Where a run's vehicles are, and how their drivers' reports move them on.
 import server/store
 import ./crew { Vehicle }
-import ./hours
-import ./orders { EscortOrder }
+import ./orders { EscortOrder, TruckOrder }
 import ./plan { Centimeters, Minutes, Plan }
 import ./rota
 import ./travel
@@ -167,13 +166,6 @@ pub type Refusal =
   | truck_in_junction
   | run_is_over
 
-spec fn reports(command: Command, vehicle: Vehicle, status: Status, point: Int) -> Bool {
-  command is :report(by, report)
-    and by == vehicle
-    and report.status == status
-    and report.point == point
-}
-
 spec fn carries_out(report: Report, order: EscortOrder) -> Bool {
   match (order, report.status, report.headroom_cm) {
     (:drive_to(at), :reached, none)
@@ -201,8 +193,8 @@ spec fn Progress.is_confirmed_by(
   }
 }
 
-spec fn takes_back(command: Command, number: Size, post: Int) -> Bool {
-  reports(command, :escort(number), :cleared, post) or command == :withdraw_post(number)
+spec fn Step.takes_back(self, number: Size, post: Int) -> Bool {
+  @reports(:escort(number), :cleared, post) or @command == :withdraw_post(number)
 }
 
 spec fn Progress.delays_to(self, point: Int) -> [Delay] {
@@ -235,94 +227,54 @@ spec fn height_given(command: Command, bridge: Size) -> Centimeters? {
   if report.status is :cleared and report.point == bridge { report.headroom_cm } else { none }
 }
 
+// A command that's sent to a run. The promises of `Progress.apply` are its methods, and their
+// `next` is the progress that it leaves.
+spec data Step { plan: Plan, was: Progress, command: Command, now: Moment }
+
+spec fn Step.reports(self, vehicle: Vehicle, status: Status, point: Int) -> Bool {
+  @command is :report(by, report)
+    and by == vehicle
+    and report.status == status
+    and report.point == point
+}
+
+// That leaves out admitting the truck to a junction, and the escorts that the truck leaves behind.
+spec fn Step.moves_no_other_vehicle(self, next: Progress) -> Bool {
+  is_from_truck = @command is :report(:truck, _) | :ask_release
+  (is_from_truck or next.stage == @was.stage or next.stage is :admitted)
+    and every number, escort in @was.escorts {
+      next.escorts[number] == escort
+        or (@command is :report(:escort(by), _) and by == number)
+        or (@command == :withdraw_post(number) and next.escorts[number].stage is :in_front)
+        or (next.point > @was.point and escort.posts.first() == @was.point)
+    }
+}
+
 // The orders are only as safe as the facts here, so the claims say how each fact can come about.
 pub fn Progress.apply(edit self, plan: Plan, command: Command, now: Moment) {
   spec was = old self
-  spec order = orders.for_truck(plan, was, now)
+  spec step = Step { plan, was, command, now }
   claim if fails { identical(self, was) }
   claim @escorts.size == was.escorts.size
   claim if was.is_covered(plan) { @is_covered(plan) }
+  claim step.moves_no_other_vehicle(self)
 
-  // A driver who does as they're told has their report taken.
-  claim if command is :report(:truck, report)
-      and report.point == was.point
-      and report.headroom_cm is none {
-    if (report.status, order) is (:reached, :drive_to) | (:cleared, :leave(_) | :proceed) {
-      succeeds
-    }
+  // The truck, in progress/truck.stet
+  claim if step.obeys_truck_order() { succeeds }
+  claim step.passes_point_only_when_told(self)
+  claim step.stands_only_by_report(self)
+  claim step.saves_when_truck_set_off(self)
+  claim step.saves_safe_time_to_pull_out(self)
+  claim if succeeds { step.admits_just_when_told_to_enter(self) }
+  claim step.protects_admitted_truck(self)
+  claim if step.reports_staying_out() { succeeds == step.may_stay_out() }
+  claim if step.reports_staying_out() and succeeds { step.only_takes_back_arrival(self) }
+  claim if step.asks_when_free_to_go() {
+    succeeds and orders.for_truck(plan, self, now) is :leave(_)
   }
 
   claim if command is :report(:escort(number), report) and number < was.escorts.size {
     if carries_out(report, orders.for_escort(plan, was, number, now)) { succeeds }
-  }
-
-  // The truck passes one point at a time, by its own report, and only once it's been told to.
-  claim @point == was.point
-    or (@point == was.point + 1
-      and reports(command, :truck, :cleared, was.point)
-      and (order is :leave(_) | :proceed
-        or (was.stage is :admitted and order is :hold(:escorts_not_posted))))
-
-  // Its driver pulls out on the answer, which may be lost. So it keeps a time to do that by.
-  claim if @point > was.point and plan.route[was.point].kind is :bay {
-    every start: Moment {
-      if now <= start <= (@pull_out_by else start) {
-        hours.avoids(plan.forbidden.periods(now), start, travel.trip(plan, was))
-      }
-    }
-  }
-
-  claim if @point == was.point { @pull_out_by == was.pull_out_by }
-  claim @set_off_at == if @point == was.point { was.set_off_at } else { some(now) }
-
-  // A command changes no other vehicle, except for the escorts that the truck leaves behind.
-  claim command is :report(:truck, _) | :ask_release or @stage == was.stage or @stage is :admitted
-  claim every number, escort in was.escorts {
-    @escorts[number] == escort
-      or (command is :report(:escort(by), _) and by == number)
-      or (command == :withdraw_post(number) and @escorts[number].stage is :in_front)
-      or (@point > was.point and escort.posts.first() == was.point)
-  }
-
-  // The truck only counts as standing once it says so.
-  claim if @stage is not :driving {
-    @point == was.point
-      and (was.stage is not :driving or reports(command, :truck, :reached, @point))
-  }
-
-  claim if @stage is :admitted {
-    @point == was.point
-      and (was.stage is :admitted or orders.for_truck(plan, self, now) is :proceed)
-  }
-
-  // From when it's told to enter a junction until it clears it or stays out, the run can't be
-  // canceled.
-  claim every later: Moment {
-    if succeeds
-        and plan.route[@point].kind is :junction
-        and orders.for_truck(plan, self, later) is :proceed {
-      @stage is :admitted
-    }
-  }
-
-  claim if was.stage is :admitted
-      and @point == was.point
-      and plan.route.get(@point)?.kind == :junction {
-    @is_canceled == was.is_canceled
-      and (@stage is :admitted or reports(command, :truck, :stayed_out, @point))
-  }
-
-  // Only the truck can stay out, and only then. That takes back its arrival, and nothing else.
-  claim if command is :report(vehicle, report) and report.status is :stayed_out {
-    succeeds
-        == (vehicle is :truck
-          and was.stage is :admitted
-          and not was.is_canceled
-          and report.point == was.point
-          and report.headroom_cm is none)
-      and if succeeds {
-        @stage is :driving and @point == was.point and @escorts == was.escorts
-      }
   }
 
   // The planner can cancel at any other time, and hold the run at any time. Only that does either.
@@ -335,11 +287,6 @@ pub fn Progress.apply(edit self, plan: Plan, command: Command, now: Moment) {
     } else {
       was.is_held_by_planner
     }
-
-  // If the truck asks to leave and nothing holds it, it's told to.
-  claim if command is :ask_release and order is :ask_release | :leave(_) {
-    succeeds and orders.for_truck(plan, self, now) is :leave(_)
-  }
 
   // A bridge is too low from when an escort measures it so, until that escort measures more room.
   claim every number, escort in @escorts {
@@ -395,8 +342,7 @@ pub fn Progress.apply(edit self, plan: Plan, command: Command, now: Moment) {
   // `close_minutes`, that's one of closing it when told to. Otherwise it's one of reaching it.
   claim every number: Size, post: Size {
     if number < @escorts.size and @escorts[number].is_posted_at(post) {
-      (was.escorts[number].is_posted_at(post)
-          and not (succeeds and takes_back(command, number, post)))
+      (was.escorts[number].is_posted_at(post) and not (succeeds and step.takes_back(number, post)))
         or (command is :report(:escort(by), report)
           and by == number
           and was.is_confirmed_by(plan, number, report, post, now))
@@ -412,7 +358,7 @@ pub fn Progress.apply(edit self, plan: Plan, command: Command, now: Moment) {
   claim every number: Size, post: Size {
     if number < @escorts.size and was.escorts[number].is_posted_at(post) {
       @escorts[number].is_posted_at(post)
-        or takes_back(command, number, post)
+        or step.takes_back(number, post)
         or (was.point == post and @point > post)
     }
   }
@@ -435,7 +381,7 @@ pub fn Progress.apply(edit self, plan: Plan, command: Command, now: Moment) {
         and was.escorts[number].is_behind()
         and not @escorts[number].is_behind() {
       orders.for_escort(plan, was, number, now) == :overtake(was.point)
-        and reports(command, :escort(number), :cleared, was.point)
+        and step.reports(:escort(number), :cleared, was.point)
     }
   }
 

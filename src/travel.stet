@@ -41,6 +41,16 @@ pub fn trip(plan: Plan, progress: Progress) -> Trip {
   between(plan, progress, progress.point, plan.next_bay(progress.point))
 }
 
+// Whether the truck's trip avoids forbidden hours, if it begins at any time from now until `last`.
+// With no `last`, that's any time from now on.
+pub spec fn is_clear_until(last: Moment?, plan: Plan, progress: Progress, now: Moment) -> Bool {
+  every start: Moment {
+    if now <= start <= (last else start) {
+      hours.avoids(plan.forbidden.periods(now), start, trip(plan, progress))
+    }
+  }
+}
+
 // How much longer the truck can stay in its bay, and still reach the next before travel is
 // forbidden. Returns none if no forbidden hours are in sight.
 pub fn time_to_spare(plan: Plan, progress: Progress, now: Moment) -> Duration? {

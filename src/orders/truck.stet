@@ -24,11 +24,7 @@ pub type TruckOrder =
 pub fn for_truck(plan: Plan, progress: Progress, now: Moment) -> TruckOrder {
   // Whenever the truck pulls out, from now to the time that it's given, its trip is clear.
   claim if result is :leave(leave_by) {
-    now <= leave_by and every start: Moment {
-      if now <= start <= leave_by {
-        hours.avoids(plan.forbidden.periods(now), start, travel.trip(plan, progress))
-      }
-    }
+    now <= leave_by and travel.is_clear_until(leave_by, plan, progress, now)
   }
 
   // It's only held for forbidden hours if they're really in the way.
