@@ -31,6 +31,8 @@ pub fn Escort.is_posted_at(self, point: Size) -> Bool {
   @stage is :at_post and @posts.first() == point
 }
 
+pub spec fn Escort.is_behind(self) -> Bool { @stage is :reopening(_) | :behind }
+
 pub fn Escort.has_to_overtake(self) -> Bool {
   @stage is :reopening(_) | :behind and not @posts.is_empty()
 }
@@ -166,42 +168,9 @@ pub type Refusal =
   | truck_in_junction
   | run_is_over
 
-spec fn carries_out(report: Report, order: EscortOrder) -> Bool {
-  match (order, report.status, report.headroom_cm) {
-    (:drive_to(at), :reached, none)
-      | (:close_junction(at), :closed, none)
-      | (:stand_by(at) | :close_junction(at), :cleared, none)
-      | (:check_bridge(at), :cleared, some(_))
-      | (:hold_junction(at) | :reopen_junction(at) | :overtake(at), :cleared, none) =>
-        report.point == at
-    else => false
-  }
-}
-
-spec fn Progress.is_confirmed_by(
-  self,
-  plan: Plan,
-  number: Size,
-  report: Report,
-  post: Size,
-  now: Moment,
-) -> Bool {
-  report.point == post and match report.status {
-    :closed => orders.for_escort(plan, self, number, now) == :close_junction(post)
-    :reached => plan.close_minutes is none or plan.route.get(post)?.kind != :junction
-    :cleared | :stayed_out => false
-  }
-}
-
-spec fn Step.takes_back(self, number: Size, post: Int) -> Bool {
-  @reports(:escort(number), :cleared, post) or @command == :withdraw_post(number)
-}
-
 spec fn Progress.delays_to(self, point: Int) -> [Delay] {
   @delays.filter(delay => delay.point == point)
 }
-
-pub spec fn Escort.is_behind(self) -> Bool { @stage is :reopening(_) | :behind }
 
 spec fn Escort.is_stopped_by_bridge(self, plan: Plan) -> Bool {
   @stage is :too_low and @posts.first() is some(at) and plan.route.get(at)?.kind != :junction
@@ -273,20 +242,17 @@ pub fn Progress.apply(edit self, plan: Plan, command: Command, now: Moment) {
     succeeds and orders.for_truck(plan, self, now) is :leave(_)
   }
 
-  claim if command is :report(:escort(number), report) and number < was.escorts.size {
-    if carries_out(report, orders.for_escort(plan, was, number, now)) { succeeds }
+  // The escorts, in progress/escorts.stet
+  claim if succeeds { step.confirms_only_by_own_report(self) }
+  claim if succeeds { step.closes_only_when_told() }
+  claim step.keeps_posts_confirmed(self)
+  claim step.leaves_passed_escorts_behind(self)
+  claim step.overtakes_only_when_told(self)
+  claim if command is :report(:escort(number), report)
+      and number < was.escorts.size
+      and orders.for_escort(plan, was, number, now) returns order {
+    if carries_out(report, order) { succeeds }
   }
-
-  // The planner can cancel at any other time, and hold the run at any time. Only that does either.
-  claim if command is :cancel(_) { fails == (was.is_over(plan) or was.stage is :admitted) }
-  claim if command is :hold(_) | :lift_hold { fails == was.is_over(plan) }
-  claim @is_canceled == (was.is_canceled or (succeeds and command is :cancel(_)))
-  claim @is_held_by_planner
-    == if succeeds and command is :hold(_) | :lift_hold {
-      command is :hold(_)
-    } else {
-      was.is_held_by_planner
-    }
 
   // A bridge is too low from when an escort measures it so, until that escort measures more room.
   claim every number, escort in @escorts {
@@ -338,51 +304,11 @@ pub fn Progress.apply(edit self, plan: Plan, command: Command, now: Moment) {
       and @escorts == was.escorts
   }
 
-  // A post is confirmed only by that escort's own report. At a junction of a plan with
-  // `close_minutes`, that's one of closing it when told to. Otherwise it's one of reaching it.
-  claim every number: Size, post: Size {
-    if number < @escorts.size and @escorts[number].is_posted_at(post) {
-      (was.escorts[number].is_posted_at(post) and not (succeeds and step.takes_back(number, post)))
-        or (command is :report(:escort(by), report)
-          and by == number
-          and was.is_confirmed_by(plan, number, report, post, now))
-    }
-  }
-
-  // Only an escort that's told to close its junction can report that it has.
-  claim if succeeds and command is :report(vehicle, report) and report.status is :closed {
-    vehicle is :escort(number) and was.is_confirmed_by(plan, number, report, report.point, now)
-  }
-
-  // A post stays confirmed until that's taken back, or the truck has passed it.
-  claim every number: Size, post: Size {
-    if number < @escorts.size and was.escorts[number].is_posted_at(post) {
-      @escorts[number].is_posted_at(post)
-        or step.takes_back(number, post)
-        or (was.point == post and @point > post)
-    }
-  }
-
   // A post isn't withdrawn while the truck may be in it, and its escort is sent straight back.
   claim if succeeds and command is :withdraw_post(number) {
     orders.for_escort(plan, was, number, now) is :hold_junction(post)
       and not (was.stage is :admitted and was.point == post)
       and orders.for_escort(plan, self, number, now) == :drive_to(post)
-  }
-
-  // The truck leaves an escort behind by passing its post, whether or not that was confirmed.
-  claim every number, escort in was.escorts {
-    if @point > was.point and escort.posts.first() == was.point { @escorts[number].is_behind() }
-  }
-
-  // An escort gets in front again only by reporting that it has overtaken where it was told to.
-  claim every number: Size {
-    if number < @escorts.size
-        and was.escorts[number].is_behind()
-        and not @escorts[number].is_behind() {
-      orders.for_escort(plan, was, number, now) == :overtake(was.point)
-        and step.reports(:escort(number), :cleared, was.point)
-    }
   }
 
   claim if command is not :delay(_, _) { identical(@delays, was.delays) }
