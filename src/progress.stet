@@ -168,34 +168,6 @@ pub type Refusal =
   | truck_in_junction
   | run_is_over
 
-spec fn Progress.delays_to(self, point: Int) -> [Delay] {
-  @delays.filter(delay => delay.point == point)
-}
-
-spec fn Escort.is_stopped_by_bridge(self, plan: Plan) -> Bool {
-  @stage is :too_low and @posts.first() is some(at) and plan.route.get(at)?.kind != :junction
-}
-
-// Whether the escort gives a height for the bridge that it's at, and not for one that it has left.
-spec fn Progress.measures(
-  self,
-  command: Command,
-  number: Size,
-  plan: Plan,
-  is_enough: Bool,
-) -> Bool {
-  command is :report(:escort(by), report)
-    and by == number
-    and not @may_correct(plan, number, report.point)
-    and report.headroom_cm is some(cm)
-    and (cm > plan.load_height_cm) == is_enough
-}
-
-spec fn height_given(command: Command, bridge: Size) -> Centimeters? {
-  :report(_, report) = command else return none
-  if report.status is :cleared and report.point == bridge { report.headroom_cm } else { none }
-}
-
 // A command that's sent to a run. The promises of `Progress.apply` are its methods, and their
 // `next` is the progress that it leaves.
 spec data Step { plan: Plan, was: Progress, command: Command, now: Moment }
@@ -254,79 +226,24 @@ pub fn Progress.apply(edit self, plan: Plan, command: Command, now: Moment) {
     if carries_out(report, order) { succeeds }
   }
 
-  // A bridge is too low from when an escort measures it so, until that escort measures more room.
-  claim every number, escort in @escorts {
-    escort.is_stopped_by_bridge(plan)
-      == ((succeeds and was.measures(command, number, plan, is_enough: false))
-        or (was.escorts[number].is_stopped_by_bridge(plan)
-          and not (succeeds and was.measures(command, number, plan, is_enough: true))))
+  // The bridges, in progress/bridges.stet
+  claim step.checks_only_high_bridges(self)
+  claim if succeeds { step.keeps_escort_at_too_low_bridge(self) }
+  claim if succeeds and was.is_covered(plan) { step.goes_by_latest_height(self) }
+  claim step.undoes_correction_only_with_key(self)
+  claim if was.is_covered(plan) and step.correction() is some((number, report, cm)) {
+    succeeds == step.may_take_correction(number, report, cm) and @escorts == was.escorts
   }
 
-  // A bridge counts as checked only once someone has measured more room than the load needs.
-  claim every bridge in @checked_bridges {
-    was.checked_bridges.has(bridge)
-      or (command is :report(:escort(_), report)
-        and report.point == bridge
-        and report.headroom_cm is some(cm)
-        and cm > plan.load_height_cm)
-  }
+  // The delays, in progress/delays.stet. To refuse one would release the truck without it.
+  claim if step.is_delay_on_route() { fails == was.is_over(plan) }
+  claim if succeeds { step.keeps_latest_delays(self) }
 
-  // The load is taken to fit under a bridge just when the latest height for it is more than its
-  // own.
-  claim every bridge: Size {
-    if was.is_covered(plan) {
-      @fits_under(bridge)
-        == if succeeds and height_given(command, bridge) is some(cm) {
-          cm > plan.load_height_cm
-        } else {
-          was.fits_under(bridge)
-        }
-    }
-  }
-
-  // A correction to too low is never undone by a report that may be a repeat.
-  claim every bridge in was.failed_bridges {
-    @failed_bridges.has(bridge) or (command is :report(_, report) and report.has_key)
-  }
-
-  // Apart from that, the escort whose post it was can correct a checked bridge until the truck has
-  // cleared it, and no other can. That calls no escort back.
-  claim if command is :report(:escort(number), report)
-      and height_given(command, report.point) is some(cm)
-      and was.checked_bridges.has(report.point)
-      and was.is_covered(plan)
-      and number < was.escorts.size {
-    succeeds
-        == (not was.is_canceled
-          and report.point >= was.point
-          and rota.has_post(plan, number, report.point)
-          and (report.has_key or cm <= plan.load_height_cm or was.fits_under(report.point)))
-      and @escorts == was.escorts
-  }
-
-  // A post isn't withdrawn while the truck may be in it, and its escort is sent straight back.
-  claim if succeeds and command is :withdraw_post(number) {
-    orders.for_escort(plan, was, number, now) is :hold_junction(post)
-      and not (was.stage is :admitted and was.point == post)
-      and orders.for_escort(plan, self, number, now) == :drive_to(post)
-  }
-
-  claim if command is not :delay(_, _) { identical(@delays, was.delays) }
-
-  // An accepted delay is on record until the next for that point replaces it, or the truck has
-  // passed. Nothing else puts one there.
-  claim every point in @point..plan.route.size {
-    if succeeds and command is :delay(delay, _) and delay.point == point {
-      @delays_to(point) == [delay]
-    } else {
-      @delays_to(point) == was.delays_to(point)
-    }
-  }
-
-  // To refuse a delay would leave the truck to be released without it.
-  claim if command is :delay(delay, _) and 0 < delay.point < plan.route.size {
-    fails == was.is_over(plan)
-  }
+  // The planner, in progress/planner.stet
+  claim if command is :hold(_) | :lift_hold { fails == was.is_over(plan) }
+  claim if command is :cancel(_) { fails == (was.is_over(plan) or was.stage is :admitted) }
+  claim if succeeds { step.holds_and_cancels_just_when_told(self) }
+  claim if succeeds { step.withdraws_post_safely(self) }
 
   // The last escorts may still be leaving their posts when the truck arrives.
   if @is_canceled or (@has_arrived(plan) and command is not :report(_, _)) {

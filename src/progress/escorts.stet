@@ -92,16 +92,7 @@ fn Progress.move_escort(edit self, plan: Plan, number: Size, report: Report, now
 
   spec step = Step { plan, was: old self, command: :report(:escort(number), report), now }
   claim if succeeds { step.confirms_only_by_own_report(self) }
-  claim every bridge: Size {
-    if (old self).is_covered(plan) {
-      @fits_under(bridge)
-        == if succeeds and report.point == bridge and report.headroom_cm is some(cm) {
-          cm > plan.load_height_cm
-        } else {
-          (old self).fits_under(bridge)
-        }
-    }
-  }
+  claim if succeeds and (old self).is_covered(plan) { step.goes_by_latest_height(self) }
 
   order = orders.for_escort(plan, self, number, now)
   if order.point() != report.point or report.status is :stayed_out { fail Refusal.out_of_turn }
