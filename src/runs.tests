@@ -1,5 +1,6 @@
 import server/saved_state
 import ./crew { Crew, Driver }
+import ./full_log { max_entries }
 import ./log { Timing }
 import ./plan { Centimeters }
 import ./progress { Progress, Report, Status }
