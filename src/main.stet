@@ -13,6 +13,7 @@ import server/saved_state
 import ./access
 import ./accounts
 import ./driving
+import ./lookups
 import ./planning
 import ./privacy
 import ./runs
@@ -30,7 +31,7 @@ claim never uses account.sign_up_with_rules except [accounts.join]
 fn add_routes(edit router: http.Router<Text>) {
   accounts.add_routes(edit router)
   planning.add_routes(edit router)
-  runs.add_routes(edit router)
+  lookups.add_routes(edit router)
   driving.add_routes(edit router)
   router.health("/healthz", () => true)
 }

@@ -3,9 +3,9 @@
 import error
 import server/http { SignedIn }
 import ./driving
+import ./lookups { LogPage, LogQuery, RunView, Timetable, TimetableQuery }
 import ./order_view { OrderView }
 import ./plan { Plan }
-import ./runs { LogPage, LogQuery, RunView, Timetable, TimetableQuery }
 import ./state { State }
 
 // Each GET under /runs/:id. Add a case for each new one.
@@ -21,11 +21,11 @@ type Outcome =
 
 fn reply_to(state: State, caller: SignedIn<Text>, id: Str, get: Get, now: Moment) -> Outcome {
   match get {
-    :run => :run(runs.view_for(state, caller, id, now))
-    :plan => :plan(runs.plan_for(state, caller, id))
+    :run => :run(lookups.view_for(state, caller, id, now))
+    :plan => :plan(lookups.plan_for(state, caller, id))
     :order => :order(driving.order_for(state, caller, id, now))
-    :log(query) => :log(runs.log_for(state, caller, id, query))
-    :timetable(query) => :timetable(runs.timetable_for(state, caller, id, query, now))
+    :log(query) => :log(lookups.log_for(state, caller, id, query))
+    :timetable(query) => :timetable(lookups.timetable_for(state, caller, id, query, now))
   }
 }
 

@@ -1,7 +1,7 @@
 import server/saved_state
 import ./crew { Crew, Driver }
 import ./full_log { max_entries }
-import ./log { Timing }
+import ./log { Event }
 import ./plan { Centimeters }
 import ./progress { Progress, Report, Status }
 import ./samples { junction, low_bridge, monday, plan_through }

@@ -1,9 +1,9 @@
 // Helpers for the tests that run the real server on a simulated network, disk and clock.
 import json
 import server/scenarios { Reply, TestClient, anonymous, as_user, move_clock }
+import ./lookups
 import ./main
 import ./plan { Plan }
-import ./runs
 import ./samples { monday_at }
 
 pub fn with_server(scene: fn()) { scenarios.run(main.main, scene) }
@@ -116,5 +116,5 @@ pub fn Team.delay(self, point: Int, minutes: Int) {
 pub fn Team.timetable(self, query: Str = "") -> Text {
   reply = @planner.get("{@path}/timetable{query}")
   if reply.status() != 200 { return order_in(reply) }
-  samples.summary(json.decode<runs.Timetable>(reply.body).points)
+  samples.summary(json.decode<lookups.Timetable>(reply.body).points)
 }
