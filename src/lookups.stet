@@ -157,10 +157,7 @@ fn timetable_of(
 ) -> Timetable {
   start = if query.start is some(text) { read_start(text, now) } else { now }
   if query.start is not none and not progress.is_in_bay(plan) { fail runs.refused(:not_in_bay) }
-
-  var points = timetable.of(plan, progress, start)
-  if leg is some(begun) { timetable.mark_overrun(edit points, begun) }
-  Timetable { points }
+  Timetable { points: timetable.of(plan, progress, start, leg) }
 }
 
 fn read_start(text: Str, now: Moment) -> Moment {

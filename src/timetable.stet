@@ -48,8 +48,9 @@ spec fn Row.is_safe(self, plan: Plan, progress: Progress, periods: [Period]) -> 
   }
 }
 
-// A row for each point from the truck's, up to the end or to where the truck would be stopped.
-pub fn of(plan: Plan, progress: Progress, now: Moment) -> List<Row> {
+// A row for each point from the truck's, up to the end or to where the truck would be stopped. The
+// leg that the truck is on is only needed for `overrun_seconds`.
+pub fn of(plan: Plan, progress: Progress, now: Moment, leg: Leg? = none) -> List<Row> {
   claim every i, row in result { row.point == progress.point + i }
 
   // The truck only gets past a bay by leaving it, on a leg that's clear of forbidden hours.
@@ -128,7 +129,7 @@ pub fn of(plan: Plan, progress: Progress, now: Moment) -> List<Row> {
     }
 
     reached = left + travel.between(plan, progress, from, at)
-    row = visit(plan, progress, at, reached, periods, horizon)
+    row = visit(plan, progress, at, reached, periods, horizon, leg)
     rows.push(row)
     if row.leaves is some(leaves) {
       (from, left) = (at, leaves)
@@ -148,6 +149,7 @@ fn visit(
   reached: Moment,
   periods: [Period],
   horizon: Moment,
+  leg: Leg?,
 ) -> Row {
   claim result.point == at and result.is_safe(plan, progress, periods)
   claim result.arrives
@@ -157,7 +159,8 @@ fn visit(
 
   is_there = at == progress.point and progress.stage is not :driving
   arrives = if is_there { none } else { some(reached) }
-  row = Row { point: at, place: plan.route[at].name, arrives }
+  overrun_seconds = seconds_overrun(leg, at, arrives)
+  row = Row { point: at, place: plan.route[at].name, arrives, overrun_seconds }
   if at == plan.route.size - 1 { return row }
   if stop_at(plan, progress, at) is some(reason) { return Row { ..row, reason } }
   if plan.route[at].kind is not :bay or reached > horizon { return row }
@@ -170,6 +173,13 @@ fn visit(
   }
 
   Row { ..row, reason: :forbidden_hours }
+}
+
+// Returns none unless the truck's leg ends at this point, after forbidden hours begin.
+fn seconds_overrun(leg: Leg?, at: Size, arrives: Moment?) -> Int? {
+  if leg?.to != at { return none }
+  overrun = (try arrives) - (try leg?.forbidden_from)
+  if overrun > 0s { overrun.seconds() } else { none }
 }
 
 // Why the truck would be held at this point until somebody says otherwise.
@@ -187,16 +197,6 @@ pub fn expected_at(rows: [Row], point: Size, now: Moment) -> Moment? {
 
   row = try rows.first_where(other => other.point == point)
   row.arrives else now
-}
-
-// Says so if the leg that the truck is on will now end after forbidden hours begin.
-pub fn mark_overrun(edit rows: List<Row>, leg: Leg) {
-  forbidden_from = leg.forbidden_from else return
-  for edit row in rows {
-    if row.point == leg.to and row.arrives is some(arrives) and arrives > forbidden_from {
-      row.overrun_seconds = (arrives - forbidden_from).seconds()
-    }
-  }
 }
 
 // An escort is never told to close its junction while the truck has a bay to leave first, or more

@@ -210,12 +210,6 @@ test "a truck that will reach its bay in forbidden hours is told by how much" wi
 test "a truck that reaches its bay just as forbidden hours begin hasn't overrun" {
   var run = Run(timed_plan(0, [(bay(), 120)]))
   run.pull_out()
-  var rows = run.rows()
-  mark_overrun(edit rows, Leg {
-    to: 1,
-    due: monday_at("07:00"),
-    forbidden_from: monday_at("07:00"),
-  })
-
-  expect samples.summary(rows) == "1 07:00"
+  leg = Leg { to: 1, due: monday_at("07:00"), forbidden_from: monday_at("07:00") }
+  expect samples.summary(of(run.plan, run.progress, run.now, leg)) == "1 07:00"
 }
