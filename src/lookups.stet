@@ -66,11 +66,10 @@ pub fn view_for(state: State, caller: SignedIn<Text>, id: Str, now: Moment) -> R
 }
 
 fn view_of(people: Crew, plan: Plan, progress: Progress, leg: Leg?, now: Moment) -> RunView {
-  orders = order_view.of_all(plan, progress, now)
-  vehicles = crew.vehicles(plan.escorts).map(vehicle => VehicleView {
+  vehicles = order_view.of_all(plan, progress, now).map(((vehicle, order)) => VehicleView {
     vehicle: vehicle.label(),
     driver: people.driver_of(vehicle)?.name,
-    order: orders[if vehicle is :escort(number) { number + 1 } else { 0 }],
+    order,
     posts: if vehicle is :escort(number) { progress.escorts[number].posts } else { none },
   })
 

@@ -88,11 +88,13 @@ pub fn of(plan: Plan, progress: Progress, vehicle: Vehicle, now: Moment) -> Orde
   }
 }
 
-// The truck's order and then each escort's, with the timetable worked out just once.
-pub fn of_all(plan: Plan, progress: Progress, now: Moment) -> List<OrderView> {
+// Each vehicle with its order. The timetable is worked out just once.
+pub fn of_all(plan: Plan, progress: Progress, now: Moment) -> List<(Vehicle, OrderView)> {
   rows = timetable.of(plan, progress, now)
-  [of_truck(plan, progress, now)] + List.filled_by(plan.escorts, number => {
-    of_escort(plan, progress, orders.for_escort(plan, progress, number, now), rows, now)
+  crew.vehicles(plan.escorts).map(vehicle => {
+    :escort(number) = vehicle else return (vehicle, of_truck(plan, progress, now))
+    order = orders.for_escort(plan, progress, number, now)
+    (vehicle, of_escort(plan, progress, order, rows, now))
   })
 }
 

@@ -265,8 +265,8 @@ fn Road.check_timetable(self) {
   expect timetable.of(@plan, @progress, @now) == rows
 
   views = order_view.of_all(@plan, @progress, @now)
-  for number, vehicle in crew.vehicles(@plan.escorts) {
-    view = views[number]
+  expect views.map(((vehicle, _)) => vehicle) == crew.vehicles(@plan.escorts)
+  for (vehicle, view) in views {
     expect view == order_view.of(@plan, @progress, vehicle, @now)
     is_timed = vehicle is not :truck
       and view.order is "drive_to" | "check_bridge" | "hold_junction" | "stand_by"
