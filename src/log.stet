@@ -179,8 +179,8 @@ fn Timing.time_hold(
   logged_at: Moment,
   now: Moment,
 ) -> List<Event> {
-  var events = @catch_up(plan, before, logged_at, now)
-  is_waiting = @hold is not none or events.size > max_catch_up
+  caught_up = @catch_up(plan, before, logged_at, now)
+  is_waiting = @hold is not none or caught_up.is_cut_short
 
   // A run may be planned long before it starts, so the truck isn't held up until it asks to.
   wants_to_go =
@@ -191,15 +191,26 @@ fn Timing.time_hold(
     none
   }
 
-  is_unchanged = @hold?.reason == reason
-    or (@outlasts_gap(plan, before, now) and @outlasts_gap(plan, after, now))
-  if not is_unchanged { events.append(@change_hold(after.point, reason, now)) }
-  events
+  if @hold?.reason == reason { return caught_up.events }
+
+  // A short gap doesn't end a hold, but a command in one can. If there was no gap before it, the
+  // command is what made the leg fit. If there's none after, it has released the truck, held it for
+  // another reason, or left it more time.
+  if @outlasts_gap(plan, before, now) and @outlasts_gap(plan, after, now) {
+    return caught_up.events
+  }
+
+  caught_up.events + @change_hold(after.point, reason, now)
 }
 
+// Whether a hold for forbidden hours is open, in a gap that's too short for the truck to set off.
 fn Timing.outlasts_gap(self, plan: Plan, progress: Progress, now: Moment) -> Bool {
   @hold?.reason == :forbidden_hours and orders.is_in_short_gap(plan, progress, now)
 }
+
+// If catching up is cut short at `max_catch_up`, no hold is left open, though the truck was never
+// seen to be free.
+data CaughtUp { events: List<Event> = [], is_cut_short: Bool = false }
 
 // Follows a hold in a bay through what the clock has done to it, until the truck was free to go.
 fn Timing.catch_up(
@@ -208,18 +219,18 @@ fn Timing.catch_up(
   progress: Progress,
   from: Moment,
   now: Moment,
-) -> List<Event> {
-  if not progress.is_in_bay(plan) { return [] }
+) -> CaughtUp {
+  if not progress.is_in_bay(plan) { return CaughtUp {} }
 
-  var events = List<Event>(), clock = from
+  var events = List<Event>(), is_cut_short = false, clock = from
   while @hold is some(open) {
     (ends, next) = change_by_clock(plan, progress, open.reason, clock, now) else break
-    reason = if events.size < max_catch_up { next } else { none }
-    events.append(@change_hold(progress.point, reason, ends))
+    is_cut_short = events.size >= max_catch_up
+    events.append(@change_hold(progress.point, if is_cut_short { none } else { next }, ends))
     clock = ends
   }
 
-  events
+  CaughtUp { events, is_cut_short }
 }
 
 // When the clock ended the hold that a truck in a bay had at `from`, and which took its place.

@@ -95,6 +95,8 @@ pub fn State.trim_log(edit self, run: Str, now: Moment) {
     @entries.remove((run, number))
   }
 
+  // `jobs.when_due` throws a step away unless it gives its row another time, and the step may run
+  // in the very moment that it was due. So the next is due just after now.
   if @entries.count_under(run) == 0 { @trims.remove(run) } else { @trims.put(run, now + 1ms) }
 }
 
