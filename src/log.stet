@@ -62,6 +62,9 @@ pub fn Timing.record(
   logged_at: Moment,
   now: Moment,
 ) -> List<Event> {
+  // Every command meets this, since the truck only gets to its next point by driving there.
+  proved require after.point == before.point or after.stage is :driving
+
   // Whenever a command leaves the truck held, the log has that hold, unless the run is yet to
   // start, or a hold for forbidden hours is lasting through a short gap.
   spec has_started = after.point > 0 or command is :ask_release or after.stage is :released(_)
@@ -69,11 +72,12 @@ pub fn Timing.record(
     @hold?.reason == reason or @outlasts_gap(plan, after, now)
   }
 
+  // A hold that's open is a real one. If it's new, its `held` names the point where the truck is.
   claim if @hold is some(open) {
     (orders.for_truck(plan, after, now) == :hold(open.reason) or @outlasts_gap(plan, after, now))
       and ((old @hold is some(was) and (was.reason, was.since) == (open.reason, open.since))
-        or ((open.point == after.point or open.point == before.point)
-          and result.has(Event { event: :held, point: open.point, reason: open.reason })))
+        or (open.point == after.point
+          and result.has(Event { event: :held, point: after.point, reason: open.reason })))
   }
 
   var events = List<Event>()
