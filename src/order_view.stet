@@ -134,18 +134,19 @@ fn of_truck(plan: Plan, progress: Progress, now: Moment) -> OrderView {
 }
 
 fn hold_words(plan: Plan, progress: Progress, reason: Hold) -> Text {
-  if reason is not :bridge_not_checked or not progress.is_in_bay(plan) { return hold_text(reason) }
-  bridge = orders.awaited_bridge(plan, progress) else panic("the truck is held for a marked bridge")
-  "Stay in the bay. {plan.route[bridge].name} hasn't been checked."
-}
-
-table hold_text(reason: Hold) -> Str {
-  :forbidden_hours    => "Stay in the bay. The next leg would run into forbidden hours."
-  :planner            => "Stay in the bay. The planner is holding the run."
-  :escorts_not_posted => "Do not enter. The escorts aren't all at their posts."
-  :bridge_not_checked => "Stop short of the bridge. It hasn't been checked."
-  :bridge_too_low     => "Stay where you are. A bridge ahead is too low for the load."
-  :escorts_overtaking => "Stand still until the escorts have overtaken."
+  match reason {
+    :forbidden_hours => "Stay in the bay. The next leg would run into forbidden hours."
+    :planner => "Stay in the bay. The planner is holding the run."
+    :escorts_not_posted => "Do not enter. The escorts aren't all at their posts."
+    :bridge_not_checked if progress.is_in_bay(plan) => {
+      bridge =
+        orders.awaited_bridge(plan, progress) else panic("the truck is held for a marked bridge")
+      "Stay in the bay. {plan.route[bridge].name} hasn't been checked."
+    }
+    :bridge_not_checked => "Stop short of the bridge. It hasn't been checked."
+    :bridge_too_low => "Stay where you are. A bridge ahead is too low for the load."
+    :escorts_overtaking => "Stand still until the escorts have overtaken."
+  }
 }
 
 fn of_escort(
@@ -155,13 +156,7 @@ fn of_escort(
   rows: [Row],
   now: Moment,
 ) -> OrderView {
-  post = order.post() else return escort_words(plan, progress, order)
-  truck_expected = timetable.expected_at(rows, post, now)
-  OrderView { ..escort_words(plan, progress, order), truck_expected }
-}
-
-fn escort_words(plan: Plan, progress: Progress, order: EscortOrder) -> OrderView {
-  match order {
+  view = match order {
     :drive_to(at) => about(plan, at, "drive_to", "Drive to this post, and report reaching it.")
     :stand_by(at) => about(plan, at, "stand_by", "Wait here, and let the traffic run.")
     :close_junction(at) =>
@@ -184,6 +179,9 @@ fn escort_words(plan: Plan, progress: Progress, order: EscortOrder) -> OrderView
     }
     :stand_down => stand_down(progress)
   }
+
+  post = order.post() else return view
+  OrderView { ..view, truck_expected: timetable.expected_at(rows, post, now) }
 }
 
 fn about(plan: Plan, point: Size, order: Str, words: Str) -> OrderView {

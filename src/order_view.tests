@@ -57,9 +57,10 @@ test "an escort is told to let the traffic run until it's time to stop it" {
 }
 
 test "a truck that's held in a bay is told to stay, and a canceled run to stop" {
-  expect hold_text(each(:forbidden_hours, :planner)).starts_with("Stay in the bay")
-
   var radio = Radio(plan_through(1, []))
+  reason: Hold = each(:forbidden_hours, :planner)
+  expect hold_words(radio.plan, radio.progress, reason).starts_with("Stay in the bay")
+
   radio.send(:cancel("high winds"))
   expect radio.words(each(:truck, :escort(0))).starts_with("The run is canceled. Stop safely")
 }

@@ -14,7 +14,8 @@ pub type Centimeters = Int where 1 <= it <= 10_000
 
 pub type Kind = bay | junction | low_bridge | passing_place
 
-// A place on the route. It's known by its position there, counted from 0.
+// A place on the route. It's known by its position there, counted from 0. A "marked" bridge is one
+// that has `check_first`.
 pub data Point {
   name: Name,
   kind: Kind,
@@ -56,8 +57,8 @@ pub type Flaw =
   | end_is_not_bay(Int)
   | wrong_minutes(Int)
   | wrong_escorts(Int)
-  | only_bays_are_marked(Int)
-  | only_bridges_are_checked(Int)
+  | passing_is_not_on_bay(Int)
+  | check_first_is_not_on_bridge(Int)
   | leg_too_long(Int)
   | unknown_time_zone
   | leg_never_fits(Int)
@@ -110,9 +111,9 @@ pub fn Plan.validate(self, now: Moment) {
     if (at == 0 or at == last) and point.kind is not :bay { fail Flaw.end_is_not_bay(at) }
     if (at == 0) != (point.minutes == 0) { fail Flaw.wrong_minutes(at) }
     if (point.kind is :junction) != (point.escorts > 0) { fail Flaw.wrong_escorts(at) }
-    if point.passing and point.kind is not :bay { fail Flaw.only_bays_are_marked(at) }
+    if point.passing and point.kind is not :bay { fail Flaw.passing_is_not_on_bay(at) }
     if point.check_first and point.kind is not :low_bridge {
-      fail Flaw.only_bridges_are_checked(at)
+      fail Flaw.check_first_is_not_on_bridge(at)
     }
   }
 

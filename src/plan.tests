@@ -28,8 +28,8 @@ test "a point's fields have to suit its kind" {
   expect plan_through(1, [Point { ..bay(), escorts: 1 }]).validate(monday()) fails :wrong_escorts(1)
   expect plan_through(1, [Point { ..bay(), minutes: 0 }]).validate(monday()) fails :wrong_minutes(1)
 
-  marked = Point { ..junction(1), passing: true }
-  expect plan_through(1, [marked]).validate(monday()) fails :only_bays_are_marked(1)
+  passing = Point { ..junction(1), passing: true }
+  expect plan_through(1, [passing]).validate(monday()) fails :passing_is_not_on_bay(1)
 }
 
 test "a leg takes at most a day" {

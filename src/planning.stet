@@ -56,8 +56,8 @@ fn bad_plan(flaw: Flaw) -> error.Error {
     :end_is_not_bay(at) => "point {at} is an end of the route, so it has to be a bay"
     :wrong_minutes(at) => "point {at}: minutes is 0 for the first point, and at least 1 for others"
     :wrong_escorts(at) => "point {at}: a junction needs escorts, and no other point takes them"
-    :only_bays_are_marked(at) => "point {at}: only a bay can be marked as passing"
-    :only_bridges_are_checked(at) => "point {at}: only a low bridge can be marked check_first"
+    :passing_is_not_on_bay(at) => "point {at}: only a bay can be marked as passing"
+    :check_first_is_not_on_bridge(at) => "point {at}: only a low bridge can be marked check_first"
     :leg_too_long(at) => "the leg from point {at} takes more than a day"
     :unknown_time_zone => "the time zone has to be an IANA name, such as Europe/London"
     :leg_never_fits(at) =>

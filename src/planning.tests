@@ -179,7 +179,7 @@ test "an escort that starts behind the truck follows it to a passing place" {
   })
 }
 
-test "an escort that starts behind can only overtake in the first bay if that's marked as passing" {
+test "an escort that starts behind can only overtake in the first bay if that's a passing place" {
   with_server(() => {
     var plan = Plan { ..plan_through(1, [junction(1)]), escorts_behind: 1 }
     expect order_in(sign_up("bob").post("/runs", json.encode(plan))) == "400 too_few_escorts"

@@ -55,7 +55,7 @@ pub type Progress {
   // The checked bridges whose height has since been corrected to one that the load won't fit under
   pub readonly failed_bridges: List<Size> = [],
   pub readonly stayed_out_of: Size? = none,  // the last junction at which the truck did that
-  // When the truck cleared the point before, unless a release that didn't keep the time saved that
+  // When the truck cleared the point before, which older versions of the program didn't save
   pub readonly set_off_at: Moment? = none,
 }
 

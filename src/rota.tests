@@ -6,7 +6,7 @@ test "escorts take turns, and one that's still in front goes before one that has
   expect json.encode(share_posts(plan)) == "[[1,4],[1,5],[2,4]]"
 }
 
-test "a bay is only a passing place if it's marked as one" {
+test "a bay is only a passing place if the plan says so" {
   expect share_posts(plan_through(1, [junction(1), passing_bay(), junction(1)]))[0] == [1, 3]
   expect share_posts(plan_through(1, [junction(1), bay(), junction(1)])) fails TooFewEscorts {
     point: 3,
@@ -19,7 +19,7 @@ test "an escort can check a bridge before its junction, but not after it" {
 }
 
 // If this changes, a saved run's bridge could no longer be corrected by the escort that checked it.
-test "a plan gets the posts that it got from earlier releases" {
+test "a plan gets the posts that it got from earlier versions of the program" {
   plan = plan_through(3, [
     low_bridge(),
     junction(1),
