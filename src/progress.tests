@@ -1,53 +1,14 @@
-import ./orders { TruckOrder }
+import ./drives { Drive }
 import ./plan { Point }
 import ./samples {
-  bay, curfew, junction, london, low_bridge, monday, passing_bay, passing_place, plan_through,
-}
-import ./timetable
-
-// A run with a clock of its own, which starts on Monday at 09:00.
-type Drive { plan: Plan, progress: Progress, now: Moment }
-
-fn Drive.new(plan: Plan) -> Drive { Drive { plan, progress: Progress(plan), now: monday() } }
-
-fn Drive.send(edit self, command: Command) { _ = @progress.apply(@plan, command, @now) }
-fn Drive.truck_order(self) -> TruckOrder { orders.for_truck(@plan, @progress, @now) }
-
-fn Drive.escort_order(self, escort: Size) -> EscortOrder {
-  orders.for_escort(@plan, @progress, escort, @now)
-}
-
-// These make a report, and return that driver's next order.
-fn Drive.truck(edit self, status: Status, point: Size) -> TruckOrder {
-  @send(:report(:truck, Report { point, status }))
-  @truck_order()
-}
-
-fn Drive.escort(edit self, escort: Size, status: Status, point: Size) -> EscortOrder {
-  @send(:report(:escort(escort), Report { point, status }))
-  @escort_order(escort)
-}
-
-fn Drive.measure(edit self, escort: Size, point: Size, headroom_cm: Centimeters) -> EscortOrder {
-  @send(:report(:escort(escort), Report { point, status: :cleared, headroom_cm }))
-  @escort_order(escort)
-}
-
-fn Drive.delay(edit self, point: Size, minutes: Minutes) -> TruckOrder {
-  @send(:delay(Delay { point, minutes }, "roadworks"))
-  @truck_order()
-}
-
-fn Drive.ask(edit self) -> TruckOrder {
-  @send(:ask_release)
-  @truck_order()
+  bay, curfew, junction, london, low_bridge, monday, monday_at, passing_bay, passing_place,
+  plan_through,
 }
 
 // The truck has left the first bay, and is driving to point 1.
 fn under_way(escorts: Int, between: [Point]) -> Drive {
   var drive = Drive(plan_through(escorts, between))
-  expect drive.ask() is :leave(_)
-  expect drive.truck(:cleared, 0) == :drive_to
+  drive.pull_out()
   drive
 }
 
@@ -199,8 +160,7 @@ test "a leg that's delayed for days or years still has to avoid the weekly hours
 
 test "a junction is closed from just close_minutes before the truck, and only by a plain report" {
   var drive = Drive(Plan { ..plan_through(1, [junction(1)]), close_minutes: 4 })
-  _ = drive.ask()
-  _ = drive.truck(:cleared, 0)
+  drive.pull_out()
   drive.now += 6m - 1us
   expect drive.escort(0, :reached, 1) == :stand_by(1)
   with_height = Report { point: 1, status: :closed, headroom_cm: 500 }
@@ -216,12 +176,11 @@ test "a junction is closed from just close_minutes before the truck, and only by
 test "a truck that set off before such times were saved is due at its next point now" {
   var drive = under_way(0, [passing_place()])
   drive.progress.set_off_at = none
-  expect samples.summary(timetable.of(drive.plan, drive.progress, drive.now)) == "1 09:00, 2 09:10"
+  expect drive.timetable() == "1 09:00, 2 09:10"
 }
 
 test "a marked bridge is the reason for a hold for just as long as the leg fits" {
-  var drive = Drive(samples.route_b())
-  drive.now = samples.monday_at("06:30")
+  var drive = Drive(samples.route_b(), "06:30")
   expect drive.truck_order() == :hold(:bridge_not_checked)
   expect orders.next_opening(drive.plan, drive.progress, drive.now) is none
   drive.now += 1us
@@ -229,17 +188,15 @@ test "a marked bridge is the reason for a hold for just as long as the leg fits"
 }
 
 test "a truck that set off before such times were saved is still kept in its bay" {
-  var drive = Drive(samples.timed_plan(0, [(bay(), 20)]))
-  drive.now = samples.monday_at("05:00")
-  _ = drive.ask()
-  _ = drive.truck(:cleared, 0)
+  var drive = Drive(samples.timed_plan(0, [(bay(), 20)]), "05:00")
+  drive.pull_out()
   drive.progress.set_off_at = none
-  drive.now = samples.monday_at("10:00")
+  drive.now = monday_at("10:00")
   _ = drive.delay(1, 30)
   expect orders.way_out(drive.plan, drive.progress, drive.now)
-    == orders.WayOut { leave_by: samples.monday_at("06:10"), must_stay: true }
+    == orders.WayOut { leave_by: monday_at("06:10"), must_stay: true }
 
-  drive.now = samples.monday_at("05:05")
+  drive.now = monday_at("05:05")
   drive.send(:hold("high winds"))
   expect orders.way_out(drive.plan, drive.progress, drive.now)
     == orders.WayOut { leave_by: drive.now, must_stay: true }

@@ -1,152 +1,127 @@
 import server/scenarios { kill, start }
+import ./drives { Drive }
 import ./hours { Period }
-import ./plan { Centimeters, Minutes, Point }
-import ./progress { Command, Delay, Report, Status }
+import ./plan { Minutes, Point }
 import ./samples {
   bay, curfew, junction, london, low_bridge, monday_at, passing_place, route_a, timed_plan,
 }
 import ./scenes { set_clock, set_up_run, sign_up, with_server }
 
-// A run with a clock of its own, which starts on Monday at 05:00.
-type Run { plan: Plan, progress: Progress, now: Moment }
-
-fn Run.new(plan: Plan) -> Run {
-  Run { plan, progress: Progress(plan), now: monday_at("05:00") }
-}
-
-fn Run.send(edit self, command: Command) { @progress.apply(@plan, command, @now) }
-fn Run.rows(self) -> List<Row> { of(@plan, @progress, @now) }
-fn Run.summary(self) -> Text { samples.summary(@rows()) }
-
-fn Run.truck(edit self, status: Status, point: Size) {
-  @send(:report(:truck, Report { point, status }))
-}
-
-fn Run.pull_out(edit self) {
-  @send(:ask_release)
-  @truck(:cleared, @progress.point)
-}
-
-fn Run.delay(edit self, point: Size, minutes: Minutes) {
-  @send(:delay(Delay { point, minutes }, "roadworks"))
-}
-
-fn Run.escort_reaches(edit self, point: Size) {
-  @send(:report(:escort(0), Report { point, status: :reached }))
-}
-
-fn Run.measure(edit self, point: Size, headroom_cm: Centimeters) {
-  @send(:report(:escort(0), Report { point, status: :cleared, headroom_cm, has_key: true }))
-}
-
 test "the truck leaves each bay at once, or else at its next opening" {
-  var run = Run(route_a())
-  run.now = monday_at("06:00")
-  expect run.summary()
+  var drive = Drive(route_a(), "06:00")
+  expect drive.timetable()
     == "0 leaves 06:00, 1 06:20, 2 06:30 leaves 09:30 forbidden_hours, 3 10:00, 4 10:15, 5 10:30"
 
-  run.now = monday_at("05:30")
-  expect run.summary() == "0 leaves 05:30, 1 05:50, 2 06:00 leaves 06:00, 3 06:30, 4 06:45, 5 07:00"
+  drive.now = monday_at("05:30")
+  expect drive.timetable()
+    == "0 leaves 05:30, 1 05:50, 2 06:00 leaves 06:00, 3 06:30, 4 06:45, 5 07:00"
 
-  run.now = monday_at("06:31")
-  expect run.summary()
+  drive.now = monday_at("06:31")
+  expect drive.timetable()
     == "0 leaves 09:30 forbidden_hours, 1 09:50, 2 10:00 leaves 10:00, 3 10:30, 4 10:45, 5 11:00"
 }
 
 test "a delay moves the later rows, a hold ends them, and a run that's over has none" {
-  var run = Run(route_a())
-  expect run.summary() == "0 leaves 05:00, 1 05:20, 2 05:30 leaves 05:30, 3 06:00, 4 06:15, 5 06:30"
-  run.delay(4, 31)
-  expect run.summary().ends_with("2 05:30 leaves 09:30 forbidden_hours, 3 10:00, 4 10:46, 5 11:01")
-  run.send(:hold("high winds"))
-  expect run.summary() == "0 planner"
-  run.send(:cancel("high winds"))
-  expect run.rows().is_empty()
+  var drive = Drive(route_a(), "05:00")
+  expect drive.timetable()
+    == "0 leaves 05:00, 1 05:20, 2 05:30 leaves 05:30, 3 06:00, 4 06:15, 5 06:30"
+  _ = drive.delay(4, 31)
+  expect drive.timetable()
+    .ends_with("2 05:30 leaves 09:30 forbidden_hours, 3 10:00, 4 10:46, 5 11:01")
+  drive.send(:hold("high winds"))
+  expect drive.timetable() == "0 planner"
+  drive.send(:cancel("high winds"))
+  expect drive.rows().is_empty()
 }
 
 test "the planner's hold ends the timetable at the next bay, unless that's the last" {
-  var run = Run(timed_plan(0, [(bay(), 10), (bay(), 10)]))
-  run.pull_out()
-  run.send(:hold("high winds"))
-  expect run.summary() == "1 05:10 planner"
+  var drive = Drive(timed_plan(0, [(bay(), 10), (bay(), 10)]), "05:00")
+  drive.pull_out()
+  drive.send(:hold("high winds"))
+  expect drive.timetable() == "1 05:10 planner"
 
-  run.send(:lift_hold)
-  run.truck(:reached, 1)
-  run.pull_out()
-  run.send(:hold("high winds"))
-  expect run.summary() == "2 05:10"
-  run.truck(:reached, 2)
-  expect run.rows().is_empty()
+  drive.send(:lift_hold)
+  _ = drive.truck(:reached, 1)
+  drive.pull_out()
+  drive.send(:hold("high winds"))
+  expect drive.timetable() == "2 05:10"
+  _ = drive.truck(:reached, 2)
+  expect drive.rows().is_empty()
 }
 
 test "a bridge that's too low ends the timetable at a bay, or else at the bridge" {
-  var run = Run(timed_plan(1, [(passing_place(), 5), (low_bridge(), 5), (bay(), 5)]))
-  run.escort_reaches(2)
-  if each(true, false) { run.measure(2, 540) }  // so that the next is a correction
-  run.measure(2, 480)
-  expect run.summary() == "0 bridge_too_low"
+  var drive = Drive(timed_plan(1, [(passing_place(), 5), (low_bridge(), 5), (bay(), 5)]), "05:00")
+  _ = drive.escort(0, :reached, 2)
 
-  run.measure(2, 540)
-  run.pull_out()
-  run.measure(2, 480)
-  expect run.summary() == "1 05:05, 2 05:10 bridge_too_low"
+  // so that the next is a correction
+  if each(true, false) { _ = drive.measure(0, 2, 540, has_key: true) }
+  _ = drive.measure(0, 2, 480, has_key: true)
+  expect drive.timetable() == "0 bridge_too_low"
+
+  _ = drive.measure(0, 2, 540, has_key: true)
+  drive.pull_out()
+  _ = drive.measure(0, 2, 480, has_key: true)
+  expect drive.timetable() == "1 05:05, 2 05:10 bridge_too_low"
 }
 
 test "the truck's own stretch takes its latest delay, but never ends before now" {
-  var run = Run(timed_plan(0, [(passing_place(), 20), (bay(), 10)]))
-  run.delay(1, 5)
-  run.pull_out()
-  run.now = monday_at("05:16")
-  run.delay(2, 1)
-  expect run.summary() == "1 05:25, 2 05:36"
-  run.delay(1, 30)
-  expect run.summary() == "1 05:50, 2 06:01"
+  var drive = Drive(timed_plan(0, [(passing_place(), 20), (bay(), 10)]), "05:00")
+  _ = drive.delay(1, 5)
+  drive.pull_out()
+  drive.now = monday_at("05:16")
+  _ = drive.delay(2, 1)
+  expect drive.timetable() == "1 05:25, 2 05:36"
+  _ = drive.delay(1, 30)
+  expect drive.timetable() == "1 05:50, 2 06:01"
 
-  run.now = monday_at("05:25")
-  run.delay(1, 0)
-  expect run.summary() == "1 05:25, 2 05:36"
+  drive.now = monday_at("05:25")
+  _ = drive.delay(1, 0)
+  expect drive.timetable() == "1 05:25, 2 05:36"
 
-  run.truck(:reached, 1)
-  run.now = monday_at("05:40")
-  expect run.summary() == "1, 2 05:51"
-  run.truck(:cleared, 1)
-  run.now = monday_at("05:45")
-  expect run.summary() == "2 05:51"
+  _ = drive.truck(:reached, 1)
+  drive.now = monday_at("05:40")
+  expect drive.timetable() == "1, 2 05:51"
+  _ = drive.truck(:cleared, 1)
+  drive.now = monday_at("05:45")
+  expect drive.timetable() == "2 05:51"
 }
 
 test "a truck that stayed out of a junction is back on the stretch that leads to it" {
-  var run = Run(timed_plan(1, [(junction(1), 20), (bay(), 10)]))
-  run.pull_out()
-  run.escort_reaches(1)
-  run.truck(:reached, 1)
-  run.delay(1, 15)
-  expect run.summary() == "1, 2 05:10"
-  run.truck(:stayed_out, 1)
-  expect run.summary() == "1 05:35, 2 05:45"
+  var drive = Drive(timed_plan(1, [(junction(1), 20), (bay(), 10)]), "05:00")
+  drive.pull_out()
+  _ = drive.escort(0, :reached, 1)
+  _ = drive.truck(:reached, 1)
+  _ = drive.delay(1, 15)
+  expect drive.timetable() == "1, 2 05:10"
+  _ = drive.truck(:stayed_out, 1)
+  expect drive.timetable() == "1 05:35, 2 05:45"
 }
 
 test "the timetable ends at a bay that the truck wouldn't leave within 14 days" {
-  var run = Run(timed_plan(0, [(bay(), 10), (bay(), 10)]))
-  run.plan.forbidden = london([])
-  run.plan.forbidden.closures = [Period { from: run.now + 15m, until: run.now + 14 * 24h }]
-  expect run.summary() == "0 leaves 05:00, 1 05:10 leaves 05:00 forbidden_hours, 2 05:10"
-  run.plan.forbidden.closures = [Period { from: run.now + 15m, until: run.now + 14 * 24h + 1s }]
-  expect run.summary() == "0 leaves 05:00, 1 05:10 forbidden_hours"
+  var drive = Drive(timed_plan(0, [(bay(), 10), (bay(), 10)]), "05:00")
+  drive.plan.forbidden = london([])
+  drive.plan.forbidden.closures = [Period { from: drive.now + 15m, until: drive.now + 14 * 24h }]
+  expect drive.timetable() == "0 leaves 05:00, 1 05:10 leaves 05:00 forbidden_hours, 2 05:10"
+  drive.plan.forbidden.closures = [
+    Period { from: drive.now + 15m, until: drive.now + 14 * 24h + 1s },
+  ]
+  expect drive.timetable() == "0 leaves 05:00, 1 05:10 forbidden_hours"
 
-  run = Run(timed_plan(0, List.filled(20, (bay(), 1_440))))
-  run.plan.forbidden = london([])
-  expect run.summary().ends_with("14 05:00 leaves 05:00, 15 05:00")
+  drive = Drive(timed_plan(0, List.filled(20, (bay(), 1_440))), "05:00")
+  drive.plan.forbidden = london([])
+  expect drive.timetable().ends_with("14 05:00 leaves 05:00, 15 05:00")
 }
 
 test "a long leg that begins near the end of the 14 days still has to avoid the weekly hours" {
   legs: List<(Point, Minutes)> = List.filled(13, (bay(), 1_380))
-  var run = Run(timed_plan(0, legs + List.filled(7, (passing_place(), 1)) + [(bay(), 1)]))
-  run.plan.forbidden = london([curfew([:sat], "07:00", "07:01")])
-  expect run.rows().size == 22
+  var drive =
+    Drive(timed_plan(0, legs + List.filled(7, (passing_place(), 1)) + [(bay(), 1)]), "05:00")
+  drive.plan.forbidden = london([curfew([:sat], "07:00", "07:01")])
+  expect drive.rows().size == 22
 
   // It's at point 13 late on the second Saturday, and now wouldn't be through by the third.
-  for point in 14..=20 { run.delay(point, 1_440) }
-  expect run.rows().size == 14 and run.summary().ends_with(" forbidden_hours")
+  for point in 14..=20 { _ = drive.delay(point, 1_440) }
+  expect drive.rows().size == 14 and drive.timetable().ends_with(" forbidden_hours")
 }
 
 test "a planner can try departures while the truck stands in a bay" with scenarios {
@@ -208,8 +183,8 @@ test "a truck that will reach its bay in forbidden hours is told by how much" wi
 }
 
 test "a truck that reaches its bay just as forbidden hours begin hasn't overrun" {
-  var run = Run(timed_plan(0, [(bay(), 120)]))
-  run.pull_out()
+  var drive = Drive(timed_plan(0, [(bay(), 120)]), "05:00")
+  drive.pull_out()
   leg = Leg { to: 1, due: monday_at("07:00"), forbidden_from: monday_at("07:00") }
-  expect samples.summary(of(run.plan, run.progress, run.now, leg)) == "1 07:00"
+  expect samples.summary(of(drive.plan, drive.progress, drive.now, leg)) == "1 07:00"
 }
