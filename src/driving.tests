@@ -3,8 +3,8 @@ import tasks
 import server/scenarios { Reply, TestClient, kill, move_clock, start }
 import ./plan { Plan }
 import ./samples {
-  bay, curfew, junction, london, low_bridge, marked_bridge, passing_place, plan_through, route_a,
-  route_b, route_c, timed_plan,
+  bay, curfew, junction, london, low_bridge, marked_bridge, passing_place, plan_through,
+  two_legs_with_junctions, junction_then_marked_bridge, one_marked_bridge, timed_plan,
 }
 import ./scenes { Team, assign, order_in, set_clock, set_up_run, sign_up, with_key, with_server }
 
@@ -215,7 +215,7 @@ test "a correction that races the truck either holds it, or is refused as too la
 
 test "an escort is told when to expect the truck at its post, unless the timetable ends sooner" {
   with_server(() => {
-    team = set_up_run("ann", route_a(close_minutes: none))
+    team = set_up_run("ann", two_legs_with_junctions(close_minutes: none))
     (truck, escort) = (team.truck, team.escorts[0])
     set_clock("05:00")
     expect team.timed_order(escort) == "drive_to 1 for 05:20"
@@ -245,8 +245,8 @@ test "an escort is told when to expect the truck at its post, unless the timetab
 }
 
 // The escort stands by at the first junction, and the truck sets off for it at 05:00.
-fn set_off_on_route_a() -> Team {
-  team = set_up_run("ann", route_a())
+fn set_off_for_junction() -> Team {
+  team = set_up_run("ann", two_legs_with_junctions())
   set_clock("05:00")
   expect team.reached(team.escorts[0], 1) == "stand_by 1"
   expect team.timed_order(team.escorts[0]) == "stand_by 1 for 05:20"
@@ -257,7 +257,7 @@ fn set_off_on_route_a() -> Team {
 
 test "an escort stands by until the truck is near, and then holds its junction through any delay" {
   with_server(() => {
-    team = set_off_on_route_a()
+    team = set_off_for_junction()
     escort = team.escorts[0]
     set_clock("05:14:59")
     expect team.order(escort) == "stand_by 1"
@@ -274,7 +274,7 @@ test "an escort stands by until the truck is near, and then holds its junction t
 
 test "a truck that's early waits until its junction is closed" {
   with_server(() => {
-    team = set_off_on_route_a()
+    team = set_off_for_junction()
     (truck, escort) = (team.truck, team.escorts[0])
     expect team.cleared(escort, 1) == "drive_to 1" and team.events().ends_with("left_post 1")
     expect team.reached(escort, 1) == "stand_by 1"
@@ -292,7 +292,7 @@ test "a truck that's early waits until its junction is closed" {
 
 test "a delay sends an escort that hasn't closed back to standing by, through a restart" {
   with_server(() => {
-    team = set_off_on_route_a()
+    team = set_off_for_junction()
     escort = team.escorts[0]
     set_clock("05:16")
     expect team.order(escort) == "close_junction 1"
@@ -352,7 +352,7 @@ test "a junction stays open while the truck is held short of it, and needs each 
 
 test "a closing that races a delay either holds the junction, or is refused and leaves it open" {
   with_server(() => {
-    team = set_off_on_route_a()
+    team = set_off_for_junction()
     escort = team.escorts[0]
     set_clock("05:16")
     replies = simulate(only: [], () => tasks.map_index(2, i => {
@@ -368,7 +368,7 @@ test "a closing that races a delay either holds the junction, or is refused and 
 
 test "the truck stays in its bay until a marked bridge is measured, through a restart" {
   with_server(() => {
-    team = set_up_run("ann", route_b())
+    team = set_up_run("ann", junction_then_marked_bridge())
     (truck, checker) = (team.truck, team.escorts[1])
     set_clock("05:00")
     held = truck.get("{team.path}/order")
@@ -395,7 +395,7 @@ test "the truck stays in its bay until a marked bridge is measured, through a re
 
 test "a marked bridge that's too low, or is corrected to that, holds the truck as any other does" {
   with_server(() => {
-    team = set_up_run("ann", route_b())
+    team = set_up_run("ann", junction_then_marked_bridge())
     checker = team.escorts[1]
     set_clock("05:00")
     _ = team.reached(checker, 2)
@@ -410,7 +410,7 @@ test "a marked bridge that's too low, or is corrected to that, holds the truck a
 
 test "the timetable ignores the wait for a marked bridge" {
   with_server(() => {
-    team = set_up_run("ann", route_b())
+    team = set_up_run("ann", junction_then_marked_bridge())
     set_clock("05:00")
     expect team.timetable() == "0 leaves 05:00, 1 05:10, 2 05:20, 3 05:30"
     expect team.timed_order(team.escorts[1]) == "drive_to 2 for 05:20"
@@ -419,7 +419,7 @@ test "the timetable ignores the wait for a marked bridge" {
 
 test "the planner's hold and forbidden hours come before a marked bridge" {
   with_server(() => {
-    team = set_up_run("ann", route_b())
+    team = set_up_run("ann", junction_then_marked_bridge())
     order = "{team.path}/order"
     set_clock("05:00")
     _ = team.planner.put("{team.path}/hold", `{"note":"high winds"}`)
@@ -477,7 +477,7 @@ test "only the marked bridges on its own leg hold the truck, and it's told of th
 
 test "an escort that starts behind overtakes in the bay, and then measures the marked bridge" {
   with_server(() => {
-    var plan = Plan { ..timed_plan(1, [(marked_bridge(), 10), (bay(), 10)]), escorts_behind: 1 }
+    var plan = Plan { ..one_marked_bridge(), escorts_behind: 1 }
     plan.route[0].passing = true
     team = set_up_run("ann", plan)
     (truck, escort) = (team.truck, team.escorts[0])
@@ -496,7 +496,7 @@ test "a bridge whose check_first is false or left out doesn't keep the truck in 
     ann = sign_up("ann")
     set_clock("05:00")
     for mark in [`,"check_first":false`, ""] {
-      plan = json.encode(route_b()).replace(`,"check_first":true`, mark)
+      plan = json.encode(junction_then_marked_bridge()).replace(`,"check_first":true`, mark)
       path = "/runs/{ann.post("/runs", plan).text_at("id")}"
       _ = assign(ann, path, "truck", "ann")
       expect order_in(ann.post("{path}/release", "")) == "leave 0"
@@ -531,8 +531,8 @@ fn way_out(reply: Reply) -> Text {
 }
 
 // It's 05:00, and the escort has measured the bridge.
-fn measure_route_c(headroom_cm: Int) -> Team {
-  team = set_up_run("ann", route_c())
+fn measure_marked_bridge(headroom_cm: Int) -> Team {
+  team = set_up_run("ann", one_marked_bridge())
   set_clock("05:00")
   _ = team.reached(team.escorts[0], 1)
   _ = team.measured(team.escorts[0], 1, headroom_cm)
@@ -541,7 +541,7 @@ fn measure_route_c(headroom_cm: Int) -> Team {
 
 test "a driver whose answer was lost isn't sent out of the bay toward a bridge that's too low" {
   with_server(() => {
-    team = measure_route_c(520)
+    team = measure_marked_bridge(520)
     truck = with_key(team.truck, "k1")
     _ = team.ask_release()
     expect way_out(team.report(truck, "cleared", 0)) == "drive_to 1 by 06:40"
@@ -561,7 +561,7 @@ test "a driver whose answer was lost isn't sent out of the bay toward a bridge t
 
 test "the planner's hold and a delay move the time to leave by, but only out of a bay" {
   with_server(() => {
-    team = measure_route_c(520)
+    team = measure_marked_bridge(520)
     (truck, order, hold) = (team.truck, "{team.path}/order", "{team.path}/hold")
     team.pull_out(0)
     set_clock("05:01")
@@ -585,7 +585,7 @@ test "the planner's hold and a delay move the time to leave by, but only out of 
 
 test "a height that would undo a correction to too low needs an idempotency key" {
   with_server(() => {
-    team = measure_route_c(540)
+    team = measure_marked_bridge(540)
     escort = team.escorts[0]
     expect team.measured(escort, 1, 450) == "lead"
     for _ in 0..2 {
@@ -607,7 +607,7 @@ test "a height that would undo a correction to too low needs an idempotency key"
 
 test "a height that's repeated with its key is answered, but doesn't undo a correction" {
   with_server(() => {
-    team = set_up_run("ann", route_c())
+    team = set_up_run("ann", one_marked_bridge())
     _ = team.reached(team.escorts[0], 1)
     for (headroom_cm, key) in [(540, "a"), (450, "b"), (540, "a")] {
       expect team.measured(with_key(team.escorts[0], key), 1, headroom_cm) == "lead"
@@ -619,7 +619,7 @@ test "a height that's repeated with its key is answered, but doesn't undo a corr
 
 test "a bridge that was too low from the first is measured again without a key" {
   with_server(() => {
-    team = measure_route_c(480)
+    team = measure_marked_bridge(480)
     expect team.measured(team.escorts[0], 1, 481) == "lead"
     expect team.order(team.truck) == "ask_release 0"
   })
@@ -633,7 +633,7 @@ type Sendings = List<Sending> where it.size <= 12
 
 test "no report that's sent twice undoes a correction to too low" (sendings: Sendings) {
   with_server(() => {
-    team = measure_route_c(540)
+    team = measure_marked_bridge(540)
     var sent: List<(TestClient, Int)> = [(team.escorts[0], 540)]
     for number, sending in sendings {
       match sending {

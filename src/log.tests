@@ -3,7 +3,7 @@ import ./hours { Hours, Period, Weekday }
 import ./progress { Delay, Report }
 import ./samples {
   bay, curfew, junction, london, low_bridge, marked_bridge, moment, monday, monday_at,
-  passing_place, plan_through, route_c, timed_plan,
+  passing_place, plan_through, one_marked_bridge, timed_plan,
 }
 import ./scenes { Team, order_in, set_clock, set_up_run, with_server }
 
@@ -152,8 +152,8 @@ fn Team.holds(self) -> Text {
 }
 
 // The truck asks for release, before its marked bridge has been measured.
-fn ask_on_route_c(clock: Str) -> Team {
-  team = set_up_run("ann", route_c())
+fn ask_before_marked_bridge(clock: Str) -> Team {
+  team = set_up_run("ann", one_marked_bridge())
   set_clock(clock)
   _ = team.ask_release()
   team
@@ -161,7 +161,7 @@ fn ask_on_route_c(clock: Str) -> Team {
 
 test "a wait for a marked bridge that follows forbidden hours is logged at the next write" {
   with_server(() => {
-    team = ask_on_route_c("08:00")
+    team = ask_before_marked_bridge("08:00")
     (arrives_late, restarts) = each((false, false), (true, false), (false, true))
     if not arrives_late { _ = team.reached(team.escorts[0], 1) }
     set_clock("09:35")
@@ -182,7 +182,7 @@ test "a wait for a marked bridge that follows forbidden hours is logged at the n
 
 test "forbidden hours in the middle of a wait for a marked bridge are logged as their own hold" {
   with_server(() => {
-    team = ask_on_route_c("05:00")
+    team = ask_before_marked_bridge("05:00")
     _ = team.reached(team.escorts[0], 1)
     set_clock("10:00")
     _ = team.measured(team.escorts[0], 1, 520)
@@ -198,7 +198,7 @@ test "forbidden hours in the middle of a wait for a marked bridge are logged as 
 
 test "a cancellation catches the log up, and then ends the hold" {
   with_server(() => {
-    team = ask_on_route_c("05:00")
+    team = ask_before_marked_bridge("05:00")
     set_clock("08:00")
     _ = team.planner.post("{team.path}/cancel", `{"note":"high winds"}`)
     expect team.events() == "held 0, canceled 0, hold_ended 0, held 0, hold_ended 0"
@@ -214,7 +214,7 @@ test "a cancellation catches the log up, and then ends the hold" {
 
 test "the log follows the truck's reason only until it's first free to go" {
   with_server(() => {
-    team = ask_on_route_c("05:00")
+    team = ask_before_marked_bridge("05:00")
     _ = team.reached(team.escorts[0], 1)
     set_clock("08:00")
     _ = team.measured(team.escorts[0], 1, 520)
@@ -227,7 +227,7 @@ test "the log follows the truck's reason only until it's first free to go" {
 
 test "a truck that was free to leave its first bay isn't held again until it asks" {
   with_server(() => {
-    team = ask_on_route_c("08:00")
+    team = ask_before_marked_bridge("08:00")
     _ = team.reached(team.escorts[0], 1)
     _ = team.measured(team.escorts[0], 1, 520)
     move_clock(24h)
@@ -256,7 +256,7 @@ test "a hold that began with no next_opening ends with its closure" {
 
 // The leg fits for just 30 seconds from 09:30, and then again from 11:00.
 fn ask_before_short_gap() -> Team {
-  var plan = route_c()
+  var plan = one_marked_bridge()
   plan.forbidden.closures = [Period { from: monday_at("09:50:30"), until: monday_at("11:00") }]
   team = set_up_run("ann", plan)
   set_clock("08:00")
@@ -291,7 +291,7 @@ test "a release in such a gap does end the hold" {
 
 test "a write catches up on 50 changes of reason, and leaves out any more" {
   with_server(() => {
-    team = ask_on_route_c("05:00")
+    team = ask_before_marked_bridge("05:00")
     days = each(25, 26)
     move_clock(24h * days)
     if each(true, false) { _ = team.ask_release() } else { team.delay(2, 0) }

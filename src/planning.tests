@@ -3,7 +3,8 @@ import tasks
 import server/scenarios { becomes_true, kill, start, stored_rows }
 import ./plan { Plan, Point }
 import ./samples {
-  bay, junction, low_bridge, marked_bridge, passing_bay, passing_place, plan_through, route_b,
+  bay, junction, low_bridge, marked_bridge, passing_bay, passing_place, plan_through,
+  junction_then_marked_bridge,
 }
 import ./scenes { Team, assign, order_in, set_up_run, sign_up, with_server }
 
@@ -215,7 +216,7 @@ test "from none to all of a plan's escorts start behind, and none unless it says
 
 test "close_minutes is from 1 to 120, and the saved plan shows it if it was given" {
   with_server(() => {
-    (ann, plan) = (sign_up("ann"), json.encode(samples.route_a()))
+    (ann, plan) = (sign_up("ann"), json.encode(samples.two_legs_with_junctions()))
     for minutes in [0, 1, 120, 121] {
       reply = ann.post("/runs", plan.replace(`"close_minutes":5`, `"close_minutes":` + "{minutes}"))
       expect reply.status() == if minutes is 0 | 121 { 400 } else { 201 }
@@ -223,7 +224,8 @@ test "close_minutes is from 1 to 120, and the saved plan shows it if it was give
       expect ann.get("/runs/{reply.text_at("id")}/plan").int_at("close_minutes") == minutes
     }
 
-    id = ann.post("/runs", json.encode(samples.route_a(close_minutes: none))).text_at("id")
+    id = ann.post("/runs", json.encode(samples.two_legs_with_junctions(close_minutes: none)))
+      .text_at("id")
     expect not ann.get("/runs/{id}/plan").contains("close_minutes")
   })
 }
@@ -300,11 +302,11 @@ test "a cancellation that races the truck's second arrival never leaves it told 
 test "only a low bridge can be marked check_first, and the saved plan shows the mark" {
   with_server(() => {
     ann = sign_up("ann")
-    id = ann.post("/runs", json.encode(route_b())).text_at("id")
+    id = ann.post("/runs", json.encode(junction_then_marked_bridge())).text_at("id")
     expect ann.get("/runs/{id}/plan").json_at("route.2.check_first") == "true"
 
     for at in [0, 1, 3, 4] {
-      var plan = route_b()
+      var plan = junction_then_marked_bridge()
       plan.route.append([passing_place(), bay()])
       plan.route[at].check_first = true
       refusal = ann.post("/runs", json.encode(plan))

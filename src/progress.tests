@@ -180,7 +180,7 @@ test "a truck that set off before such times were saved is due at its next point
 }
 
 test "a marked bridge is the reason for a hold for just as long as the leg fits" {
-  var drive = Drive(samples.route_b(), "06:30")
+  var drive = Drive(samples.junction_then_marked_bridge(), "06:30")
   expect drive.truck_order() == :hold(:bridge_not_checked)
   expect orders.next_opening(drive.plan, drive.progress, drive.now) is none
   drive.now += 1us

@@ -37,7 +37,8 @@ pub fn timed_plan(escorts: EscortCount, points: [(Point, Minutes)]) -> Plan {
   plan
 }
 
-pub fn route_a(close_minutes: CloseMinutes? = 5) -> Plan {
+// The second leg has a low bridge too, and the escort can overtake in the bay between them.
+pub fn two_legs_with_junctions(close_minutes: CloseMinutes? = 5) -> Plan {
   plan = timed_plan(1, [
     (junction(1), 20),
     (passing_bay(), 10),
@@ -49,11 +50,11 @@ pub fn route_a(close_minutes: CloseMinutes? = 5) -> Plan {
   Plan { ..plan, close_minutes }
 }
 
-pub fn route_b() -> Plan {
+pub fn junction_then_marked_bridge() -> Plan {
   timed_plan(2, [(junction(1), 10), (marked_bridge("Rail bridge"), 10), (bay(), 10)])
 }
 
-pub fn route_c() -> Plan { timed_plan(1, [(marked_bridge(), 10), (bay(), 10)]) }
+pub fn one_marked_bridge() -> Plan { timed_plan(1, [(marked_bridge(), 10), (bay(), 10)]) }
 
 // A timetable in short, as in "1 06:20, 2 06:30 leaves 09:30 forbidden_hours".
 pub fn summary(rows: [Row]) -> Text {

@@ -3,12 +3,13 @@ import ./drives { Drive }
 import ./hours { Period }
 import ./plan { Minutes, Point }
 import ./samples {
-  bay, curfew, junction, london, low_bridge, monday_at, passing_place, route_a, timed_plan,
+  bay, curfew, junction, london, low_bridge, monday_at, passing_place, two_legs_with_junctions,
+  timed_plan,
 }
 import ./scenes { set_clock, set_up_run, sign_up, with_server }
 
 test "the truck leaves each bay at once, or else at its next opening" {
-  var drive = Drive(route_a(), "06:00")
+  var drive = Drive(two_legs_with_junctions(), "06:00")
   expect drive.timetable()
     == "0 leaves 06:00, 1 06:20, 2 06:30 leaves 09:30 forbidden_hours, 3 10:00, 4 10:15, 5 10:30"
 
@@ -22,7 +23,7 @@ test "the truck leaves each bay at once, or else at its next opening" {
 }
 
 test "a delay moves the later rows, a hold ends them, and a run that's over has none" {
-  var drive = Drive(route_a(), "05:00")
+  var drive = Drive(two_legs_with_junctions(), "05:00")
   expect drive.timetable()
     == "0 leaves 05:00, 1 05:20, 2 05:30 leaves 05:30, 3 06:00, 4 06:15, 5 06:30"
   _ = drive.delay(4, 31)
@@ -126,7 +127,7 @@ test "a long leg that begins near the end of the 14 days still has to avoid the 
 
 test "a planner can try departures while the truck stands in a bay" with scenarios {
   with_server(() => {
-    team = set_up_run("ann", route_a())
+    team = set_up_run("ann", two_legs_with_junctions())
     set_clock("05:00")
     (path, now) = ("{team.path}/timetable", team.timetable())
     expect now == "0 leaves 05:00, 1 05:20, 2 05:30 leaves 05:30, 3 06:00, 4 06:15, 5 06:30"
@@ -159,7 +160,7 @@ test "a planner can try departures while the truck stands in a bay" with scenari
 
 test "a truck that will reach its bay in forbidden hours is told by how much" with scenarios {
   with_server(() => {
-    team = set_up_run("ann", route_a())
+    team = set_up_run("ann", two_legs_with_junctions())
     set_clock("05:00")
     team.pull_out(0)
     set_clock("05:16")
