@@ -2,11 +2,11 @@ import json
 import server/rules
 import server/saved_state
 import server/scenarios {
-  Reply, anonymous, as_user, checkpoint, count_files_containing, kill, start, stored_rows,
+  Reply, anonymous, as_user, checkpoint, count_files_containing, start, stored_rows,
 }
 import ./main
 import ./samples { plan_through }
-import ./scenes { assign, order_in, set_up_run, with_server }
+import ./scenes { assign, crash_and_restart, order_in, set_up_run, with_server }
 
 with scenarios
 
@@ -54,10 +54,9 @@ test "logging out ends just that login, even after a restart" {
     second = as_user("bob").with_login(anonymous().post("/login", login("bob").finish()))
     expect second.post("/logout", "").status() == 204
 
-    kill()
-    start([])
-    expect second.get("{team.path}/order").status() == 401
-    expect first.get("{team.path}/order").status() == 200
+    crash_and_restart()
+    expect team.poll(second).status() == 401
+    expect team.poll(first).status() == 200
   })
 }
 

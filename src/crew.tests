@@ -1,8 +1,8 @@
 // Four people take turns in a run's vehicles on the real server. What they're told is checked
 // against who has said that they're at the junction.
-import server/scenarios { TestClient, kill, start }
+import server/scenarios { TestClient }
 import ./samples { junction, plan_through }
-import ./scenes { Team, assign, order_in, set_up_run, with_server }
+import ./scenes { Team, assign, crash_and_restart, set_up_run, with_server }
 
 type Person = Int where 0 <= it <= 3
 type Car = Int where 0 <= it <= 2
@@ -51,10 +51,7 @@ fn Junction.act(edit self, action: Action) {
       expect (@team.cleared(@people[person], 1) == "drive_to 1") == @guards.has(person)
       @guards.retain(guard => guard != person)
     }
-    :crash => {
-      kill()
-      start([])
-    }
+    :crash => { crash_and_restart() }
   }
 }
 

@@ -1,12 +1,14 @@
 import json
 import tasks
-import server/scenarios { Reply, TestClient, kill, move_clock, start }
+import server/scenarios { Reply, TestClient, move_clock }
 import ./plan { Plan }
 import ./samples {
-  bay, curfew, junction, london, low_bridge, marked_bridge, passing_place, plan_through,
-  two_legs_with_junctions, junction_then_marked_bridge, one_marked_bridge, timed_plan,
+  bay, curfew, junction, junction_then_marked_bridge, london, low_bridge, marked_bridge,
+  one_marked_bridge, passing_place, plan_through, timed_plan, two_legs_with_junctions,
 }
-import ./scenes { Team, assign, order_in, set_clock, set_up_run, sign_up, with_key, with_server }
+import ./scenes {
+  Team, assign, crash_and_restart, order_in, set_clock, set_up_run, sign_up, with_key, with_server,
+}
 
 with scenarios
 
@@ -23,8 +25,7 @@ test "an escort leapfrogs the truck from one junction to the next, through a res
     expect team.cleared(truck, 1) == "drive_to 2"
     expect team.cleared(escort, 1) == "follow"
 
-    kill()
-    start([])
+    crash_and_restart()
     expect team.reached(truck, 2) == "hold 2 escorts_overtaking"
     expect team.order(escort) == "overtake 2"
     expect team.cleared(escort, 2) == "drive_to 3"
@@ -89,8 +90,7 @@ test "a retry gets the order as it is now, and not as it was" {
       forbidden: london([curfew([:mon], "09:30", "11:00")]),
     })
 
-    ask = team.truck.with_header("idempotency-key", "k")
-      .new_request("POST", "{team.path}/release", "")
+    ask = with_key(team.truck, "k").new_request("POST", "{team.path}/release", "")
     expect order_in(ask.send()) == "leave 0"
     move_clock(1h)
     expect order_in(ask.send()) == "hold 0 forbidden_hours"
@@ -101,12 +101,12 @@ test "a driver whose answer was lost isn't sent out of the bay once it's too lat
   with_server(() => {
     forbidden = london([curfew([:mon], "09:30", "11:00")])
     team = set_up_run("ann", Plan { ..plan_through(0, []), forbidden })
-    truck = team.truck.with_header("idempotency-key", "k")
+    truck = with_key(team.truck, "k")
     _ = team.ask_release()
     _ = team.report(truck, "cleared", 0)
 
     move_clock(1h)
-    for answer in [team.report(truck, "cleared", 0), team.truck.get("{team.path}/order")] {
+    for answer in [team.report(truck, "cleared", 0), team.poll(team.truck)] {
       expect answer.text_at("text").starts_with("Bay: If you're still in the last bay, stay there")
       expect answer.text_at("leave_by") == "2027-03-01T09:20:00.000Z"
     }
@@ -138,7 +138,7 @@ test "drivers who report at the same time are all counted, and each only once" {
 test "whatever fails, a report that was answered is kept, and a retry isn't taken for another" {
   with_server(() => {
     team = set_up_run("ann", plan_through(2, [junction(2)]))
-    drivers = team.escorts.map(escort => escort.with_header("idempotency-key", "k"))
+    drivers = team.escorts.map(escort => with_key(escort, "k"))
     replies = simulate(() => tasks.map_index(2, i => team.report(drivers[i], "reached", 1)))
     for i, reply in replies {
       if reply.end is :status(200) { expect team.order(team.escorts[i]) == "hold_junction 1" }
@@ -189,8 +189,7 @@ test "only the escort that checked a bridge corrects it, which overrides a relea
 
     expect team.measured(checker, 1, 450) == "lead"
     expect team.order(truck) == "hold 0 bridge_too_low"
-    kill()
-    start([])
+    crash_and_restart()
     expect team.order(truck) == "hold 0 bridge_too_low"
 
     expect team.measured(with_key(checker, "k"), 1, 540) == "lead"
@@ -219,9 +218,9 @@ test "an escort is told when to expect the truck at its post, unless the timetab
     (truck, escort) = (team.truck, team.escorts[0])
     set_clock("05:00")
     expect team.timed_order(escort) == "drive_to 1 for 05:20"
-    _ = team.planner.put("{team.path}/hold", `{"note":"high winds"}`)
+    team.hold()
     expect team.timed_order(escort) == "drive_to 1"
-    _ = team.planner.delete("{team.path}/hold")
+    team.lift_hold()
 
     expect team.report(escort, "reached", 1).is_time_near("truck_expected", 20m)
     expect team.timed_order(escort) == "hold_junction 1 for 05:20"
@@ -298,8 +297,7 @@ test "a delay sends an escort that hasn't closed back to standing by, through a 
     expect team.order(escort) == "close_junction 1"
     team.delay(1, 100)
     expect team.timed_order(escort) == "stand_by 1 for 07:00"
-    kill()
-    start([])
+    crash_and_restart()
     expect team.timed_order(escort) == "stand_by 1 for 07:00"
     expect team.closed(escort, 1) == "409 out_of_turn"
 
@@ -371,7 +369,7 @@ test "the truck stays in its bay until a marked bridge is measured, through a re
     team = set_up_run("ann", junction_then_marked_bridge())
     (truck, checker) = (team.truck, team.escorts[1])
     set_clock("05:00")
-    held = truck.get("{team.path}/order")
+    held = team.poll(truck)
     expect order_in(held) == "hold 0 bridge_not_checked" and team.events() == ""
     expect held.text_at("text") == "Bay: Stay in the bay. Rail bridge hasn't been checked."
     expect order_in(team.ask_release()) == "hold 0 bridge_not_checked" and team.events() == "held 0"
@@ -379,8 +377,7 @@ test "the truck stays in its bay until a marked bridge is measured, through a re
 
     expect team.reached(checker, 2) == "check_bridge 2"
     expect team.order(truck) == "hold 0 bridge_not_checked"
-    kill()
-    start([])
+    crash_and_restart()
     expect team.order(truck) == "hold 0 bridge_not_checked"
 
     set_clock("05:08")
@@ -420,19 +417,18 @@ test "the timetable ignores the wait for a marked bridge" {
 test "the planner's hold and forbidden hours come before a marked bridge" {
   with_server(() => {
     team = set_up_run("ann", junction_then_marked_bridge())
-    order = "{team.path}/order"
     set_clock("05:00")
-    _ = team.planner.put("{team.path}/hold", `{"note":"high winds"}`)
+    team.hold()
     expect team.order(team.truck) == "hold 0 planner"
-    _ = team.planner.delete("{team.path}/hold")
+    team.lift_hold()
     expect team.order(team.truck) == "hold 0 bridge_not_checked"
 
     set_clock("06:29:59.990")  // A request takes time. progress.tests tries 06:30 exactly.
-    held = team.truck.get(order)
+    held = team.poll(team.truck)
     expect order_in(held) == "hold 0 bridge_not_checked" and not held.contains("next_opening")
     set_clock("06:31")
     expect team.order(team.truck) == "hold 0 forbidden_hours"
-    expect team.truck.get(order).text_at("next_opening") == "2027-03-01T09:30:00.000Z"
+    expect team.poll(team.truck).text_at("next_opening") == "2027-03-01T09:30:00.000Z"
     set_clock("09:30")
     expect team.order(team.truck) == "hold 0 bridge_not_checked"
   })
@@ -453,8 +449,7 @@ test "only the marked bridges on its own leg hold the truck, and it's told of th
     team.pull_out(0)
     expect team.reached(truck, 1) == "hold 1 bridge_not_checked"
     for (bridge, name) in [(2, "Canal"), (3, "Viaduct")] {
-      expect truck.get("{team.path}/order").text_at("text")
-        == "Bay: Stay in the bay. {name} hasn't been checked."
+      expect team.poll(truck).text_at("text") == "Bay: Stay in the bay. {name} hasn't been checked."
       _ = team.reached(escort, bridge)
       _ = team.measured(escort, bridge, 520)
     }
@@ -549,10 +544,9 @@ test "a driver whose answer was lost isn't sent out of the bay toward a bridge t
     set_clock("05:01")
     _ = team.measured(team.escorts[0], 1, 450)
     for _ in 0..2 {
-      expect way_out(team.truck.get("{team.path}/order")) == "drive_to 1 by 05:00, stay"
+      expect way_out(team.poll(team.truck)) == "drive_to 1 by 05:00, stay"
       expect way_out(team.report(truck, "cleared", 0)) == "drive_to 1 by 05:00, stay"
-      kill()
-      start([])
+      crash_and_restart()
     }
 
     expect team.reached(team.truck, 1) == "hold 1 bridge_too_low"
@@ -562,24 +556,24 @@ test "a driver whose answer was lost isn't sent out of the bay toward a bridge t
 test "the planner's hold and a delay move the time to leave by, but only out of a bay" {
   with_server(() => {
     team = measure_marked_bridge(520)
-    (truck, order, hold) = (team.truck, "{team.path}/order", "{team.path}/hold")
+    truck = team.truck
     team.pull_out(0)
     set_clock("05:01")
-    _ = team.planner.put(hold, `{"note":"high winds"}`)
-    expect way_out(truck.get(order)) == "drive_to 1 by 05:00, stay"
+    team.hold()
+    expect way_out(team.poll(truck)) == "drive_to 1 by 05:00, stay"
     expect team.timetable() == "1 05:10, 2 05:20"
-    _ = team.planner.delete(hold)
-    expect way_out(truck.get(order)) == "drive_to 1 by 06:40"
+    team.lift_hold()
+    expect way_out(team.poll(truck)) == "drive_to 1 by 06:40"
 
     for (minutes, told) in [(30, "06:10"), (120, "04:40, stay"), (0, "06:40")] {
       team.delay(2, minutes)
-      expect way_out(truck.get(order)) == "drive_to 1 by {told}"
+      expect way_out(team.poll(truck)) == "drive_to 1 by {told}"
     }
 
     _ = team.reached(truck, 1)
     _ = team.cleared(truck, 1)
-    _ = team.planner.put(hold, `{"note":"high winds"}`)
-    expect way_out(truck.get(order)) == "drive_to 2"
+    team.hold()
+    expect way_out(team.poll(truck)) == "drive_to 2"
   })
 }
 
@@ -591,8 +585,7 @@ test "a height that would undo a correction to too low needs an idempotency key"
     for _ in 0..2 {
       refusal = team.report_height(escort, 1, 540)
       expect order_in(refusal) == "409 needs_key" and refusal.contains("idempotency-key")
-      kill()
-      start([])
+      crash_and_restart()
     }
 
     expect team.events() == "reached 1, measured 1, measured 1"
@@ -651,10 +644,7 @@ test "no report that's sent twice undoes a correction to too low" (sendings: Sen
           _ = team.measured(escort, 1, cm)
           expect not was_too_low or team.order(team.truck) == "hold 0 bridge_too_low"
         }
-        :restart => {
-          kill()
-          start([])
-        }
+        :restart => { crash_and_restart() }
       }
     }
   })
@@ -668,7 +658,7 @@ test "the reasons for a hold in a bay come in order" {
     team = set_up_run("ann", Plan { ..plan, escorts_behind: 1 })
     (truck, first, second) = (team.truck, team.escorts[0], team.escorts[1])
     set_clock("08:00")
-    _ = team.planner.put("{team.path}/hold", `{"note":"high winds"}`)
+    team.hold()
     _ = team.reached(first, 1)
     _ = team.measured(first, 1, 450)
     expect team.order(truck) == "hold 0 escorts_overtaking"
@@ -678,7 +668,7 @@ test "the reasons for a hold in a bay come in order" {
     expect team.order(truck) == "hold 0 bridge_too_low"
     _ = team.measured(first, 1, 520)
     expect team.order(truck) == "hold 0 planner"
-    _ = team.planner.delete("{team.path}/hold")
+    team.lift_hold()
     expect team.order(truck) == "hold 0 forbidden_hours"
     set_clock("09:30")
     expect team.order(truck) == "hold 0 bridge_not_checked"
@@ -700,7 +690,7 @@ test "a truck that stayed out of the junction after a bay has its time to leave 
 
     _ = team.reached(checker, 3)
     expect team.measured(checker, 3, 450) == "check_bridge 3"
-    expect way_out(truck.get("{team.path}/order")) == "drive_to 1 by 05:00, stay"
+    expect way_out(team.poll(truck)) == "drive_to 1 by 05:00, stay"
     expect team.timetable() == "1 05:10, 2 05:20 bridge_too_low"
     expect team.reached(truck, 1) == "proceed 1"
   })

@@ -1,11 +1,11 @@
-import server/scenarios { kill, move_clock, start }
+import server/scenarios { move_clock }
 import ./hours { Hours, Period, Weekday }
 import ./progress { Delay, Report }
 import ./samples {
   bay, curfew, junction, london, low_bridge, marked_bridge, moment, monday, monday_at,
-  passing_place, plan_through, one_marked_bridge, timed_plan,
+  one_marked_bridge, passing_place, plan_through, timed_plan,
 }
-import ./scenes { Team, order_in, set_clock, set_up_run, with_server }
+import ./scenes { Team, crash_and_restart, order_in, set_clock, set_up_run, with_server }
 
 with scenarios
 
@@ -120,7 +120,7 @@ test "lifting no hold isn't logged, and a delay that's behind the truck is only 
   with_server(() => {
     team = set_up_run("ann", timed_plan(0, [(passing_place(), 10), (bay(), 10)]))
     set_clock("05:00")
-    expect team.planner.delete("{team.path}/hold").status() == 204
+    team.lift_hold()
     expect team.events() == ""
 
     team.pull_out(0)
@@ -165,10 +165,7 @@ test "a wait for a marked bridge that follows forbidden hours is logged at the n
     (arrives_late, restarts) = each((false, false), (true, false), (false, true))
     if not arrives_late { _ = team.reached(team.escorts[0], 1) }
     set_clock("09:35")
-    if restarts {
-      kill()
-      start([])
-    }
+    if restarts { crash_and_restart() }
 
     expect team.order(team.truck) == "hold 0 bridge_not_checked"
     expect team.holds() == "forbidden_hours"
@@ -200,7 +197,7 @@ test "a cancellation catches the log up, and then ends the hold" {
   with_server(() => {
     team = ask_before_marked_bridge("05:00")
     set_clock("08:00")
-    _ = team.planner.post("{team.path}/cancel", `{"note":"high winds"}`)
+    _ = team.cancel()
     expect team.events() == "held 0, canceled 0, hold_ended 0, held 0, hold_ended 0"
     expect team.holds() == "bridge_not_checked 6000, forbidden_hours 4800"
 

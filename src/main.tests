@@ -2,21 +2,20 @@
 import json
 import server/access_test { Customer }
 import server/request_search
-import server/scenarios { kill, start }
+import server/scenarios
 import server/two_worlds
 import ./plan { CloseMinutes, Plan }
 import ./samples { junction, low_bridge, passing_place, plan_through }
-import ./scenes { assign, set_up_run, sign_up, with_server }
+import ./scenes { assign, crash_and_restart, set_up_run, sign_up, with_key, with_server }
 
 test "a plan is saved once for each idempotency key, and survives a crash" with scenarios {
   with_server(() => {
-    ann = sign_up("ann").with_header("idempotency-key", "k")
+    ann = with_key(sign_up("ann"), "k")
     for _ in 0..2 {
       expect ann.post("/runs", json.encode(plan_through(1, []))).status() == 201
     }
 
-    kill()
-    start([])
+    crash_and_restart()
     expect ann.get("/runs").int_at("runs.size") == 1
   })
 }

@@ -3,21 +3,19 @@ import tasks
 import server/scenarios { becomes_true, kill, start, stored_rows }
 import ./plan { Plan, Point }
 import ./samples {
-  bay, junction, low_bridge, marked_bridge, passing_bay, passing_place, plan_through,
-  junction_then_marked_bridge,
+  bay, junction, junction_then_marked_bridge, low_bridge, marked_bridge, passing_bay, passing_place,
+  plan_through,
 }
-import ./scenes { Team, assign, order_in, set_up_run, sign_up, with_server }
+import ./scenes { Team, assign, high_winds, order_in, set_up_run, sign_up, with_server }
 
 with scenarios
-
-const why = `{"note":"high winds"}`
 
 test "the planner's hold stops the truck at its next bay, and not on the road" {
   with_server(() => {
     team = set_up_run("ann", plan_through(1, [junction(1), bay()]))
     team.pull_out(0)
-    expect team.truck.put("{team.path}/hold", why).status() == 403
-    expect team.planner.put("{team.path}/hold", why).status() == 204
+    expect team.truck.put("{team.path}/hold", high_winds).status() == 403
+    team.hold()
 
     _ = team.reached(team.escorts[0], 1)
     expect team.reached(team.truck, 1) == "proceed 1"
@@ -26,7 +24,7 @@ test "the planner's hold stops the truck at its next bay, and not on the road" {
     expect order_in(team.ask_release()) == "hold 2 planner"
 
     expect team.truck.delete("{team.path}/hold").status() == 403
-    expect team.planner.delete("{team.path}/hold").status() == 204
+    team.lift_hold()
     team.pull_out(2)
     expect team.events()
       .ends_with("held 2, planner_hold_lifted 2, hold_ended 2, released 2, cleared 2")
@@ -39,11 +37,11 @@ test "a run can't be canceled while the truck may be in a junction" {
     team.pull_out(0)
     _ = team.reached(team.truck, 1)
     _ = team.reached(team.escorts[0], 1)
-    expect order_in(team.planner.post("{team.path}/cancel", why)) == "409 truck_in_junction"
+    expect order_in(team.cancel()) == "409 truck_in_junction"
 
     _ = team.cleared(team.truck, 1)
-    expect team.truck.post("{team.path}/cancel", why).status() == 403
-    expect team.planner.post("{team.path}/cancel", why).status() == 204
+    expect team.truck.post("{team.path}/cancel", high_winds).status() == 403
+    expect team.cancel().status() == 204
     expect team.order(team.truck) == "stand_down" and team.order(team.escorts[0]) == "stand_down"
     expect team.reached(team.truck, 2) == "409 run_is_over"
     expect team.planner.get(team.path).text_at("status") == "canceled"
@@ -60,7 +58,7 @@ test "the planner can delete a run once it's over" {
     expect order_in(team.ask_release()) == "409 run_is_over"
     expect team.truck.delete(team.path).status() == 403
     expect team.planner.delete(team.path).status() == 204
-    expect team.truck.get("{team.path}/order").status() == 404
+    expect team.poll(team.truck).status() == 404
     expect team.planner.get("/runs").int_at("runs.size") == 0
   })
 }
@@ -121,7 +119,7 @@ test "an escort's new driver can correct its bridge, until the run is canceled" 
     expect team.measured(team.planner, 1, 450) == "lead"
     expect team.order(team.truck) == "hold 0 bridge_too_low"
 
-    expect team.planner.post("{team.path}/cancel", why).status() == 204
+    expect team.cancel().status() == 204
     expect team.measured(team.planner, 1, 540) == "409 run_is_over"
   })
 }
@@ -236,7 +234,7 @@ fn break_down() -> Team {
   team.pull_out(0)
   _ = team.reached(team.escorts[0], 1)
   expect team.reached(team.truck, 1) == "proceed 1"
-  expect order_in(team.planner.post("{team.path}/cancel", why)) == "409 truck_in_junction"
+  expect order_in(team.cancel()) == "409 truck_in_junction"
   expect team.stayed_out(team.truck, 1) == "drive_to 1"
   team
 }
@@ -250,7 +248,7 @@ test "a run can be canceled once its truck has stayed out of a junction" {
     expect team.order(team.escorts[0]) == "hold_junction 1"
     expect team.cleared(team.truck, 1) == "409 out_of_turn"
     expect team.stayed_out(team.truck, 1) == "409 out_of_turn"
-    expect team.planner.post("{team.path}/cancel", why).status() == 204
+    expect team.cancel().status() == 204
   })
 }
 
@@ -283,11 +281,7 @@ test "a cancellation that races the truck's second arrival never leaves it told 
   with_server(() => {
     team = break_down()
     replies = simulate(only: [], () => tasks.map_index(2, i => {
-      if i == 0 {
-        team.planner.post("{team.path}/cancel", why)
-      } else {
-        team.report(team.truck, "reached", 1)
-      }
+      if i == 0 { team.cancel() } else { team.report(team.truck, "reached", 1) }
     }))
 
     if replies[0].status() == 204 {
@@ -359,7 +353,7 @@ test "a plan is refused if a marked bridge's escort needs the truck to leave its
 fn long_run(name: Str) -> Team {
   team = set_up_run(name, plan_through(0, []))
   for _ in 0..200 { team.delay(1, 5) }
-  expect team.planner.post("{team.path}/cancel", why).status() == 204
+  expect team.cancel().status() == 204
   team
 }
 

@@ -1,6 +1,6 @@
 // Helpers for the tests that run the real server on a simulated network, disk and clock.
 import json
-import server/scenarios { Reply, TestClient, anonymous, as_user, move_clock }
+import server/scenarios { Reply, TestClient, anonymous, as_user, kill, move_clock, start }
 import ./lookups
 import ./main
 import ./plan { Plan }
@@ -8,11 +8,20 @@ import ./samples { monday_at }
 
 pub fn with_server(scene: fn()) { scenarios.run(main.main, scene) }
 
+pub fn crash_and_restart() {
+  kill()
+  start([])
+}
+
 // The clock moves by whole milliseconds, so one more keeps it from stopping just short.
 pub fn set_clock(clock: Str) { move_clock(monday_at(clock) - Clock.now() + 1ms) }
 
 pub fn sign_up(name: Str) -> TestClient {
   as_user(name).with_login(anonymous().post("/join", "name={name}&password={name}+password", :form))
+}
+
+pub fn with_key(client: TestClient, key: Str) -> TestClient {
+  client.with_header("idempotency-key", key)
 }
 
 pub fn assign(planner: TestClient, path: Str, vehicle: Str, name: Str) -> Reply {
@@ -48,11 +57,12 @@ pub fn order_in(reply: Reply) -> Text {
   words
 }
 
-pub fn Team.order(self, driver: TestClient) -> Text { order_in(driver.get("{@path}/order")) }
+pub fn Team.poll(self, driver: TestClient) -> Reply { driver.get("{@path}/order") }
+pub fn Team.order(self, driver: TestClient) -> Text { order_in(@poll(driver)) }
 
 // An order with when the truck is expected, if it says, as in "drive_to 1 for 05:20".
 pub fn Team.timed_order(self, escort: TestClient) -> Text {
-  reply = escort.get("{@path}/order")
+  reply = @poll(escort)
   if not reply.body.contains(`"truck_expected":`) { return order_in(reply) }
   "{order_in(reply)} for {reply.text_at("truck_expected")[11..16]}"
 }
@@ -93,10 +103,6 @@ pub fn Team.measured(self, escort: TestClient, point: Int, headroom_cm: Int) -> 
   order_in(@report_height(escort, point, headroom_cm))
 }
 
-pub fn with_key(client: TestClient, key: Str) -> TestClient {
-  client.with_header("idempotency-key", key)
-}
-
 // The log in short, as in "released 0, cleared 0".
 pub fn Team.events(self) -> Text {
   log = @planner.get("{@path}/log?limit=200")
@@ -111,6 +117,16 @@ pub fn Team.delay(self, point: Int, minutes: Int) {
   body = json.object().put("point", point).put("minutes", minutes).put("note", "roadworks")
   expect @planner.post("{@path}/delays", body.finish()).status() == 204
 }
+
+// The body of a planner's hold or cancellation
+pub const high_winds = `{"note":"high winds"}`
+
+pub fn Team.hold(self) {
+  expect @planner.put("{@path}/hold", high_winds).status() == 204
+}
+
+pub fn Team.lift_hold(self) { expect @planner.delete("{@path}/hold").status() == 204 }
+pub fn Team.cancel(self) -> Reply { @planner.post("{@path}/cancel", high_winds) }
 
 // The timetable in short, or a refusal, such as "409 not_in_bay".
 pub fn Team.timetable(self, query: Str = "") -> Text {

@@ -1,12 +1,12 @@
-import server/scenarios { kill, start }
+import server/scenarios
 import ./drives { Drive }
 import ./hours { Period }
 import ./plan { Minutes, Point }
 import ./samples {
-  bay, curfew, junction, london, low_bridge, monday_at, passing_place, two_legs_with_junctions,
-  timed_plan,
+  bay, curfew, junction, london, low_bridge, monday_at, passing_place, timed_plan,
+  two_legs_with_junctions,
 }
-import ./scenes { set_clock, set_up_run, sign_up, with_server }
+import ./scenes { crash_and_restart, set_clock, set_up_run, sign_up, with_server }
 
 test "the truck leaves each bay at once, or else at its next opening" {
   var drive = Drive(two_legs_with_junctions(), "06:00")
@@ -153,7 +153,7 @@ test "a planner can try departures while the truck stands in a bay" with scenari
     expect team.timetable("?start=2027-03-01T06:00:00Z") == "409 not_in_bay"
     _ = team.reached(team.truck, 1)
     expect team.timetable("?start=2027-03-01T06:00:00Z") == "409 not_in_bay"
-    _ = team.planner.post("{team.path}/cancel", `{"note":"high winds"}`)
+    _ = team.cancel()
     expect team.planner.get(path).json_at("points") == "[]"
   })
 }
@@ -169,8 +169,7 @@ test "a truck that will reach its bay in forbidden hours is told by how much" wi
       expect team.timetable()
         .starts_with("1 07:00, 2 07:10 over by 600s leaves 09:30 forbidden_hours, 3 10:00")
       expect team.planner.get(team.path).text_at("leg.due").starts_with("2027-03-01T05:30:00")
-      kill()
-      start([])
+      crash_and_restart()
     }
 
     set_clock("05:25")
