@@ -4,7 +4,7 @@ import server/scenarios { Reply, TestClient, anonymous, as_user, kill, move_cloc
 import ./lookups
 import ./main
 import ./plan { Plan }
-import ./samples { monday_at }
+import ./samples { monday_at, one_marked_bridge }
 
 pub fn with_server(scene: fn()) { scenarios.run(main.main, scene) }
 
@@ -133,4 +133,13 @@ pub fn Team.timetable(self, query: Str = "") -> Text {
   reply = @planner.get("{@path}/timetable{query}")
   if reply.status() != 200 { return order_in(reply) }
   samples.summary(json.decode<lookups.Timetable>(reply.body).points)
+}
+
+// It's 05:00, and the escort has measured the bridge.
+pub fn measure_marked_bridge(headroom_cm: Int) -> Team {
+  team = set_up_run("ann", one_marked_bridge())
+  set_clock("05:00")
+  _ = team.reached(team.escorts[0], 1)
+  _ = team.measured(team.escorts[0], 1, headroom_cm)
+  team
 }
