@@ -7,44 +7,14 @@ import tasks
 import web
 import /src/hours { Hours }
 import /src/plan { Plan, Point }
+import ./built { NewRun, assign, check, join, status_of }
 
-data Joined is Json { token: Text }
-data NewRun is Json { id: Text }
 data RunPage is Json { runs: List<NewRun> }
 data Order is Json { order: Text }
-
-fn join(url: Url, name: Str) -> web.Client {
-  var api = web.Client { site: web.site(url) }
-  login = json.object().put("name", name).put("password", "a long password").finish()
-  api.auth = web.bearer_from_secret(api.post_json<Joined>("/join", login).token, url)
-  api
-}
-
-fn status_of(api: web.Client, method: Literal, path: Url, body: Str) -> Int {
-  :response(response) =
-    api.send(path, web.Request { method, body: :json(body) }) else panic("the server didn't answer")
-  response.status
-}
 
 fn report(api: web.Client, run: Str, status: Str, point: Int) -> Int {
   body = json.object().put("point", point).put("status", status).finish()
   status_of(api, "POST", "/runs/{run}/reports", body)
-}
-
-fn assign(planner: web.Client, run: Str, vehicle: Str, name: Str) -> Int {
-  status_of(
-    planner,
-    "PUT",
-    "/runs/{run}/drivers/{vehicle}",
-    json.object().put("name", name).finish(),
-  )
-}
-
-fn check(what: Str, status: Int, expected: Int) {
-  if status != expected {
-    Log.line("{what} got {status}, and not {expected}")
-    panic("the wrong status")
-  }
 }
 
 // The route goes from a first bay, through `between`, to a last one.
@@ -71,36 +41,29 @@ fn fill_memory(api: web.Client) {
   check("the last plan", status, 507)
 }
 
-fn start(memory: Setting, data: Setting) -> exec.Child {
-  program = settings.program("PROGRAM") else panic("PROGRAM isn't set")
-  :started(server) = exec.start(program, exec.Start {
-    output: :pipe,
-    settings: [
-      exec.EnvVar { name: "STET_MEMORY", value: memory },
-      exec.EnvVar { name: "DATA", value: data },
-    ],
-    overrides: exec.any_environment(),
-  }) else panic("the server didn't start")
-
-  if Exec.stream(server, :output)?.next() is none { panic("the server didn't start") }
-  server
+fn start_with_limit(memory: Setting, data: Setting) -> exec.Child {
+  variables = [
+    exec.EnvVar { name: "STET_MEMORY", value: memory },
+    exec.EnvVar { name: "DATA", value: data },
+  ]
+  built.start(variables, shows_log: false)  // It has a line for each of many thousands of writes.
 }
 
 fn get_to_bay(url: Url) {
-  server = start("256M", "on-the-road")
+  server = start_with_limit("256M", "on-the-road")
   (ann, bo, cy) = (join(url, "ann"), join(url, "bob"), join(url, "cyd"))
   junction = Point { name: "Junction", kind: :junction, minutes: 1, escorts: 1 }
   next_bay = Point { name: "Bay", kind: :bay, minutes: 1 }
   run = ann.post_json<NewRun>("/runs", plan_through([junction, next_bay])).id
-  check("naming a driver", assign(ann, run, "truck", "ann"), 204)
-  check("naming a driver", assign(ann, run, "escort-1", "bob"), 204)
+  assign(ann, run, "truck", "ann")
+  assign(ann, run, "escort-1", "bob")
   check("the release", status_of(ann, "POST", "/runs/{run}/release", "\{}"), 200)
   check("setting off", report(ann, run, "cleared", 0), 200)
   check("confirming a post", report(bo, run, "reached", 1), 200)
 
   fill_memory(cy)
   check("leaving a post", report(bo, run, "cleared", 1), 200)
-  check("changing a driver", assign(ann, run, "escort-1", "cyd"), 204)
+  assign(ann, run, "escort-1", "cyd")
   check("confirming a post", report(cy, run, "reached", 1), 200)
   check("reaching a junction", report(ann, run, "reached", 1), 200)
   check("crossing it", report(ann, run, "cleared", 1), 200)
@@ -140,14 +103,14 @@ fn check_gone(planner: web.Client, run: Str) {
 }
 
 fn delete_long_log(url: Url, memory: Setting, delays: Int) {
-  var server = start(memory, memory)
+  var server = start_with_limit(memory, memory)
   (ann, bo, cy) = (join(url, "ann"), join(url, "bob"), join(url, "cyd"))
   long_run = canceled_run(ann, delays)
 
   bridge = Point { name: "Bridge", kind: :low_bridge, minutes: 1 }
   run = ann.post_json<NewRun>("/runs", plan_through([bridge])).id
-  check("naming a driver", assign(ann, run, "truck", "ann"), 204)
-  check("naming a driver", assign(ann, run, "escort-1", "bob"), 204)
+  assign(ann, run, "truck", "ann")
+  assign(ann, run, "escort-1", "bob")
   check("reaching a bridge", report(bo, run, "reached", 1), 200)
   check("measuring it", measure(bo, run, 520), 200)
   check("the release", status_of(ann, "POST", "/runs/{run}/release", "\{}"), 200)
@@ -165,7 +128,7 @@ fn delete_long_log(url: Url, memory: Setting, delays: Int) {
   check_gone(ann, long_run)
 
   _ = exec.stop(server, :kill, 0s)
-  server = start(memory, memory)
+  server = start_with_limit(memory, memory)
   check_order(ann, run, "hold")
   check_gone(ann, long_run)
   _ = exec.stop(server, :kill, 0s)

@@ -1,17 +1,13 @@
-// Tries the built server, with real sockets and files. It runs in an empty folder, with the
-// program's path in PROGRAM, a free port in PORT, and its address in URL.
+// Tries the built server, with real sockets and files.
 import exec
 import json { Json }
 import settings
 import time { TimeOfDay }
 import unix
-import web
 import /src/hours { Curfew, Hours, Period, Weekday }
 import /src/plan { Kind, Plan, Point, max_escorts, max_points }
+import ./built { NewRun, assign, join, start }
 
-data Login is Json { name: Text, password: Text }
-data Joined is Json { token: Text }
-data NewRun is Json { id: Text }
 data Report is Json { point: Int, status: Text }
 data Order is Json { order: Text, point: Int }
 data Entry is Json { event: Text }
@@ -54,26 +50,14 @@ fn check_order(order: Order, expected: Str, point: Int) {
   if order.order != expected or order.point != point { panic("the truck got the wrong order") }
 }
 
-// Starts the server, and waits until it says that it's ready.
-fn start() -> exec.Child {
-  program = settings.program("PROGRAM") else panic("PROGRAM isn't set")
-  options = exec.Start { output: :pipe, error: :inherit, overrides: exec.any_environment() }
-  :started(server) = exec.start(program, options) else panic("the server didn't start")
-  if Exec.stream(server, :output)?.next() is none { panic("the server didn't start") }
-  server
-}
-
 fn main() {
   url = settings.url("URL") else panic("URL isn't set")
-  var api = web.Client { site: web.site(url) }, server = start()
-  login = Login { name: "ann", password: "a long password" }
-  token = api.post_json<Joined>("/join", json.encode(login)).token
-  api.auth = web.bearer_from_secret(copy token, url)
+  var server = start()
+  api = join(url, "ann")
 
   plan = largest_plan(Clock.now())
   id = api.post_json<NewRun>("/runs", json.encode(plan)).id
-  driver = json.object().put("name", "ann").finish()
-  _ = api.request("/runs/{id}/drivers/truck", web.Request { method: "PUT", body: :json(driver) })
+  assign(api, id, "truck", "ann")
   check_order(api.post_json<Order>("/runs/{id}/release", "\{}"), "leave", 0)
   left = json.encode(Report { point: 0, status: "cleared" })
   check_order(api.post_json<Order>("/runs/{id}/reports", left), "drive_to", 1)
@@ -89,11 +73,7 @@ fn main() {
   }
 
   marked = api.post_json<NewRun>("/runs", json.encode(most_marks(Clock.now()))).id
-  _ = api.request("/runs/{marked}/drivers/truck", web.Request {
-    method: "PUT",
-    body: :json(driver),
-  })
-
+  assign(api, marked, "truck", "ann")
   check_order(api.post_json<Order>("/runs/{marked}/release", "\{}"), "hold", 0)
 
   // On Windows, :term is a kill.
