@@ -61,5 +61,5 @@ These are the rules that neither SPEC.md nor README.md gives.
 
 ### Limits
 - A plan has at most 1,000 points, 20 escorts, 50 weekly rules and 200 closures. A leg takes at most a day, and so does each delay.
-- A log is full at 50,000 entries. Its run then takes only a cancellation, a change of driver, or a report other than leaving a bay. At twice that, it also refuses the truck's arrival at a junction that it stayed out of, and an escort's arrival or measurement, except one that corrects a bridge from high enough to too low.
+- A run whose log is full takes only a cancellation, a change of driver, or a report other than leaving a bay. At twice the limit, it also refuses the truck's arrival at a junction that it stayed out of, and an escort's arrival or measurement, except one that corrects a bridge from high enough to too low.
 - When the server is short of memory or disk, the writes that a full log takes may use the store's small reserve. So may deleting a run. Others that add data get 507.
