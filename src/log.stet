@@ -224,6 +224,12 @@ fn Timing.catch_up(
   from: Moment,
   now: Moment,
 ) -> CaughtUp {
+  // A hold that this begins is logged in the bay where the truck stands.
+  claim if @hold is some(open) and old @hold != open {
+    open.point == progress.point
+      and result.events.has(Event { event: :held, point: open.point, reason: open.reason })
+  }
+
   if not progress.is_in_bay(plan) { return CaughtUp {} }
 
   var events = List<Event>(), is_cut_short = false, clock = from
